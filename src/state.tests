@@ -1,0 +1,22 @@
+// These tests break each rule in `State.rules` on purpose. The routes never do, so nothing else
+// would notice if a rule were weakened or removed.
+
+fn loan(id: Str, object: Name = "Portrait") -> Private<Loan> {
+  Private(id, Loan { object, lender: "Ghent" })
+}
+
+// Returns whether the rules let `user_id` make this edit to a State that has the loan "tour".
+fn is_allowed(user_id: Str, make_edit: fn(edit State)) -> Bool {
+  var before = State {}
+  before.loans.put("tour", loan("tour"))
+  var after = copy before, tx = saved_state.fake_tx(user_id, Moment.epoch())
+  make_edit(edit after)
+  saved_state.run_rules(before, after, edit tx)
+  tx.broken_rule is none
+}
+
+test "a loan is never changed or removed" {
+  expect is_allowed("ann", state => state.loans.put("other", loan("other")))
+  expect not is_allowed("ann", state => state.loans.put("tour", loan("tour", "Vase")))
+  expect not is_allowed("ann", state => state.loans.remove("tour"))
+}
