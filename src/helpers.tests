@@ -1,6 +1,7 @@
 // Steps that the scenes share. A scene runs the real server on a simulated network, disk and clock,
 // which starts on 2027-03-01.
-import server/scenarios { TestClient, anonymous, as_user }
+import json
+import server/scenarios { Reply, TestClient, anonymous, as_user }
 import ./main
 
 pub fn with_server(scene: fn()) { scenarios.run(main.main, scene) }
@@ -8,3 +9,18 @@ pub fn with_server(scene: fn()) { scenarios.run(main.main, scene) }
 pub fn sign_up(name: Str) -> TestClient {
   as_user(name).with_login(anonymous().post("/join", "name={name}&password={name}+password", :form))
 }
+
+// Returns the loan's path.
+pub fn open_loan(lead: TestClient) -> Text {
+  body = json.object().put("object", "Portrait of {lead.name}").put("lender", "Ghent").finish()
+  "/loans/{lead.post("/loans", body).text_at("id")}"
+}
+
+// Returns the path that removes them again.
+pub fn admit(lead: TestClient, loan: Str, name: Str) -> Text {
+  reply = lead.post("{loan}/registrars", json.object().put("name", name).finish())
+  "{loan}/registrars/{reply.text_at("id")}"
+}
+
+// A refusal's status and code, as in "409 is_lead".
+pub fn refusal(reply: Reply) -> Text { "{reply.status()} {reply.text_at("error")}" }

@@ -1,5 +1,5 @@
-import server/scenarios { anonymous, kill, start, stored_rows }
-import ./helpers { sign_up, with_server }
+import server/scenarios { anonymous, kill, start }
+import ./helpers { admit, open_loan, refusal, sign_up, with_server }
 
 with scenarios
 
@@ -11,10 +11,51 @@ test "a loan is saved once for each idempotency key, and survives a crash" {
     for _ in 0..2 { expect ann.post("/loans", portrait).status() == 201 }
     kill()
     start([])
-    expect stored_rows("loans").size == 1
+    expect ann.get("/loans").int_at("items.size") == 1
   })
 }
 
 test "a guest can't open a loan" {
   with_server(() => { expect anonymous().post("/loans", portrait).status() == 401 })
+}
+
+test "a registrar sees a loan only while they're on it" {
+  with_server(() => {
+    (ann, bo) = (sign_up("ann"), sign_up("bo"))
+    loan = open_loan(ann)
+    expect bo.get(loan).status() == 404
+
+    seat = admit(ann, loan, "bo")
+    expect bo.get(loan).text_at("object") == "Portrait of ann"
+    expect bo.get("/loans").text_at("items.0.lender") == "Ghent"
+    expect bo.get("{loan}/registrars").int_at("items.size") == 2
+
+    expect ann.delete(seat).status() == 204
+    expect bo.get(loan).status() == 404
+    expect bo.get("/loans").int_at("items.size") == 0
+  })
+}
+
+test "only the lead changes who is on a loan, and the lead stays on it" {
+  with_server(() => {
+    (ann, bo, _) = (sign_up("ann"), sign_up("bo"), sign_up("cy"))
+    loan = open_loan(ann)
+    registrars = "{loan}/registrars"
+    lead = "{registrars}/{ann.get(registrars).text_at("items.0.id")}"
+    _ = admit(ann, loan, "bo")
+    expect refusal(bo.post(registrars, `{"name":"cy"}`)) == "403 not_lead"
+    expect refusal(bo.delete(lead)) == "403 not_lead"
+    expect refusal(ann.delete(lead)) == "409 is_lead"
+    expect refusal(ann.post(registrars, `{"name":"ann"}`)) == "409 already_added"
+    expect refusal(ann.post(registrars, `{"name":"di"}`)) == "422 unknown_name"
+  })
+}
+
+test "loans are listed a page at a time" {
+  with_server(() => {
+    ann = sign_up("ann")
+    loans = [open_loan(ann), open_loan(ann), open_loan(ann)]
+    last = ann.get("/loans?limit=2&from={ann.get("/loans?limit=2").text_at("next")}")
+    expect "/loans/{last.text_at("items.0.id")}" == loans[2] and last.json_at("next") == "null"
+  })
 }

@@ -5,10 +5,13 @@ fn loan(id: Str, object: Name = "Portrait") -> Private<Loan> {
   Private(id, Loan { object, lender: "Ghent" })
 }
 
-// Returns whether the rules let `user_id` make this edit to a State that has the loan "tour".
+// Returns whether the rules let `user_id` make this edit to a State that has the loan "tour",
+// which Ann leads and Bo is on.
 fn is_allowed(user_id: Str, make_edit: fn(edit State)) -> Bool {
   var before = State {}
   before.loans.put("tour", loan("tour"))
+  before.registrars.put(("tour", "ann"), :lead)
+  before.registrars.put(("tour", "bo"), :registrar)
   var after = copy before, tx = saved_state.fake_tx(user_id, Moment.epoch())
   make_edit(edit after)
   saved_state.run_rules(before, after, edit tx)
@@ -19,4 +22,12 @@ test "a loan is never changed or removed" {
   expect is_allowed("ann", state => state.loans.put("other", loan("other")))
   expect not is_allowed("ann", state => state.loans.put("tour", loan("tour", "Vase")))
   expect not is_allowed("ann", state => state.loans.remove("tour"))
+}
+
+test "only a loan's lead decides who is on it" {
+  expect is_allowed("ann", state => state.registrars.put(("tour", "cy"), :registrar))
+  expect is_allowed("ann", state => state.registrars.remove(("tour", "bo")))
+  expect not is_allowed("bo", state => state.registrars.put(("tour", "cy"), :registrar))
+  expect not is_allowed("bo", state => state.registrars.remove(("tour", "ann")))
+  expect not is_allowed("cy", state => state.registrars.put(("tour", "cy"), :lead))
 }

@@ -1,0 +1,39 @@
+// Who may do what. Handlers can look inside a loan's rows only through a Viewer.
+import error
+import server/http
+import server/private_rows { Private, Reader }
+import server/saved_state { Tx }
+import ./state { Role, State }
+
+// A current registrar of one loan.
+pub check Viewer { reader: Reader, role: Role }
+
+// Someone else's loan gets 404, as if it didn't exist.
+pub fn viewer_for(state: State, caller: http.SignedIn<Text>, loan: Str) -> Viewer {
+  claim succeeds == state.registrars.has((loan, caller.id))
+  claim if succeeds { result.reader.owner == loan }
+
+  role = error.found(state.registrars.get((loan, caller.id)))
+  Viewer { reader: private_rows.read_as(loan), role }
+}
+
+// The same inside a change, for the user that the store's rules will see.
+pub fn writer_for(state: State, tx: Tx, loan: Str) -> Viewer {
+  claim succeeds == state.registrars.has((loan, tx.user_id))
+  claim if succeeds { result.reader.owner == loan }
+
+  role = error.found(state.registrars.get((loan, tx.user_id)))
+  Viewer { reader: private_rows.read_as(loan), role }
+}
+
+pub fn Viewer.loan(self) -> Str { @reader.owner }
+
+pub fn Viewer.require_lead(self) {
+  if @role is not :lead {
+    fail error.forbidden("only the loan's lead may do that", code: "not_lead")
+  }
+}
+
+pub fn Viewer.read<T: Copy + Owned>(self, stored: Private<T>) -> T {
+  stored.read(@reader) else panic("a row is only looked up under its own loan")
+}
