@@ -1,0 +1,78 @@
+// What a picture is able to show. Positions are measured on the object, from the top left corner of
+// a face as one looks at it.
+import json { Json }
+
+pub type Millimetres = Decimal(3)
+pub type Offset = Millimetres where 0 <= it <= 1_000_000
+pub type Length = Millimetres where 0 < it <= 1_000_000
+
+pub data Area is Json { x_mm: Offset, y_mm: Offset, width_mm: Length, height_mm: Length }
+
+// The part of a face that a picture shows, and the narrowest flaw that it could reveal there.
+pub data View { face: Text, area: Area, smallest_flaw_mm: Length }
+
+// Where some damage is. Its size is how narrow it is, such as a scratch's width, since that decides
+// how much detail it takes to see it.
+pub data Flaw { face: Text, area: Area, size_mm: Length }
+
+pub spec fn Area.has_point(self, x: Millimetres, y: Millimetres) -> Bool {
+  @x_mm <= x < @x_mm + @width_mm and @y_mm <= y < @y_mm + @height_mm
+}
+
+pub fn Area.covers(self, inner: Area) -> Bool {
+  claim result == every x: Millimetres {
+    every y: Millimetres {
+      if inner.has_point(x, y) { @has_point(x, y) }
+    }
+  }
+
+  // If any point of `inner` is outside, one of these two corners is.
+  spec last_x = inner.x_mm + inner.width_mm - 0.001
+  spec last_y = inner.y_mm + inner.height_mm - 0.001
+  prove inner.has_point(inner.x_mm, inner.y_mm) and inner.has_point(last_x, last_y)
+
+  @x_mm <= inner.x_mm
+    and @y_mm <= inner.y_mm
+    and inner.x_mm + inner.width_mm <= @x_mm + @width_mm
+    and inner.y_mm + inner.height_mm <= @y_mm + @height_mm
+}
+
+pub fn Area.overlaps(self, other: Area) -> Bool {
+  claim result == any x: Millimetres {
+    any y: Millimetres { @has_point(x, y) and other.has_point(x, y) }
+  }
+
+  // If they share any point, they share this one.
+  spec left = max(@x_mm, other.x_mm)
+  spec top = max(@y_mm, other.y_mm)
+  prove @has_point(left, top) == (left < @x_mm + @width_mm and top < @y_mm + @height_mm)
+
+  @x_mm < other.x_mm + other.width_mm
+    and other.x_mm < @x_mm + @width_mm
+    and @y_mm < other.y_mm + other.height_mm
+    and other.y_mm < @y_mm + @height_mm
+}
+
+pub spec fn View.shows_every_point_of(self, flaw: Flaw) -> Bool {
+  @face == flaw.face and every x: Millimetres {
+    every y: Millimetres {
+      if flaw.area.has_point(x, y) { @area.has_point(x, y) }
+    }
+  }
+}
+
+// Whether the flaw would have to be visible, if it was there. Only then does its absence mean
+// anything.
+pub fn View.can_reveal(self, flaw: Flaw) -> Bool {
+  claim result == (@smallest_flaw_mm <= flaw.size_mm and @shows_every_point_of(flaw))
+
+  @face == flaw.face and @area.covers(flaw.area) and @smallest_flaw_mm <= flaw.size_mm
+}
+
+// Whether the flaw might be visible. A registrar who does see it in a coarse or partial picture is
+// believed. Otherwise they'd have to overstate its size, and coarse pictures would then clear it.
+pub fn View.may_show(self, flaw: Flaw) -> Bool {
+  claim if @can_reveal(flaw) { result }
+
+  @face == flaw.face and @area.overlaps(flaw.area)
+}
