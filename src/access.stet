@@ -1,9 +1,10 @@
 // Who may do what. Handlers can look inside a loan's rows only through a Viewer.
 import error
 import server/http
+import server/members { Members }
 import server/private_rows { Private, Reader }
 import server/saved_state { Tx }
-import ./state { Role, State }
+import ./state { Entry, Role, Stamp, State }
 
 // A current registrar of one loan.
 pub check Viewer { reader: Reader, role: Role }
@@ -36,4 +37,14 @@ pub fn Viewer.require_lead(self) {
 
 pub fn Viewer.read<T: Copy + Owned>(self, stored: Private<T>) -> T {
   stored.read(@reader) else panic("a row is only looked up under its own loan")
+}
+
+// Makes a row for the viewer's loan, in the name of the user that the change is for.
+pub fn Viewer.sign<T>(self, tx: Tx, take body: T) -> Entry<T> {
+  stamp = Stamp { registrar_id: tx.user_id, registrar: name_of(tx.members, tx.user_id), at: tx.now }
+  Entry { stamp, body: Private(@loan(), body) }
+}
+
+pub fn name_of(accounts: Members, id: Str) -> Text {
+  accounts.get(id)?.name else panic("an account is never deleted")
 }

@@ -10,10 +10,16 @@ pub fn sign_up(name: Str) -> TestClient {
   as_user(name).with_login(anonymous().post("/join", "name={name}&password={name}+password", :form))
 }
 
-// Returns the loan's path.
+// Opens a loan whose object has a front and a back of 600 by 800 mm, and returns its path.
 pub fn open_loan(lead: TestClient) -> Text {
   body = json.object().put("object", "Portrait of {lead.name}").put("lender", "Ghent").finish()
-  "/loans/{lead.post("/loans", body).text_at("id")}"
+  loan = "/loans/{lead.post("/loans", body).text_at("id")}"
+  for name in ["front", "back"] {
+    face = json.object().put("name", name).put("width_mm", 600).put("height_mm", 800).finish()
+    expect lead.post("{loan}/faces", face).status() == 201
+  }
+
+  loan
 }
 
 // Returns the path that removes them again.

@@ -2,10 +2,9 @@
 import error
 import json { Json }
 import server/http { Created, Reply, Request, Response, SignedIn }
-import server/members { Members }
 import server/private_rows { Private }
 import server/verbs { Verbs }
-import ./access { Viewer }
+import ./access { name_of, Viewer }
 import ./paging { Page, Wanted }
 import ./state { database, Loan, Name, Role, State }
 
@@ -65,10 +64,6 @@ fn show(caller: SignedIn<Text>, request: Request, loan: Str) -> LoanReply {
 
 data NewRegistrar is Json { name: Name }
 data RegistrarReply is Json { id: Text, name: Text, role: Role }
-
-fn name_of(accounts: Members, id: Str) -> Text {
-  accounts.get(id)?.name else panic("an account is never deleted")
-}
 
 fn list_registrars(
   caller: SignedIn<Text>,

@@ -1,7 +1,9 @@
 // The stored data, and the rules that every change to it has to follow.
+import json { Json }
 import server/private_rows { Private }
 import server/saved_state { Tx }
 import server/store
+import ./coverage { Length }
 
 pub type Name = Text
   where not it.is_blank() and it.char_count() <= 200, "must have 1 to 200 characters"
@@ -21,12 +23,24 @@ pub RegistrarIndexes is store.Indexes<(Text, Text), Role> {
   }
 }
 
+// Who recorded something, and when by the server's clock.
+pub data Stamp is Json { registrar_id: Text, registrar: Text, at: Moment }
+
+// Something that a registrar has added to a loan's record.
+pub data Entry<T> { stamp: Stamp, body: Private<T> }
+
+// A side or a part of the object. Pictures and damage name one of these, so that they can't miss
+// each other by spelling it differently.
+pub data Face { width_mm: Length, height_mm: Length }
+
 // Each table's key begins with a loan's id, which is also the owner of its `Private` rows.
 pub type State {
   pub loans: store.Table<Text, Private<Loan>> = store.Table(),
 
   // by loan and member
   pub registrars: store.Table<(Text, Text), Role, store.InMemory, RegistrarIndexes> = store.Table(),
+
+  pub faces: store.Table<(Text, Text), Entry<Face>> = store.Table(),  // by loan and name
 }
 
 pub State is store.Tables
@@ -37,11 +51,17 @@ pub State is saved_state.Stored {
   keeps_members = true
 
   fn rules(before: State, after: State, edit tx: Tx) {
-    State { loans, registrars } = after  // A new table won't compile until it's listed here.
+    State { loans, registrars, faces } = after  // A new table won't compile until it's listed here.
 
-    is_final = loans.all_old_rows(before.loans, _ => false)
+    is_final =
+      loans.all_old_rows(before.loans, _ => false) and faces.all_old_rows(before.faces, _ => false)
     kept_is_final = tx.keeps_rule("evidence is never changed or removed", is_final)
     proved require kept_is_final
+
+    is_signed = faces.all_changes(before.faces, (key, _, row) => before.may_add(tx, key.0, row))
+    kept_is_signed =
+      tx.keeps_rule("only a loan's registrars add to it, in their own name", is_signed)
+    proved require kept_is_signed
 
     is_by_lead = registrars.all_changes(before.registrars, ((loan, member), _, role) => {
       is_opening = not before.loans.has(loan) and member == tx.user_id and role == :lead
@@ -51,4 +71,12 @@ pub State is saved_state.Stored {
     kept_is_by_lead = tx.keeps_rule("only a loan's lead decides who is on it", is_by_lead)
     proved require kept_is_by_lead
   }
+}
+
+fn State.may_add<T>(self, tx: Tx, loan: Str, row: Entry<T>?) -> Bool {
+  row is some(entry)
+    and @registrars.has((loan, tx.user_id))
+    and entry.body.owner == loan
+    and entry.stamp.registrar_id == tx.user_id
+    and entry.stamp.at == tx.now
 }

@@ -5,6 +5,13 @@ fn loan(id: Str, object: Name = "Portrait") -> Private<Loan> {
   Private(id, Loan { object, lender: "Ghent" })
 }
 
+fn signed<T>(registrar: Str, take body: T, owner: Str = "tour") -> Entry<T> {
+  stamp = Stamp { registrar_id: registrar, registrar, at: Moment.epoch() }
+  Entry { stamp, body: Private(owner, body) }
+}
+
+const face = Face { width_mm: 600, height_mm: 800 }
+
 // Returns whether the rules let `user_id` make this edit to a State that has the loan "tour",
 // which Ann leads and Bo is on.
 fn is_allowed(user_id: Str, make_edit: fn(edit State)) -> Bool {
@@ -12,6 +19,7 @@ fn is_allowed(user_id: Str, make_edit: fn(edit State)) -> Bool {
   before.loans.put("tour", loan("tour"))
   before.registrars.put(("tour", "ann"), :lead)
   before.registrars.put(("tour", "bo"), :registrar)
+  before.faces.put(("tour", "front"), signed("ann", face))
   var after = copy before, tx = saved_state.fake_tx(user_id, Moment.epoch())
   make_edit(edit after)
   saved_state.run_rules(before, after, edit tx)
@@ -30,4 +38,26 @@ test "only a loan's lead decides who is on it" {
   expect not is_allowed("bo", state => state.registrars.put(("tour", "cy"), :registrar))
   expect not is_allowed("bo", state => state.registrars.remove(("tour", "ann")))
   expect not is_allowed("cy", state => state.registrars.put(("tour", "cy"), :lead))
+}
+
+test "a face is never changed or removed" {
+  key = ("tour", "front")
+  expect not is_allowed("ann", state => state.faces.put(key, signed("ann", Face {
+    ..face,
+    width_mm: 1,
+  })))
+
+  expect not is_allowed("ann", state => state.faces.remove(key))
+}
+
+test "only a loan's registrars add to it, in their own name and at the true time" {
+  key = ("tour", "back")
+  expect is_allowed("bo", state => state.faces.put(key, signed("bo", face)))
+  expect not is_allowed("bo", state => state.faces.put(key, signed("ann", face)))
+  expect not is_allowed("cy", state => state.faces.put(key, signed("cy", face)))
+  expect not is_allowed("bo", state => state.faces.put(key, signed("bo", face, owner: "other")))
+
+  var backdated = signed("bo", face)
+  backdated.stamp.at = Moment.epoch() - 1h
+  expect not is_allowed("bo", state => state.faces.put(key, backdated))
 }

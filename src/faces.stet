@@ -1,0 +1,51 @@
+// The routes for the faces of a loan's object.
+import error
+import json { Json }
+import server/http { Created, Reply, Request, Response, SignedIn }
+import server/verbs { Verbs }
+import ./access { Viewer }
+import ./coverage { Length }
+import ./paging { Page, Wanted }
+import ./state { database, Entry, Face, Name, Stamp }
+
+const max_faces_per_loan = 1_000
+
+pub fn add_routes(edit router: http.Router<Text>) {
+  router.write("POST /loans/:loan/faces", add)
+  router.read("GET /loans/:loan/faces", list)
+}
+
+data NewFace is Json { name: Name, width_mm: Length, height_mm: Length }
+data FaceReply is Json { name: Text, width_mm: Length, height_mm: Length, recorded: Stamp }
+
+fn face_reply(viewer: Viewer, name: Str, entry: Entry<Face>) -> FaceReply {
+  Face { width_mm, height_mm } = viewer.read(entry.body)
+  FaceReply { name, width_mm, height_mm, recorded: entry.stamp }
+}
+
+fn add(caller: SignedIn<Text>, request: Request, loan: Str, new: NewFace) -> Response {
+  database.write(request, caller, (state, tx) => {
+    viewer = access.writer_for(state, tx, loan)
+    if state.faces.has((loan, new.name)) {
+      fail error.conflict("the object already has a face with that name", code: "already_added")
+    }
+
+    if state.faces.count_under(loan) >= max_faces_per_loan {
+      fail error.conflict("this object has too many faces", code: "over_quota")
+    }
+
+    entry = viewer.sign(tx, Face { width_mm: new.width_mm, height_mm: new.height_mm })
+    state.faces.insert((loan, new.name), entry)
+    Created(face_reply(viewer, new.name, entry)).respond()
+  })
+}
+
+fn list(caller: SignedIn<Text>, request: Request, loan: Str, wanted: Wanted) -> Page<FaceReply> {
+  database.read(request, state => {
+    viewer = access.viewer_for(state, caller, loan)
+    rows = state.faces.all().under(loan)
+    paging.reply(
+      rows.page(wanted.from, wanted.limit, ((_, name), entry) => face_reply(viewer, name, entry))
+    )
+  })
+}
