@@ -4,15 +4,25 @@ import json { Json }
 import server/http { Created, Reply, Request, Response, SignedIn }
 import server/verbs { Verbs }
 import ./access { Viewer }
-import ./coverage { Length }
+import ./coverage { Area, Length }
 import ./paging { Page, Wanted }
-import ./state { database, Entry, Face, Name, Stamp }
+import ./state { database, Entry, Face, Name, Stamp, State }
 
 const max_faces_per_loan = 1_000
 
 pub fn add_routes(edit router: http.Router<Text>) {
   router.write("POST /loans/:loan/faces", add)
   router.read("GET /loans/:loan/faces", list)
+}
+
+// Refuses an area that isn't wholly on one of the object's faces.
+pub fn require_on_face(state: State, viewer: Viewer, name: Str, area: Area) {
+  entry = state.faces.get((viewer.loan(), name))
+    else fail error.new(422, "the object has no face with that name", code: "unknown_face")
+  Face { width_mm, height_mm } = viewer.read(entry.body)
+  if not Area { x_mm: 0, y_mm: 0, width_mm, height_mm }.covers(area) {
+    fail error.new(422, "the area goes past the edge of the face", code: "off_face")
+  }
 }
 
 data NewFace is Json { name: Name, width_mm: Length, height_mm: Length }

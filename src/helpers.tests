@@ -30,3 +30,20 @@ pub fn admit(lead: TestClient, loan: Str, name: Str) -> Text {
 
 // A refusal's status and code, as in "409 is_lead".
 pub fn refusal(reply: Reply) -> Text { "{reply.status()} {reply.text_at("error")}" }
+
+pub const whole_front = "face=front&x_mm=0&y_mm=0&width_mm=600&height_mm=800&smallest_flaw_mm=0.2"
+
+// Noon on a day of January 2027.
+pub fn noon(day: Int) -> Text { "2027-01-{day.zero_pad(2)}T12:00:00.000Z" }
+
+// The server only looks at a file's first bytes.
+pub fn jpeg(contents: Str) -> List<u8> {
+  var file: List<u8> = [0xff, 0xd8, 0xff, 0xe0, 0, 16]
+  file.extend("JFIF {contents}")
+  file
+}
+
+pub fn upload(client: TestClient, loan: Str, taken_at: Str, view: Str = whole_front) -> Reply {
+  path = "{loan}/pictures?{view}&taken_at={taken_at}&occasion=packing"
+  client.call_with_bytes("POST", path, jpeg("{client.name} {taken_at}"))
+}

@@ -14,7 +14,8 @@ import ./access
 import ./accounts
 import ./faces
 import ./loans
-import ./state { database }
+import ./pictures
+import ./state { database, store_options }
 
 // A loan's rows can only be read for one of its registrars. That takes this claim and those in
 // access.stet. It trusts sign-in, and doesn't follow a row once that's been read.
@@ -24,6 +25,7 @@ fn add_routes(edit router: http.Router<Text>) {
   accounts.add_routes(edit router)
   loans.add_routes(edit router)
   faces.add_routes(edit router)
+  pictures.add_routes(edit router)
   router.health("/healthz", () => true)
 }
 
@@ -39,7 +41,7 @@ pub fn main() {
 
   // Check the settings first, since opening the data may upgrade it, and that can't be undone.
   http_config.validate(host)
-  with saved_state.Store = database.open() {
+  with saved_state.Store = database.open(store_options) {
     cores.each(config.core_count(port), _ => {
       http.serve(
         host,

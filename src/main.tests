@@ -4,7 +4,7 @@ import server/access_test { Customer }
 import server/request_search
 import server/scenarios { anonymous }
 import server/two_worlds
-import ./helpers { admit, open_loan, sign_up, with_server }
+import ./helpers { admit, noon, open_loan, sign_up, upload, with_server }
 
 with scenarios
 
@@ -14,6 +14,7 @@ fn set_up_customer(name: Str) -> Customer {
   loan = open_loan(lead)
   _ = admit(lead, loan, colleague.name)
   seat = admit(lead, loan, spare.name)
+  expect upload(lead, loan, noon(1)).status() == 201
   Customer { people: [lead, colleague], leavers: [(spare, lead.new_request("DELETE", seat, ""))] }
 }
 

@@ -1,9 +1,10 @@
 // The stored data, and the rules that every change to it has to follow.
 import json { Json }
+import server/attachments
 import server/private_rows { Private }
 import server/saved_state { Tx }
 import server/store
-import ./coverage { Length }
+import ./coverage { Length, View }
 
 pub type Name = Text
   where not it.is_blank() and it.char_count() <= 200, "must have 1 to 200 characters"
@@ -33,6 +34,16 @@ pub data Entry<T> { stamp: Stamp, body: Private<T> }
 // each other by spelling it differently.
 pub data Face { width_mm: Length, height_mm: Length }
 
+pub type Occasion = packing | unpacking | inspection
+
+pub data Picture {
+  view: View,
+  taken_at: Moment,
+  occasion: Occasion,
+  file: attachments.File,
+  media_type: Text,
+}
+
 // Each table's key begins with a loan's id, which is also the owner of its `Private` rows.
 pub type State {
   pub loans: store.Table<Text, Private<Loan>> = store.Table(),
@@ -40,25 +51,35 @@ pub type State {
   // by loan and member
   pub registrars: store.Table<(Text, Text), Role, store.InMemory, RegistrarIndexes> = store.Table(),
 
-  pub faces: store.Table<(Text, Text), Entry<Face>> = store.Table(),  // by loan and name
+  pub faces: store.Table<(Text, Text), Entry<Face>> = store.Table(),        // by loan and name
+  pub pictures: store.Table<(Text, Text), Entry<Picture>> = store.Table(),  // by loan and id
 }
 
 pub State is store.Tables
 
 pub const database = saved_state.Database<State>.new()
 
+// A file counts against whoever uploaded it, so that one registrar can't use up another's room.
+pub const store_options = saved_state.Options {
+  files: attachments.Options { max_bytes_per_owner: 1 << 40, max_files_per_owner: 1_000_000 },
+}
+
 pub State is saved_state.Stored {
   keeps_members = true
+  keeps_files = true
 
   fn rules(before: State, after: State, edit tx: Tx) {
-    State { loans, registrars, faces } = after  // A new table won't compile until it's listed here.
+    // A new table won't compile until it's listed here.
+    State { loans, registrars, faces, pictures } = after
 
-    is_final =
-      loans.all_old_rows(before.loans, _ => false) and faces.all_old_rows(before.faces, _ => false)
+    is_final = loans.all_old_rows(before.loans, _ => false)
+      and faces.all_old_rows(before.faces, _ => false)
+      and pictures.all_old_rows(before.pictures, _ => false)
     kept_is_final = tx.keeps_rule("evidence is never changed or removed", is_final)
     proved require kept_is_final
 
     is_signed = faces.all_changes(before.faces, (key, _, row) => before.may_add(tx, key.0, row))
+      and pictures.all_changes(before.pictures, (key, _, row) => before.may_add(tx, key.0, row))
     kept_is_signed =
       tx.keeps_rule("only a loan's registrars add to it, in their own name", is_signed)
     proved require kept_is_signed

@@ -1,5 +1,6 @@
 // These tests break each rule in `State.rules` on purpose. The routes never do, so nothing else
 // would notice if a rule were weakened or removed.
+import ./coverage { Area }
 
 fn loan(id: Str, object: Name = "Portrait") -> Private<Loan> {
   Private(id, Loan { object, lender: "Ghent" })
@@ -12,6 +13,17 @@ fn signed<T>(registrar: Str, take body: T, owner: Str = "tour") -> Entry<T> {
 
 const face = Face { width_mm: 600, height_mm: 800 }
 
+fn picture(contents: Str) -> Picture {
+  area = Area { x_mm: 0, y_mm: 0, width_mm: 600, height_mm: 800 }
+  Picture {
+    view: View { face: "front", area, smallest_flaw_mm: 0.2 },
+    taken_at: Moment.epoch(),
+    occasion: :packing,
+    file: attachments.fake_file(contents),
+    media_type: "image/jpeg",
+  }
+}
+
 // Returns whether the rules let `user_id` make this edit to a State that has the loan "tour",
 // which Ann leads and Bo is on.
 fn is_allowed(user_id: Str, make_edit: fn(edit State)) -> Bool {
@@ -20,6 +32,7 @@ fn is_allowed(user_id: Str, make_edit: fn(edit State)) -> Bool {
   before.registrars.put(("tour", "ann"), :lead)
   before.registrars.put(("tour", "bo"), :registrar)
   before.faces.put(("tour", "front"), signed("ann", face))
+  before.pictures.put(("tour", "p"), signed("ann", picture("first")))
   var after = copy before, tx = saved_state.fake_tx(user_id, Moment.epoch())
   make_edit(edit after)
   saved_state.run_rules(before, after, edit tx)
@@ -60,4 +73,12 @@ test "only a loan's registrars add to it, in their own name and at the true time
   var backdated = signed("bo", face)
   backdated.stamp.at = Moment.epoch() - 1h
   expect not is_allowed("bo", state => state.faces.put(key, backdated))
+}
+
+test "a picture is added by a registrar, and is never replaced or removed" {
+  other = signed("ann", picture("other"))
+  expect is_allowed("ann", state => state.pictures.put(("tour", "q"), other))
+  expect not is_allowed("bo", state => state.pictures.put(("tour", "q"), other))
+  expect not is_allowed("ann", state => state.pictures.put(("tour", "p"), other))
+  expect not is_allowed("ann", state => state.pictures.remove(("tour", "p")))
 }

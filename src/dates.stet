@@ -1,0 +1,12 @@
+// The times that registrars state for what they record.
+import error
+
+// How far a camera's or a client's clock may be ahead of the server's.
+const max_clock_skew = 5m
+
+// A record is of something that has happened, so a later date is a mistake.
+pub fn require_past(stated: Moment, now: Moment) {
+  if stated > now + max_clock_skew {
+    fail error.new(422, "that time is in the future", code: "in_future")
+  }
+}

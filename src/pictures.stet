@@ -1,0 +1,140 @@
+// The routes for pictures. None of them changes or removes one.
+import error
+import json { Json }
+import server/attachments
+import server/http { Created, Reply, Request, SignedIn }
+import server/rules
+import server/verbs { Verbs }
+import ./access { Viewer }
+import ./coverage { Area, Length, Offset, View }
+import ./dates
+import ./faces
+import ./paging { Page, Wanted }
+import ./state { database, Entry, Name, Occasion, Picture, Stamp, State }
+
+const max_file_bytes = 256 << 20
+const max_pictures_per_loan = 20_000
+
+pub fn add_routes(edit router: http.Router<Text>) {
+  router.with(http.Options { max_body: max_file_bytes, stream_body: true }, group => {
+    group.write_stream("POST /loans/:loan/pictures", add)
+  })
+
+  router.read("GET /loans/:loan/pictures", list)
+  router.read("GET /loans/:loan/pictures/:id", show)
+  router.stream("GET /loans/:loan/pictures/:id/file", download)
+}
+
+pub data PictureReply is Json {
+  id: Text,
+  taken_at: Moment,
+  occasion: Occasion,
+  face: Text,
+  area: Area,
+  smallest_flaw_mm: Length,
+  file: Text,
+  sha256: Text,
+  recorded: Stamp,
+}
+
+pub fn picture_reply(viewer: Viewer, id: Str, entry: Entry<Picture>) -> PictureReply {
+  picture = viewer.read(entry.body)
+  PictureReply {
+    id,
+    taken_at: picture.taken_at,
+    occasion: picture.occasion,
+    face: picture.view.face,
+    area: picture.view.area,
+    smallest_flaw_mm: picture.view.smallest_flaw_mm,
+    file: "/loans/{viewer.loan()}/pictures/{id}/file",
+    sha256: picture.file.sha256,
+    recorded: entry.stamp,
+  }
+}
+
+// What an upload states about itself. Nothing has a default, which might overstate what it shows.
+data Statement is http.Query {
+  face: Name,
+  x_mm: Offset,
+  y_mm: Offset,
+  width_mm: Length,
+  height_mm: Length,
+  smallest_flaw_mm: Length,
+  taken_at: Moment,
+  occasion: Occasion,
+}
+
+fn Statement.view(self) -> View {
+  area = Area { x_mm: @x_mm, y_mm: @y_mm, width_mm: @width_mm, height_mm: @height_mm }
+  View { face: @face, area, smallest_flaw_mm: @smallest_flaw_mm }
+}
+
+fn add(
+  caller: SignedIn<Text>,
+  edit out: http.Stream,
+  request: Request,
+  loan: Str,
+  stated: Statement,
+) {
+  view = stated.view()
+  attachments.receive_only(
+    [:jpeg, :png, :webp],
+    request,
+    rules.caller(caller),
+    database.upload_folder(),
+    max_file_bytes,
+    edit out,
+    database,
+    // This runs before the file is read, and again in the change that saves it.
+    (state, tx) => {
+      faces.require_on_face(state, access.writer_for(state, tx, loan), view.face, view.area)
+      dates.require_past(stated.taken_at, tx.now)
+      if state.pictures.count_under(loan) >= max_pictures_per_loan {
+        fail error.conflict("this loan has too many pictures", code: "over_quota")
+      }
+
+      tx.user_id
+    },
+    (state, tx, file, file_type) => {
+      viewer = access.writer_for(state, tx, loan)
+      id = tx.new_id()
+      picture = Picture {
+        view,
+        taken_at: stated.taken_at,
+        occasion: stated.occasion,
+        file,
+        media_type: file_type.media_type,
+      }
+
+      entry = viewer.sign(tx, picture)
+      state.pictures.insert((loan, id), entry)
+      Created(picture_reply(viewer, id, entry)).respond()
+    },
+  )
+}
+
+fn list(caller: SignedIn<Text>, request: Request, loan: Str, wanted: Wanted) -> Page<PictureReply> {
+  database.read(request, state => {
+    viewer = access.viewer_for(state, caller, loan)
+    rows = state.pictures.all().under(loan)
+    paging.reply(
+      rows.page(wanted.from, wanted.limit, ((_, id), entry) => picture_reply(viewer, id, entry))
+    )
+  })
+}
+
+fn show(caller: SignedIn<Text>, request: Request, loan: Str, id: Str) -> PictureReply {
+  database.read(request, state => {
+    viewer = access.viewer_for(state, caller, loan)
+    picture_reply(viewer, id, error.found(state.pictures.get((loan, id))))
+  })
+}
+
+fn download(caller: SignedIn<Text>, edit out: http.Stream, request: Request, loan: Str, id: Str) {
+  picture = database.read(request, state => {
+    viewer = access.viewer_for(state, caller, loan)
+    viewer.read(error.found(state.pictures.get((loan, id))).body)
+  })
+
+  attachments.show(request, database.upload_folder(), picture.file, picture.media_type, edit out)
+}
