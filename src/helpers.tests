@@ -47,3 +47,7 @@ pub fn upload(client: TestClient, loan: Str, taken_at: Str, view: Str = whole_fr
   path = "{loan}/pictures?{view}&taken_at={taken_at}&occasion=packing"
   client.call_with_bytes("POST", path, jpeg("{client.name} {taken_at}"))
 }
+
+pub fn hand_over(client: TestClient, loan: Str, at: Str, to: List<Text>) -> Reply {
+  client.post("{loan}/handovers", json.object().put("at", at).put("to", to).finish())
+}

@@ -13,6 +13,7 @@ import server/saved_state
 import ./access
 import ./accounts
 import ./faces
+import ./handovers
 import ./loans
 import ./pictures
 import ./state { database, store_options }
@@ -26,6 +27,7 @@ fn add_routes(edit router: http.Router<Text>) {
   loans.add_routes(edit router)
   faces.add_routes(edit router)
   pictures.add_routes(edit router)
+  handovers.add_routes(edit router)
   router.health("/healthz", () => true)
 }
 

@@ -4,7 +4,7 @@ import server/access_test { Customer }
 import server/request_search
 import server/scenarios { anonymous }
 import server/two_worlds
-import ./helpers { admit, noon, open_loan, sign_up, upload, with_server }
+import ./helpers { admit, hand_over, noon, open_loan, sign_up, upload, with_server }
 
 with scenarios
 
@@ -15,6 +15,11 @@ fn set_up_customer(name: Str) -> Customer {
   _ = admit(lead, loan, colleague.name)
   seat = admit(lead, loan, spare.name)
   expect upload(lead, loan, noon(1)).status() == 201
+
+  // A request is only copied if it can work again, and striking this one out frees its time.
+  mistake = hand_over(lead, loan, noon(3), ["{name} gallery"]).text_at("id")
+  expect lead.post("{loan}/handovers/{mistake}/strike", `{"reason":"a slip"}`).status() == 200
+  expect hand_over(lead, loan, noon(2), ["{name} haulage"]).status() == 201
   Customer { people: [lead, colleague], leavers: [(spare, lead.new_request("DELETE", seat, ""))] }
 }
 

@@ -9,6 +9,8 @@ import ./coverage { Length, View }
 pub type Name = Text
   where not it.is_blank() and it.char_count() <= 200, "must have 1 to 200 characters"
 
+pub type Note = Text where it.char_count() <= 2_000, "must have at most 2,000 characters"
+
 // One object on one tour. The lender has custody of it until the first handover.
 pub data Loan { object: Name, lender: Name }
 
@@ -44,6 +46,15 @@ pub data Picture {
   media_type: Text,
 }
 
+// Several may share custody, such as a carrier and a courier.
+pub type Custodians = List<Name> where 1 <= it.size <= 20, "must have 1 to 20 names"
+
+// The start of a leg of the tour, which lasts until the next handover.
+pub data Handover { at: Moment, to: Custodians, note: Note }
+
+// Says that a handover was recorded by mistake. It stays on record, but no longer counts.
+pub data Strike { reason: Note }
+
 // Each table's key begins with a loan's id, which is also the owner of its `Private` rows.
 pub type State {
   pub loans: store.Table<Text, Private<Loan>> = store.Table(),
@@ -51,8 +62,10 @@ pub type State {
   // by loan and member
   pub registrars: store.Table<(Text, Text), Role, store.InMemory, RegistrarIndexes> = store.Table(),
 
-  pub faces: store.Table<(Text, Text), Entry<Face>> = store.Table(),        // by loan and name
+  pub faces: store.Table<(Text, Text), Entry<Face>> = store.Table(),  // by loan and name
   pub pictures: store.Table<(Text, Text), Entry<Picture>> = store.Table(),  // by loan and id
+  pub handovers: store.Table<(Text, Text), Entry<Handover>> = store.Table(),  // by loan and id
+  pub strikes: store.Table<(Text, Text), Entry<Strike>> = store.Table(),  // by loan and handover
 }
 
 pub State is store.Tables
@@ -70,16 +83,20 @@ pub State is saved_state.Stored {
 
   fn rules(before: State, after: State, edit tx: Tx) {
     // A new table won't compile until it's listed here.
-    State { loans, registrars, faces, pictures } = after
+    State { loans, registrars, faces, pictures, handovers, strikes } = after
 
     is_final = loans.all_old_rows(before.loans, _ => false)
       and faces.all_old_rows(before.faces, _ => false)
       and pictures.all_old_rows(before.pictures, _ => false)
+      and handovers.all_old_rows(before.handovers, _ => false)
+      and strikes.all_old_rows(before.strikes, _ => false)
     kept_is_final = tx.keeps_rule("evidence is never changed or removed", is_final)
     proved require kept_is_final
 
     is_signed = faces.all_changes(before.faces, (key, _, row) => before.may_add(tx, key.0, row))
       and pictures.all_changes(before.pictures, (key, _, row) => before.may_add(tx, key.0, row))
+      and handovers.all_changes(before.handovers, (key, _, row) => before.may_add(tx, key.0, row))
+      and strikes.all_changes(before.strikes, (key, _, row) => before.may_add(tx, key.0, row))
     kept_is_signed =
       tx.keeps_rule("only a loan's registrars add to it, in their own name", is_signed)
     proved require kept_is_signed
@@ -91,6 +108,13 @@ pub State is saved_state.Stored {
 
     kept_is_by_lead = tx.keeps_rule("only a loan's lead decides who is on it", is_by_lead)
     proved require kept_is_by_lead
+
+    lead_strikes = strikes.all_changes(before.strikes, ((loan, _), _, _) => {
+      before.registrars.get((loan, tx.user_id)) == :lead
+    })
+
+    kept_lead_strikes = tx.keeps_rule("only a loan's lead strikes out a handover", lead_strikes)
+    proved require kept_lead_strikes
   }
 }
 

@@ -24,6 +24,9 @@ fn picture(contents: Str) -> Picture {
   }
 }
 
+const handover = Handover { at: Moment.epoch(), to: ["Oslo"], note: "" }
+const strike = Strike { reason: "a slip" }
+
 // Returns whether the rules let `user_id` make this edit to a State that has the loan "tour",
 // which Ann leads and Bo is on.
 fn is_allowed(user_id: Str, make_edit: fn(edit State)) -> Bool {
@@ -33,6 +36,8 @@ fn is_allowed(user_id: Str, make_edit: fn(edit State)) -> Bool {
   before.registrars.put(("tour", "bo"), :registrar)
   before.faces.put(("tour", "front"), signed("ann", face))
   before.pictures.put(("tour", "p"), signed("ann", picture("first")))
+  for id in ["h", "struck"] { before.handovers.put(("tour", id), signed("bo", handover)) }
+  before.strikes.put(("tour", "struck"), signed("ann", strike))
   var after = copy before, tx = saved_state.fake_tx(user_id, Moment.epoch())
   make_edit(edit after)
   saved_state.run_rules(before, after, edit tx)
@@ -81,4 +86,14 @@ test "a picture is added by a registrar, and is never replaced or removed" {
   expect not is_allowed("bo", state => state.pictures.put(("tour", "q"), other))
   expect not is_allowed("ann", state => state.pictures.put(("tour", "p"), other))
   expect not is_allowed("ann", state => state.pictures.remove(("tour", "p")))
+}
+
+test "a handover is added by a registrar, and can only be struck out, by the lead, for good" {
+  expect is_allowed("bo", state => state.handovers.put(("tour", "i"), signed("bo", handover)))
+  expect not is_allowed("cy", state => state.handovers.put(("tour", "i"), signed("cy", handover)))
+  expect not is_allowed("ann", state => state.handovers.remove(("tour", "h")))
+  expect is_allowed("ann", state => state.strikes.put(("tour", "h"), signed("ann", strike)))
+  expect not is_allowed("ann", state => state.strikes.put(("tour", "h"), signed("bo", strike)))
+  expect not is_allowed("bo", state => state.strikes.put(("tour", "h"), signed("bo", strike)))
+  expect not is_allowed("ann", state => state.strikes.remove(("tour", "struck")))
 }

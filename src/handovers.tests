@@ -1,0 +1,55 @@
+import tasks
+import server/scenarios
+import ./helpers { admit, hand_over, noon, open_loan, refusal, sign_up, with_server }
+
+with scenarios
+
+test "a handover is to someone, and has already happened" {
+  with_server(() => {
+    ann = sign_up("ann")
+    loan = open_loan(ann)
+    expect hand_over(ann, loan, noon(1), []).status() == 400
+    expect hand_over(ann, loan, noon(1), [" "]).status() == 400
+    expect refusal(hand_over(ann, loan, "9999-01-01T00:00:00Z", ["Oslo"])) == "422 in_future"
+    expect hand_over(ann, loan, noon(1), ["Haulage", "Courier"]).status() == 201
+    expect ann.get("{loan}/handovers").json_at("items.0.to") == `["Haulage","Courier"]`
+  })
+}
+
+test "an outsider can't record a handover" {
+  with_server(() => {
+    expect hand_over(sign_up("bo"), open_loan(sign_up("ann")), noon(1), ["Oslo"]).status() == 404
+  })
+}
+
+test "the lead can strike out a handover, which stays on record and frees its time" {
+  with_server(() => {
+    (ann, bo) = (sign_up("ann"), sign_up("bo"))
+    loan = open_loan(ann)
+    _ = admit(ann, loan, "bo")
+    path = "{loan}/handovers/{hand_over(bo, loan, noon(1), ["Olso"]).text_at("id")}/strike"
+    reason = `{"reason":"misspelled"}`
+    expect refusal(bo.post(path, reason)) == "403 not_lead"
+    expect ann.post(path, reason).status() == 200
+    expect refusal(ann.post(path, reason)) == "409 already_struck"
+    expect hand_over(bo, loan, noon(1), ["Oslo"]).status() == 201
+
+    listed = bo.get("{loan}/handovers")
+    expect listed.int_at("items.size") == 2
+    expect listed.text_at("items.0.struck.reason") == "misspelled"
+    expect listed.text_at("items.0.struck.recorded.registrar") == "ann"
+  })
+}
+
+test "when two registrars record a handover for the same time at once, only one succeeds" {
+  with_server(() => {
+    clients = [sign_up("ann"), sign_up("bo")]
+    loan = open_loan(clients[0])
+    _ = admit(clients[0], loan, "bo")
+    statuses = simulate(only: [], () => {
+      tasks.map_index(2, i => hand_over(clients[i], loan, noon(1), ["Oslo"]).status())
+    })
+
+    expect statuses.sorted() == [201, 409]
+  })
+}
