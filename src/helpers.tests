@@ -51,3 +51,24 @@ pub fn upload(client: TestClient, loan: Str, taken_at: Str, view: Str = whole_fr
 pub fn hand_over(client: TestClient, loan: Str, at: Str, to: List<Text>) -> Reply {
   client.post("{loan}/handovers", json.object().put("at", at).put("to", to).finish())
 }
+
+// Uploads a picture that was taken at noon on that day, and returns its id.
+pub fn photograph(client: TestClient, loan: Str, day: Int, view: Str = whole_front) -> Text {
+  upload(client, loan, noon(day), view).text_at("id")
+}
+
+// The request that marks a scratch on the front, 30 mm long and half a millimetre wide.
+pub fn scratch_on(picture: Str) -> Text {
+  area = json.object().put("x_mm", 100).put("y_mm", 200).put("width_mm", 30).put("height_mm", 5)
+  json.object().put("picture", picture).object("area", area).put("size_mm", 0.5).finish()
+}
+
+// Marks that scratch, and returns the damage's path.
+pub fn mark(client: TestClient, loan: Str, picture: Str) -> Text {
+  "{loan}/damages/{client.post("{loan}/damages", scratch_on(picture)).text_at("id")}"
+}
+
+pub fn judge(client: TestClient, damage: Str, picture: Str, verdict: Str) -> Reply {
+  body = json.object().put("picture", picture).put("verdict", verdict).finish()
+  client.post("{damage}/verdicts", body)
+}

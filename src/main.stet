@@ -12,11 +12,13 @@ import server/private_rows
 import server/saved_state
 import ./access
 import ./accounts
+import ./damages
 import ./faces
 import ./handovers
 import ./loans
 import ./pictures
 import ./state { database, store_options }
+import ./verdicts
 
 // A loan's rows can only be read for one of its registrars. That takes this claim and those in
 // access.stet. It trusts sign-in, and doesn't follow a row once that's been read.
@@ -28,6 +30,8 @@ fn add_routes(edit router: http.Router<Text>) {
   faces.add_routes(edit router)
   pictures.add_routes(edit router)
   handovers.add_routes(edit router)
+  damages.add_routes(edit router)
+  verdicts.add_routes(edit router)
   router.health("/healthz", () => true)
 }
 

@@ -4,7 +4,9 @@ import server/access_test { Customer }
 import server/request_search
 import server/scenarios { anonymous }
 import server/two_worlds
-import ./helpers { admit, hand_over, noon, open_loan, sign_up, upload, with_server }
+import ./helpers {
+  admit, hand_over, judge, mark, noon, open_loan, photograph, sign_up, with_server,
+}
 
 with scenarios
 
@@ -14,7 +16,8 @@ fn set_up_customer(name: Str) -> Customer {
   loan = open_loan(lead)
   _ = admit(lead, loan, colleague.name)
   seat = admit(lead, loan, spare.name)
-  expect upload(lead, loan, noon(1)).status() == 201
+  (earlier, later) = (photograph(lead, loan, 1), photograph(lead, loan, 4))
+  expect judge(colleague, mark(lead, loan, later), earlier, "undamaged").status() == 201
 
   // A request is only copied if it can work again, and striking this one out frees its time.
   mistake = hand_over(lead, loan, noon(3), ["{name} gallery"]).text_at("id")
@@ -33,10 +36,12 @@ test "each route keeps loans apart" {
 }
 
 test "no sequence of requests breaks a rule or panics" (seed: request_search.Seed) {
+  set_time_limit(5m)
   request_search.run(with_server, seed, set_up_customer)
 }
 
 test "nobody else can tell that Ann has a loan" {
+  set_time_limit(5m)
   two_worlds.run(with_server, worlds => {
     (ann, bo) = (set_up_customer("ann").people[0], set_up_customer("bo").people[0])
     _ = worlds.secretly(

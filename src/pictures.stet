@@ -52,6 +52,13 @@ pub fn picture_reply(viewer: Viewer, id: Str, entry: Entry<Picture>) -> PictureR
   }
 }
 
+// Returns the view of a picture that a request's body names.
+pub fn view_of(state: State, viewer: Viewer, id: Str) -> View {
+  entry = state.pictures.get((viewer.loan(), id))
+    else fail error.new(422, "this loan has no picture with that id", code: "unknown_picture")
+  viewer.read(entry.body).view
+}
+
 // What an upload states about itself. Nothing has a default, which might overstate what it shows.
 data Statement is http.Query {
   face: Name,

@@ -4,7 +4,8 @@ import server/attachments
 import server/private_rows { Private }
 import server/saved_state { Tx }
 import server/store
-import ./coverage { Length, View }
+import ./coverage { Flaw, Length, View }
+import ./search { Opinion }
 
 pub type Name = Text
   where not it.is_blank() and it.char_count() <= 200, "must have 1 to 200 characters"
@@ -55,6 +56,23 @@ pub data Handover { at: Moment, to: Custodians, note: Note }
 // Says that a handover was recorded by mistake. It stays on record, but no longer counts.
 pub data Strike { reason: Note }
 
+// `picture` is the id of the one that it was marked on.
+pub data Damage { flaw: Flaw, picture: Text, note: Note }
+
+// A registrar's latest verdict on a picture is the one that counts.
+pub data Verdict { picture: Text, opinion: Opinion, note: Note }
+
+// A loan, a damage, and the verdict's number among that damage's, from 1.
+pub type VerdictKey = (Text, Text, Int)
+
+pub data VerdictIndexes { damage_and_registrar: store.Index<(Text, Text)> }
+
+pub VerdictIndexes is store.Indexes<VerdictKey, Entry<Verdict>> {
+  fn add_keys(edit self, key: VerdictKey, entry: Entry<Verdict>) {
+    @damage_and_registrar.add((key.1, entry.stamp.registrar_id))
+  }
+}
+
 // Each table's key begins with a loan's id, which is also the owner of its `Private` rows.
 pub type State {
   pub loans: store.Table<Text, Private<Loan>> = store.Table(),
@@ -66,6 +84,9 @@ pub type State {
   pub pictures: store.Table<(Text, Text), Entry<Picture>> = store.Table(),  // by loan and id
   pub handovers: store.Table<(Text, Text), Entry<Handover>> = store.Table(),  // by loan and id
   pub strikes: store.Table<(Text, Text), Entry<Strike>> = store.Table(),  // by loan and handover
+  pub damages: store.Table<(Text, Text), Entry<Damage>> = store.Table(),  // by loan and id
+  pub verdicts: store.Table<VerdictKey, Entry<Verdict>, store.InMemory, VerdictIndexes> =
+    store.Table(),
 }
 
 pub State is store.Tables
@@ -83,13 +104,15 @@ pub State is saved_state.Stored {
 
   fn rules(before: State, after: State, edit tx: Tx) {
     // A new table won't compile until it's listed here.
-    State { loans, registrars, faces, pictures, handovers, strikes } = after
+    State { loans, registrars, faces, pictures, handovers, strikes, damages, verdicts } = after
 
     is_final = loans.all_old_rows(before.loans, _ => false)
       and faces.all_old_rows(before.faces, _ => false)
       and pictures.all_old_rows(before.pictures, _ => false)
       and handovers.all_old_rows(before.handovers, _ => false)
       and strikes.all_old_rows(before.strikes, _ => false)
+      and damages.all_old_rows(before.damages, _ => false)
+      and verdicts.all_old_rows(before.verdicts, _ => false)
     kept_is_final = tx.keeps_rule("evidence is never changed or removed", is_final)
     proved require kept_is_final
 
@@ -97,6 +120,8 @@ pub State is saved_state.Stored {
       and pictures.all_changes(before.pictures, (key, _, row) => before.may_add(tx, key.0, row))
       and handovers.all_changes(before.handovers, (key, _, row) => before.may_add(tx, key.0, row))
       and strikes.all_changes(before.strikes, (key, _, row) => before.may_add(tx, key.0, row))
+      and damages.all_changes(before.damages, (key, _, row) => before.may_add(tx, key.0, row))
+      and verdicts.all_changes(before.verdicts, (key, _, row) => before.may_add(tx, key.0, row))
     kept_is_signed =
       tx.keeps_rule("only a loan's registrars add to it, in their own name", is_signed)
     proved require kept_is_signed

@@ -12,9 +12,9 @@ fn signed<T>(registrar: Str, take body: T, owner: Str = "tour") -> Entry<T> {
 }
 
 const face = Face { width_mm: 600, height_mm: 800 }
+const area = Area { x_mm: 0, y_mm: 0, width_mm: 600, height_mm: 800 }
 
 fn picture(contents: Str) -> Picture {
-  area = Area { x_mm: 0, y_mm: 0, width_mm: 600, height_mm: 800 }
   Picture {
     view: View { face: "front", area, smallest_flaw_mm: 0.2 },
     taken_at: Moment.epoch(),
@@ -26,6 +26,8 @@ fn picture(contents: Str) -> Picture {
 
 const handover = Handover { at: Moment.epoch(), to: ["Oslo"], note: "" }
 const strike = Strike { reason: "a slip" }
+const damage = Damage { flaw: Flaw { face: "front", area, size_mm: 1 }, picture: "p", note: "" }
+const verdict = Verdict { picture: "p", opinion: :damaged, note: "" }
 
 // Returns whether the rules let `user_id` make this edit to a State that has the loan "tour",
 // which Ann leads and Bo is on.
@@ -38,6 +40,8 @@ fn is_allowed(user_id: Str, make_edit: fn(edit State)) -> Bool {
   before.pictures.put(("tour", "p"), signed("ann", picture("first")))
   for id in ["h", "struck"] { before.handovers.put(("tour", id), signed("bo", handover)) }
   before.strikes.put(("tour", "struck"), signed("ann", strike))
+  before.damages.put(("tour", "d"), signed("bo", damage))
+  before.verdicts.put(("tour", "d", 1), signed("bo", verdict))
   var after = copy before, tx = saved_state.fake_tx(user_id, Moment.epoch())
   make_edit(edit after)
   saved_state.run_rules(before, after, edit tx)
@@ -96,4 +100,16 @@ test "a handover is added by a registrar, and can only be struck out, by the lea
   expect not is_allowed("ann", state => state.strikes.put(("tour", "h"), signed("bo", strike)))
   expect not is_allowed("bo", state => state.strikes.put(("tour", "h"), signed("bo", strike)))
   expect not is_allowed("ann", state => state.strikes.remove(("tour", "struck")))
+}
+
+test "damage and verdicts are added in a registrar's own name, and are never removed" {
+  expect is_allowed("bo", state => state.damages.put(("tour", "e"), signed("bo", damage)))
+  expect not is_allowed("cy", state => state.damages.put(("tour", "e"), signed("cy", damage)))
+  expect not is_allowed("bo", state => state.damages.remove(("tour", "d")))
+  expect is_allowed("ann", state => state.verdicts.put(("tour", "d", 2), signed("ann", verdict)))
+  expect not is_allowed("ann", state => state.verdicts.put(("tour", "d", 2), signed("bo", verdict)))
+  expect not is_allowed(
+    "ann",
+    state => state.verdicts.put(("tour", "d", 1), signed("ann", verdict)),
+  )
 }

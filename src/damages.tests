@@ -1,0 +1,40 @@
+import server/scenarios
+import ./helpers {
+  mark, open_loan, photograph, refusal, scratch_on, sign_up, whole_front, with_server,
+}
+
+with scenarios
+
+test "marking damage is a verdict on its picture, even one that was stated to be too coarse" {
+  with_server(() => {
+    ann = sign_up("ann")
+    loan = open_loan(ann)
+    picture = photograph(ann, loan, 1, whole_front.replace("flaw_mm=0.2", "flaw_mm=2"))
+    damage = mark(ann, loan, picture)
+    expect ann.get(damage).text_at("face") == "front"
+    expect ann.get("{loan}/damages").json_at("items.0.size_mm") == "0.500"
+
+    given = ann.get("{damage}/verdicts")
+    expect given.text_at("items.0.picture") == picture
+    expect given.text_at("items.0.verdict") == "damaged"
+  })
+}
+
+test "damage has to be on the face, in one of the loan's pictures, and no wider than its area" {
+  with_server(() => {
+    ann = sign_up("ann")
+    loan = open_loan(ann)
+    scratch = scratch_on(photograph(ann, loan, 1))
+    corner = photograph(ann, loan, 1, whole_front.replace("width_mm=600", "width_mm=100"))
+    for (body, expected) in [
+      (scratch_on(photograph(ann, open_loan(ann), 1)), "422 unknown_picture"),
+      (scratch_on(corner), "422 misses_spot"),
+      (scratch.replace(`"x_mm":100`, `"x_mm":571`), "422 off_face"),
+      (scratch.replace(`"size_mm":0.5`, `"size_mm":30`), "422 size_over_area"),
+    ] {
+      expect refusal(ann.post("{loan}/damages", body)) == expected
+    }
+
+    expect ann.get("{loan}/damages").int_at("items.size") == 0
+  })
+}

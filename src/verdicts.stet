@@ -1,0 +1,94 @@
+// The routes for verdicts on whether a picture shows some damage.
+import error
+import json { Json }
+import server/http { Created, Reply, Request, Response, SignedIn }
+import server/saved_state { Tx }
+import server/verbs { Verbs }
+import ./access { Viewer }
+import ./coverage { Flaw }
+import ./paging { Page, Wanted }
+import ./pictures
+import ./search { Opinion }
+import ./state { database, Entry, Note, Stamp, State, Verdict }
+
+const max_verdicts_per_damage = 10_000
+
+// This is lower, so that one registrar can't use up the room that another needs to disagree.
+const max_verdicts_per_damage_and_registrar = 1_000
+
+pub fn add_routes(edit router: http.Router<Text>) {
+  router.write("POST /loans/:loan/damages/:id/verdicts", add)
+  router.read("GET /loans/:loan/damages/:id/verdicts", list)
+}
+
+data VerdictReply is Json {
+  number: Int,
+  picture: Text,
+  verdict: Opinion,
+  note: Text,
+  recorded: Stamp,
+}
+
+fn verdict_reply(viewer: Viewer, number: Int, entry: Entry<Verdict>) -> VerdictReply {
+  Verdict { picture, opinion, note } = viewer.read(entry.body)
+  VerdictReply { number, picture, verdict: opinion, note, recorded: entry.stamp }
+}
+
+pub fn flaw_of(state: State, viewer: Viewer, damage: Str) -> Flaw {
+  viewer.read(error.found(state.damages.get((viewer.loan(), damage))).body).flaw
+}
+
+// The search would ignore a verdict that its picture can't support, so the registrar is told.
+pub fn record(edit state: State, tx: Tx, loan: Str, damage: Str, verdict: Verdict) -> VerdictReply {
+  viewer = access.writer_for(state, tx, loan)
+  flaw = flaw_of(state, viewer, damage)
+  view = pictures.view_of(state, viewer, verdict.picture)
+  if not view.may_show(flaw) {
+    fail error.new(422, "that picture doesn't show the spot", code: "misses_spot")
+  }
+
+  if verdict.opinion is :undamaged and not view.can_reveal(flaw) {
+    fail error.new(
+      422,
+      "that picture doesn't show the whole spot in enough detail",
+      code: "cannot_clear",
+    )
+  }
+
+  number = state.verdicts.count_under((loan, damage)) + 1
+  own = state.verdicts.count_by(it => it.damage_and_registrar, (damage, tx.user_id))
+  if number > max_verdicts_per_damage or own >= max_verdicts_per_damage_and_registrar {
+    fail error.conflict("this damage has too many verdicts", code: "over_quota")
+  }
+
+  entry = viewer.sign(tx, verdict)
+  state.verdicts.insert((loan, damage, number), entry)
+  verdict_reply(viewer, number, entry)
+}
+
+data NewVerdict is Json { picture: Text, verdict: Opinion, note: Note = "" }
+
+fn add(caller: SignedIn<Text>, request: Request, loan: Str, id: Str, new: NewVerdict) -> Response {
+  database.write(request, caller, (state, tx) => {
+    verdict = Verdict { picture: new.picture, opinion: new.verdict, note: new.note }
+    Created(record(edit state, tx, loan, id, verdict)).respond()
+  })
+}
+
+// This includes the verdicts that their registrars have since changed.
+fn list(
+  caller: SignedIn<Text>,
+  request: Request,
+  loan: Str,
+  id: Str,
+  wanted: Wanted,
+) -> Page<VerdictReply> {
+  database.read(request, state => {
+    viewer = access.viewer_for(state, caller, loan)
+    if not state.damages.has((loan, id)) { fail error.not_found() }
+    rows = state.verdicts.all().under((loan, id))
+    paging.reply(rows.page(wanted.from, wanted.limit, ((_, _, number), entry) => {
+      verdict_reply(viewer, number, entry)
+    }))
+  })
+}
