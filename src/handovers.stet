@@ -5,6 +5,8 @@ import server/http { Created, Reply, Request, Response, SignedIn }
 import server/verbs { Verbs }
 import ./access { Viewer }
 import ./dates
+import ./legs
+import ./loans
 import ./paging { Page, Wanted }
 import ./state { Custodians, database, Entry, Handover, Note, Stamp, State, Strike }
 
@@ -41,6 +43,39 @@ fn standing(state: State, viewer: Viewer) -> List<HandoverReply> {
   rows = state.handovers.all().under(viewer.loan())
   recorded = rows.map(row => handover_reply(state, viewer, row.key().1, row.value()))
   recorded.filter(handover => handover.struck is none).sorted_by(handover => handover.at)
+}
+
+// `from` and `recorded` are those of the handover that began the leg, so the lender's first leg has
+// neither. The leg that's still going on has no `until`.
+pub data LegReply {
+  custodians: List<Text>,
+  from: Moment?,
+  until: Moment?,
+  note: Text,
+  recorded: Stamp?,
+}
+
+pub LegReply is Json { writes_null = true }
+
+pub fn legs_between(state: State, viewer: Viewer, start: Moment, end: Moment) -> List<LegReply> {
+  handovers = standing(state, viewer)
+  times = handovers.map(handover => handover.at)
+  legs.between(times, start, end).map(leg => {
+    until = times.get(leg)
+    if leg == 0 {
+      lender = loans.loan_of(state, viewer).lender
+      return LegReply { custodians: [lender], from: none, until, note: "", recorded: none }
+    }
+
+    began = handovers[leg - 1]
+    LegReply {
+      custodians: began.to,
+      from: began.at,
+      until,
+      note: began.note,
+      recorded: began.recorded,
+    }
+  })
 }
 
 data NewHandover is Json { at: Moment, to: Custodians, note: Note = "" }

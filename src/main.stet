@@ -14,6 +14,7 @@ import ./access
 import ./accounts
 import ./damages
 import ./faces
+import ./findings
 import ./handovers
 import ./loans
 import ./pictures
@@ -32,6 +33,7 @@ fn add_routes(edit router: http.Router<Text>) {
   handovers.add_routes(edit router)
   damages.add_routes(edit router)
   verdicts.add_routes(edit router)
+  findings.add_routes(edit router)
   router.health("/healthz", () => true)
 }
 

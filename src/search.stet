@@ -48,11 +48,14 @@ pub spec fn is_open(exhibits: [Exhibit], flaw: Flaw, exhibit: Exhibit) -> Bool {
   }
 }
 
+// Damage doesn't go away, so these two pictures can't both have been judged rightly.
+pub spec fn contradicts(flaw: Flaw, clean: Exhibit, damaged: Exhibit) -> Bool {
+  clean.clears(flaw) and damaged.shows(flaw) and damaged.taken_at <= clean.taken_at
+}
+
 pub spec fn is_contradictory(exhibits: [Exhibit], flaw: Flaw) -> Bool {
   any clean in exhibits {
-    any damaged in exhibits {
-      clean.clears(flaw) and damaged.shows(flaw) and damaged.taken_at <= clean.taken_at
-    }
+    any damaged in exhibits { contradicts(flaw, clean, damaged) }
   }
 }
 
@@ -126,7 +129,24 @@ pub proof fn never_blames_the_wrong_period(exhibits: [Exhibit], flaw: Flaw, time
   }
 }
 
-pub fn first_damaged(exhibits: [Exhibit], flaw: Flaw) -> Int? {
+// Returns every picture that takes part in a contradiction.
+pub fn in_conflict(exhibits: [Exhibit], flaw: Flaw) -> List<Int> {
+  claim every at in result { 0 <= at < exhibits.size }
+  claim every at, exhibit in exhibits {
+    result.has(at) == any other in exhibits {
+      contradicts(flaw, exhibit, other) or contradicts(flaw, other, exhibit)
+    }
+  }
+
+  damaged = first_damaged(exhibits, flaw) else return []
+  clean = last_undamaged(exhibits, flaw) else return []
+  positions(exhibits, exhibit => {
+    (exhibit.clears(flaw) and exhibits[damaged].taken_at <= exhibit.taken_at)
+      or (exhibit.shows(flaw) and exhibit.taken_at <= exhibits[clean].taken_at)
+  })
+}
+
+fn first_damaged(exhibits: [Exhibit], flaw: Flaw) -> Int? {
   claim if result is some(at) {
     is_first_damaged(exhibits, flaw, at)
   } else {
@@ -136,7 +156,7 @@ pub fn first_damaged(exhibits: [Exhibit], flaw: Flaw) -> Int? {
   positions(exhibits, exhibit => exhibit.shows(flaw)).min_by(at => exhibits[at].taken_at)
 }
 
-pub fn last_undamaged(exhibits: [Exhibit], flaw: Flaw) -> Int? {
+fn last_undamaged(exhibits: [Exhibit], flaw: Flaw) -> Int? {
   claim if result is some(at) {
     is_last_undamaged(exhibits, flaw, at)
   } else {
