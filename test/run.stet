@@ -1,10 +1,22 @@
-// Checks the built server on real sockets and files. It's run in an empty folder, with the
-// program's path in PROGRAM, a free port in PORT, and its address in URL.
+// Checks the built server on real sockets and files, with the largest picture and the fullest loan
+// that its limits allow. It's run in an empty folder, with the program's path in PROGRAM, a free
+// port in PORT, and its address in URL.
 import exec
 import json { Json }
 import settings
+import tasks
+import time
 import unix
 import web
+
+const max_file_bytes = 256 << 20
+const max_pictures = 20_000
+const max_handovers = 1_000
+const max_verdicts = 10_000
+const max_verdicts_each = 1_000
+
+// The number of the first picture that shows the scratch.
+const first_scratched = 12_345
 
 data Login is Json { name: Text, password: Text }
 data Joined is Json { token: Text }
@@ -13,19 +25,118 @@ data Created is Json { id: Text }
 // Starts the server, and waits until it says that it's ready.
 fn start() -> exec.Child {
   program = settings.program("PROGRAM") else panic("PROGRAM isn't set")
-  options = exec.Start { output: :pipe, error: :inherit, overrides: exec.any_environment() }
+  options = exec.Start { output: :pipe, error: :discard, overrides: exec.any_environment() }
   :started(server) = exec.start(program, options) else panic("the server didn't start")
   if Exec.stream(server, :output)?.next() is none { panic("the server didn't start") }
   server
 }
 
-fn main() {
+fn join(name: Str) -> web.Client {
   url = settings.url("URL") else panic("URL isn't set")
-  var api = web.Client { site: web.site(url) }, server = start()
-  login = Login { name: "ann", password: "a long password" }
-  token = api.post_json<Joined>("/join", json.encode(login)).token
-  api.auth = web.bearer_from_secret(copy token, url)
-  _ = api.post_json<Created>("/loans", `{"object":"Portrait","lender":"Ghent"}`)
+  var api = web.Client { site: web.site(url), timeout: 2m }
+  login = Login { name, password: "a long password" }
+  api.auth = web.bearer_from_secret(api.post_json<Joined>("/join", json.encode(login)).token, url)
+  api
+}
+
+fn minute(n: Int) -> Text { time.format(Moment.from_seconds(1_700_000_000) + 1m * n) }
+
+fn jpeg(size: Size) -> List<u8> {
+  var file: List<u8> = [0xff, 0xd8, 0xff, 0xe0]
+  file.grow_to(size, 7)
+  file
+}
+
+fn upload(api: web.Client, loan: Str, number: Int, file: [u8]) -> Text {
+  response = api.post(
+    "/loans/{loan}/pictures?face=front&x_mm=0&y_mm=0&width_mm=600&height_mm=800&smallest_flaw_mm=0.2&occasion=packing&taken_at={minute(number)}",
+    :bytes("image/jpeg", file),
+  )
+
+  response.parse_json<Created>().id
+}
+
+fn judge(api: web.Client, loan: Str, damage: Str, picture: Str, verdict: Str) {
+  body =
+    json.object().put("picture", picture).put("verdict", verdict).put("note", "n".repeat(2_000))
+  _ = api.post("/loans/{loan}/damages/{damage}/verdicts", :json(body.finish()))
+}
+
+fn finding(api: web.Client, loan: Str, damage: Str) -> json.Doc {
+  api.request("/loans/{loan}/damages/{damage}/finding", web.Request { max_body: 64 << 20 }).json()
+}
+
+fn main() {
+  var server = start()
+  ann = join("ann")
+  loan = ann.post_json<Created>("/loans", `{"object":"Portrait","lender":"Ghent"}`).id
+  _ = ann.post("/loans/{loan}/faces", :json(`{"name":"front","width_mm":600,"height_mm":800}`))
+
+  // Picture n is taken at minute n, and handover n is at minute 20n.
+  largest = jpeg(max_file_bytes)
+  pictures = tasks.map_index(max_pictures, max_tasks: 16, n => {
+    if n == 0 { upload(ann, loan, n, largest) } else { upload(ann, loan, n, jpeg(100)) }
+  })
+
+  _ = tasks.map_index(max_handovers, max_tasks: 16, n => {
+    names = List.filled_by(20, i => "{n} {i}".pad_end(200, '.'))
+    body = json.object().put("at", minute(20 * n)).put("to", names).put("note", "n".repeat(2_000))
+    ann.post_json<Created>("/loans/{loan}/handovers", body.finish())
+  })
+
+  area = json.object().put("x_mm", 1).put("y_mm", 1).put("width_mm", 30).put("height_mm", 5)
+  scratch = json.object()
+    .put("picture", pictures[max_pictures - 1])
+    .object("area", area)
+    .put("size_mm", 0.5)
+  damage = ann.post_json<Created>("/loans/{loan}/damages", scratch.finish()).id
+
+  // It's all really on the disk.
+  _ = exec.stop(server, :kill, 0s)
+  server = start()
+  file = ann.request("/loans/{loan}/pictures/{pictures[0]}/file", web.Request {
+    max_body: max_file_bytes,
+  })
+
+  if file.full_body() != largest { panic("the picture has changed") }
+
+  var verdicts = 1
+  loop {
+    found = finding(ann, loan, damage)
+    if found.at("status").text() != "needs_verdict" { break }
+    id = found.at("picture").at("id").text()
+    number = pictures.find(id) else panic("it asked about an unknown picture")
+    judge(ann, loan, damage, id, if number < first_scratched { "undamaged" } else { "damaged" })
+    verdicts += 1
+    if verdicts > 16 { panic("15 questions are enough for 20,000 pictures") }
+  }
+
+  bracket = finding(ann, loan, damage)
+  if bracket.at("first_damaged").at("picture").at("id").text() != pictures[first_scratched]
+      or bracket.at("last_undamaged").at("picture").at("id").text() != pictures[first_scratched - 1]
+      or not bracket.at("custodians").item(0).text().starts_with("{first_scratched / 20} ") {
+    panic("the bracket is wrong")
+  }
+
+  // Ten more registrars use up the verdicts, and every one of theirs is part of a contradiction.
+  others = List.filled_by(max_verdicts / max_verdicts_each, n => {
+    other = join("registrar{n}")
+    _ = ann.post(
+      "/loans/{loan}/registrars",
+      :json(json.object().put("name", "registrar{n}").finish()),
+    )
+    other
+  })
+
+  wrong = max_verdicts - verdicts
+  _ = tasks.map_index(
+    wrong,
+    max_tasks: 16,
+    n => judge(others[n % others.size], loan, damage, pictures[n], "damaged"),
+  )
+  if finding(ann, loan, damage).at("conflicting").items().count() < wrong {
+    panic("a contradictory verdict isn't shown")
+  }
 
   // On Windows, :term is a kill.
   stopped = exec.stop(server, :term, 10s)
