@@ -12,7 +12,10 @@ import ./state { database, State }
 import ./verdicts { Standing }
 
 pub fn add_routes(edit router: http.Router<Text>) {
-  router.read("GET /loans/:loan/damages/:id/finding", show)
+  // With every leg at its longest, a reply takes over half of the usual CPU limit to write.
+  router.with(http.Options { cpu: 2s }, group => {
+    group.read("GET /loans/:loan/damages/:id/finding", show)
+  })
 }
 
 // Only a Bracket has room for a period or a custodian.
