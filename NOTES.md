@@ -21,3 +21,29 @@
 5. I'm only asked about a picture that could show the damage, and whose verdict would narrow it down.
 6. A submitted picture is never replaced or removed, and nor is any other evidence.
 7. Only a loan's registrars can see its records or add to them, and only in their own name.
+
+## Other rules that a user would notice
+- The most informative picture is the sharpest one from the middle of the distinct times that are
+  still in doubt. Pictures with the same `taken_at` count as one time.
+- A picture that anyone has judged, even as `unclear`, isn't asked about again. `unclear` contradicts
+  nothing.
+- Marking damage is also that registrar's `damaged` verdict on the picture. A mark can't be edited, so
+  take that verdict back and mark it again.
+- `damaged` is accepted on any picture that shows part of the spot, however coarse. `undamaged` is
+  refused unless the picture could clear it. Either may be given unasked, on a later picture too.
+- One picture has to cover the whole spot. Two that each show half of it clear nothing.
+- Repairs aren't modelled, so an undamaged picture after a damaged one is a contradiction.
+- A finding is never final: a later picture, verdict or handover can change it.
+- A picture taken at the very time of a handover falls between the two legs, so a bracket that it
+  starts leaves out the giver, and one that it ends leaves out the receiver.
+- Handovers may be recorded in any order, but no two that count may have the same time.
+- A stated time may be at most 5 minutes ahead of the server's clock.
+- An area has to lie on its face, whose name has to match exactly. A flaw's size can't be more than
+  its area's shorter side.
+- A removed registrar's records and verdicts still count. The lead can't be removed, and an account
+  can't be deleted.
+- A picture is a JPEG, PNG or WebP of up to 256 MiB, and is kept as it was sent, with its metadata.
+- An account may open 10,000 loans, and upload 1 TiB in 1,000,000 files. A loan may have 100
+  registrars, 1,000 faces, 1,000 handovers, 20,000 pictures and 10,000 damages. A damage may have
+  10,000 verdicts, and 1,000 from one registrar. A handover has up to 20 custodians, a name 200
+  characters, and a note 2,000.
