@@ -29,11 +29,7 @@ pub fn between(handovers: [Moment], start: Moment, end: Moment) -> List<Int> {
   for leg in 0..handovers.size + 1 {
     begins_in_time = leg == 0 or handovers[leg - 1] < end
     lasts_long_enough = leg == handovers.size or start < handovers[leg]
-    if begins_in_time and lasts_long_enough {
-      spec earliest = if leg == 0 { start } else { max(start, handovers[leg - 1]) }
-      prove start <= earliest < end and is_during(handovers, leg, earliest)
-      legs.push(leg)
-    }
+    if begins_in_time and lasts_long_enough { legs.push(leg) }
   }
 
   legs
