@@ -1,6 +1,7 @@
-import server/scenarios
+import json
+import server/scenarios { kill, start }
 import ./helpers {
-  mark, open_loan, photograph, refusal, scratch_on, sign_up, whole_front, with_server,
+  longest_note, mark, open_loan, photograph, refusal, scratch_on, sign_up, whole_front, with_server,
 }
 
 with scenarios
@@ -36,5 +37,30 @@ test "damage has to be on the face, in one of the loan's pictures, and no wider 
     }
 
     expect ann.get("{loan}/damages").int_at("items.size") == 0
+  })
+}
+
+fn described(picture: Str, note: Str) -> Text {
+  area = json.object().put("x_mm", 1).put("y_mm", 2).put("width_mm", 3).put("height_mm", 4.5)
+  body = json.object().put("picture", picture).object("area", area).put("size_mm", 0.25)
+  body.put("note", note).finish()
+}
+
+test "damage comes back as it was marked, with its note, after a crash" {
+  with_server(() => {
+    ann = sign_up("ann")
+    loan = open_loan(ann)
+    picture = photograph(ann, loan, 1)
+    expect ann.post("{loan}/damages", described(picture, longest_note() + ".")).status() == 400
+    added = ann.post("{loan}/damages", described(picture, longest_note()))
+    kill()
+    start([])
+
+    shown = ann.get("{loan}/damages/{added.text_at("id")}")
+    expect shown.text_at("note") == longest_note() and shown.text_at("picture") == picture
+    expect shown.json_at("area") == `{"x_mm":1.000,"y_mm":2.000,"width_mm":3.000,"height_mm":4.500}`
+    expect shown.json_at("size_mm") == "0.250" and shown.text_at("recorded.registrar") == "ann"
+    expect shown.body == added.body
+    expect ann.get("{loan}/damages").json_at("items") == "[{added.body}]"
   })
 }

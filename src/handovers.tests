@@ -1,6 +1,7 @@
+import json
 import tasks
-import server/scenarios
-import ./helpers { admit, hand_over, noon, open_loan, refusal, sign_up, with_server }
+import server/scenarios { kill, start }
+import ./helpers { admit, hand_over, longest_note, noon, open_loan, refusal, sign_up, with_server }
 
 with scenarios
 
@@ -13,6 +14,22 @@ test "a handover is to someone, and has already happened" {
     expect refusal(hand_over(ann, loan, "9999-01-01T00:00:00Z", ["Oslo"])) == "422 in_future"
     expect hand_over(ann, loan, noon(1), ["Haulage", "Courier"]).status() == 201
     expect ann.get("{loan}/handovers").json_at("items.0.to") == `["Haulage","Courier"]`
+  })
+}
+
+test "a handover comes back as it was recorded, with its note, after a crash" {
+  with_server(() => {
+    ann = sign_up("ann")
+    handovers = "{open_loan(ann)}/handovers"
+    body = json.object().put("at", "2027-01-05T13:00:00+01:00").put("to", ["Oslo"])
+    expect ann.post(handovers, body.put("note", longest_note() + ".").finish()).status() == 400
+    added = ann.post(handovers, body.put("note", longest_note()).finish())
+    kill()
+    start([])
+
+    expect ann.get(handovers).json_at("items") == "[{added.body}]"
+    expect added.text_at("note") == longest_note() and added.text_at("at") == noon(5)
+    expect added.text_at("recorded.registrar") == "ann"
   })
 }
 

@@ -72,3 +72,6 @@ pub fn judge(client: TestClient, damage: Str, picture: Str, verdict: Str) -> Rep
   body = json.object().put("picture", picture).put("verdict", verdict).finish()
   client.post("{damage}/verdicts", body)
 }
+
+// A note of 2,000 characters, which is the most. Some need escapes in JSON, or several bytes.
+pub fn longest_note() -> Text { "Éraflure \"fine\"\n\\ 傷".pad_end(2_000, '.') }

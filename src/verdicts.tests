@@ -1,5 +1,9 @@
-import server/scenarios
-import ./helpers { judge, mark, open_loan, photograph, refusal, sign_up, whole_front, with_server }
+import json
+import server/scenarios { kill, start }
+import ./helpers {
+  admit, judge, longest_note, mark, open_loan, photograph, refusal, sign_up, whole_front,
+  with_server,
+}
 
 with scenarios
 
@@ -33,5 +37,26 @@ test "a changed verdict stays on record" {
     given = ann.get("{damage}/verdicts")
     expect given.text_at("items.0.verdict") == "damaged"
     expect given.text_at("items.1.verdict") == "unclear"
+  })
+}
+
+test "a verdict comes back as it was given, with its note, after a crash" {
+  with_server(() => {
+    (ann, bo) = (sign_up("ann"), sign_up("bo"))
+    loan = open_loan(ann)
+    seat = admit(ann, loan, "bo")
+    picture = photograph(ann, loan, 1)
+    verdicts = "{mark(ann, loan, photograph(ann, loan, 9))}/verdicts"
+    body = json.object().put("picture", picture).put("verdict", "unclear")
+    expect bo.post(verdicts, body.put("note", longest_note() + ".").finish()).status() == 400
+    added = bo.post(verdicts, body.put("note", longest_note()).finish())
+    kill()
+    start([])
+
+    given = ann.get(verdicts)
+    expect given.int_at("items.size") == 2 and given.json_at("items.1") == added.body
+    expect added.text_at("note") == longest_note() and added.text_at("picture") == picture
+    expect added.text_at("recorded.registrar") == "bo"
+    expect seat == "{loan}/registrars/{added.text_at("recorded.registrar_id")}"
   })
 }
