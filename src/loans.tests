@@ -1,4 +1,4 @@
-import server/scenarios { anonymous, kill, start }
+import server/scenarios { anonymous, kill, start, wait }
 import ./helpers { admit, open_loan, refusal, sign_up, with_server }
 
 with scenarios
@@ -57,5 +57,24 @@ test "loans are listed a page at a time" {
     loans = [open_loan(ann), open_loan(ann), open_loan(ann)]
     last = ann.get("/loans?limit=2&from={ann.get("/loans?limit=2").text_at("next")}")
     expect "/loans/{last.text_at("items.0.id")}" == loans[2] and last.json_at("next") == "null"
+  })
+}
+
+test "a loan has room for 100 registrars, and removing one frees their place" {
+  set_time_limit(2m)
+  with_server(() => {
+    ann = sign_up("ann")
+    loan = open_loan(ann)
+    for n in 1..=100 {
+      wait(1h)  // Sign-ups from one address are limited.
+      _ = sign_up("registrar{n}")
+    }
+
+    seats = List.filled_by(99, n => admit(ann, loan, "registrar{n + 1}"))
+    last = `{"name":"registrar100"}`
+    expect refusal(ann.post("{loan}/registrars", last)) == "409 over_quota"
+    expect ann.post("{open_loan(ann)}/registrars", last).status() == 201
+    expect ann.delete(seats[0]).status() == 204
+    expect ann.post("{loan}/registrars", last).status() == 201
   })
 }

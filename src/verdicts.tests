@@ -60,3 +60,25 @@ test "a verdict comes back as it was given, with its note, after a crash" {
     expect seat == "{loan}/registrars/{added.text_at("recorded.registrar_id")}"
   })
 }
+
+test "a registrar who has used up their verdicts leaves another room to disagree" {
+  set_time_limit(2m)
+  with_server(() => {
+    (ann, bo) = (sign_up("ann"), sign_up("bo"))
+    loan = open_loan(ann)
+    _ = admit(ann, loan, "bo")
+    (earlier, later) = (photograph(ann, loan, 1), photograph(ann, loan, 9))
+    (damage, other) = (mark(ann, loan, later), mark(ann, loan, later))
+    for _ in 0..1_000 {
+      expect judge(bo, damage, earlier, "undamaged").status() == 201
+    }
+
+    expect refusal(judge(bo, damage, earlier, "unclear")) == "409 over_quota"
+    expect refusal(judge(bo, damage, later, "unclear")) == "409 over_quota"
+    expect ann.get("{damage}/finding").text_at("status") == "bracketed"
+    expect judge(bo, other, earlier, "undamaged").status() == 201
+
+    expect judge(ann, damage, earlier, "damaged").int_at("number") == 1_002
+    expect ann.get("{damage}/finding").text_at("status") == "contradictory"
+  })
+}

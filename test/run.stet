@@ -1,6 +1,6 @@
 // Checks the built server on real sockets and files, with the largest picture and the fullest loan
-// that its limits allow. It's run in an empty folder, with the program's path in PROGRAM, a free
-// port in PORT, and its address in URL.
+// that its limits allow, and that one more of anything is refused. It's run in an empty folder,
+// with the program's path in PROGRAM, a free port in PORT, and its address in URL.
 import exec
 import json { Json }
 import settings
@@ -10,6 +10,9 @@ import unix
 import web
 
 const max_file_bytes = 256 << 20
+const max_loans = 10_000
+const max_faces = 1_000
+const max_damages = 10_000
 const max_pictures = 20_000
 const max_handovers = 1_000
 const max_verdicts = 10_000
@@ -47,23 +50,39 @@ fn jpeg(size: Size) -> List<u8> {
   file
 }
 
-fn upload(api: web.Client, loan: Str, number: Int, file: [u8]) -> Text {
-  response = api.post(
-    "/loans/{loan}/pictures?face=front&x_mm=0&y_mm=0&width_mm=600&height_mm=800&smallest_flaw_mm=0.2&occasion=packing&taken_at={minute(number)}",
-    :bytes("image/jpeg", file),
-  )
+fn upload_path(loan: Str, number: Int) -> Url {
+  "/loans/{loan}/pictures?face=front&x_mm=0&y_mm=0&width_mm=600&height_mm=800&smallest_flaw_mm=0.2&occasion=packing&taken_at={minute(number)}"
+}
 
-  response.parse_json<Created>().id
+fn upload(api: web.Client, loan: Str, number: Int, file: [u8]) -> Text {
+  api.post(upload_path(loan, number), :bytes("image/jpeg", file)).parse_json<Created>().id
+}
+
+fn verdict_on(picture: Str, verdict: Str) -> Text {
+  body = json.object().put("picture", picture).put("verdict", verdict)
+  body.put("note", "n".repeat(2_000)).finish()
 }
 
 fn judge(api: web.Client, loan: Str, damage: Str, picture: Str, verdict: Str) {
-  body =
-    json.object().put("picture", picture).put("verdict", verdict).put("note", "n".repeat(2_000))
-  _ = api.post("/loans/{loan}/damages/{damage}/verdicts", :json(body.finish()))
+  _ = api.post("/loans/{loan}/damages/{damage}/verdicts", :json(verdict_on(picture, verdict)))
 }
 
 fn finding(api: web.Client, loan: Str, damage: Str) -> json.Doc {
   api.request("/loans/{loan}/damages/{damage}/finding", web.Request { max_body: 64 << 20 }).json()
+}
+
+fn expect_over_quota(api: web.Client, path: Url, body: web.Body) {
+  :response(reply) =
+    api.send(path, web.Request { method: "POST", body }) else panic("the server didn't reply")
+  if reply.status != 409 or reply.json().at("error").text() != "over_quota" {
+    panic("one too many wasn't refused as over_quota")
+  }
+}
+
+// Adds as many as there's room for, which all have to be accepted, and then tries one more.
+fn fill(api: web.Client, path: Url, room: Size, body: pure fn(Int) -> Text) {
+  _ = tasks.map_index(room, max_tasks: 16, n => api.post(path, :json(body(n))).status)
+  expect_over_quota(api, path, :json(body(room)))
 }
 
 fn main() {
@@ -78,10 +97,12 @@ fn main() {
     if n == 0 { upload(ann, loan, n, largest) } else { upload(ann, loan, n, jpeg(100)) }
   })
 
-  _ = tasks.map_index(max_handovers, max_tasks: 16, n => {
+  expect_over_quota(ann, upload_path(loan, max_pictures), :bytes("image/jpeg", jpeg(100)))
+
+  fill(ann, "/loans/{loan}/handovers", max_handovers, n => {
     names = List.filled_by(20, i => "{n} {i}".pad_end(200, '.'))
     body = json.object().put("at", minute(20 * n)).put("to", names).put("note", "n".repeat(2_000))
-    ann.post_json<Created>("/loans/{loan}/handovers", body.finish())
+    body.finish()
   })
 
   area = json.object().put("x_mm", 1).put("y_mm", 1).put("width_mm", 30).put("height_mm", 5)
@@ -90,6 +111,13 @@ fn main() {
     .object("area", area)
     .put("size_mm", 0.5)
   damage = ann.post_json<Created>("/loans/{loan}/damages", scratch.finish()).id
+
+  // There's already one of each of these.
+  fill(ann, "/loans/{loan}/damages", max_damages - 1, _ => scratch.finish())
+  fill(ann, "/loans", max_loans - 1, _ => `{"object":"Vase","lender":"Delft"}`)
+  fill(ann, "/loans/{loan}/faces", max_faces - 1, n => {
+    json.object().put("name", "side {n}").put("width_mm", 1).put("height_mm", 1).finish()
+  })
 
   // It's all really on the disk.
   _ = exec.stop(server, :kill, 0s)
@@ -137,6 +165,13 @@ fn main() {
   if finding(ann, loan, damage).at("conflicting").items().count() < wrong {
     panic("a contradictory verdict isn't shown")
   }
+
+  // Ann has given few verdicts, but the damage has room for no more.
+  one_more = verdict_on(pictures[0], "unclear")
+  expect_over_quota(ann, "/loans/{loan}/damages/{damage}/verdicts", :json(one_more))
+
+  // The limit on loans is for each account.
+  _ = others[0].post("/loans", :json(`{"object":"Vase","lender":"Delft"}`))
 
   // On Windows, :term is a kill.
   stopped = exec.stop(server, :term, 10s)
