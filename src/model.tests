@@ -1,140 +1,282 @@
 // Compares the whole server with a slow model that's written from the spec, and calls none of its
-// code. The face is a strip of cells, and the scratch lies across cells 2 and 3 and is 2 mm wide.
+// code. A face is a grid of cells, 10 mm square. There are two loans, and one has two damages.
 import json
-import server/scenarios { Reply }
+import server/scenarios { Reply, TestClient }
 import ./helpers { admit, hand_over, judge, noon, open_loan, photograph, sign_up, with_server }
 
-type Day = Int where 1 <= it <= 7
-type Pick = Int where 0 <= it <= 7
-type Answer = undamaged | damaged | unclear
+with scenarios
 
-table Frame | face: Str | first_cell: Int | cells: Int | detail_mm: Int {
-  whole     | "front"   | 0               | 6          | 1
-  tight     | "front"   | 2               | 2          | 2
-  wide      | "front"   | 1               | 5          | 2
-  coarse    | "front"   | 0               | 6          | 3
-  half      | "front"   | 3               | 3          | 1
-  beside    | "front"   | 0               | 2          | 1
-  back      | "back"    | 0               | 6          | 1
+type Day = Int where 1 <= it <= 7
+type Pick = Int where 0 <= it <= 11
+type Answer = undamaged | damaged | unclear
+type Person = ann | bo
+type Loan = portrait | vase
+
+// The frames are named for how they lie around the scratch.
+table Frame   | face: Str | left: Int | top: Int | columns: Int | rows: Int | detail_mm: Int {
+  whole       | "front"   | 0         | 0        | 6            | 7         | 1
+  tight       | "front"   | 2         | 3        | 2            | 2         | 2
+  wide        | "front"   | 1         | 3        | 5            | 2         | 2
+  tall        | "front"   | 2         | 1        | 2            | 6         | 1
+  coarse      | "front"   | 0         | 0        | 6            | 7         | 3
+  left_half   | "front"   | 0         | 0        | 3            | 7         | 1
+  right_half  | "front"   | 3         | 0        | 3            | 7         | 1
+  top_half    | "front"   | 0         | 0        | 6            | 4         | 1
+  bottom_half | "front"   | 0         | 4        | 6            | 3         | 1
+  to_left     | "front"   | 0         | 0        | 2            | 7         | 1
+  to_right    | "front"   | 4         | 0        | 2            | 7         | 1
+  above       | "front"   | 0         | 0        | 6            | 3         | 1
+  below       | "front"   | 0         | 5        | 6            | 2         | 1
+  back        | "back"    | 0         | 0        | 6            | 7         | 1
+}
+
+// They're all on the front.
+table Damage | loan: Loan | left: Int | top: Int | columns: Int | rows: Int | size_mm: Int {
+  scratch    | :portrait  | 2         | 3        | 2            | 2         | 2
+  chip       | :portrait  | 3         | 1        | 1            | 3         | 1
+  dent       | :vase      | 2         | 3        | 2            | 2         | 3
 }
 
 type Step =
-  | take_picture(Day, Frame)
-  | answer_question(Answer)
-  | give_verdict(is_ann: Bool, picture: Pick, answer: Answer)
-  | record_handover(Day)
-  | strike_handover(Day)
+  | take_picture(Loan, Day, Frame)
+  | answer_question(Damage, Answer)
+  | give_verdict(Person, Damage, Pick, Answer)
+  | record_handover(Loan, Day)
+  | strike_handover(Loan, Day)
 
-data Shot { id: Text, day: Int, frame: Frame, answers: Map<Bool, Answer> = Map() }
+// ## Pictures
 
-fn Frame.query(self) -> Text {
-  area = "x_mm={@first_cell * 10}&y_mm=0&width_mm={@cells * 10}&height_mm=10"
-  "face={@face}&{area}&smallest_flaw_mm={@detail_mm}"
+data Shot { id: Text, day: Int, frame: Frame, answers: Map<(Damage, Person), Answer> = Map() }
+
+fn cells(left: Int, top: Int, columns: Int, rows: Int) -> List<(Int, Int)> {
+  List.filled_by(columns * rows, n => (left + n % columns, top + n / columns))
 }
 
-fn Shot.has_cell(self, cell: Int) -> Bool {
-  @frame.face == "front" and @frame.first_cell <= cell < @frame.first_cell + @frame.cells
+fn Damage.cells(self) -> List<(Int, Int)> { cells(@left, @top, @columns, @rows) }
+
+fn Frame.has_cell(self, cell: (Int, Int)) -> Bool {
+  @face == "front" and cells(@left, @top, @columns, @rows).has(cell)
 }
 
-fn Shot.is_capable(self) -> Bool { @has_cell(2) and @has_cell(3) and @frame.detail_mm <= 2 }
-fn Shot.was_judged(self, answer: Answer) -> Bool { @answers.values().has(answer) }
-
-fn Shot.accepts(self, answer: Answer) -> Bool {
-  if answer is :undamaged { @is_capable() } else { @has_cell(2) or @has_cell(3) }
+fn Shot.is_capable(self, damage: Damage) -> Bool {
+  damage.cells().all(cell => @frame.has_cell(cell)) and @frame.detail_mm <= damage.size_mm
 }
+
+fn Shot.accepts(self, damage: Damage, answer: Answer) -> Bool {
+  if answer is :undamaged { return @is_capable(damage) }
+  damage.cells().any(cell => @frame.has_cell(cell))
+}
+
+fn Shot.was_judged(self, damage: Damage, answer: Answer) -> Bool {
+  Person.all.any(person => @answers.get((damage, person)) == answer)
+}
+
+// Each person's latest answer, as in "ann damaged".
+fn Shot.verdicts(self, damage: Damage) -> List<Text> {
+  Person.all.filter_map(person => {
+    @answers.get((damage, person)).map(answer => "{person.name} {answer.name}")
+  })
+}
+
+// ## Custody
 
 // Whoever had the object on the afternoon of that day. `handovers` has their ids by day.
 fn custodian(handovers: Map<Int, Text>, day: Int) -> Text {
   handovers.keys().filter(each => each <= day).max().map(since => "venue {since}") else "Ghent"
 }
 
-fn expect_finding(found: Reply, shots: [Shot], handovers: Map<Int, Text>) {
-  status = found.text_at("status")
-  clean = shots.filter(shot => shot.was_judged(:undamaged))
-  damaged = shots.filter(shot => shot.was_judged(:damaged))
-  conflicting = shots.filter(shot => {
-    (shot.was_judged(:undamaged) and damaged.any(other => other.day <= shot.day))
-      or (shot.was_judged(:damaged) and clean.any(other => other.day >= shot.day))
+fn expect_custody(found: Reply, handovers: Map<Int, Text>, start: Int, end: Int) {
+  var expected = List<Text>()
+  for day in start..end { expected.push_unique(custodian(handovers, day)) }
+  expect found.json_at("custodians") == json.encode(expected)
+}
+
+// ## Findings
+
+// Expects the reply to have one of these shots at `path`, with the verdicts that count. Returns it.
+fn expect_judged(found: Reply, path: Str, damage: Damage, among: [Shot]) -> Shot {
+  shot = among.first_where(each => each.id == found.text_at("{path}.picture.id"))
+    else panic("it shows the wrong picture")
+  shown = List.filled_by(found.int_at("{path}.verdicts.size"), n => {
+    verdict = "{path}.verdicts.{n}"
+    "{found.text_at("{verdict}.recorded.registrar")} {found.text_at("{verdict}.verdict")}"
   })
 
-  (start, end) =
-    (clean.map(shot => shot.day).max() else 0, damaged.map(shot => shot.day).min() else 0)
-  open =
-    shots.filter(shot => shot.is_capable() and shot.answers.is_empty() and start < shot.day < end)
+  expect shown.sorted() == shot.verdicts(damage)
+  shot
+}
+
+// How many days are still in doubt after the less helpful answer about this one.
+fn worst_case(open: [Shot], asked: Int) -> Int {
+  days = Set.of(open.map(shot => shot.day))
+  max(days.count(day => day < asked), days.count(day => day > asked))
+}
+
+fn expect_question(found: Reply, open: [Shot]) {
+  asked = open.first_where(shot => shot.id == found.text_at("picture.id"))
+    else panic("it asks about a picture that isn't worth judging")
+  for other in open {
+    expect worst_case(open, asked.day) <= worst_case(open, other.day)
+    expect other.day != asked.day or asked.frame.detail_mm <= other.frame.detail_mm
+  }
+}
+
+fn expect_finding(found: Reply, damage: Damage, shots: [Shot], handovers: Map<Int, Text>) {
+  status = found.text_at("status")
+  clean = shots.filter(shot => shot.was_judged(damage, :undamaged))
+  damaged = shots.filter(shot => shot.was_judged(damage, :damaged))
+  conflicting = shots.filter(shot => {
+    (shot.was_judged(damage, :undamaged) and damaged.any(other => other.day <= shot.day))
+      or (shot.was_judged(damage, :damaged) and clean.any(other => other.day >= shot.day))
+  })
+
+  start = clean.map(shot => shot.day).max() else 0
+  end = damaged.map(shot => shot.day).min() else 0
+  open = shots.filter(shot => {
+    shot.is_capable(damage) and shot.verdicts(damage).is_empty() and start < shot.day < end
+  })
+
   if damaged.is_empty() {
     expect status == "unconfirmed"
   } else if not conflicting.is_empty() {
     expect status == "contradictory" and found.int_at("conflicting.size") == conflicting.size
-    expect conflicting.all(shot => found.contains(shot.id))
+    shown = List.filled_by(conflicting.size, n => {
+      expect_judged(found, "conflicting.{n}", damage, conflicting)
+    })
+
+    expect conflicting.all(shot => shown.has(shot)) and shown.map(shot => shot.day).is_sorted()
   } else if not open.is_empty() {
-    expect status == "needs_verdict" and open.any(shot => shot.id == found.text_at("picture.id"))
+    expect status == "needs_verdict"
+    expect_question(found, open)
   } else {
     expect status == if clean.is_empty() { "never_cleared" } else { "bracketed" }
-    expect damaged.any(
-      shot => shot.day == end and shot.id == found.text_at("first_damaged.picture.id")
-    )
+    expect expect_judged(found, "first_damaged", damage, damaged).day == end
   }
 
   if status == "bracketed" {
-    expect clean.any(
-      shot => shot.day == start and shot.id == found.text_at("last_undamaged.picture.id")
-    )
-    var expected = List<Text>()
-    for day in start..end { expected.push_unique(custodian(handovers, day)) }
-    expect found.json_at("custodians") == json.encode(expected)
+    expect expect_judged(found, "last_undamaged", damage, clean).day == start
+    expect_custody(found, handovers, start, end)
   } else {
     expect not found.contains("venue") and not found.contains("Ghent")
   }
 }
 
-test "the server agrees with the model after every step" (steps: List<Step>) with scenarios {
-  set_time_limit(2m)
+// ## Taking steps on both
+
+data Tour { path: Text, shots: List<Shot> = [], handovers: Map<Int, Text> = Map() }
+
+// Each list is in the order of Person, Loan or Damage. `damages` has their paths.
+data World { people: List<TestClient>, tours: List<Tour>, damages: List<Text> = [] }
+
+fn Frame.query(self) -> Text {
+  corner = "x_mm={@left * 10}&y_mm={@top * 10}"
+  size = "width_mm={@columns * 10}&height_mm={@rows * 10}"
+  "face={@face}&{corner}&{size}&smallest_flaw_mm={@detail_mm}"
+}
+
+fn Damage.marked_on(self, picture: Str) -> Text {
+  corner = json.object().put("x_mm", @left * 10).put("y_mm", @top * 10)
+  area = corner.put("width_mm", @columns * 10).put("height_mm", @rows * 10)
+  json.object().put("picture", picture).object("area", area).put("size_mm", @size_mm).finish()
+}
+
+// Each loan has pictures from days 1, 3 and 6, and Ann has marked each damage on the last.
+fn set_up_world() -> World {
+  ann = sign_up("ann")
+  tours = Loan.all.map(_ => Tour { path: open_loan(ann) })
+  var world = World { people: [ann, sign_up("bo")], tours }
+  for loan in Loan.all {
+    _ = admit(ann, tours[Int(loan)].path, "bo")
+    for day in [1, 3, 6] { world.apply(:take_picture(loan, day, :whole)) }
+  }
+
+  for damage in Damage.all {
+    edit tour = world.tours[Int(damage.loan)]
+    id = ann.post("{tour.path}/damages", damage.marked_on(tour.shots[2].id)).text_at("id")
+    tour.shots[2].answers[(damage, :ann)] = :damaged
+    world.damages.push("{tour.path}/damages/{id}")
+  }
+
+  world
+}
+
+fn World.finding(self, damage: Damage) -> Reply {
+  @people[Int(Person.bo)].get("{@damages[Int(damage)]}/finding")
+}
+
+fn World.apply(edit self, step: Step) {
+  (ann, bo) = (@people[0], @people[1])
+  match step {
+    :take_picture(loan, day, frame) => {
+      edit tour = @tours[Int(loan)]
+      tour.shots.push(Shot { id: photograph(bo, tour.path, day, frame.query()), day, frame })
+    }
+    :answer_question(damage, answer) => {
+      question = @finding(damage)
+      if question.text_at("status") != "needs_verdict" { return }
+      edit shots = @tours[Int(damage.loan)].shots
+      edit shot = shots.first_where(each => each.id == question.text_at("picture.id"))
+        else panic("it asked about a picture that nobody took")
+      expect judge(ann, @damages[Int(damage)], shot.id, answer.name).status() == 201
+      shot.answers[(damage, :ann)] = answer
+    }
+    :give_verdict(person, damage, pick, answer) => {
+      edit shots = @tours[Int(damage.loan)].shots
+      edit shot = shots[pick % shots.size]
+      reply = judge(@people[Int(person)], @damages[Int(damage)], shot.id, answer.name)
+      expect reply.status() == if shot.accepts(damage, answer) { 201 } else { 422 }
+      if shot.accepts(damage, answer) { shot.answers[(damage, person)] = answer }
+    }
+    :record_handover(loan, day) => {
+      edit tour = @tours[Int(loan)]
+      reply = hand_over(bo, tour.path, noon(day), ["venue {day}"])
+      expect reply.status() == if tour.handovers.has(day) { 409 } else { 201 }
+      if not tour.handovers.has(day) { tour.handovers[day] = reply.text_at("id") }
+    }
+    :strike_handover(loan, day) => {
+      edit tour = @tours[Int(loan)]
+      id = tour.handovers.swap_remove(day) else return
+      expect ann.post("{tour.path}/handovers/{id}/strike", `{"reason":""}`).status() == 200
+    }
+  }
+}
+
+fn expect_agreement(steps: List<Step>) {
+  // The last steps answer any open questions, so that most runs reach an end.
+  ending = Damage.all.flat_map(damage => List.filled(3, Step.answer_question(damage, :undamaged)))
   with_server(() => {
-    (ann, bo) = (sign_up("ann"), sign_up("bo"))
-    loan = open_loan(ann)
-    _ = admit(ann, loan, "bo")
-    var shots = [1, 3, 6].map(day => {
-      Shot { id: photograph(ann, loan, day, Frame.whole.query()), day, frame: :whole }
-    })
-
-    area = json.object().put("x_mm", 20).put("y_mm", 0).put("width_mm", 20).put("height_mm", 10)
-    scratch = json.object().put("picture", shots[2].id).object("area", area).put("size_mm", 2)
-    damage = "{loan}/damages/{ann.post("{loan}/damages", scratch.finish()).text_at("id")}"
-    shots[2].answers[true] = :damaged
-
-    // The last steps answer any open questions, so that most runs reach an end.
-    var handovers = Map<Int, Text>()
-    for step in steps + List.filled(3, Step.answer_question(:undamaged)) {
-      match step {
-        :take_picture(day, frame) => {
-          shots.push(Shot { id: photograph(bo, loan, day, frame.query()), day, frame })
-        }
-        :answer_question(answer) => {
-          question = ann.get("{damage}/finding")
-          if question.text_at("status") != "needs_verdict" { continue }
-          edit shot = shots.first_where(each => each.id == question.text_at("picture.id"))
-            else panic("it asked about a picture that nobody took")
-          expect judge(ann, damage, shot.id, answer.name).status() == 201
-          shot.answers[true] = answer
-        }
-        :give_verdict(is_ann, pick, answer) => {
-          at = pick % shots.size
-          reply = judge(if is_ann { ann } else { bo }, damage, shots[at].id, answer.name)
-          expect reply.status() == if shots[at].accepts(answer) { 201 } else { 422 }
-          if shots[at].accepts(answer) { shots[at].answers[is_ann] = answer }
-        }
-        :record_handover(day) => {
-          reply = hand_over(bo, loan, noon(day), ["venue {day}"])
-          expect reply.status() == if handovers.has(day) { 409 } else { 201 }
-          if not handovers.has(day) { handovers[day] = reply.text_at("id") }
-        }
-        :strike_handover(day) => {
-          id = handovers.swap_remove(day) else continue
-          expect ann.post("{loan}/handovers/{id}/strike", `{"reason":""}`).status() == 200
-        }
+    var world = set_up_world()
+    for step in steps + ending {
+      world.apply(step)
+      for damage in Damage.all {
+        tour = world.tours[Int(damage.loan)]
+        expect_finding(world.finding(damage), damage, tour.shots, tour.handovers)
       }
-
-      expect_finding(bo.get("{damage}/finding"), shots, handovers)
     }
   })
+}
+
+test "the server agrees with the model after every step" (steps: List<Step>) {
+  set_time_limit(3m)
+  expect_agreement(steps)
+}
+
+test "it agrees on what each frame can say about each damage" {
+  set_time_limit(2m)
+  frame = each(Frame.all)
+  var steps = Loan.all.map(loan => Step.take_picture(loan, 4, frame))
+  for damage in Damage.all {
+    for answer in Answer.all { steps.push(:give_verdict(:bo, damage, 3, answer)) }
+  }
+
+  expect_agreement(steps)
+}
+
+test "it agrees on what to ask as the days fill with pictures" {
+  var steps: List<Step> = [:take_picture(:portrait, 7, :whole)]
+  for day in [5, 2, 4, 2, 2, 4] {
+    for frame in [Frame.coarse, :tight, :tall] { steps.push(:take_picture(:portrait, day, frame)) }
+  }
+
+  expect_agreement(steps)
 }
