@@ -11,8 +11,8 @@ pub fn sign_up(name: Str) -> TestClient {
 }
 
 // Opens a loan whose object has a front and a back of 600 by 800 mm, and returns its path.
-pub fn open_loan(lead: TestClient) -> Text {
-  body = json.object().put("object", "Portrait of {lead.name}").put("lender", "Ghent").finish()
+pub fn open_loan(lead: TestClient, lender: Str = "Ghent") -> Text {
+  body = json.object().put("object", "Portrait of {lead.name}").put("lender", lender).finish()
   loan = "/loans/{lead.post("/loans", body).text_at("id")}"
   for name in ["front", "back"] {
     face = json.object().put("name", name).put("width_mm", 600).put("height_mm", 800).finish()
@@ -48,8 +48,16 @@ pub fn upload(client: TestClient, loan: Str, taken_at: Str, view: Str = whole_fr
   client.call_with_bytes("POST", path, jpeg("{client.name} {taken_at}"))
 }
 
-pub fn hand_over(client: TestClient, loan: Str, at: Str, to: List<Text>) -> Reply {
-  client.post("{loan}/handovers", json.object().put("at", at).put("to", to).finish())
+pub fn hand_over(
+  client: TestClient,
+  loan: Str,
+  at: Str,
+  to: List<Text>,
+  note: Str? = none,
+) -> Reply {
+  var body = json.object().put("at", at).put("to", to)
+  if note is some(text) { body = body.put("note", text) }
+  client.post("{loan}/handovers", body.finish())
 }
 
 // Uploads a picture that was taken at noon on that day, and returns its id.

@@ -10,7 +10,23 @@ type Day = Int where 1 <= it <= 7
 type Pick = Int where 0 <= it <= 11
 type Answer = undamaged | damaged | unclear
 type Person = ann | bo
-type Loan = portrait | vase
+
+table Loan | lender: Str {
+  portrait | "Ghent"
+  vase     | "Delft"
+}
+
+// Some share custody, a name turns up in several, and the object may go back to a lender.
+type Party = haulage | escorted | oslo | courier_in_oslo | ghent | named_twice
+
+table names_in(party: Party) -> List<Text> {
+  :haulage         => ["Haulage"]
+  :escorted        => ["Haulage", "Courier"]
+  :oslo            => ["Oslo"]
+  :courier_in_oslo => ["Oslo", "Courier"]
+  :ghent           => ["Ghent"]
+  :named_twice     => ["Store", "Store"]
+}
 
 // The frames are named for how they lie around the scratch.
 table Frame   | face: Str | left: Int | top: Int | columns: Int | rows: Int | detail_mm: Int {
@@ -41,7 +57,7 @@ type Step =
   | take_picture(Loan, Day, Frame)
   | answer_question(Damage, Answer)
   | give_verdict(Person, Damage, Pick, Answer)
-  | record_handover(Loan, Day)
+  | record_handover(Person, Loan, Day, Party)
   | strike_handover(Loan, Day)
 
 // ## Pictures
@@ -80,15 +96,44 @@ fn Shot.verdicts(self, damage: Damage) -> List<Text> {
 
 // ## Custody
 
-// Whoever had the object on the afternoon of that day. `handovers` has their ids by day.
-fn custodian(handovers: Map<Int, Text>, day: Int) -> Text {
-  handovers.keys().filter(each => each <= day).max().map(since => "venue {since}") else "Ghent"
+data Handover { id: Text, to: Party, note: Text, by: Person }
+
+// `handovers` has those that count, by their day.
+data Tour { path: Text, shots: List<Shot> = [], handovers: Map<Int, Handover> = Map() }
+
+// The day of the last handover before the afternoon of this one, or none if the lender has it yet.
+fn Tour.leg_on(self, day: Int) -> Int? { @handovers.keys().filter(each => each <= day).max() }
+
+fn noon_or_null(day: Int?) -> Text { day.map(each => json.quote(noon(each))) else "null" }
+
+// Follows the object through each afternoon between the two pictures.
+fn expect_custody(found: Reply, loan: Loan, tour: Tour, start: Int, end: Int) {
+  var legs = List<Int?>(), custodians = List<Text>()
+  for day in start..end { legs.push_unique(tour.leg_on(day)) }
+  expect found.int_at("legs.size") == legs.size
+
+  for n, since in legs {
+    began = since.map(day => tour.handovers[day])
+    names = began.map(handover => names_in(handover.to)) else [copy loan.lender]
+    for name in names { custodians.push_unique(name) }
+    until = tour.handovers.keys().filter(day => day > (since else 0)).min()
+    expect found.json_at("legs.{n}.custodians") == json.encode(names)
+    expect found.json_at("legs.{n}.from") == noon_or_null(since)
+    expect found.json_at("legs.{n}.until") == noon_or_null(until)
+    expect found.text_at("legs.{n}.note") == (began?.note else "")
+    if began is some(handover) {
+      expect found.text_at("legs.{n}.recorded.registrar") == handover.by.name
+    } else {
+      expect found.json_at("legs.{n}.recorded") == "null"
+    }
+  }
+
+  expect found.json_at("custodians") == json.encode(custodians)
 }
 
-fn expect_custody(found: Reply, handovers: Map<Int, Text>, start: Int, end: Int) {
-  var expected = List<Text>()
-  for day in start..end { expected.push_unique(custodian(handovers, day)) }
-  expect found.json_at("custodians") == json.encode(expected)
+fn expect_nobody_named(found: Reply) {
+  expect Party.all.all(party => names_in(party).all(name => not found.body.contains(name)))
+  expect Loan.all.all(loan => not found.body.contains(loan.lender))
 }
 
 // ## Findings
@@ -121,7 +166,8 @@ fn expect_question(found: Reply, open: [Shot]) {
   }
 }
 
-fn expect_finding(found: Reply, damage: Damage, shots: [Shot], handovers: Map<Int, Text>) {
+fn expect_finding(found: Reply, damage: Damage, tour: Tour) {
+  shots = tour.shots
   status = found.text_at("status")
   clean = shots.filter(shot => shot.was_judged(damage, :undamaged))
   damaged = shots.filter(shot => shot.was_judged(damage, :damaged))
@@ -155,15 +201,13 @@ fn expect_finding(found: Reply, damage: Damage, shots: [Shot], handovers: Map<In
 
   if status == "bracketed" {
     expect expect_judged(found, "last_undamaged", damage, clean).day == start
-    expect_custody(found, handovers, start, end)
+    expect_custody(found, damage.loan, tour, start, end)
   } else {
-    expect not found.contains("venue") and not found.contains("Ghent")
+    expect_nobody_named(found)
   }
 }
 
 // ## Taking steps on both
-
-data Tour { path: Text, shots: List<Shot> = [], handovers: Map<Int, Text> = Map() }
 
 // Each list is in the order of Person, Loan or Damage. `damages` has their paths.
 data World { people: List<TestClient>, tours: List<Tour>, damages: List<Text> = [] }
@@ -183,7 +227,7 @@ fn Damage.marked_on(self, picture: Str) -> Text {
 // Each loan has pictures from days 1, 3 and 6, and Ann has marked each damage on the last.
 fn set_up_world() -> World {
   ann = sign_up("ann")
-  tours = Loan.all.map(_ => Tour { path: open_loan(ann) })
+  tours = Loan.all.map(loan => Tour { path: open_loan(ann, loan.lender) })
   var world = World { people: [ann, sign_up("bo")], tours }
   for loan in Loan.all {
     _ = admit(ann, tours[Int(loan)].path, "bo")
@@ -227,15 +271,18 @@ fn World.apply(edit self, step: Step) {
       expect reply.status() == if shot.accepts(damage, answer) { 201 } else { 422 }
       if shot.accepts(damage, answer) { shot.answers[(damage, person)] = answer }
     }
-    :record_handover(loan, day) => {
+    :record_handover(person, loan, day, to) => {
       edit tour = @tours[Int(loan)]
-      reply = hand_over(bo, tour.path, noon(day), ["venue {day}"])
+      note = "crate {day} for {to.name}"
+      reply = hand_over(@people[Int(person)], tour.path, noon(day), names_in(to), note)
       expect reply.status() == if tour.handovers.has(day) { 409 } else { 201 }
-      if not tour.handovers.has(day) { tour.handovers[day] = reply.text_at("id") }
+      if not tour.handovers.has(day) {
+        tour.handovers[day] = Handover { id: reply.text_at("id"), to, note, by: person }
+      }
     }
     :strike_handover(loan, day) => {
       edit tour = @tours[Int(loan)]
-      id = tour.handovers.swap_remove(day) else return
+      id = tour.handovers.swap_remove(day)?.id else return
       expect ann.post("{tour.path}/handovers/{id}/strike", `{"reason":""}`).status() == 200
     }
   }
@@ -249,8 +296,7 @@ fn expect_agreement(steps: List<Step>) {
     for step in steps + ending {
       world.apply(step)
       for damage in Damage.all {
-        tour = world.tours[Int(damage.loan)]
-        expect_finding(world.finding(damage), damage, tour.shots, tour.handovers)
+        expect_finding(world.finding(damage), damage, world.tours[Int(damage.loan)])
       }
     }
   })
@@ -276,6 +322,27 @@ test "it agrees on what to ask as the days fill with pictures" {
   var steps: List<Step> = [:take_picture(:portrait, 7, :whole)]
   for day in [5, 2, 4, 2, 2, 4] {
     for frame in [Frame.coarse, :tight, :tall] { steps.push(:take_picture(:portrait, day, frame)) }
+  }
+
+  expect_agreement(steps)
+}
+
+// Few of the generated steps above are handovers, so this one starts with a bracket and takes only
+// those. Any day may be recorded, struck out and recorded again, in any order.
+test "it agrees on who had custody" (changes: List<(Person, Day, Party?)>, is_wide: Bool) {
+  set_time_limit(3m)
+  var steps: List<Step> = [
+    :record_handover(:ann, :vase, 4, :oslo),
+    :give_verdict(:bo, :scratch, 0, :undamaged),
+    :give_verdict(:bo, :scratch, 1, if is_wide { :unclear } else { :damaged }),
+    :give_verdict(:bo, :chip, 1, :undamaged),
+  ]
+
+  for (person, day, to) in changes {
+    steps.push(match to {
+      some(party) => :record_handover(person, :portrait, day, party)
+      none => :strike_handover(:portrait, day)
+    })
   }
 
   expect_agreement(steps)
