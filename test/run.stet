@@ -110,10 +110,11 @@ fn main() {
     .put("picture", pictures[max_pictures - 1])
     .object("area", area)
     .put("size_mm", 0.5)
-  damage = ann.post_json<Created>("/loans/{loan}/damages", scratch.finish()).id
+    .finish()
+  damage = ann.post_json<Created>("/loans/{loan}/damages", scratch).id
 
   // There's already one of each of these.
-  fill(ann, "/loans/{loan}/damages", max_damages - 1, _ => scratch.finish())
+  fill(ann, "/loans/{loan}/damages", max_damages - 1, _ => scratch)
   fill(ann, "/loans", max_loans - 1, _ => `{"object":"Vase","lender":"Delft"}`)
   fill(ann, "/loans/{loan}/faces", max_faces - 1, n => {
     json.object().put("name", "side {n}").put("width_mm", 1).put("height_mm", 1).finish()
