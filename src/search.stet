@@ -71,6 +71,37 @@ pub spec fn is_first_damaged(exhibits: [Exhibit], flaw: Flaw, at: Int) -> Bool {
   }
 }
 
+// The times of the open pictures, each listed once.
+pub spec fn times_in_doubt(exhibits: [Exhibit], flaw: Flaw) -> [Moment] {
+  claim result.strictly_sorted((a, b) => a < b)
+  claim every time: Moment {
+    result.has(time) == any exhibit in exhibits {
+      exhibit.taken_at == time and is_open(exhibits, flaw, exhibit)
+    }
+  }
+
+  open = exhibits.filter(exhibit => is_open(exhibits, flaw, exhibit))
+  open.map(exhibit => exhibit.taken_at).sorted().deduped()
+}
+
+// How many of those times are left after the less helpful answer about a picture from `asked`.
+pub spec fn worst_case_after(times: [Moment], asked: Moment) -> Int {
+  max(times.count(time => time < asked), times.count(time => time > asked))
+}
+
+// No other question could leave fewer times in doubt, and no picture from the same time is sharper.
+pub spec fn is_most_informative(exhibits: [Exhibit], flaw: Flaw, asked: Exhibit) -> Bool {
+  times = times_in_doubt(exhibits, flaw)
+  left = worst_case_after(times, asked.taken_at)
+  left <= times.size / 2 and every other in exhibits {
+    if is_open(exhibits, flaw, other) {
+      left <= worst_case_after(times, other.taken_at)
+        and (other.taken_at != asked.taken_at
+          or asked.view.smallest_flaw_mm <= other.view.smallest_flaw_mm)
+    }
+  }
+}
+
 pub fn assess(exhibits: [Exhibit], flaw: Flaw) -> Finding {
   claim (result is :unconfirmed) == every exhibit in exhibits { not exhibit.shows(flaw) }
   claim (result is :contradictory) == is_contradictory(exhibits, flaw)
@@ -78,6 +109,7 @@ pub fn assess(exhibits: [Exhibit], flaw: Flaw) -> Finding {
     0 <= next < exhibits.size and is_open(exhibits, flaw, exhibits[next])
   }
 
+  claim if result is :ask(next) { is_most_informative(exhibits, flaw, exhibits[next]) }
   claim if result is :never_cleared(damaged) {
     is_first_damaged(exhibits, flaw, damaged) and every exhibit in exhibits {
       not exhibit.clears(flaw) and not is_open(exhibits, flaw, exhibit)
@@ -102,7 +134,15 @@ pub fn assess(exhibits: [Exhibit], flaw: Flaw) -> Finding {
     is_in_doubt and exhibit.opinions.is_empty() and exhibit.view.can_reveal(flaw)
   })
 
-  if most_informative(exhibits, open) is some(next) { return :ask(next) }
+  if most_informative(exhibits, open) is some(next) {
+    spec times = times_in_doubt(exhibits, flaw)
+    prove every time in times { times_of(exhibits, open).has(time) }
+    prove every time in times_of(exhibits, open) { times.has(time) }
+    proof same_members_sorted(times, times_of(exhibits, open), (a, b) => a < b)
+    proof middle_is_best(times)
+    return :ask(next)
+  }
+
   if clean is some(at) { :bracketed(at, damaged) } else { :never_cleared(damaged) }
 }
 
@@ -126,6 +166,25 @@ pub proof fn never_blames_the_wrong_period(exhibits: [Exhibit], flaw: Flaw, time
   claim assess(exhibits, flaw) is not :contradictory
   claim if assess(exhibits, flaw) is :bracketed(clean, damaged) {
     exhibits[clean].taken_at <= time < exhibits[damaged].taken_at
+  }
+}
+
+// Another harm: a question that wastes a registrar's time, or whose answer starts a contradiction.
+pub proof fn either_answer_narrows_it(exhibits: [Exhibit], flaw: Flaw, next: Int, answer: Opinion) {
+  require assess(exhibits, flaw) == :ask(next), answer is not :unclear
+
+  spec asked = exhibits[next]
+  spec answered = exhibits.with_item_at(next, Exhibit { ..asked, opinions: [answer] })
+  claim not is_contradictory(answered, flaw)
+  claim every other in answered {
+    if is_open(answered, flaw, other) {
+      is_open(exhibits, flaw, other)
+        and if answer is :damaged {
+          other.taken_at < asked.taken_at
+        } else {
+          other.taken_at > asked.taken_at
+        }
+    }
   }
 }
 
@@ -171,13 +230,33 @@ fn last_undamaged(exhibits: [Exhibit], flaw: Flaw) -> Int? {
 fn most_informative(exhibits: [Exhibit], open: [Int]) -> Int? {
   require every at in open { 0 <= at < exhibits.size }
   claim if result is some(next) { open.has(next) } else { open.is_empty() }
+  claim if result is some(next) {
+    times = times_of(exhibits, open)
+    exhibits[next].taken_at == times[times.size / 2] and every at in open {
+      if exhibits[at].taken_at == exhibits[next].taken_at {
+        exhibits[next].view.smallest_flaw_mm <= exhibits[at].view.smallest_flaw_mm
+      }
+    }
+  }
 
-  var times = open.map(at => exhibits[at].taken_at).sorted()
-  times.dedup()
+  times = times_of(exhibits, open)
   middle = try times.get(times.size / 2)
   open
     .filter(at => exhibits[at].taken_at == middle)
     .min_by(at => exhibits[at].view.smallest_flaw_mm)
+}
+
+fn times_of(exhibits: [Exhibit], chosen: [Int]) -> List<Moment> {
+  require every at in chosen { 0 <= at < exhibits.size }
+  claim result.strictly_sorted((a, b) => a < b)
+  claim every at in chosen { result.has(exhibits[at].taken_at) }
+  claim every time in result {
+    any at in chosen { exhibits[at].taken_at == time }
+  }
+
+  var times = chosen.map(at => exhibits[at].taken_at).sorted()
+  times.dedup()
+  times
 }
 
 fn positions(exhibits: [Exhibit], test: pure fn(Exhibit) -> Bool) -> List<Int> {
@@ -192,4 +271,27 @@ fn positions(exhibits: [Exhibit], test: pure fn(Exhibit) -> Bool) -> List<Int> {
   }
 
   found
+}
+
+// ## Why the middle time is the best one to ask about
+
+proof fn middle_is_best(times: [Moment]) {
+  require times.strictly_sorted((a, b) => a < b), times.size > 0
+  claim worst_case_after(times, times[times.size / 2]) == times.size / 2
+  claim every time in times { worst_case_after(times, time) >= times.size / 2 }
+
+  prove every at, time in times {
+    worst_case_after(times, time) == max(at, times.size - 1 - at)
+  } by {
+    splits_at(times, at)
+  }
+}
+
+proof fn splits_at(times: [Moment], at: Int) {
+  require times.strictly_sorted((a, b) => a < b), 0 <= at < times.size
+  claim times.count(time => time < times[at]) == at
+  claim times.count(time => time > times[at]) == times.size - 1 - at
+
+  count_join(times[..at], times[at..], time => time < times[at])
+  count_join(times[..at + 1], times[at + 1..], time => time > times[at])
 }
