@@ -35,6 +35,9 @@ pub fn Viewer.require_lead(self) {
   }
 }
 
+// What a row says, for claims. It's none if the row is another loan's.
+pub spec fn Viewer.sees<T: Copy + Owned>(self, stored: Private<T>) -> T? { stored.read(@reader) }
+
 pub fn Viewer.read<T: Copy + Owned>(self, stored: Private<T>) -> T {
   stored.read(@reader) else panic("a row is only looked up under its own loan")
 }

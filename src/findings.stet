@@ -5,7 +5,7 @@ import server/http { Request, SignedIn }
 import server/verbs { Verbs }
 import ./access { Viewer }
 import ./coverage { View }
-import ./handovers { LegReply }
+import ./custody { had_custody, LegReply }
 import ./pictures { PictureReply }
 import ./search { Exhibit }
 import ./state { database, State }
@@ -81,8 +81,19 @@ fn Judged.exhibit(self) -> Exhibit {
 }
 
 fn bracket(state: State, viewer: Viewer, last_undamaged: Judged, first_damaged: Judged) -> Bracket {
+  // Everyone who had custody between the two pictures is named, and nobody else is.
+  claim every name: Text {
+    result.custodians.has(name) == any time: Moment {
+      last_undamaged.picture.taken_at <= time < first_damaged.picture.taken_at
+        and had_custody(state, viewer, name, time)
+    }
+  }
+
+  // A period is never blamed on nobody.
+  claim not result.custodians.is_empty()
+
   (start, end) = (last_undamaged.picture.taken_at, first_damaged.picture.taken_at)
-  legs = handovers.legs_between(state, viewer, start, end)
+  legs = custody.legs_between(state, viewer, start, end)
   custodians = Set.of(legs.flat_map(leg => leg.custodians)).keys()
   Bracket { last_undamaged, first_damaged, custodians, legs }
 }

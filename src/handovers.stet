@@ -5,8 +5,6 @@ import server/http { Created, Reply, Request, Response, SignedIn }
 import server/verbs { Verbs }
 import ./access { Viewer }
 import ./dates
-import ./legs
-import ./loans
 import ./paging { Page, Wanted }
 import ./state { Custodians, database, Entry, Handover, Note, Stamp, State, Strike }
 
@@ -18,9 +16,9 @@ pub fn add_routes(edit router: http.Router<Text>) {
   router.write("POST /loans/:loan/handovers/:id/strike", strike)
 }
 
-data StrikeReply is Json { reason: Text, recorded: Stamp }
+pub data StrikeReply is Json { reason: Text, recorded: Stamp }
 
-data HandoverReply is Json {
+pub data HandoverReply is Json {
   id: Text,
   at: Moment,
   to: List<Text>,
@@ -30,6 +28,10 @@ data HandoverReply is Json {
 }
 
 fn handover_reply(state: State, viewer: Viewer, id: Str, entry: Entry<Handover>) -> HandoverReply {
+  claim result.id == id
+    and (result.struck is none) == (state.strikes.row((viewer.loan(), id)) is none)
+  claim viewer.sees(entry.body) is some(handover) and result.tells(handover)
+
   Handover { at, to, note } = viewer.read(entry.body)
   struck = state.strikes.get((viewer.loan(), id)).map(found => {
     StrikeReply { reason: viewer.read(found.body).reason, recorded: found.stamp }
@@ -38,44 +40,57 @@ fn handover_reply(state: State, viewer: Viewer, id: Str, entry: Entry<Handover>)
   HandoverReply { id, at, to: to.map(name => copy name), note, recorded: entry.stamp, struck }
 }
 
-// Returns the handovers that haven't been struck out, in the order that they happened.
-fn standing(state: State, viewer: Viewer) -> List<HandoverReply> {
-  rows = state.handovers.all().under(viewer.loan())
-  recorded = rows.map(row => handover_reply(state, viewer, row.key().1, row.value()))
-  recorded.filter(handover => handover.struck is none).sorted_by(handover => handover.at)
+// The stored handover with this id, unless it has been struck out.
+pub spec fn counting(state: State, viewer: Viewer, id: Str) -> Handover? {
+  entry = try state.handovers.row((viewer.loan(), id))
+  if state.strikes.row((viewer.loan(), id)) is none { viewer.sees(entry.body) } else { none }
 }
 
-// `from` and `recorded` are those of the handover that began the leg, so the lender's first leg has
-// neither. The leg that's still going on has no `until`.
-pub data LegReply {
-  custodians: List<Text>,
-  from: Moment?,
-  until: Moment?,
-  note: Text,
-  recorded: Stamp?,
+pub spec fn HandoverReply.tells(self, handover: Handover) -> Bool {
+  @at == handover.at and @to == handover.to
 }
 
-pub LegReply is Json { writes_null = true }
-
-pub fn legs_between(state: State, viewer: Viewer, start: Moment, end: Moment) -> List<LegReply> {
-  handovers = standing(state, viewer)
-  times = handovers.map(handover => handover.at)
-  legs.between(times, start, end).map(leg => {
-    until = times.get(leg)
-    if leg == 0 {
-      lender = loans.loan_of(state, viewer).lender
-      return LegReply { custodians: [lender], from: none, until, note: "", recorded: none }
-    }
-
-    began = handovers[leg - 1]
-    LegReply {
-      custodians: began.to,
-      from: began.at,
-      until,
-      note: began.note,
-      recorded: began.recorded,
-    }
+// Whether these tell of every handover that counts, and of no other.
+pub spec fn are_standing(state: State, viewer: Viewer, replies: [HandoverReply]) -> Bool {
+  (every reply in replies {
+    counting(state, viewer, reply.id) is some(handover) and reply.tells(handover)
   })
+    and every id: Text {
+      if counting(state, viewer, id) is some(handover) {
+        any reply in replies { reply.tells(handover) }
+      }
+    }
+}
+
+// Returns the handovers that haven't been struck out, in the order that they happened.
+pub fn standing(state: State, viewer: Viewer) -> List<HandoverReply> {
+  claim are_standing(state, viewer, result)
+
+  rows = state.handovers.all().under(viewer.loan()).to_list()
+  recorded = rows.map((((_, id), entry)) => handover_reply(state, viewer, id, entry))
+  prove every (key, entry) in rows {
+    key.0 == viewer.loan() and identical(state.handovers.row(key), some(entry))
+  }
+
+  prove every id: Text {
+    if state.handovers.row((viewer.loan(), id)) is not none {
+      any row in rows { row.0.1 == id }
+    }
+  }
+
+  prove every at, reply in recorded {
+    reply.id == rows[at].0.1
+      and viewer.sees(rows[at].1.body) is some(handover)
+      and reply.tells(handover)
+  }
+
+  prove every reply in recorded {
+    if reply.struck is none {
+      counting(state, viewer, reply.id) is some(handover) and reply.tells(handover)
+    }
+  }
+
+  recorded.filter(handover => handover.struck is none).sorted_by(handover => handover.at)
 }
 
 data NewHandover is Json { at: Moment, to: Custodians, note: Note = "" }

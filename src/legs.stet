@@ -7,6 +7,13 @@ pub spec fn is_during(handovers: [Moment], leg: Int, time: Moment) -> Bool {
     and (leg == handovers.size or time < handovers[leg])
 }
 
+pub proof fn is_always_on_a_leg(handovers: [Moment], time: Moment) {
+  claim any leg in 0..=handovers.size { is_during(handovers, leg, time) }
+
+  spec leg = handovers.find_where(at => time < at) else handovers.size
+  prove is_during(handovers, leg, time)
+}
+
 // Returns the legs that take up any of the time from `start` until `end`, in order. A picture that
 // was taken at the very time of a handover falls between two legs, so it implicates only one.
 pub fn between(handovers: [Moment], start: Moment, end: Moment) -> List<Int> {
