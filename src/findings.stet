@@ -8,8 +8,9 @@ import ./coverage { View }
 import ./custody { had_custody, LegReply }
 import ./pictures { PictureReply }
 import ./search { Exhibit }
+import ./standing { Standing }
 import ./state { database, State }
-import ./verdicts { Standing }
+import ./verdicts
 
 pub fn add_routes(edit router: http.Router<Text>) {
   // With every leg at its longest, a reply takes over half of the usual CPU limit to write.
@@ -64,7 +65,7 @@ fn finding(state: State, viewer: Viewer, damage: Str) -> FindingReply {
 
 // Returns all of the loan's pictures, each with the verdicts that count about this damage.
 fn judged_pictures(state: State, viewer: Viewer, damage: Str) -> List<Judged> {
-  by_picture = verdicts.standing(state, viewer, damage)
+  by_picture = standing.by_picture(state, viewer, damage)
   state.pictures.all().under(viewer.loan()).map(row => {
     (_, id) = row.key()
     Judged {
@@ -76,7 +77,7 @@ fn judged_pictures(state: State, viewer: Viewer, damage: Str) -> List<Judged> {
 
 fn Judged.exhibit(self) -> Exhibit {
   PictureReply { taken_at, face, area, smallest_flaw_mm, .. } = @picture
-  opinions = @verdicts.map(standing => standing.verdict)
+  opinions = @verdicts.map(each => each.verdict)
   Exhibit { taken_at, view: View { face, area, smallest_flaw_mm }, opinions }
 }
 

@@ -38,26 +38,6 @@ pub fn flaw_of(state: State, viewer: Viewer, damage: Str) -> Flaw {
   viewer.read(error.found(state.damages.get((viewer.loan(), damage))).body).flaw
 }
 
-// A verdict that its registrar hasn't changed since.
-pub data Standing is Json { verdict: Opinion, recorded: Stamp }
-
-// Returns the verdicts that count, by their picture's id.
-pub fn standing(state: State, viewer: Viewer, damage: Str) -> Map<Text, List<Standing>> {
-  var latest = Map<(Text, Text), Standing>()
-  for row in state.verdicts.all().under((viewer.loan(), damage)) {
-    Entry { stamp, body } = row.value()
-    verdict = viewer.read(body)
-    latest[(verdict.picture, stamp.registrar_id)] = Standing {
-      verdict: verdict.opinion,
-      recorded: stamp,
-    }
-  }
-
-  var by_picture = Map<Text, List<Standing>>()
-  for (picture, _), verdict in latest { by_picture.get_or_insert(picture, []).push(verdict) }
-  by_picture
-}
-
 // The search would ignore a verdict that its picture can't support, so the registrar is told.
 pub fn record(edit state: State, tx: Tx, loan: Str, damage: Str, verdict: Verdict) -> VerdictReply {
   viewer = access.writer_for(state, tx, loan)
