@@ -140,6 +140,17 @@ pub State is saved_state.Stored {
 
     kept_lead_strikes = tx.keeps_rule("only a loan's lead strikes out a handover", lead_strikes)
     proved require kept_lead_strikes
+
+    // Which verdict is the latest goes by these numbers.
+    is_next = verdicts.all_changes(before.verdicts, ((loan, damage, number), _, _) => {
+      before.verdicts.count_under((loan, damage)) < number <= verdicts.count_under((loan, damage))
+    })
+
+    kept_is_next = tx.keeps_rule("a damage's verdicts are numbered in order", is_next)
+    proved require kept_is_next
+    if not tx.skips_proof {
+      proved require if before.numbers_fit() { after.numbers_fit() }
+    }
   }
 }
 
@@ -150,3 +161,12 @@ fn State.may_add<T>(self, tx: Tx, loan: Str, row: Entry<T>?) -> Bool {
     and entry.stamp.registrar_id == tx.user_id
     and entry.stamp.at == tx.now
 }
+
+// No verdict's number is above its damage's count of them, so the next one is the latest.
+pub spec fn State.numbers_fit(self) -> Bool {
+  every key: VerdictKey {
+    if @verdicts.row(key) is not none { key.2 <= @verdicts.count_in(:under((key.0, key.1))) }
+  }
+}
+
+pub proof fn numbers_fit_at_first() { claim State {}.numbers_fit() }

@@ -113,3 +113,8 @@ test "damage and verdicts are added in a registrar's own name, and are never rem
     state => state.verdicts.put(("tour", "d", 1), signed("ann", verdict)),
   )
 }
+
+test "a verdict can't be slipped in ahead of another, or skip a number" {
+  key = each(("tour", "d", -1), ("tour", "d", 0), ("tour", "d", 3), ("tour", "e", 2))
+  expect not is_allowed("ann", state => state.verdicts.put(key, signed("ann", verdict)))
+}

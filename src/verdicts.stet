@@ -9,6 +9,7 @@ import ./coverage { Flaw }
 import ./paging { Page, Wanted }
 import ./pictures
 import ./search { Opinion }
+import ./standing { counts, Standing }
 import ./state { database, Entry, Note, Stamp, State, Verdict }
 
 const max_verdicts_per_damage = 10_000
@@ -40,6 +41,30 @@ pub fn flaw_of(state: State, viewer: Viewer, damage: Str) -> Flaw {
 
 // The search would ignore a verdict that its picture can't support, so the registrar is told.
 pub fn record(edit state: State, tx: Tx, loan: Str, damage: Str, verdict: Verdict) -> VerdictReply {
+  // The new verdict counts at once.
+  claim if succeeds and (old state).numbers_fit() {
+    every viewer: Viewer {
+      if viewer.loan() == loan {
+        counts(state, viewer, damage, verdict.picture, Standing {
+          verdict: verdict.opinion,
+          recorded: result.recorded,
+        })
+      }
+    }
+  }
+
+  // The harm to rule out: it never hides anyone else's.
+  claim every viewer: Viewer {
+    every picture: Text {
+      every other: Standing {
+        if other.recorded.registrar_id != tx.user_id {
+          counts(state, viewer, damage, picture, other)
+            == counts(old state, viewer, damage, picture, other)
+        }
+      }
+    }
+  }
+
   viewer = access.writer_for(state, tx, loan)
   flaw = flaw_of(state, viewer, damage)
   view = pictures.view_of(state, viewer, verdict.picture)
