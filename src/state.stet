@@ -134,6 +134,13 @@ pub State is saved_state.Stored {
     kept_is_by_lead = tx.keeps_rule("only a loan's lead decides who is on it", is_by_lead)
     proved require kept_is_by_lead
 
+    lead_stays = registrars.all_changes(before.registrars, ((loan, _), old_role, role) => {
+      old_role != :lead and (role != :lead or not before.loans.has(loan))
+    })
+
+    kept_lead_stays = tx.keeps_rule("a loan keeps the lead who opened it", lead_stays)
+    proved require kept_lead_stays
+
     lead_strikes = strikes.all_changes(before.strikes, ((loan, _), _, _) => {
       before.registrars.get((loan, tx.user_id)) == :lead
     })

@@ -62,6 +62,17 @@ test "only a loan's lead decides who is on it" {
   expect not is_allowed("cy", state => state.registrars.put(("tour", "cy"), :lead))
 }
 
+test "a loan keeps the lead who opened it, and never gets a second" {
+  expect is_allowed("cy", state => {
+    state.loans.put("other", loan("other"))
+    state.registrars.put(("other", "cy"), :lead)
+  })
+
+  expect not is_allowed("ann", state => state.registrars.remove(("tour", "ann")))
+  expect not is_allowed("ann", state => state.registrars.put(("tour", "ann"), :registrar))
+  expect not is_allowed("ann", state => state.registrars.put(("tour", "bo"), :lead))
+}
+
 test "a face is never changed or removed" {
   key = ("tour", "front")
   expect not is_allowed("ann", state => state.faces.put(key, signed("ann", Face {
