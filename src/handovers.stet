@@ -46,6 +46,20 @@ pub spec fn counting(state: State, viewer: Viewer, id: Str) -> Handover? {
   if state.strikes.row((viewer.loan(), id)) is none { viewer.sees(entry.body) } else { none }
 }
 
+// No two of a loan's handovers that count have the same time.
+pub spec fn times_differ(state: State) -> Bool {
+  every viewer: Viewer {
+    every id: Text {
+      every other_id: Text {
+        if counting(state, viewer, id) is some(one)
+            and counting(state, viewer, other_id) is some(other) {
+          id == other_id or one.at != other.at
+        }
+      }
+    }
+  }
+}
+
 pub spec fn HandoverReply.tells(self, handover: Handover) -> Bool {
   @at == handover.at and @to == handover.to
 }

@@ -5,6 +5,7 @@ import server/private_rows { Private }
 import server/saved_state { Tx }
 import server/store
 import ./coverage { Flaw, Length, View }
+import ./handovers { times_differ }
 import ./search { Opinion }
 
 pub type Name = Text
@@ -155,8 +156,11 @@ pub State is saved_state.Stored {
 
     kept_is_next = tx.keeps_rule("a damage's verdicts are numbered in order", is_next)
     proved require kept_is_next
+
+    // These are true of a new server, and every change keeps them true.
     if not tx.skips_proof {
       proved require if before.numbers_fit() { after.numbers_fit() }
+      proved require if times_differ(before) { times_differ(after) }
     }
   }
 }
@@ -176,4 +180,4 @@ pub spec fn State.numbers_fit(self) -> Bool {
   }
 }
 
-pub proof fn numbers_fit_at_first() { claim State {}.numbers_fit() }
+pub proof fn true_of_a_new_server() { claim State {}.numbers_fit() and times_differ(State {}) }
