@@ -4,13 +4,14 @@ import json { Json }
 import server/http { Request, SignedIn }
 import server/verbs { Verbs }
 import ./access { Viewer }
-import ./coverage { View }
 import ./custody { had_custody, LegReply }
+import ./evidence {
+  cleared_at, Evidence, is_first_seen, is_in_conflict, is_last_cleared, is_worth_asking, Judged,
+  seen_at,
+}
 import ./pictures { PictureReply }
-import ./search { Exhibit }
-import ./standing { Standing }
+import ./search
 import ./state { database, State }
-import ./verdicts
 
 pub fn add_routes(edit router: http.Router<Text>) {
   // With every leg at its longest, a reply takes over half of the usual CPU limit to write.
@@ -29,7 +30,6 @@ type FindingReply =
 
 FindingReply is Json { tag = :member("status") }
 
-data Judged { picture: PictureReply, verdicts: List<Standing> }
 data Contradiction { conflicting: List<Judged> }
 data Question { picture: PictureReply }
 data NeverCleared { first_damaged: Judged }
@@ -46,16 +46,24 @@ fn show(caller: SignedIn<Text>, request: Request, loan: Str, id: Str) -> Finding
 }
 
 fn finding(state: State, viewer: Viewer, damage: Str) -> FindingReply {
-  flaw = verdicts.flaw_of(state, viewer, damage)
-  judged = judged_pictures(state, viewer, damage)
-  exhibits = judged.map(each => each.exhibit())
-  match search.assess(exhibits, flaw) {
+  claim succeeds == state.damages.has((viewer.loan(), damage))
+  claim if succeeds { result.is_right(state, viewer, damage) }
+
+  // A contradiction is always shown, in place of any question, period or custodian.
+  claim if succeeds {
+    (result is :contradictory(_)) == any id: Text { is_in_conflict(state, viewer, damage, id) }
+  }
+
+  gathered = evidence.gather(state, viewer, damage)
+  proof evidence.same_questions(state, viewer, damage, gathered)
+  proof evidence.same_conflicts(state, viewer, damage, gathered)
+  judged = gathered.pictures
+  match search.assess(gathered.exhibits, gathered.flaw) {
     :unconfirmed => :unconfirmed
     :contradictory => {
-      conflicting = search.in_conflict(exhibits, flaw).map(at => judged[at])
-      :contradictory(Contradiction {
-        conflicting: conflicting.sorted_by(each => each.picture.taken_at),
-      })
+      found = Contradiction { conflicting: gathered.conflicting() }
+      prove found.is_right(state, viewer, damage)
+      :contradictory(found)
     }
     :ask(next) => :needs_verdict(Question { picture: judged[next].picture })
     :never_cleared(damaged) => :never_cleared(NeverCleared { first_damaged: judged[damaged] })
@@ -63,35 +71,63 @@ fn finding(state: State, viewer: Viewer, damage: Str) -> FindingReply {
   }
 }
 
-// Returns all of the loan's pictures, each with the verdicts that count about this damage.
-fn judged_pictures(state: State, viewer: Viewer, damage: Str) -> List<Judged> {
-  by_picture = standing.by_picture(state, viewer, damage)
-  state.pictures.all().under(viewer.loan()).map(row => {
-    (_, id) = row.key()
-    Judged {
-      picture: pictures.picture_reply(viewer, id, row.value()),
-      verdicts: by_picture.get(id) else [],
+// What each kind of finding says about the stored rows.
+spec fn FindingReply.is_right(self, state: State, viewer: Viewer, damage: Str) -> Bool {
+  has_no_question = every id: Text { not is_worth_asking(state, viewer, damage, id) }
+  match self {
+    :unconfirmed => every id: Text { seen_at(state, viewer, damage, id) is none }
+    :contradictory(found) => found.is_right(state, viewer, damage)
+    :needs_verdict(found) => found.is_right(state, viewer, damage)
+    :never_cleared(found) => {
+      has_no_question
+        and found.first_damaged.is_on_record(state, viewer, damage)
+        and is_first_seen(state, viewer, damage, found.first_damaged.picture.id)
+        and every id: Text { cleared_at(state, viewer, damage, id) is none }
     }
-  })
+    :bracketed(found) => {
+      has_no_question
+        and found.last_undamaged.is_on_record(state, viewer, damage)
+        and found.first_damaged.is_on_record(state, viewer, damage)
+        and is_last_cleared(state, viewer, damage, found.last_undamaged.picture.id)
+        and is_first_seen(state, viewer, damage, found.first_damaged.picture.id)
+        and found.names_custodians(state, viewer)
+    }
+  }
 }
 
-fn Judged.exhibit(self) -> Exhibit {
-  PictureReply { taken_at, face, area, smallest_flaw_mm, .. } = @picture
-  opinions = @verdicts.map(each => each.verdict)
-  Exhibit { taken_at, view: View { face, area, smallest_flaw_mm }, opinions }
+// It shows just the pictures that are in conflict, each with all of its verdicts.
+spec fn Contradiction.is_right(self, state: State, viewer: Viewer, damage: Str) -> Bool {
+  (every each in @conflicting { each.is_on_record(state, viewer, damage) }) and every id: Text {
+    is_in_conflict(state, viewer, damage, id) == any each in @conflicting { each.picture.id == id }
+  }
 }
 
-fn bracket(state: State, viewer: Viewer, last_undamaged: Judged, first_damaged: Judged) -> Bracket {
-  // Everyone who had custody between the two pictures is named, and nobody else is.
-  claim every name: Text {
-    result.custodians.has(name) == any time: Moment {
-      last_undamaged.picture.taken_at <= time < first_damaged.picture.taken_at
+// The picture is worth asking about, and is the most informative of all that the loan has.
+spec fn Question.is_right(self, state: State, viewer: Viewer, damage: Str) -> Bool {
+  is_worth_asking(state, viewer, damage, @picture.id)
+    and (any id: Text { seen_at(state, viewer, damage, id) is not none })
+    and any whole: Evidence {
+      whole.is_on_record(state, viewer, damage) and any at, each in whole.pictures {
+        each.picture == @picture
+          and search.is_most_informative(whole.exhibits, whole.flaw, whole.exhibits[at])
+      }
+    }
+}
+
+// Everyone who had custody between the two pictures is named, and nobody else is. A period is never
+// blamed on nobody.
+spec fn Bracket.names_custodians(self, state: State, viewer: Viewer) -> Bool {
+  @custodians.size > 0 and every name: Text {
+    @custodians.has(name) == any time: Moment {
+      @last_undamaged.picture.taken_at <= time < @first_damaged.picture.taken_at
         and had_custody(state, viewer, name, time)
     }
   }
+}
 
-  // A period is never blamed on nobody.
-  claim not result.custodians.is_empty()
+fn bracket(state: State, viewer: Viewer, last_undamaged: Judged, first_damaged: Judged) -> Bracket {
+  claim result.last_undamaged == last_undamaged and result.first_damaged == first_damaged
+  claim result.names_custodians(state, viewer)
 
   (start, end) = (last_undamaged.picture.taken_at, first_damaged.picture.taken_at)
   legs = custody.legs_between(state, viewer, start, end)

@@ -37,7 +37,20 @@ pub data PictureReply is Json {
   recorded: Stamp,
 }
 
+pub spec fn stored_picture(state: State, viewer: Viewer, id: Str) -> Picture? {
+  viewer.sees((try state.pictures.row((viewer.loan(), id))).body)
+}
+
+// Whether it gives the picture's time and view as they were stated, and its file's hash.
+pub spec fn PictureReply.tells(self, picture: Picture) -> Bool {
+  @taken_at == picture.taken_at
+    and @sha256 == picture.file.sha256
+    and picture.view == View { face: @face, area: @area, smallest_flaw_mm: @smallest_flaw_mm }
+}
+
 pub fn picture_reply(viewer: Viewer, id: Str, entry: Entry<Picture>) -> PictureReply {
+  claim result.id == id and viewer.sees(entry.body) is some(stored) and result.tells(stored)
+
   picture = viewer.read(entry.body)
   PictureReply {
     id,

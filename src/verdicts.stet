@@ -35,6 +35,10 @@ fn verdict_reply(viewer: Viewer, number: Int, entry: Entry<Verdict>) -> VerdictR
   VerdictReply { number, picture, verdict: opinion, note, recorded: entry.stamp }
 }
 
+pub spec fn stored_flaw(state: State, viewer: Viewer, damage: Str) -> Flaw? {
+  viewer.sees((try state.damages.row((viewer.loan(), damage))).body)?.flaw
+}
+
 pub fn flaw_of(state: State, viewer: Viewer, damage: Str) -> Flaw {
   viewer.read(error.found(state.damages.get((viewer.loan(), damage))).body).flaw
 }

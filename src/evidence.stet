@@ -1,0 +1,273 @@
+// A loan's stored pictures, with the verdicts that count about one damage. The spec functions say
+// what those rows amount to, for the claims in findings.stet.
+import ./access { Viewer }
+import ./coverage { Flaw, View }
+import ./pictures { PictureReply, stored_picture }
+import ./search { contradicts, Exhibit, is_open, Opinion }
+import ./standing { counts, Standing }
+import ./state { State }
+import ./verdicts { stored_flaw }
+
+// When this picture was taken, if it clears the spot: it shows all of it in enough detail, and
+// someone's latest verdict on it is `undamaged`.
+pub spec fn cleared_at(state: State, viewer: Viewer, damage: Str, id: Str) -> Moment? {
+  flaw = try stored_flaw(state, viewer, damage)
+  picture = try stored_picture(state, viewer, id)
+  if picture.view.can_reveal(flaw) and was_judged(state, viewer, damage, id, :undamaged) {
+    picture.taken_at
+  } else {
+    none
+  }
+}
+
+// When this picture was taken, if it shows any of the spot and someone's latest verdict on it is
+// `damaged`.
+pub spec fn seen_at(state: State, viewer: Viewer, damage: Str, id: Str) -> Moment? {
+  flaw = try stored_flaw(state, viewer, damage)
+  picture = try stored_picture(state, viewer, id)
+  if picture.view.may_show(flaw) and was_judged(state, viewer, damage, id, :damaged) {
+    picture.taken_at
+  } else {
+    none
+  }
+}
+
+// When this picture was taken, if it could clear the spot and nobody has judged it.
+pub spec fn unjudged_at(state: State, viewer: Viewer, damage: Str, id: Str) -> Moment? {
+  flaw = try stored_flaw(state, viewer, damage)
+  picture = try stored_picture(state, viewer, id)
+  is_judged = any verdict: Standing { counts(state, viewer, damage, id, verdict) }
+  if picture.view.can_reveal(flaw) and not is_judged { picture.taken_at } else { none }
+}
+
+pub spec fn was_judged(
+  state: State,
+  viewer: Viewer,
+  damage: Str,
+  id: Str,
+  opinion: Opinion,
+) -> Bool {
+  any given: Standing {
+    counts(state, viewer, damage, id, given) and given.verdict == opinion
+  }
+}
+
+// Damage doesn't go away, so the verdicts on these two pictures can't all be right.
+pub spec fn are_at_odds(
+  state: State,
+  viewer: Viewer,
+  damage: Str,
+  clean: Str,
+  damaged: Str,
+) -> Bool {
+  cleared_at(state, viewer, damage, clean) is some(cleared)
+    and seen_at(state, viewer, damage, damaged) is some(seen)
+    and seen <= cleared
+}
+
+pub spec fn is_in_conflict(state: State, viewer: Viewer, damage: Str, id: Str) -> Bool {
+  any other: Text {
+    are_at_odds(state, viewer, damage, id, other) or are_at_odds(state, viewer, damage, other, id)
+  }
+}
+
+pub spec fn is_last_cleared(state: State, viewer: Viewer, damage: Str, id: Str) -> Bool {
+  cleared_at(state, viewer, damage, id) is some(last) and every other: Text {
+    if cleared_at(state, viewer, damage, other) is some(time) { time <= last }
+  }
+}
+
+pub spec fn is_first_seen(state: State, viewer: Viewer, damage: Str, id: Str) -> Bool {
+  seen_at(state, viewer, damage, id) is some(first) and every other: Text {
+    if seen_at(state, viewer, damage, other) is some(time) { first <= time }
+  }
+}
+
+pub spec fn is_worth_asking(state: State, viewer: Viewer, damage: Str, id: Str) -> Bool {
+  unjudged_at(state, viewer, damage, id) is some(time) and every other: Text {
+    (if cleared_at(state, viewer, damage, other) is some(cleared) { cleared < time })
+      and (if seen_at(state, viewer, damage, other) is some(seen) { time < seen })
+  }
+}
+
+pub data Judged { picture: PictureReply, verdicts: List<Standing> }
+
+// Whether it tells of a stored picture, with all the verdicts that count on it and no others.
+pub spec fn Judged.is_on_record(self, state: State, viewer: Viewer, damage: Str) -> Bool {
+  stored_picture(state, viewer, @picture.id) is some(stored)
+    and @picture.tells(stored)
+    and every verdict: Standing {
+      @verdicts.has(verdict) == counts(state, viewer, damage, @picture.id, verdict)
+    }
+}
+
+// `exhibits` are what the search is told about `pictures`, in the same order.
+pub data Evidence { flaw: Flaw, pictures: List<Judged>, exhibits: List<Exhibit> }
+
+// Whether it has every one of the loan's pictures, and says just what the stored rows do.
+pub spec fn Evidence.is_on_record(self, state: State, viewer: Viewer, damage: Str) -> Bool {
+  stored_flaw(state, viewer, damage) == @flaw
+    and @exhibits.size == @pictures.size
+    and (every at, each in @pictures {
+      each.is_on_record(state, viewer, damage)
+        and agrees(state, viewer, damage, each.picture.id, @flaw, @exhibits[at])
+    })
+    and every id: Text {
+      if stored_picture(state, viewer, id) is not none {
+        any each in @pictures { each.picture.id == id }
+      }
+    }
+}
+
+// Whether the search will take this exhibit as the stored rows do the picture with this id.
+pub spec fn agrees(
+  state: State,
+  viewer: Viewer,
+  damage: Str,
+  id: Str,
+  flaw: Flaw,
+  exhibit: Exhibit,
+) -> Bool {
+  time = some(exhibit.taken_at)
+  is_unjudged = exhibit.view.can_reveal(flaw) and exhibit.opinions.size == 0
+  stored_picture(state, viewer, id) is some(stored)
+    and stored.view == exhibit.view
+    and stored.taken_at == exhibit.taken_at
+    and cleared_at(state, viewer, damage, id) == (if exhibit.clears(flaw) { time } else { none })
+    and seen_at(state, viewer, damage, id) == (if exhibit.shows(flaw) { time } else { none })
+    and unjudged_at(state, viewer, damage, id) == (if is_unjudged { time } else { none })
+}
+
+pub fn gather(state: State, viewer: Viewer, damage: Str) -> Evidence {
+  claim succeeds == state.damages.has((viewer.loan(), damage))
+  claim if succeeds { result.is_on_record(state, viewer, damage) }
+
+  flaw = verdicts.flaw_of(state, viewer, damage)
+  judged = judged_pictures(state, viewer, damage)
+  exhibits = judged.map(each => each.exhibit())
+  prove every at, exhibit in exhibits {
+    agrees(state, viewer, damage, judged[at].picture.id, flaw, exhibit)
+  } by {
+    exhibit_agrees(state, viewer, damage, flaw, judged[at], exhibit)
+  }
+
+  Evidence { flaw, pictures: judged, exhibits }
+}
+
+// Returns the pictures that take part in a contradiction, earliest first.
+pub fn Evidence.conflicting(self) -> List<Judged> {
+  proved require @exhibits.size == @pictures.size
+  claim every each in result {
+    any at in 0..@pictures.size { @pictures[at] == each and @has_conflict(at) }
+  }
+
+  claim every at, each in @pictures {
+    if @has_conflict(at) { result.has(each) }
+  }
+
+  positions = search.in_conflict(@exhibits, @flaw)
+  prove every at in 0..@pictures.size { positions.has(at) == @has_conflict(at) }
+  found = positions.map(at => @pictures[at])
+  prove every at in positions { found.has(@pictures[at]) }
+  found.sorted_by(each => each.picture.taken_at)
+}
+
+pub spec fn Evidence.has_conflict(self, at: Int) -> Bool {
+  @exhibits.get(at) is some(exhibit) and any other in @exhibits {
+    contradicts(@flaw, exhibit, other) or contradicts(@flaw, other, exhibit)
+  }
+}
+
+// Returns all of the loan's pictures, each with the verdicts that count about this damage.
+fn judged_pictures(state: State, viewer: Viewer, damage: Str) -> List<Judged> {
+  claim every each in result { each.is_on_record(state, viewer, damage) }
+  claim every id: Text {
+    if stored_picture(state, viewer, id) is not none {
+      any each in result { each.picture.id == id }
+    }
+  }
+
+  by_picture = standing.by_picture(state, viewer, damage)
+  var judged = List<Judged>()
+  for row in state.pictures.all().under(viewer.loan()) {
+    invariant every each in judged { each.is_on_record(state, viewer, damage) }
+    invariant every id: Text {
+      if stored_picture(state, viewer, id) is not none
+          and not _rest.rows_left().has((viewer.loan(), id)) {
+        any each in judged { each.picture.id == id }
+      }
+    }
+
+    (_, id) = row.key()
+    each = Judged {
+      picture: pictures.picture_reply(viewer, id, row.value()),
+      verdicts: by_picture.get(id) else [],
+    }
+
+    prove every verdict: Standing {
+      each.verdicts.has(verdict) == standing.is_listed(by_picture, id, verdict)
+    }
+
+    prove each.is_on_record(state, viewer, damage)
+    judged.push(each)
+  }
+
+  judged
+}
+
+spec fn Judged.is_shown_by(self, exhibit: Exhibit) -> Bool {
+  exhibit.taken_at == @picture.taken_at
+    and exhibit.view == View {
+      face: @picture.face,
+      area: @picture.area,
+      smallest_flaw_mm: @picture.smallest_flaw_mm,
+    }
+    and exhibit.opinions == @verdicts.map(each => each.verdict)
+}
+
+fn Judged.exhibit(self) -> Exhibit {
+  claim @is_shown_by(result)
+
+  PictureReply { taken_at, face, area, smallest_flaw_mm, .. } = @picture
+  opinions = @verdicts.map(each => each.verdict)
+  Exhibit { taken_at, view: View { face, area, smallest_flaw_mm }, opinions }
+}
+
+// ## What the search proves of exhibits is true of the stored rows
+
+proof fn exhibit_agrees(
+  state: State,
+  viewer: Viewer,
+  damage: Str,
+  flaw: Flaw,
+  judged: Judged,
+  exhibit: Exhibit,
+) {
+  require stored_flaw(state, viewer, damage) == flaw
+  require judged.is_on_record(state, viewer, damage), judged.is_shown_by(exhibit)
+  claim agrees(state, viewer, damage, judged.picture.id, flaw, exhibit)
+
+  spec id = judged.picture.id
+  prove every given in judged.verdicts { counts(state, viewer, damage, id, given) }
+  prove exhibit.opinions.has(:undamaged) == was_judged(state, viewer, damage, id, :undamaged)
+  prove exhibit.opinions.has(:damaged) == was_judged(state, viewer, damage, id, :damaged)
+  prove if judged.verdicts.size > 0 { counts(state, viewer, damage, id, judged.verdicts[0]) }
+}
+
+pub proof fn same_questions(state: State, viewer: Viewer, damage: Str, evidence: Evidence) {
+  require evidence.is_on_record(state, viewer, damage)
+  claim every at, exhibit in evidence.exhibits {
+    is_open(evidence.exhibits, evidence.flaw, exhibit)
+      == is_worth_asking(state, viewer, damage, evidence.pictures[at].picture.id)
+  }
+}
+
+pub proof fn same_conflicts(state: State, viewer: Viewer, damage: Str, evidence: Evidence) {
+  require evidence.is_on_record(state, viewer, damage)
+  claim every at, each in evidence.pictures {
+    evidence.has_conflict(at) == is_in_conflict(state, viewer, damage, each.picture.id)
+  }
+
+  claim search.is_contradictory(evidence.exhibits, evidence.flaw)
+    == any id: Text { is_in_conflict(state, viewer, damage, id) }
+}
