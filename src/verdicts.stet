@@ -43,8 +43,30 @@ pub fn flaw_of(state: State, viewer: Viewer, damage: Str) -> Flaw {
   viewer.read(error.found(state.damages.get((viewer.loan(), damage))).body).flaw
 }
 
+// The limits are written out, so that a slip in the constants above doesn't change the claim too.
+spec fn has_room(state: State, loan: Str, damage: Str, registrar: Str) -> Bool {
+  own = state.verdicts.rows_with(it => it.damage_and_registrar, (damage, registrar))
+  state.verdicts.count_in(:under((loan, damage))) < 10_000 and own.size() < 1_000
+}
+
 // The search would ignore a verdict that its picture can't support, so the registrar is told.
 pub fn record(edit state: State, tx: Tx, loan: Str, damage: Str, verdict: Verdict) -> VerdictReply {
+  // A registrar's verdict is accepted whenever its picture can support it and there's room.
+  claim every viewer: Viewer {
+    if viewer.loan() == loan {
+      succeeds
+        == ((old state).registrars.has((loan, tx.user_id))
+          and has_room(old state, loan, damage, tx.user_id)
+          and stored_flaw(old state, viewer, damage) is some(flaw)
+          and pictures.stored_picture(old state, viewer, verdict.picture) is some(picture)
+          and if verdict.opinion is :undamaged {
+            picture.view.can_reveal(flaw)
+          } else {
+            picture.view.may_show(flaw)
+          })
+    }
+  }
+
   // The new verdict counts at once.
   claim if succeeds and (old state).numbers_fit() {
     every viewer: Viewer {
@@ -57,13 +79,14 @@ pub fn record(edit state: State, tx: Tx, loan: Str, damage: Str, verdict: Verdic
     }
   }
 
-  // The harm to rule out: it never hides anyone else's.
+  // The harm to rule out: it never hides anyone else's, on any damage or picture.
   claim every viewer: Viewer {
-    every picture: Text {
-      every other: Standing {
-        if other.recorded.registrar_id != tx.user_id {
-          counts(state, viewer, damage, picture, other)
-            == counts(old state, viewer, damage, picture, other)
+    every about: Text {
+      every picture: Text {
+        every other: Standing {
+          other.recorded.registrar_id == tx.user_id
+            or counts(state, viewer, about, picture, other)
+              == counts(old state, viewer, about, picture, other)
         }
       }
     }
