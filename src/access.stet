@@ -13,6 +13,7 @@ pub check Viewer { reader: Reader, role: Role }
 pub fn viewer_for(state: State, caller: http.SignedIn<Text>, loan: Str) -> Viewer {
   claim succeeds == state.registrars.has((loan, caller.id))
   claim if succeeds { result.reader.owner == loan }
+  claim if fails error.Error(refusal) { identical(refusal, error.not_found()) }
 
   role = error.found(state.registrars.get((loan, caller.id)))
   Viewer { reader: private_rows.read_as(loan), role }
@@ -22,6 +23,7 @@ pub fn viewer_for(state: State, caller: http.SignedIn<Text>, loan: Str) -> Viewe
 pub fn writer_for(state: State, tx: Tx, loan: Str) -> Viewer {
   claim succeeds == state.registrars.has((loan, tx.user_id))
   claim if succeeds { result.reader.owner == loan }
+  claim if fails error.Error(refusal) { identical(refusal, error.not_found()) }
 
   role = error.found(state.registrars.get((loan, tx.user_id)))
   Viewer { reader: private_rows.read_as(loan), role }

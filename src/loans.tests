@@ -1,5 +1,5 @@
 import server/scenarios { anonymous, kill, start, wait }
-import ./helpers { admit, open_loan, refusal, sign_up, with_server }
+import ./helpers { admit, hand_over, noon, open_loan, refusal, sign_up, with_server }
 
 with scenarios
 
@@ -33,6 +33,21 @@ test "a registrar sees a loan only while they're on it" {
     expect ann.delete(seat).status() == 204
     expect bo.get(loan).status() == 404
     expect bo.get("/loans").int_at("items.size") == 0
+  })
+}
+
+test "a removed registrar can't get an old reply back by repeating its idempotency key" {
+  with_server(() => {
+    (ann, bo) = (sign_up("ann"), sign_up("bo").with_header("idempotency-key", "k"))
+    loan = open_loan(ann)
+    seat = admit(ann, loan, "bo")
+    id = hand_over(bo, loan, noon(1), ["Oslo"]).text_at("id")
+    expect hand_over(bo, loan, noon(1), ["Oslo"]).text_at("id") == id
+
+    expect ann.delete(seat).status() == 204
+    repeated = hand_over(bo, loan, noon(1), ["Oslo"])
+    expect not repeated.contains(id) and not repeated.contains("Oslo")
+    expect ann.get("{loan}/handovers").int_at("items.size") == 1
   })
 }
 

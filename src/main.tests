@@ -5,7 +5,8 @@ import server/request_search
 import server/scenarios { anonymous }
 import server/two_worlds
 import ./helpers {
-  admit, hand_over, judge, mark, noon, open_loan, photograph, sign_up, with_server,
+  admit, hand_over, judge, mark, noon, open_loan, photograph, scratch_on, sign_up, upload,
+  with_server,
 }
 
 with scenarios
@@ -49,5 +50,39 @@ test "nobody else can tell that Ann has a loan" {
       outsiders: [bo, anonymous()],
       () => ann.post("/loans", `{"object":"Vase","lender":"Delft"}`),
     )
+  })
+}
+
+// Bo has a loan of his own with the same names and times, and Cy used to be on Ann's.
+test "nobody else can tell what's added to Ann's loan, even if they know its ids" {
+  set_time_limit(5m)
+  two_worlds.run(with_server, worlds => {
+    (ann, bo, cy, _) = (sign_up("ann"), sign_up("bo"), sign_up("cy"), sign_up("di"))
+    (loan, own) = (open_loan(ann), open_loan(bo))
+    seat = admit(ann, loan, "cy")
+    picture = photograph(cy, loan, 4)
+    damage = mark(cy, loan, picture)
+    handover = hand_over(cy, loan, noon(2), ["Oslo"]).text_at("id")
+    expect ann.delete(seat).status() == 204
+
+    lid = `{"name":"lid","width_mm":80,"height_mm":40}`
+    _ = worlds.secretly(owner: ann, outsiders: [bo, cy, anonymous()], () => {
+      expect ann.post("{loan}/registrars", `{"name":"di"}`).status() == 201
+      expect ann.post("{loan}/faces", lid).status() == 201
+      expect hand_over(ann, loan, noon(3), ["Haulage"]).status() == 201
+      expect ann.post("{loan}/handovers/{handover}/strike", `{"reason":"a slip"}`).status() == 200
+      expect ann.post("{loan}/damages", scratch_on(picture)).status() == 201
+      expect judge(ann, damage, picture, "undamaged").status() == 201
+      upload(ann, loan, noon(1))
+    })
+
+    // Each of these would clash with a secret, if it got that far.
+    for path in [loan, own] {
+      _ = bo.post("{path}/registrars", `{"name":"di"}`)
+      _ = bo.post("{path}/faces", lid)
+      _ = upload(bo, path, noon(1))
+      _ = hand_over(bo, path, noon(3), ["Haulage"])
+      _ = bo.post("{path}/handovers/{handover}/strike", `{"reason":"a slip"}`)
+    }
   })
 }

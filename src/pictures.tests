@@ -1,8 +1,10 @@
 import codec
 import sha256
 import tasks
-import server/scenarios { power_loss, start }
-import ./helpers { jpeg, noon, open_loan, refusal, sign_up, upload, whole_front, with_server }
+import server/scenarios { power_loss, start, wait }
+import ./helpers {
+  admit, jpeg, noon, open_loan, refusal, sign_up, upload, whole_front, with_server,
+}
 
 with scenarios
 
@@ -66,6 +68,26 @@ test "an upload is refused unless it's a picture, with a complete and possible s
 
     // A camera's clock may be a little fast.
     expect upload(ann, loan, "2027-03-01T09:04:00Z").status() == 201
+  })
+}
+
+test "an upload that's still arriving when its registrar is removed isn't saved" {
+  with_server(() => {
+    (ann, bo) = (sign_up("ann"), sign_up("bo").with_slow_body(10s))
+    loan = open_loan(ann)
+    seat = admit(ann, loan, "bo")
+    expect upload(bo, loan, noon(1)).status() == 201
+
+    (uploaded, removed) = tasks.all(
+      () => upload(bo, loan, noon(2)),
+      () => {
+        wait(5s)
+        ann.delete(seat)
+      },
+    )
+
+    expect uploaded.status() == 404 and removed.status() == 204
+    expect ann.get("{loan}/pictures").int_at("items.size") == 1
   })
 }
 
