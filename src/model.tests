@@ -318,6 +318,15 @@ test "it agrees on what each frame can say about each damage" {
   expect_agreement(steps)
 }
 
+test "it agrees when two registrars judge one picture, and the first thinks again" {
+  set_time_limit(2m)
+  expect_agreement([
+    :give_verdict(:ann, :scratch, 1, each(Answer.all)),
+    :give_verdict(:bo, :scratch, 1, each(Answer.all)),
+    :give_verdict(:ann, :scratch, 1, each(Answer.all)),
+  ])
+}
+
 test "it agrees on what to ask as the days fill with pictures" {
   var steps: List<Step> = [:take_picture(:portrait, 7, :whole)]
   for day in [5, 2, 4, 2, 2, 4] {
