@@ -1,7 +1,7 @@
 import codec
 import sha256
 import tasks
-import server/scenarios { power_loss, start, wait }
+import server/scenarios { anonymous, power_loss, start, wait }
 import ./helpers {
   admit, jpeg, noon, open_loan, refusal, sign_up, upload, whole_front, with_server,
 }
@@ -43,6 +43,23 @@ test "a picture can't be replaced or removed, even by reusing its idempotency ke
 
     expect refusal(upload(keyed, loan, noon(2))) == "409 key_reused"
     expect ann.get("{picture}/file").bytes() == jpeg("ann {noon(1)}")
+  })
+}
+
+test "a picture is still there a year after a refused upload of the same bytes" {
+  with_server(() => {
+    ann = sign_up("ann")
+    loan = open_loan(ann)
+    keyed = ann.with_header("idempotency-key", "k")
+    file = upload(ann, loan, noon(1)).text_at("file")
+    expect upload(keyed, loan, noon(2)).status() == 201
+    expect refusal(upload(keyed, loan, noon(1))) == "409 key_reused"
+    wait(365 * 24h)
+    power_loss()
+    start([])
+
+    login = anonymous().post("/login", "name=ann&password=ann+password", :form)
+    expect scenarios.as_user("ann").with_login(login).get(file).bytes() == jpeg("ann {noon(1)}")
   })
 }
 
