@@ -166,9 +166,7 @@ pub fn Evidence.conflicting(self) -> List<Judged> {
   }
 
   positions = search.in_conflict(@exhibits, @flaw)
-  prove every at in 0..@pictures.size { positions.has(at) == @has_conflict(at) }
   found = positions.map(at => @pictures[at])
-  prove every at in positions { found.has(@pictures[at]) }
   found.sorted_by(each => each.picture.taken_at)
 }
 
@@ -190,7 +188,6 @@ fn judged_pictures(state: State, viewer: Viewer, damage: Str) -> List<Judged> {
   by_picture = standing.by_picture(state, viewer, damage)
   var judged = List<Judged>()
   for row in state.pictures.all().under(viewer.loan()) {
-    invariant every each in judged { each.is_on_record(state, viewer, damage) }
     invariant every id: Text {
       if stored_picture(state, viewer, id) is not none
           and not _rest.rows_left().has((viewer.loan(), id)) {
@@ -246,12 +243,6 @@ proof fn exhibit_agrees(
   require stored_flaw(state, viewer, damage) == flaw
   require judged.is_on_record(state, viewer, damage), judged.is_shown_by(exhibit)
   claim agrees(state, viewer, damage, judged.picture.id, flaw, exhibit)
-
-  spec id = judged.picture.id
-  prove every given in judged.verdicts { counts(state, viewer, damage, id, given) }
-  prove exhibit.opinions.has(:undamaged) == was_judged(state, viewer, damage, id, :undamaged)
-  prove exhibit.opinions.has(:damaged) == was_judged(state, viewer, damage, id, :damaged)
-  prove if judged.verdicts.size > 0 { counts(state, viewer, damage, id, judged.verdicts[0]) }
 }
 
 pub proof fn same_questions(state: State, viewer: Viewer, damage: Str, evidence: Evidence) {

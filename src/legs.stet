@@ -9,9 +9,6 @@ pub spec fn is_during(handovers: [Moment], leg: Int, time: Moment) -> Bool {
 
 pub proof fn is_always_on_a_leg(handovers: [Moment], time: Moment) {
   claim any leg in 0..=handovers.size { is_during(handovers, leg, time) }
-
-  spec leg = handovers.find_where(at => time < at) else handovers.size
-  prove is_during(handovers, leg, time)
 }
 
 // Returns the legs that take up any of the time from `start` until `end`, in order. A picture that

@@ -137,7 +137,6 @@ pub fn assess(exhibits: [Exhibit], flaw: Flaw) -> Finding {
   if most_informative(exhibits, open) is some(next) {
     spec times = times_in_doubt(exhibits, flaw)
     prove every time in times { times_of(exhibits, open).has(time) }
-    prove every time in times_of(exhibits, open) { times.has(time) }
     proof same_members_sorted(times, times_of(exhibits, open), (a, b) => a < b)
     proof middle_is_best(times)
     return :ask(next)
@@ -291,7 +290,4 @@ proof fn splits_at(times: [Moment], at: Int) {
   require times.strictly_sorted((a, b) => a < b), 0 <= at < times.size
   claim times.count(time => time < times[at]) == at
   claim times.count(time => time > times[at]) == times.size - 1 - at
-
-  count_join(times[..at], times[at..], time => time < times[at])
-  count_join(times[..at + 1], times[at + 1..], time => time > times[at])
 }

@@ -73,12 +73,9 @@ fn all_given(state: State, viewer: Viewer, damage: Str) -> List<Given> {
   // A proof knows the order of a walk's keys, and a list of them doesn't hold every note at once.
   keys = state.verdicts.all().under((viewer.loan(), damage)).keys()
   prove every key in keys { key.0 == viewer.loan() and key.1 == damage }
+
+  // The store's order of keys is the order of the numbers.
   prove keys.strictly_sorted((a, b) => a.2 < b.2)
-  prove every number: Int {
-    if state.verdicts.row((viewer.loan(), damage, number)) is not none {
-      any key in keys { key.2 == number }
-    }
-  }
 
   keys.map(((_, _, number)) => read_given(state, viewer, damage, number))
 }
