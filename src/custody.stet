@@ -56,21 +56,32 @@ pub spec fn is_true_to_record(state: State, viewer: Viewer, leg: LegReply) -> Bo
   }
 }
 
-// Returns the legs that take up any of the time from `start` until `end`.
-pub fn legs_between(state: State, viewer: Viewer, start: Moment, end: Moment) -> List<LegReply> {
-  claim every leg in result {
-    is_true_to_record(state, viewer, leg) and not leg.custodians.is_empty()
+// Whether these are true legs, which together cover the time from `start` until `end`, and each of
+// which takes up some of it.
+pub spec fn are_legs_between(
+  state: State,
+  viewer: Viewer,
+  found: [LegReply],
+  start: Moment,
+  end: Moment,
+) -> Bool {
+  are_true = every leg in found {
+    is_true_to_record(state, viewer, leg) and leg.custodians.size > 0
   }
 
-  claim every leg in result {
+  are_needed = every leg in found {
     any time: Moment { start <= time < end and leg.includes(time) }
   }
 
-  claim every time: Moment {
+  are_true and are_needed and every time: Moment {
     if start <= time < end {
-      any leg in result { leg.includes(time) }
+      any leg in found { leg.includes(time) }
     }
   }
+}
+
+pub fn legs_between(state: State, viewer: Viewer, start: Moment, end: Moment) -> List<LegReply> {
+  claim are_legs_between(state, viewer, result, start, end)
 
   // `between` checks that no two of these have the same time.
   handovers = standing(state, viewer)

@@ -4,7 +4,7 @@ import json { Json }
 import server/http { Request, SignedIn }
 import server/verbs { Verbs }
 import ./access { Viewer }
-import ./custody { had_custody, LegReply }
+import ./custody { are_legs_between, had_custody, LegReply }
 import ./evidence {
   cleared_at, Evidence, is_first_seen, is_in_conflict, is_last_cleared, is_worth_asking, Judged,
   seen_at,
@@ -114,13 +114,13 @@ spec fn Question.is_right(self, state: State, viewer: Viewer, damage: Str) -> Bo
     }
 }
 
-// Everyone who had custody between the two pictures is named, and nobody else is. A period is never
-// blamed on nobody.
+// Everyone who had custody between the two pictures is named, and nobody else is, both overall and
+// leg by leg. A period is never blamed on nobody.
 spec fn Bracket.names_custodians(self, state: State, viewer: Viewer) -> Bool {
-  @custodians.size > 0 and every name: Text {
+  (start, end) = (@last_undamaged.picture.taken_at, @first_damaged.picture.taken_at)
+  are_legs_between(state, viewer, @legs, start, end) and @custodians.size > 0 and every name: Text {
     @custodians.has(name) == any time: Moment {
-      @last_undamaged.picture.taken_at <= time < @first_damaged.picture.taken_at
-        and had_custody(state, viewer, name, time)
+      start <= time < end and had_custody(state, viewer, name, time)
     }
   }
 }
