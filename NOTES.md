@@ -11,6 +11,9 @@
 - **Can the stated time, area and detail of a picture be trusted?** They're taken as stated, and
   shown with who stated them and when. A picture that was described wrongly can't be corrected:
   judge it `unclear`, and upload it again.
+- **Should a registrar always have room to disagree?** One registrar can't use up a damage's 10,000
+  verdicts, but ten together can, and a lead may add ten accounts of their own. After that every
+  verdict on that damage is refused, and the only way to disagree is to mark the damage again.
 
 ## Rules that must always hold
 1. A picture clears a period only if it shows the whole damaged spot in enough detail, and a
@@ -21,6 +24,7 @@
 5. I'm only asked about a picture that could show the damage, and whose verdict would narrow it down.
 6. A submitted picture is never replaced or removed, and nor is any other evidence.
 7. Only a loan's registrars can see its records or add to them, and only in their own name.
+8. Each registrar's latest verdict on a picture counts, and nobody's verdict can hide another's.
 
 ## Other rules that a user would notice
 - The most informative picture is the sharpest one from the middle of the distinct times that are
@@ -37,7 +41,7 @@
 - A picture taken at the very time of a handover falls between the two legs, so a bracket that it
   starts leaves out the giver, and one that it ends leaves out the receiver.
 - Handovers may be recorded in any order, but no two that count may have the same time.
-- A stated time may be at most 5 minutes ahead of the server's clock.
+- A stated time may be at most 5 minutes ahead of the server's clock, and is kept to the microsecond.
 - An area has to lie on its face, whose name has to match exactly. A flaw's size can't be more than
   its area's shorter side.
 - A removed registrar's records and verdicts still count. The lead can't be removed, and an account

@@ -75,27 +75,55 @@ picture's `smallest_flaw_mm`. Times are RFC 3339, and in a query a `+` is writte
 
 ## What's proved, and what's tested
 
-**Proved** of the search and of the legs, for any pictures, current verdicts and handover times:
-- A picture clears a period only if it shows every point of the spot, in enough detail, and was
-  judged undamaged.
-- The finding is `contradictory` exactly when two verdicts conflict, and lists just the pictures that do.
+**Proved** of a finding, from whatever rows are stored to the value that's sent as JSON:
+- The verdicts that count are each registrar's latest on each picture, and no others.
+- A picture clears a period only if it shows every point of the spot, in enough detail, and a verdict
+  that counts says `undamaged`.
+- The finding is `contradictory` exactly when two verdicts that count conflict. It then lists just
+  the pictures that do, with all such verdicts on them, and has no field for a period or a custodian.
 - A bracket is the last picture that clears the spot and the first that shows the damage, with no
-  capable, unjudged picture between them. If the verdicts are true, the damage happened inside it.
-- Only a capable, unjudged picture from the time that's still in doubt is asked about.
-- The legs between two times are exactly those on which the damage could have happened.
+  capable, unjudged picture between them.
+- Its custodians are everyone who had the object at some time between those two, and nobody else, by
+  the lender and the handovers that aren't struck out. There's always at least one. Its legs cover
+  that time, each takes up some of it, and each names just those who had the object during it.
+- Only a capable, unjudged picture from the time that's still in doubt is asked about. No other
+  would leave fewer distinct times in doubt after its less helpful answer, and no capable, unjudged
+  picture from the same time is sharper.
 
-**Proved** of every route, trusting the server library's sign-in and store:
-- No loan, face, picture, handover, strike, damage or verdict is ever changed or removed.
-- What those rows say can only be read for one of the loan's registrars.
+**Proved** of the search itself: if the verdicts are true, they never conflict, and the damage
+happened inside any bracket. Answering a question `damaged` or `undamaged` never starts a
+contradiction, and settles that picture's time and every time on one side of it.
+
+**Proved** of the function that saves a verdict: it accepts a registrar's verdict exactly when the
+picture can support it and both limits leave room. That verdict then counts, and nobody else's starts
+or stops counting. That the store's index counts each registrar's own verdicts is only tested.
+
+**Proved** of every route:
+- No loan, face, picture, handover, strike, damage or verdict row is ever changed or removed.
+- What those rows say can only be read for one of the loan's registrars. The check for that gives
+  anyone else the same 404 as for a loan that doesn't exist.
 - Only they can add to an open loan, and each addition carries its author's account id and the
-  server's time. Only the lead changes who they are, or strikes out a handover.
+  server's time. Only the lead changes who they are, or strikes out a handover. A loan never loses
+  its lead or gains another.
+- A new verdict is numbered after all of that damage's others, and no two of a loan's handovers that
+  count have the same time. These two are proved from an empty store onward.
 
-**Only tested:** that the question asked is the most informative one; gathering the stored pictures,
-latest verdicts and handovers for the search, and turning its answer into a reply with custodians'
-names, which are compared with a plain model; that outsiders can't learn ids, faces' names, who is on
-a loan or who recorded what; that a file comes back byte for byte; refusals of bad input; crashes,
-disk faults and simultaneous requests; and the largest file and loan, on the built program. That
-handovers are in strict order is checked on every call.
+**Where the proofs stop:** they trust the server library's sign-in and store, and say nothing of a
+request that panics or runs out of time or memory. They don't cover reading a request, saving just
+what it stated, or writing the JSON, nor that the route passes on the loan and damage in its path.
+
+**Checked as it runs, too:** the rules for every route refuse any change that breaks them, apart from
+the one on handovers' times. That one is checked each time that legs are listed.
+
+**Only tested:**
+- The whole server against a plain model, on two loans: what's saved and sent, which verdicts are
+  refused, the order of a finding's lists, and a leg's note and who recorded it.
+- That an outsider or a removed registrar can't tell what a loan has, even from a count or a refusal.
+  That covers ids, faces' names, who is on a loan and who recorded what, but not a reply's timing.
+- That records and notes come back as they were sent, and that a file is kept, byte for byte.
+- Refusals of bad input, each limit on a loan or a damage, and the limit on an account's loans.
+- Crashes, disk faults and simultaneous requests, and the largest file and loan on the built program.
 
 **Not checked:** the service doesn't look at a picture beyond its first bytes, so what it shows and
-when it was taken rest on the registrar's word.
+when it was taken rest on the registrar's word. No test reaches an account's limit of 1 TiB or
+1,000,000 files, which the server library enforces.
