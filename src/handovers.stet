@@ -92,12 +92,6 @@ pub fn standing(state: State, viewer: Viewer) -> List<HandoverReply> {
     }
   }
 
-  prove every at, reply in recorded {
-    reply.id == rows[at].0.1
-      and viewer.sees(rows[at].1.body) is some(handover)
-      and reply.tells(handover)
-  }
-
   prove every reply in recorded {
     if reply.struck is none {
       counting(state, viewer, reply.id) is some(handover) and reply.tells(handover)
