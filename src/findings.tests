@@ -122,3 +122,17 @@ test "verdicts on one damage say nothing about another" {
     expect tour.bo.get("{other}/finding").text_at("status") == "bracketed"
   })
 }
+
+test "a registrar who adds all the handovers that they can doesn't keep a true one off the record" {
+  set_time_limit(3m)
+  with_server(() => {
+    tour = set_up_tour()
+    tour.answer(1, "undamaged")
+    tour.answer(2, "undamaged")
+    var junk = Moment.epoch()
+    while hand_over(tour.bo, tour.loan, "{junk}", ["Nobody"]).status() == 201 { junk += 1m }
+
+    expect hand_over(tour.ann, tour.loan, "2027-01-08T09:00:00Z", ["Bergen"]).status() == 201
+    expect tour.finding().json_at("custodians") == `["Oslo","Haulage","Bergen"]`
+  })
+}
