@@ -8,10 +8,9 @@ import ./coverage { Area, Flaw, Length }
 import ./faces
 import ./paging { Page, Wanted }
 import ./pictures
+import ./room
 import ./state { Damage, database, Entry, Note, Stamp, Verdict }
 import ./verdicts
-
-const max_damages_per_loan = 10_000
 
 pub fn add_routes(edit router: http.Router<Text>) {
   router.write("POST /loans/:loan/damages", add)
@@ -53,7 +52,7 @@ fn add(caller: SignedIn<Text>, request: Request, loan: Str, new: NewDamage) -> R
       )
     }
 
-    if state.damages.count_under(loan) >= max_damages_per_loan {
+    if state.damages.count_under(loan) >= room.for_damages {
       fail error.conflict("this loan has too much damage marked", code: "over_quota")
     }
 

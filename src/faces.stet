@@ -6,9 +6,8 @@ import server/verbs { Verbs }
 import ./access { Viewer }
 import ./coverage { Area, Length }
 import ./paging { Page, Wanted }
+import ./room
 import ./state { database, Entry, Face, Name, Stamp, State }
-
-const max_faces_per_loan = 1_000
 
 pub fn add_routes(edit router: http.Router<Text>) {
   router.write("POST /loans/:loan/faces", add)
@@ -40,7 +39,7 @@ fn add(caller: SignedIn<Text>, request: Request, loan: Str, new: NewFace) -> Res
       fail error.conflict("the object already has a face with that name", code: "already_added")
     }
 
-    if state.faces.count_under(loan) >= max_faces_per_loan {
+    if state.faces.count_under(loan) >= room.for_faces {
       fail error.conflict("this object has too many faces", code: "over_quota")
     }
 

@@ -6,9 +6,8 @@ import server/verbs { Verbs }
 import ./access { Viewer }
 import ./dates
 import ./paging { Page, Wanted }
+import ./room
 import ./state { Custodians, database, Entry, Handover, Note, Stamp, State, Strike }
-
-const max_handovers_per_loan = 1_000
 
 pub fn add_routes(edit router: http.Router<Text>) {
   router.write("POST /loans/:loan/handovers", add)
@@ -113,7 +112,7 @@ fn add(caller: SignedIn<Text>, request: Request, loan: Str, new: NewHandover) ->
       fail error.conflict("there's already a handover at that time", code: "same_time")
     }
 
-    if state.handovers.count_under(loan) >= max_handovers_per_loan {
+    if state.handovers.count_under(loan) >= room.for_handovers {
       fail error.conflict("this loan has too many handovers", code: "over_quota")
     }
 

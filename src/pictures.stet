@@ -10,10 +10,10 @@ import ./coverage { Area, Length, Offset, View }
 import ./dates
 import ./faces
 import ./paging { Page, Wanted }
+import ./room
 import ./state { database, Entry, Name, Occasion, Picture, Stamp, State }
 
 const max_file_bytes = 256 << 20
-const max_pictures_per_loan = 20_000
 
 pub fn add_routes(edit router: http.Router<Text>) {
   router.with(http.Options { max_body: max_file_bytes, stream_body: true }, group => {
@@ -109,7 +109,7 @@ fn add(
     (state, tx) => {
       faces.require_on_face(state, access.writer_for(state, tx, loan), view.face, view.area)
       dates.require_past(stated.taken_at, tx.now)
-      if state.pictures.count_under(loan) >= max_pictures_per_loan {
+      if state.pictures.count_under(loan) >= room.for_pictures {
         fail error.conflict("this loan has too many pictures", code: "over_quota")
       }
 

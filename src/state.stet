@@ -6,6 +6,7 @@ import server/saved_state { Tx }
 import server/store
 import ./coverage { Flaw, Length, View }
 import ./handovers { times_differ }
+import ./room
 import ./search { Opinion }
 
 pub type Name = Text
@@ -33,6 +34,19 @@ pub data Stamp is Json { registrar_id: Text, registrar: Text, at: Moment }
 
 // Something that a registrar has added to a loan's record.
 pub data Entry<T> { stamp: Stamp, body: Private<T> }
+
+// Finds the entries that one registrar has added to one loan.
+pub data AuthorIndexes<T> { loan_and_author: store.Index<(Text, Text)> }
+
+pub AuthorIndexes<T: Copy + Owned> is store.Indexes<(Text, Text), Entry<T>> {
+  fn add_keys(edit self, key: (Text, Text), entry: Entry<T>) {
+    @loan_and_author.add((key.0, entry.stamp.registrar_id))
+  }
+}
+
+// Entries that all of a loan's registrars may add, and that share the loan's room.
+pub type Entries<T: Copy + Owned> =
+  store.Table<(Text, Text), Entry<T>, store.InMemory, AuthorIndexes<T>>
 
 // A side or a part of the object. Pictures and damage name one of these, so that they can't miss
 // each other by spelling it differently.
@@ -81,11 +95,11 @@ pub type State {
   // by loan and member
   pub registrars: store.Table<(Text, Text), Role, store.InMemory, RegistrarIndexes> = store.Table(),
 
-  pub faces: store.Table<(Text, Text), Entry<Face>> = store.Table(),  // by loan and name
-  pub pictures: store.Table<(Text, Text), Entry<Picture>> = store.Table(),  // by loan and id
-  pub handovers: store.Table<(Text, Text), Entry<Handover>> = store.Table(),  // by loan and id
+  pub faces: Entries<Face> = store.Table(),                               // by loan and name
+  pub pictures: Entries<Picture> = store.Table(),                         // by loan and id
+  pub handovers: Entries<Handover> = store.Table(),                       // by loan and id
   pub strikes: store.Table<(Text, Text), Entry<Strike>> = store.Table(),  // by loan and handover
-  pub damages: store.Table<(Text, Text), Entry<Damage>> = store.Table(),  // by loan and id
+  pub damages: Entries<Damage> = store.Table(),                           // by loan and id
   pub verdicts: store.Table<VerdictKey, Entry<Verdict>, store.InMemory, VerdictIndexes> =
     store.Table(),
 }
@@ -149,6 +163,14 @@ pub State is saved_state.Stored {
     kept_lead_strikes = tx.keeps_rule("only a loan's lead strikes out a handover", lead_strikes)
     proved require kept_lead_strikes
 
+    leaves_room = leave_room(faces, before.faces, tx.user_id, room.for_faces)
+      and leave_room(pictures, before.pictures, tx.user_id, room.for_pictures)
+      and leave_room(handovers, before.handovers, tx.user_id, room.for_handovers)
+      and leave_room(damages, before.damages, tx.user_id, room.for_damages)
+    kept_leaves_room =
+      tx.keeps_rule("nobody takes more of a loan's room than they leave free", leaves_room)
+    proved require kept_leaves_room
+
     // Which verdict is the latest goes by these numbers.
     is_next = verdicts.all_changes(before.verdicts, ((loan, damage, number), _, _) => {
       before.verdicts.count_under((loan, damage)) < number <= verdicts.count_under((loan, damage))
@@ -171,6 +193,18 @@ fn State.may_add<T>(self, tx: Tx, loan: Str, row: Entry<T>?) -> Bool {
     and entry.body.owner == loan
     and entry.stamp.registrar_id == tx.user_id
     and entry.stamp.at == tx.now
+}
+
+// Whether each loan that `author` has added to still has room for as many as they have there.
+inline fn leave_room<T: Copy + Owned + Equal>(
+  after: Entries<T>,
+  before: Entries<T>,
+  author: Str,
+  capacity: Int,
+) -> Bool {
+  after.all_changes(before, ((loan, _), _, _) => {
+    after.count_by(it => it.loan_and_author, (loan, author)) <= capacity - after.count_under(loan)
+  })
 }
 
 // No verdict's number is above its damage's count of them, so the next one is the latest.

@@ -129,3 +129,30 @@ test "a verdict can't be slipped in ahead of another, or skip a number" {
   key = each(("tour", "d", -1), ("tour", "d", 0), ("tour", "d", 3), ("tour", "e", 2))
   expect not is_allowed("ann", state => state.verdicts.put(key, signed("ann", verdict)))
 }
+
+// Whether Ann may add this many more of something.
+fn may_add_more(count: Int, add: fn(edit State, (Text, Text))) -> Bool {
+  is_allowed("ann", state => {
+    for n in 0..count { add(edit state, ("tour", "{n}")) }
+  })
+}
+
+test "nobody takes more of a loan's room than they leave free" {
+  // The loan has one or two of each already, so Ann has room for one less than half.
+  extra = each(0, 1)
+  expect (extra == 0) == may_add_more(room.for_faces / 2 - 1 + extra, (state, key) => {
+    state.faces.put(key, signed("ann", face))
+  })
+
+  expect (extra == 0) == may_add_more(room.for_pictures / 2 - 1 + extra, (state, key) => {
+    state.pictures.put(key, signed("ann", picture("more")))
+  })
+
+  expect (extra == 0) == may_add_more(room.for_handovers / 2 - 1 + extra, (state, key) => {
+    state.handovers.put(key, signed("ann", handover))
+  })
+
+  expect (extra == 0) == may_add_more(room.for_damages / 2 - 1 + extra, (state, key) => {
+    state.damages.put(key, signed("ann", damage))
+  })
+}
