@@ -25,6 +25,7 @@
 6. A submitted picture is never replaced or removed, and nor is any other evidence.
 7. Only a loan's registrars can see its records or add to them, and only in their own name.
 8. Each registrar's latest verdict on a picture counts, and nobody's verdict can hide another's.
+9. No registrar can use up the room that another needs to record what they've seen.
 
 ## Other rules that a user would notice
 - The most informative picture is the sharpest one from the middle of the distinct times that are
@@ -47,7 +48,10 @@
 - A removed registrar's records and verdicts still count. The lead can't be removed, and an account
   can't be deleted.
 - A picture is a JPEG, PNG or WebP of up to 256 MiB, and is kept as it was sent, with its metadata.
+- A loan has room for 2,000 faces, 2,000 handovers (struck or not), 40,000 pictures and 20,000
+  damages. A registrar may add one as long as that leaves room for as many as they then have there,
+  so alone they can fill half.
 - An account may open 10,000 loans, and upload 1 TiB in 1,000,000 files. A loan may have 100
-  registrars, 1,000 faces, 1,000 handovers, 20,000 pictures and 10,000 damages. A damage may have
+  registrars. A damage may have
   10,000 verdicts, and 1,000 from one registrar. A handover has up to 20 custodians, a name 200
   characters, and a note 2,000.

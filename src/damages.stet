@@ -52,10 +52,7 @@ fn add(caller: SignedIn<Text>, request: Request, loan: Str, new: NewDamage) -> R
       )
     }
 
-    if state.damages.count_under(loan) >= room.for_damages {
-      fail error.conflict("this loan has too much damage marked", code: "over_quota")
-    }
-
+    room.require_share(state.damages, tx, loan, room.for_damages)
     id = tx.new_id()
     flaw = Flaw { face, area: new.area, size_mm: new.size_mm }
     entry = viewer.sign(tx, Damage { flaw, picture: new.picture, note: new.note })

@@ -39,10 +39,7 @@ fn add(caller: SignedIn<Text>, request: Request, loan: Str, new: NewFace) -> Res
       fail error.conflict("the object already has a face with that name", code: "already_added")
     }
 
-    if state.faces.count_under(loan) >= room.for_faces {
-      fail error.conflict("this object has too many faces", code: "over_quota")
-    }
-
+    room.require_share(state.faces, tx, loan, room.for_faces)
     entry = viewer.sign(tx, Face { width_mm: new.width_mm, height_mm: new.height_mm })
     state.faces.insert((loan, new.name), entry)
     Created(face_reply(viewer, new.name, entry)).respond()

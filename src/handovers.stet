@@ -112,10 +112,7 @@ fn add(caller: SignedIn<Text>, request: Request, loan: Str, new: NewHandover) ->
       fail error.conflict("there's already a handover at that time", code: "same_time")
     }
 
-    if state.handovers.count_under(loan) >= room.for_handovers {
-      fail error.conflict("this loan has too many handovers", code: "over_quota")
-    }
-
+    room.require_share(state.handovers, tx, loan, room.for_handovers)
     id = tx.new_id()
     entry = viewer.sign(tx, Handover { at: new.at, to: new.to, note: new.note })
     state.handovers.insert((loan, id), entry)

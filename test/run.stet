@@ -11,10 +11,13 @@ import web
 
 const max_file_bytes = 256 << 20
 const max_loans = 10_000
+
+// One registrar may add this many to a loan, which has room for twice as many.
 const max_faces = 1_000
 const max_damages = 10_000
 const max_pictures = 20_000
 const max_handovers = 1_000
+
 const max_verdicts = 10_000
 const max_verdicts_each = 1_000
 
@@ -50,8 +53,8 @@ fn jpeg(size: Size) -> List<u8> {
   file
 }
 
-fn upload_path(loan: Str, number: Int) -> Url {
-  "/loans/{loan}/pictures?face=front&x_mm=0&y_mm=0&width_mm=600&height_mm=800&smallest_flaw_mm=0.2&occasion=packing&taken_at={minute(number)}"
+fn upload_path(loan: Str, number: Int, smallest_flaw_mm: Str = "0.2") -> Url {
+  "/loans/{loan}/pictures?face=front&x_mm=0&y_mm=0&width_mm=600&height_mm=800&smallest_flaw_mm={smallest_flaw_mm}&occasion=packing&taken_at={minute(number)}"
 }
 
 fn upload(api: web.Client, loan: Str, number: Int, file: [u8]) -> Text {
@@ -68,7 +71,7 @@ fn judge(api: web.Client, loan: Str, damage: Str, picture: Str, verdict: Str) {
 }
 
 fn finding(api: web.Client, loan: Str, damage: Str) -> json.Doc {
-  api.request("/loans/{loan}/damages/{damage}/finding", web.Request { max_body: 64 << 20 }).json()
+  api.request("/loans/{loan}/damages/{damage}/finding", web.Request { max_body: 128 << 20 }).json()
 }
 
 fn expect_over_quota(api: web.Client, path: Url, body: web.Body) {
@@ -85,6 +88,43 @@ fn fill(api: web.Client, path: Url, room: Size, body: pure fn(Int) -> Text) {
   expect_over_quota(api, path, :json(body(room)))
 }
 
+// Each of the others in turn takes half of the room that's left, and is refused one more. The
+// bodies are numbered on from the `taken` that have had the first half.
+fn share_the_rest(
+  others: [web.Client],
+  path: Url,
+  media_type: Str,
+  taken: Size,
+  body: pure fn(Int) -> List<u8>,
+) {
+  var used = taken
+  for other in others {
+    share = (2 * taken - used) / 2
+    _ = tasks.map_index(share, max_tasks: 16, n => {
+      other.post(path, :bytes(media_type, body(used + n))).status
+    })
+
+    used += share
+    expect_over_quota(other, path, :bytes(media_type, body(used)))
+  }
+}
+
+fn face(number: Int) -> Text {
+  json.object().put("name", "side {number}").put("width_mm", 1).put("height_mm", 1).finish()
+}
+
+// It's as long as one can be, since JSON takes six bytes for each control character.
+fn handover(number: Int) -> Text {
+  names = List.filled_by(20, i => "{number} {i}".pad_end(200, '\u{1}'))
+  body = json.object().put("at", minute(20 * number)).put("to", names)
+  body.put("note", "\u{1}".repeat(2_000)).finish()
+}
+
+fn flaw(picture: Str, size_mm: F64) -> Text {
+  area = json.object().put("x_mm", 1).put("y_mm", 1).put("width_mm", 30).put("height_mm", 5)
+  json.object().put("picture", picture).object("area", area).put("size_mm", size_mm).finish()
+}
+
 fn main() {
   var server = start()
   ann = join("ann")
@@ -99,26 +139,15 @@ fn main() {
 
   expect_over_quota(ann, upload_path(loan, max_pictures), :bytes("image/jpeg", jpeg(100)))
 
-  fill(ann, "/loans/{loan}/handovers", max_handovers, n => {
-    names = List.filled_by(20, i => "{n} {i}".pad_end(200, '.'))
-    body = json.object().put("at", minute(20 * n)).put("to", names).put("note", "n".repeat(2_000))
-    body.finish()
-  })
+  fill(ann, "/loans/{loan}/handovers", max_handovers, handover)
 
-  area = json.object().put("x_mm", 1).put("y_mm", 1).put("width_mm", 30).put("height_mm", 5)
-  scratch = json.object()
-    .put("picture", pictures[max_pictures - 1])
-    .object("area", area)
-    .put("size_mm", 0.5)
-    .finish()
+  scratch = flaw(pictures[max_pictures - 1], 0.5)
   damage = ann.post_json<Created>("/loans/{loan}/damages", scratch).id
 
   // There's already one of each of these.
   fill(ann, "/loans/{loan}/damages", max_damages - 1, _ => scratch)
   fill(ann, "/loans", max_loans - 1, _ => `{"object":"Vase","lender":"Delft"}`)
-  fill(ann, "/loans/{loan}/faces", max_faces - 1, n => {
-    json.object().put("name", "side {n}").put("width_mm", 1).put("height_mm", 1).finish()
-  })
+  fill(ann, "/loans/{loan}/faces", max_faces - 1, face)
 
   // It's all really on the disk.
   _ = exec.stop(server, :kill, 0s)
@@ -170,6 +199,31 @@ fn main() {
   // Ann has given few verdicts, but the damage has room for no more.
   one_more = verdict_on(pictures[0], "unclear")
   expect_over_quota(ann, "/loans/{loan}/damages/{damage}/verdicts", :json(one_more))
+
+  // Ann has left the others room, and so does each of them.
+  json_type = "application/json"
+  share_the_rest(others, "/loans/{loan}/faces", json_type, max_faces, n => face(n).into_bytes())
+  share_the_rest(others, "/loans/{loan}/damages", json_type, max_damages, _ => copy scratch.bytes)
+  share_the_rest(others, upload_path(loan, 0), "image/jpeg", max_pictures, _ => jpeg(100))
+  share_the_rest(others, "/loans/{loan}/handovers", json_type, max_handovers, n => {
+    handover(n).into_bytes()
+  })
+
+  // A latecomer can still record a hairline that only two pictures show, from either end of the
+  // tour. Its finding is the largest there is.
+  late = join("latecomer")
+  _ = ann.post("/loans/{loan}/registrars", :json(`{"name":"latecomer"}`))
+  ends = [-1, 40 * max_handovers].map(n => {
+    late.post(upload_path(loan, n, "0.1"), :bytes("image/jpeg", jpeg(100))).parse_json<Created>().id
+  })
+
+  hairline = late.post_json<Created>("/loans/{loan}/damages", flaw(ends[1], 0.1)).id
+  judge(late, loan, hairline, ends[0], "undamaged")
+
+  // The last place for a handover is never taken, and the lender has a leg.
+  if finding(ann, loan, hairline).at("legs").items().count() != 2 * max_handovers {
+    panic("a leg is missing")
+  }
 
   // The limit on loans is for each account.
   _ = others[0].post("/loans", :json(`{"object":"Vase","lender":"Delft"}`))
