@@ -88,6 +88,19 @@ fn fill(api: web.Client, path: Url, room: Size, body: pure fn(Int) -> Text) {
   expect_over_quota(api, path, :json(body(room)))
 }
 
+// The shortest of many tries, so that a busy machine doesn't matter.
+fn time_to_refuse(api: web.Client, path: Url, body: Str) -> Duration {
+  var shortest = 1h
+  for _ in 0..100 {
+    began = Clock.monotonic()
+    reply = api.send(path, web.Request { method: "POST", body: :json(body) })
+    if reply is not :response(web.Response { status: 409, .. }) { panic("it wasn't refused") }
+    shortest = min(shortest, Clock.monotonic() - began)
+  }
+
+  shortest
+}
+
 // Each of the others in turn takes half of the room that's left, and is refused one more. The
 // bodies are numbered on from the `taken` that have had the first half.
 fn share_the_rest(
@@ -148,6 +161,13 @@ fn main() {
   fill(ann, "/loans/{loan}/damages", max_damages - 1, _ => scratch)
   fill(ann, "/loans", max_loans - 1, _ => `{"object":"Vase","lender":"Delft"}`)
   fill(ann, "/loans/{loan}/faces", max_faces - 1, face)
+
+  // Every other writer waits while a write is being refused, so a full loan mustn't slow that down.
+  clash = json.object().put("at", minute(0)).put("to", ["Oslo"]).finish()
+  if time_to_refuse(ann, "/loans/{loan}/handovers", clash)
+      > time_to_refuse(ann, "/loans/{loan}/faces", face(0)) * 10 {
+    panic("refusing a handover holds up other writers")
+  }
 
   // It's all really on the disk.
   _ = exec.stop(server, :kill, 0s)
