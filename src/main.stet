@@ -4,12 +4,14 @@
 import cores
 import settings
 import system
+import server/attachments
 import server/auth
 import server/config
 import server/http
 import server/members
 import server/private_rows
 import server/saved_state
+import server/store
 import ./access
 import ./accounts
 import ./damages
@@ -24,6 +26,15 @@ import ./verdicts
 // A loan's rows can only be read for one of its registrars. That takes this claim and those in
 // access.stet. It trusts sign-in, and doesn't follow a row once that's been read.
 claim never uses private_rows.read_as except [access.viewer_for, access.writer_for]
+
+// Changes take turns, so one that walked through a loan's rows would hold up everyone's. Only the
+// listed reads may do that. The rest are the library, for its own tables, and what's passed to it
+// isn't let off.
+claim never uses store.Table.all except [
+  damages.list, faces.list, findings.show, handovers.list, loans.list_registrars, pictures.list,
+  verdicts.list, accounts.add_routes, attachments.receive_only, saved_state.Database.attend,
+  saved_state.Database.write, saved_state.Tx.withhold_stored_responses,
+]
 
 fn add_routes(edit router: http.Router<Text>) {
   accounts.add_routes(edit router)
