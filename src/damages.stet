@@ -52,7 +52,7 @@ fn add(caller: SignedIn<Text>, request: Request, loan: Str, new: NewDamage) -> R
       )
     }
 
-    room.require_share(state.damages, tx, loan, room.for_damages)
+    room.require_share(state.damages, it => it.loan_and_author, tx, loan, room.for_damages)
     id = tx.new_id()
     flaw = Flaw { face, area: new.area, size_mm: new.size_mm }
     entry = viewer.sign(tx, Damage { flaw, picture: new.picture, note: new.note })

@@ -39,7 +39,7 @@ fn add(caller: SignedIn<Text>, request: Request, loan: Str, new: NewFace) -> Res
       fail error.conflict("the object already has a face with that name", code: "already_added")
     }
 
-    room.require_share(state.faces, tx, loan, room.for_faces)
+    room.require_share(state.faces, it => it.loan_and_author, tx, loan, room.for_faces)
     entry = viewer.sign(tx, Face { width_mm: new.width_mm, height_mm: new.height_mm })
     state.faces.insert((loan, new.name), entry)
     Created(face_reply(viewer, new.name, entry)).respond()

@@ -2,6 +2,7 @@
 import error
 import json { Json }
 import server/http { Created, Reply, Request, Response, SignedIn }
+import server/saved_state { Tx }
 import server/verbs { Verbs }
 import ./access { Viewer }
 import ./dates
@@ -100,24 +101,70 @@ pub fn standing(state: State, viewer: Viewer) -> List<HandoverReply> {
   recorded.filter(handover => handover.struck is none).sorted_by(handover => handover.at)
 }
 
+// Whether a handover that hasn't been struck out has this time.
+fn is_taken(state: State, loan: Str, time: Moment) -> Bool {
+  claim every viewer: Viewer {
+    every id: Text {
+      if viewer.loan() == loan and counting(state, viewer, id) is some(handover) {
+        result or handover.at != time
+      }
+    }
+  }
+
+  keys = state.handovers.all_with_key(it => it.loan_and_time, (loan, time)).keys()
+  prove every viewer: Viewer {
+    every id: Text {
+      if viewer.loan() == loan
+          and counting(state, viewer, id) is some(handover)
+          and handover.at == time {
+        state.handovers.rows_with(it => it.loan_and_time, (loan, time)).has((loan, id))
+      }
+    }
+  }
+
+  keys.any(key => not state.strikes.has(key))
+}
+
 data NewHandover is Json { at: Moment, to: Custodians, note: Note = "" }
 
 fn add(caller: SignedIn<Text>, request: Request, loan: Str, new: NewHandover) -> Response {
   database.write(request, caller, (state, tx) => {
-    viewer = access.writer_for(state, tx, loan)
-    dates.require_past(new.at, tx.now)
-
-    // Two at once would leave it open who had the object afterward.
-    if standing(state, viewer).any(handover => handover.at == new.at) {
-      fail error.conflict("there's already a handover at that time", code: "same_time")
-    }
-
-    room.require_share(state.handovers, tx, loan, room.for_handovers)
     id = tx.new_id()
-    entry = viewer.sign(tx, Handover { at: new.at, to: new.to, note: new.note })
-    state.handovers.insert((loan, id), entry)
-    Created(handover_reply(state, viewer, id, entry)).respond()
+    handover = Handover { at: new.at, to: new.to, note: new.note }
+    Created(record(edit state, tx, loan, id, handover)).respond()
   })
+}
+
+fn record(edit state: State, tx: Tx, loan: Str, id: Str, handover: Handover) -> HandoverReply {
+  claim if times_differ(old state) { times_differ(state) }
+
+  viewer = access.writer_for(state, tx, loan)
+  dates.require_past(handover.at, tx.now)
+
+  // Two at once would leave it open who had the object afterward.
+  if is_taken(state, loan, handover.at) {
+    fail error.conflict("there's already a handover at that time", code: "same_time")
+  }
+
+  room.require_share(state.handovers, it => it.loan_and_author, tx, loan, room.for_handovers)
+  entry = viewer.sign(tx, handover)
+  spec earlier = state
+  state.handovers.insert((loan, id), entry)
+  prove every reader: Viewer {
+    every other: Text {
+      if reader.loan() != loan or other != id {
+        counting(state, reader, other) == counting(earlier, reader, other)
+      }
+    }
+  }
+
+  prove every reader: Viewer {
+    if reader.loan() == loan and counting(state, reader, id) is some(added) {
+      added.at == handover.at
+    }
+  }
+
+  handover_reply(state, viewer, id, entry)
 }
 
 fn list(

@@ -31,9 +31,18 @@ claim never uses private_rows.read_as except [access.viewer_for, access.writer_f
 // listed reads may do that. The rest are the library, for its own tables, and what's passed to it
 // isn't let off.
 claim never uses store.Table.all except [
-  damages.list, faces.list, findings.show, handovers.list, loans.list_registrars, pictures.list,
-  verdicts.list, accounts.add_routes, attachments.receive_only, saved_state.Database.attend,
-  saved_state.Database.write, saved_state.Tx.withhold_stored_responses,
+  damages.list,
+  faces.list,
+  findings.show,
+  handovers.list,
+  loans.list_registrars,
+  pictures.list,
+  verdicts.list,
+  accounts.add_routes,
+  attachments.receive_only,
+  saved_state.Database.attend,
+  saved_state.Database.write,
+  saved_state.Tx.withhold_stored_responses,
 ]
 
 fn add_routes(edit router: http.Router<Text>) {

@@ -109,13 +109,13 @@ fn add(
     (state, tx) => {
       faces.require_on_face(state, access.writer_for(state, tx, loan), view.face, view.area)
       dates.require_past(stated.taken_at, tx.now)
-      room.require_share(state.pictures, tx, loan, room.for_pictures)
+      room.require_share(state.pictures, it => it.loan_and_author, tx, loan, room.for_pictures)
       tx.user_id
     },
     (state, tx, file, file_type) => {
       // The proof of the store's rules sees only this function, so it repeats the checks they need.
       viewer = access.writer_for(state, tx, loan)
-      room.require_share(state.pictures, tx, loan, room.for_pictures)
+      room.require_share(state.pictures, it => it.loan_and_author, tx, loan, room.for_pictures)
       id = tx.new_id()
       picture = Picture {
         view,

@@ -45,8 +45,8 @@ pub AuthorIndexes<T: Copy + Owned> is store.Indexes<(Text, Text), Entry<T>> {
 }
 
 // Entries that all of a loan's registrars may add, and that share the loan's room.
-pub type Entries<T: Copy + Owned> =
-  store.Table<(Text, Text), Entry<T>, store.InMemory, AuthorIndexes<T>>
+pub type Entries<T: Copy + Owned, By: store.Indexes<(Text, Text), Entry<T>>> =
+  store.Table<(Text, Text), Entry<T>, store.InMemory, By>
 
 // A side or a part of the object. Pictures and damage name one of these, so that they can't miss
 // each other by spelling it differently.
@@ -67,6 +67,18 @@ pub type Custodians = List<Name> where 1 <= it.size <= 20, "must have 1 to 20 na
 
 // The start of a leg of the tour, which lasts until the next handover.
 pub data Handover { at: Moment, to: Custodians, note: Note }
+
+pub data HandoverIndexes {
+  loan_and_author: store.Index<(Text, Text)>,
+  loan_and_time: store.Index<(Text, Moment)>,
+}
+
+pub HandoverIndexes is store.Indexes<(Text, Text), Entry<Handover>> {
+  fn add_keys(edit self, key: (Text, Text), entry: Entry<Handover>) {
+    @loan_and_author.add((key.0, entry.stamp.registrar_id))
+    @loan_and_time.add((key.0, entry.body.read_for_index(@loan_and_time).at))
+  }
+}
 
 // Says that a handover was recorded by mistake. It stays on record, but no longer counts.
 pub data Strike { reason: Note }
@@ -95,11 +107,11 @@ pub type State {
   // by loan and member
   pub registrars: store.Table<(Text, Text), Role, store.InMemory, RegistrarIndexes> = store.Table(),
 
-  pub faces: Entries<Face> = store.Table(),                               // by loan and name
-  pub pictures: Entries<Picture> = store.Table(),                         // by loan and id
-  pub handovers: Entries<Handover> = store.Table(),                       // by loan and id
-  pub strikes: store.Table<(Text, Text), Entry<Strike>> = store.Table(),  // by loan and handover
-  pub damages: Entries<Damage> = store.Table(),                           // by loan and id
+  pub faces: Entries<Face, AuthorIndexes<Face>> = store.Table(),           // by loan and name
+  pub pictures: Entries<Picture, AuthorIndexes<Picture>> = store.Table(),  // by loan and id
+  pub handovers: Entries<Handover, HandoverIndexes> = store.Table(),       // by loan and id
+  pub strikes: store.Table<(Text, Text), Entry<Strike>> = store.Table(),   // by loan and handover
+  pub damages: Entries<Damage, AuthorIndexes<Damage>> = store.Table(),     // by loan and id
   pub verdicts: store.Table<VerdictKey, Entry<Verdict>, store.InMemory, VerdictIndexes> =
     store.Table(),
 }
@@ -163,10 +175,10 @@ pub State is saved_state.Stored {
     kept_lead_strikes = tx.keeps_rule("only a loan's lead strikes out a handover", lead_strikes)
     proved require kept_lead_strikes
 
-    leaves_room = leave_room(faces, before.faces, tx.user_id, room.for_faces)
-      and leave_room(pictures, before.pictures, tx.user_id, room.for_pictures)
-      and leave_room(handovers, before.handovers, tx.user_id, room.for_handovers)
-      and leave_room(damages, before.damages, tx.user_id, room.for_damages)
+    leaves_room = leave_room(faces, before.faces, it => it.loan_and_author, tx, room.for_faces)
+      and leave_room(pictures, before.pictures, it => it.loan_and_author, tx, room.for_pictures)
+      and leave_room(handovers, before.handovers, it => it.loan_and_author, tx, room.for_handovers)
+      and leave_room(damages, before.damages, it => it.loan_and_author, tx, room.for_damages)
     kept_leaves_room =
       tx.keeps_rule("nobody takes more of a loan's room than they leave free", leaves_room)
     proved require kept_leaves_room
@@ -195,15 +207,16 @@ fn State.may_add<T>(self, tx: Tx, loan: Str, row: Entry<T>?) -> Bool {
     and entry.stamp.at == tx.now
 }
 
-// Whether each loan that `author` has added to still has room for as many as they have there.
-inline fn leave_room<T: Copy + Owned + Equal>(
-  after: Entries<T>,
-  before: Entries<T>,
-  author: Str,
+// Whether each loan that the user has added to still has room for as many as they have there.
+inline fn leave_room<T: Copy + Owned + Equal, By: store.Indexes<(Text, Text), Entry<T>>>(
+  after: Entries<T, By>,
+  before: Entries<T, By>,
+  by_author: pure fn(By) -> store.Index<(Text, Text)>,
+  tx: Tx,
   capacity: Int,
 ) -> Bool {
   after.all_changes(before, ((loan, _), _, _) => {
-    after.count_by(it => it.loan_and_author, (loan, author)) <= capacity - after.count_under(loan)
+    after.count_by(by_author, (loan, tx.user_id)) <= capacity - after.count_under(loan)
   })
 }
 
