@@ -216,9 +216,12 @@ fn main() {
     panic("a contradictory verdict isn't shown")
   }
 
-  // Ann has given few verdicts, but the damage has room for no more.
-  one_more = verdict_on(pictures[0], "unclear")
-  expect_over_quota(ann, "/loans/{loan}/damages/{damage}/verdicts", :json(one_more))
+  // Ann has given few verdicts, so she can still disagree, and that's shown.
+  judge(ann, loan, damage, pictures[0], "undamaged")
+  disputed = finding(ann, loan, damage)
+  if disputed.at("conflicting").item(0).at("verdicts").items().count() != 2 {
+    panic("a disagreement isn't shown")
+  }
 
   // Ann has left the others room, and so does each of them.
   json_type = "application/json"
