@@ -43,27 +43,43 @@ pub fn flaw_of(state: State, viewer: Viewer, damage: Str) -> Flaw {
   viewer.read(error.found(state.damages.get((viewer.loan(), damage))).body).flaw
 }
 
+spec fn given_by(state: State, damage: Str, registrar: Str) -> Int {
+  state.verdicts.rows_with(it => it.damage_and_registrar, (damage, registrar)).size()
+}
+
 // The limits are written out, so that a slip in the constants above doesn't change the claim too.
 spec fn has_room(state: State, loan: Str, damage: Str, registrar: Str) -> Bool {
-  own = state.verdicts.rows_with(it => it.damage_and_registrar, (damage, registrar))
-  state.verdicts.count_in(:under((loan, damage))) < 10_000 and own.size() < 1_000
+  own = given_by(state, damage, registrar)
+  state.verdicts.count_in(:under((loan, damage))) < 10_000 and own < 1_000
+}
+
+// Whether it's from one of the loan's registrars, and its picture can support it.
+spec fn is_valid(state: State, viewer: Viewer, by: Str, damage: Str, verdict: Verdict) -> Bool {
+  state.registrars.has((viewer.loan(), by))
+    and stored_flaw(state, viewer, damage) is some(flaw)
+    and pictures.stored_picture(state, viewer, verdict.picture) is some(picture)
+    and if verdict.opinion is :undamaged {
+      picture.view.can_reveal(flaw)
+    } else {
+      picture.view.may_show(flaw)
+    }
 }
 
 // The search would ignore a verdict that its picture can't support, so the registrar is told.
 pub fn record(edit state: State, tx: Tx, loan: Str, damage: Str, verdict: Verdict) -> VerdictReply {
-  // A registrar's verdict is accepted whenever its picture can support it and there's room.
+  // A valid verdict is accepted whenever there's room.
   claim every viewer: Viewer {
     if viewer.loan() == loan {
       succeeds
-        == ((old state).registrars.has((loan, tx.user_id))
-          and has_room(old state, loan, damage, tx.user_id)
-          and stored_flaw(old state, viewer, damage) is some(flaw)
-          and pictures.stored_picture(old state, viewer, verdict.picture) is some(picture)
-          and if verdict.opinion is :undamaged {
-            picture.view.can_reveal(flaw)
-          } else {
-            picture.view.may_show(flaw)
-          })
+        == (is_valid(old state, viewer, tx.user_id, damage, verdict)
+          and has_room(old state, loan, damage, tx.user_id))
+    }
+  }
+
+  // A harm to rule out: whatever others have said, they can't stop a registrar from being heard.
+  claim every viewer: Viewer {
+    if viewer.loan() == loan and is_valid(old state, viewer, tx.user_id, damage, verdict) {
+      succeeds or given_by(old state, damage, tx.user_id) >= 100
     }
   }
 
@@ -79,7 +95,7 @@ pub fn record(edit state: State, tx: Tx, loan: Str, damage: Str, verdict: Verdic
     }
   }
 
-  // The harm to rule out: it never hides anyone else's, on any damage or picture.
+  // Another harm: it never hides anyone else's, on any damage or picture.
   claim every viewer: Viewer {
     every about: Text {
       every picture: Text {
