@@ -11,9 +11,6 @@
 - **Can the stated time, area and detail of a picture be trusted?** They're taken as stated, and
   shown with who stated them and when. A picture that was described wrongly can't be corrected:
   judge it `unclear`, and upload it again.
-- **Should a registrar always have room to disagree?** One registrar can't use up a damage's 10,000
-  verdicts, but ten together can, and a lead may add ten accounts of their own. After that every
-  verdict on that damage is refused, and the only way to disagree is to mark the damage again.
 
 ## Rules that must always hold
 1. A picture clears a period only if it shows the whole damaged spot in enough detail, and a
@@ -51,7 +48,6 @@
 - A loan has room for 2,000 faces, 2,000 handovers (struck or not), 40,000 pictures and 20,000
   damages. A registrar may add one as long as that leaves room for as many as they then have there,
   so alone they can fill half.
+- A registrar may give 1,000 verdicts on one damage, or 100 once it has 10,000 from everyone together.
 - An account may open 10,000 loans, and upload 1 TiB in 1,000,000 files. A loan may have 100
-  registrars. A damage may have
-  10,000 verdicts, and 1,000 from one registrar. A handover has up to 20 custodians, a name 200
-  characters, and a note 2,000.
+  registrars. A handover has up to 20 custodians, a name 200 characters, and a note 2,000.

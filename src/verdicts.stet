@@ -12,10 +12,11 @@ import ./search { Opinion }
 import ./standing { counts, Standing }
 import ./state { database, Entry, Note, Stamp, State, Verdict }
 
-const max_verdicts_per_damage = 10_000
-
-// This is lower, so that one registrar can't use up the room that another needs to disagree.
-const max_verdicts_per_damage_and_registrar = 1_000
+// How many verdicts one registrar may give on one damage. Once it's crowded they may give fewer,
+// but still enough for several searches, so that nobody can take away their room to disagree.
+const max_verdicts_each = 1_000
+const max_verdicts_each_if_crowded = 100
+const verdicts_in_a_crowd = 10_000
 
 pub fn add_routes(edit router: http.Router<Text>) {
   router.write("POST /loans/:loan/damages/:id/verdicts", add)
@@ -50,7 +51,7 @@ spec fn given_by(state: State, damage: Str, registrar: Str) -> Int {
 // The limits are written out, so that a slip in the constants above doesn't change the claim too.
 spec fn has_room(state: State, loan: Str, damage: Str, registrar: Str) -> Bool {
   own = given_by(state, damage, registrar)
-  state.verdicts.count_in(:under((loan, damage))) < 10_000 and own < 1_000
+  own < 100 or (own < 1_000 and state.verdicts.count_in(:under((loan, damage))) < 10_000)
 }
 
 // Whether it's from one of the loan's registrars, and its picture can support it.
@@ -125,8 +126,14 @@ pub fn record(edit state: State, tx: Tx, loan: Str, damage: Str, verdict: Verdic
 
   number = state.verdicts.count_under((loan, damage)) + 1
   own = state.verdicts.count_by(it => it.damage_and_registrar, (damage, tx.user_id))
-  if number > max_verdicts_per_damage or own >= max_verdicts_per_damage_and_registrar {
-    fail error.conflict("this damage has too many verdicts", code: "over_quota")
+  limit = if number > verdicts_in_a_crowd {
+    max_verdicts_each_if_crowded
+  } else {
+    max_verdicts_each
+  }
+
+  if own >= limit {
+    fail error.conflict("you have given too many verdicts on this damage", code: "over_quota")
   }
 
   entry = viewer.sign(tx, verdict)

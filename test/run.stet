@@ -20,6 +20,7 @@ const max_handovers = 1_000
 
 const max_verdicts = 10_000
 const max_verdicts_each = 1_000
+const verdicts_kept_each = 100
 
 // The number of the first picture that shows the scratch.
 const first_scratched = 12_345
@@ -222,6 +223,10 @@ fn main() {
   if disputed.at("conflicting").item(0).at("verdicts").items().count() != 2 {
     panic("a disagreement isn't shown")
   }
+
+  fill(ann, "/loans/{loan}/damages/{damage}/verdicts", verdicts_kept_each - verdicts - 1, _ => {
+    verdict_on(pictures[0], "unclear")
+  })
 
   // Ann has left the others room, and so does each of them.
   json_type = "application/json"
