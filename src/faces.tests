@@ -1,3 +1,4 @@
+import json
 import server/scenarios
 import ./helpers { open_loan, refusal, sign_up, with_server }
 
@@ -27,4 +28,22 @@ test "a size is above 0, at most a kilometre, and is never rounded" {
       expect ann.post(faces, body).status() == 400
     }
   })
+}
+
+test "a face can't be added again under another spelling, which would hide its pictures" {
+  with_server(() => {
+    ann = sign_up("ann")
+    (faces, others) = ("{open_loan(ann)}/faces", "{open_loan(ann)}/faces")
+    expect ann.post(faces, named("côté")).status() == 201
+    for name in ["Front", "front ", " BACK", "CÔTÉ", "co\u{302}te\u{301}"] {
+      expect refusal(ann.post(faces, named(name))) == "409 already_added"
+    }
+
+    expect ann.post(faces, named("cote")).status() == 201
+    expect ann.post(others, named("CÔTÉ")).status() == 201
+  })
+}
+
+fn named(name: Str) -> Text {
+  json.object().put("name", name).put("width_mm", 600).put("height_mm", 800).finish()
 }
