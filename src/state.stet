@@ -1,5 +1,6 @@
 // The stored data, and the rules that every change to it has to follow.
 import json { Json }
+import unicode
 import server/attachments
 import server/private_rows { Private }
 import server/saved_state { Tx }
@@ -51,6 +52,19 @@ pub type Entries<T: Copy + Owned, By: store.Indexes<(Text, Text), Entry<T>>> =
 // A side or a part of the object. Pictures and damage name one of these, so that they can't miss
 // each other by spelling it differently.
 pub data Face { width_mm: Length, height_mm: Length }
+
+// `loan_and_name_key` isn't a unique index, since faces that an earlier build saved may share one.
+pub data FaceIndexes {
+  loan_and_author: store.Index<(Text, Text)>,
+  loan_and_name_key: store.Index<(Text, Text)>,
+}
+
+pub FaceIndexes is store.Indexes<(Text, Text), Entry<Face>> {
+  fn add_keys(edit self, key: (Text, Text), entry: Entry<Face>) {
+    @loan_and_author.add((key.0, entry.stamp.registrar_id))
+    @loan_and_name_key.add((key.0, unicode.name_key(key.1)))
+  }
+}
 
 pub type Occasion = packing | unpacking | inspection
 
@@ -107,7 +121,7 @@ pub type State {
   // by loan and member
   pub registrars: store.Table<(Text, Text), Role, store.InMemory, RegistrarIndexes> = store.Table(),
 
-  pub faces: Entries<Face, AuthorIndexes<Face>> = store.Table(),           // by loan and name
+  pub faces: Entries<Face, FaceIndexes> = store.Table(),                   // by loan and name
   pub pictures: Entries<Picture, AuthorIndexes<Picture>> = store.Table(),  // by loan and id
   pub handovers: Entries<Handover, HandoverIndexes> = store.Table(),       // by loan and id
   pub strikes: store.Table<(Text, Text), Entry<Strike>> = store.Table(),   // by loan and handover
@@ -182,6 +196,13 @@ pub State is saved_state.Stored {
     kept_leaves_room =
       tx.keeps_rule("nobody takes more of a loan's room than they leave free", leaves_room)
     proved require kept_leaves_room
+
+    is_new_face = faces.all_changes(before.faces, ((loan, name), _, _) => {
+      faces.count_by(it => it.loan_and_name_key, (loan, unicode.name_key(name))) <= 1
+    })
+
+    kept_is_new_face = tx.keeps_rule("a face has only one spelling", is_new_face)
+    proved require kept_is_new_face
 
     // Which verdict is the latest goes by these numbers.
     is_next = verdicts.all_changes(before.verdicts, ((loan, damage, number), _, _) => {

@@ -83,6 +83,10 @@ test "a face is never changed or removed" {
   expect not is_allowed("ann", state => state.faces.remove(key))
 }
 
+test "a face has only one spelling" {
+  expect not is_allowed("ann", state => state.faces.put(("tour", "Front "), signed("ann", face)))
+}
+
 test "only a loan's registrars add to it, in their own name and at the true time" {
   key = ("tour", "back")
   expect is_allowed("bo", state => state.faces.put(key, signed("bo", face)))
