@@ -42,6 +42,8 @@
 - A stated time may be at most 5 minutes ahead of the server's clock, and is kept to the microsecond.
 - An area has to lie on its face, whose name has to match exactly. A flaw's size can't be more than
   its area's shorter side.
+- A new face is refused if its name differs from another's only in case, in space at either end or in
+  how an accent was typed.
 - A removed registrar's records and verdicts still count. The lead can't be removed, and an account
   can't be deleted.
 - A picture is a JPEG, PNG or WebP of up to 256 MiB, and is kept as it was sent, with its metadata.

@@ -1,6 +1,7 @@
 // The routes for the faces of a loan's object.
 import error
 import json { Json }
+import unicode
 import server/http { Created, Reply, Request, Response, SignedIn }
 import server/verbs { Verbs }
 import ./access { Viewer }
@@ -35,7 +36,7 @@ fn face_reply(viewer: Viewer, name: Str, entry: Entry<Face>) -> FaceReply {
 fn add(caller: SignedIn<Text>, request: Request, loan: Str, new: NewFace) -> Response {
   database.write(request, caller, (state, tx) => {
     viewer = access.writer_for(state, tx, loan)
-    if state.faces.has((loan, new.name)) {
+    if state.faces.count_by(it => it.loan_and_name_key, (loan, unicode.name_key(new.name))) > 0 {
       fail error.conflict("the object already has a face with that name", code: "already_added")
     }
 
