@@ -39,7 +39,8 @@
 - A picture taken at the very time of a handover falls between the two legs, so a bracket that it
   starts leaves out the giver, and one that it ends leaves out the receiver.
 - Handovers may be recorded in any order, but no two that count may have the same time.
-- A stated time may be at most 5 minutes ahead of the server's clock, and is kept to the microsecond.
+- A stated time may be from the year 0 in UTC to 5 minutes ahead of the server's clock, and is kept to
+  the microsecond.
 - An area has to lie on its face, whose name has to match exactly. A flaw's size can't be more than
   its area's shorter side.
 - A new face is refused if its name differs from another's only in case, in space at either end or in
