@@ -12,7 +12,7 @@ pub check Viewer { reader: Reader, role: Role }
 // Someone else's loan gets 404, as if it didn't exist.
 pub fn viewer_for(state: State, caller: http.SignedIn<Text>, loan: Str) -> Viewer {
   claim succeeds == state.registrars.has((loan, caller.id))
-  claim if succeeds { result.reader.owner == loan }
+  claim if succeeds { result.reader.owner == loan and result.loan() == loan }
   claim if fails error.Error(refusal) { identical(refusal, error.not_found()) }
 
   role = error.found(state.registrars.get((loan, caller.id)))
@@ -22,7 +22,7 @@ pub fn viewer_for(state: State, caller: http.SignedIn<Text>, loan: Str) -> Viewe
 // The same inside a change, for the user that the store's rules will see.
 pub fn writer_for(state: State, tx: Tx, loan: Str) -> Viewer {
   claim succeeds == state.registrars.has((loan, tx.user_id))
-  claim if succeeds { result.reader.owner == loan }
+  claim if succeeds { result.reader.owner == loan and result.loan() == loan }
   claim if fails error.Error(refusal) { identical(refusal, error.not_found()) }
 
   role = error.found(state.registrars.get((loan, tx.user_id)))

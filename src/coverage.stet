@@ -73,6 +73,10 @@ pub fn View.can_reveal(self, flaw: Flaw) -> Bool {
 // believed. Otherwise they'd have to overstate its size, and coarse pictures would then clear it.
 pub fn View.may_show(self, flaw: Flaw) -> Bool {
   claim if @can_reveal(flaw) { result }
+  claim result
+    == (@face == flaw.face and any x: Millimetres {
+      any y: Millimetres { @area.has_point(x, y) and flaw.area.has_point(x, y) }
+    })
 
   @face == flaw.face and @area.overlaps(flaw.area)
 }

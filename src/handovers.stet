@@ -184,7 +184,7 @@ fn list(
 
 data NewStrike is Json { reason: Note }
 
-// This is for the lead alone, so that a venue's registrar can't take their venue off the record.
+// This is for the lead alone, so that a venue's registrar can't undo a handover to their venue.
 fn strike(
   caller: SignedIn<Text>,
   request: Request,

@@ -160,6 +160,7 @@ fn worst_case(open: [Shot], asked: Int) -> Int {
 fn expect_question(found: Reply, open: [Shot]) {
   asked = open.first_where(shot => shot.id == found.text_at("picture.id"))
     else panic("it asks about a picture that isn't worth judging")
+  expect found.text_at("picture.file").ends_with("/pictures/{asked.id}/file")
   for other in open {
     expect worst_case(open, asked.day) <= worst_case(open, other.day)
     expect other.day != asked.day or asked.frame.detail_mm <= other.frame.detail_mm

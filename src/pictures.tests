@@ -29,6 +29,25 @@ test "a picture comes back as it was stated and sent, after a power failure" {
   })
 }
 
+test "each occasion and type of file comes back as it was sent" {
+  with_server(() => {
+    ann = sign_up("ann")
+    loan = open_loan(ann)
+    for (occasion, file, media_type) in [
+      ("packing", jpeg("one"), "image/jpeg"),
+      ("unpacking", concat([[0x89], "PNG\r\n\u{1a}\n two"]), "image/png"),
+      ("inspection", concat(["RIFF....WEBPVP8 three"]), "image/webp"),
+    ] {
+      path = "{loan}/pictures?{whole_front}&taken_at={noon(1)}&occasion={occasion}"
+      shown = ann.get("{loan}/pictures/{ann.call_with_bytes("POST", path, file).text_at("id")}")
+      expect shown.text_at("occasion") == occasion and shown.text_at("recorded.registrar") == "ann"
+
+      sent = ann.get(shown.text_at("file"))
+      expect sent.bytes() == file and sent.header("content-type") == media_type
+    }
+  })
+}
+
 test "a picture can't be replaced or removed, even by reusing its idempotency key" {
   with_server(() => {
     ann = sign_up("ann")

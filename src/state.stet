@@ -182,6 +182,17 @@ pub State is saved_state.Stored {
     kept_lead_stays = tx.keeps_rule("a loan keeps the lead who opened it", lead_stays)
     proved require kept_lead_stays
 
+    has_lead = loans.all_changes(before.loans, (loan, _, row) => {
+      row?.owner == loan and registrars.get((loan, tx.user_id)) == :lead
+    })
+
+    has_loan = registrars.all_changes(before.registrars, ((loan, _), _, role) => {
+      role != :lead or loans.has(loan)
+    })
+
+    kept_is_whole = tx.keeps_rule("a loan and its lead are saved together", has_lead and has_loan)
+    proved require kept_is_whole
+
     lead_strikes = strikes.all_changes(before.strikes, ((loan, _), _, _) => {
       before.registrars.get((loan, tx.user_id)) == :lead
     })

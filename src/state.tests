@@ -49,7 +49,6 @@ fn is_allowed(user_id: Str, make_edit: fn(edit State)) -> Bool {
 }
 
 test "a loan is never changed or removed" {
-  expect is_allowed("ann", state => state.loans.put("other", loan("other")))
   expect not is_allowed("ann", state => state.loans.put("tour", loan("tour", "Vase")))
   expect not is_allowed("ann", state => state.loans.remove("tour"))
 }
@@ -71,6 +70,15 @@ test "a loan keeps the lead who opened it, and never gets a second" {
   expect not is_allowed("ann", state => state.registrars.remove(("tour", "ann")))
   expect not is_allowed("ann", state => state.registrars.put(("tour", "ann"), :registrar))
   expect not is_allowed("ann", state => state.registrars.put(("tour", "bo"), :lead))
+}
+
+test "a loan and its lead are saved together" {
+  expect not is_allowed("cy", state => state.loans.put("other", loan("other")))
+  expect not is_allowed("cy", state => state.registrars.put(("other", "cy"), :lead))
+  expect not is_allowed("cy", state => {
+    state.loans.put("other", loan("tour"))
+    state.registrars.put(("other", "cy"), :lead)
+  })
 }
 
 test "a face is never changed or removed" {
