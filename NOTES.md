@@ -1,16 +1,30 @@
 # Notes
 
 ## Open questions about the spec
+- **Should anyone be able to sign up?** Here they can, and the limits on an account are far above what
+  a server holds. So a stranger can fill its memory or disk. Nobody can then record anything, and
+  nothing can be removed to make room. Until that's decided, let only registrars reach the server.
+  The alternative is to sign up by invitation, with a quota of bytes for each account.
+- **Are two marks on one spot the same damage?** Here each has its own verdicts and finding. So one
+  may name a custodian while a verdict on the other contradicts that. The alternative is to refuse a
+  mark that overlaps another, or to share their verdicts, but two flaws can overlap.
 - **May a registrar change a verdict?** The spec only says that pictures are final. Here they may,
   since otherwise one slip would leave a case contradictory for ever. Their latest verdict on a
   picture counts, and the earlier ones stay on record.
-- **Who is a registrar?** Here anyone may sign up, but sees only the loans that they opened or were
-  added to. Whoever opened a loan leads it, and alone decides who else is on it.
+- **Who is a registrar?** Here an account sees only the loans that it opened or was added to. Whoever
+  opened a loan leads it, and alone decides who else is on it. Nobody is asked before they're added,
+  and they can't leave. The alternative is an invitation that they accept.
+- **How far is the lead trusted?** Here they can remove a registrar before they disagree, strike out a
+  handover to their own museum, or add a dozen accounts that together fill the loan. The alternative
+  is to need a second registrar's consent.
 - **Where does custody come from?** Here registrars record handovers, and the lender has the object
   until the first one. A handover that nobody recorded leaves the previous custodian named.
+  Any registrar may record one at any past time, so a venue's can move the blame with a false one.
+  Its leg shows who recorded it and when. The alternative is to have the receiver confirm it.
 - **Can the stated time, area and detail of a picture be trusted?** They're taken as stated, and
   shown with who stated them and when. A picture that was described wrongly can't be corrected:
-  judge it `unclear`, and upload it again.
+  judge it `unclear`, and upload it again. So the same file is accepted again under a later date.
+- **Are JPEG, PNG and WebP enough?** TIFF, HEIC and camera raw files are refused.
 
 ## Rules that must always hold
 1. A picture clears a period only if it shows the whole damaged spot in enough detail, and a
@@ -22,7 +36,7 @@
 6. A submitted picture is never replaced or removed, and nor is any other evidence.
 7. Only a loan's registrars can see its records or add to them, and only in their own name.
 8. Each registrar's latest verdict on a picture counts, and nobody's verdict can hide another's.
-9. No registrar can use up the room that another needs to record what they've seen.
+9. No one registrar can use up a loan's room, and nobody can take away another's room to disagree.
 
 ## Other rules that a user would notice
 - The most informative picture is the sharpest one from the middle of the distinct times that are
@@ -47,6 +61,8 @@
   how an accent was typed.
 - A removed registrar's records and verdicts still count. The lead can't be removed, and an account
   can't be deleted.
+- Once someone is removed from any loan, a retry of one of their earlier writes, on any loan, gets 409
+  `already_done` and not its first reply. It still isn't saved twice.
 - A picture is a JPEG, PNG or WebP of up to 256 MiB, and is kept as it was sent, with its metadata.
 - A loan has room for 2,000 faces, 2,000 handovers (struck or not), 40,000 pictures and 20,000
   damages. A registrar may add one as long as that leaves room for as many as they then have there,

@@ -95,34 +95,47 @@ happened inside any bracket. Answering a question `damaged` or `undamaged` never
 contradiction, and settles that picture's time and every time on one side of it.
 
 **Proved** of the function that saves a verdict: it accepts a registrar's verdict exactly when the
-picture can support it and both limits leave room. That verdict then counts, and nobody else's starts
-or stops counting. That the store's index counts each registrar's own verdicts is only tested.
+picture shows some of the spot (for `undamaged`, all of it in enough detail) and the limits leave
+room. Whatever others have said, they do for a registrar's first 100 on a damage. That verdict then
+counts, and nobody else's starts or stops counting.
+That the store's index counts each registrar's own verdicts is only tested.
 
 **Proved** of every route:
 - No loan, face, picture, handover, strike, damage or verdict row is ever changed or removed.
-- What those rows say can only be read for one of the loan's registrars. The check for that gives
-  anyone else the same 404 as for a loan that doesn't exist.
+- What those rows say, apart from the keys and indexes that are listed under "Only tested", can only
+  be read for one of the loan's registrars. The check for that gives anyone else the same 404 as for
+  a loan that doesn't exist.
 - Only they can add to an open loan, and each addition carries its author's account id and the
-  server's time. Only the lead changes who they are, or strikes out a handover. A loan never loses
-  its lead or gains another.
+  server's time. Only the lead changes who they are, or strikes out a handover. A loan is opened
+  with one lead, and never loses them or gains another.
+- Whoever adds a face, picture, handover or damage leaves room for at least as many as they have on
+  that loan. That the room is then really given to others is only tested.
+- No new face's name differs from another's on its loan only in case, outer space or how an accent
+  was typed. The counts for this rule and the last come from indexes, whose keys are only tested.
+- Only the lists and the finding walk through a table by its keys, so no write does.
 - A new verdict is numbered after all of that damage's others, and no two of a loan's handovers that
   count have the same time. These two are proved from an empty store onward.
 
 **Where the proofs stop:** they trust the server library's sign-in and store, and say nothing of a
 request that panics or runs out of time or memory. They don't cover reading a request, saving just
 what it stated, or writing the JSON, nor that the route passes on the loan and damage in its path.
+Of a picture in a finding, they cover its id, time, view and hash, but not its occasion, who recorded
+it or the link to its file.
 
 **Checked as it runs, too:** the rules for every route refuse any change that breaks them, apart from
-the one on handovers' times. That one is checked each time that legs are listed.
+the ones on walks, which the compiler checks, and on handovers' times, which is checked each time
+that legs are listed.
 
 **Only tested:**
 - The whole server against a plain model, on two loans: what's saved and sent, which verdicts are
   refused, the order of a finding's lists, and a leg's note and who recorded it.
 - That an outsider or a removed registrar can't tell what a loan has, even from a count or a refusal.
-  That covers ids, faces' names, who is on a loan and who recorded what, but not a reply's timing.
+  That covers ids, faces' names, handovers' times, who is on a loan and who recorded what, but not a
+  reply's timing.
 - That records and notes come back as they were sent, and that a file is kept, byte for byte.
 - Refusals of bad input, each limit on a loan or a damage, and the limit on an account's loans.
-- Crashes, disk faults and simultaneous requests, and the largest file and loan on the built program.
+- Crashes, disk faults and simultaneous requests, and the largest file and loan on the built program,
+  where refusing a handover stays quick.
 
 **Not checked:** the service doesn't look at a picture beyond its first bytes, so what it shows and
 when it was taken rest on the registrar's word. No test reaches an account's limit of 1 TiB or
