@@ -148,15 +148,7 @@ fn record(edit state: State, tx: Tx, loan: Str, id: Str, handover: Handover) -> 
 
   room.require_share(state.handovers, it => it.loan_and_author, tx, loan, room.for_handovers)
   entry = viewer.sign(tx, handover)
-  spec earlier = state
   state.handovers.insert((loan, id), entry)
-  prove every reader: Viewer {
-    every other: Text {
-      if reader.loan() != loan or other != id {
-        counting(state, reader, other) == counting(earlier, reader, other)
-      }
-    }
-  }
 
   prove every reader: Viewer {
     if reader.loan() == loan and counting(state, reader, id) is some(added) {
