@@ -96,23 +96,23 @@ contradiction, and settles that picture's time and every time on one side of it.
 
 **Proved** of the function that saves a verdict: it accepts a registrar's verdict exactly when the
 picture shows some of the spot (for `undamaged`, all of it in enough detail) and the limits leave
-room. Whatever others have said, they do for a registrar's first 100 on a damage. That verdict then
-counts, and nobody else's starts or stops counting.
-That the store's index counts each registrar's own verdicts is only tested.
+room. There's always room for a registrar's first 100 on a damage, whatever others have said. That
+verdict then counts, and nobody else's starts or stops counting. That the store's index counts each
+registrar's own verdicts is only tested.
 
 **Proved** of every route:
 - No loan, face, picture, handover, strike, damage or verdict row is ever changed or removed.
-- What those rows say, apart from the keys and indexes that are listed under "Only tested", can only
-  be read for one of the loan's registrars. The check for that gives anyone else the same 404 as for
-  a loan that doesn't exist.
+- What those rows say, apart from the things that are named under "Only tested", can only be read
+  for one of the loan's registrars. The check for that gives anyone else the same 404 as for a loan
+  that doesn't exist.
 - Only they can add to an open loan, and each addition carries its author's account id and the
   server's time. Only the lead changes who they are, or strikes out a handover. A loan is opened
   with one lead, and never loses them or gains another.
 - Whoever adds a face, picture, handover or damage leaves room for at least as many as they have on
   that loan. That the room is then really given to others is only tested.
-- No new face's name differs from another's on its loan only in case, outer space or how an accent
-  was typed. The counts for this rule and the last come from indexes, whose keys are only tested.
-- Only the lists and the finding walk through a table by its keys, so no write does.
+- No new face's name differs from another's on its loan only in case, space at either end or how an
+  accent was typed. This rule and the last count by indexes, whose keys are only tested.
+- No write walks through a loan's rows by their keys. That doesn't cover a walk by an index.
 - A new verdict is numbered after all of that damage's others, and no two of a loan's handovers that
   count have the same time. These two are proved from an empty store onward.
 
