@@ -7,3 +7,9 @@ limits src/main.stet
   // `including` lets an operator link a subfolder to another disk, which they name in MORE_DATA.
   may edit ($DATA or data) including $MORE_DATA
   nobody may use saved_state.Tx.skip_proof
+  // Only `members.sign_up_by_name` makes an account, and src/main.stet says when.
+  nobody may use members.add_account, members.add_admin_from_env, members.add_admin_from_env_with
+  nobody may use members.sign_up, members.sign_up_and_log_in
+  nobody may use members.sign_up_as_guest, members.sign_up_with_identity
+  nobody may use server/password_reset, server/social_login
+  only src/invitations may use settings.Secret.expose

@@ -18,10 +18,16 @@ import ./damages
 import ./faces
 import ./findings
 import ./handovers
+import ./invitations
 import ./loans
 import ./pictures
 import ./state { database, store_options }
 import ./verdicts
+
+// Nobody gets an account without the code. package.stet rules out the other ways to make one.
+claim before members.sign_up_by_name(request, _) inside accounts.join {
+  invitations.JoinCode.require_in(_, request) returned _
+}
 
 // A loan's rows can only be read for one of its registrars. That takes this claim and those in
 // access.stet. It trusts sign-in, and doesn't follow a row once that's been read.
