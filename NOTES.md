@@ -1,10 +1,6 @@
 # Notes
 
 ## Open questions about the spec
-- **Should anyone be able to sign up?** Here they can, and the limits on an account are far above what
-  a server holds. So a stranger can fill its memory or disk. Nobody can then record anything, and
-  nothing can be removed to make room. Until that's decided, let only registrars reach the server.
-  The alternative is to sign up by invitation, with a quota of bytes for each account.
 - **Are two marks on one spot the same damage?** Here each has its own verdicts and finding. So one
   may name a custodian while a verdict on the other contradicts that. The alternative is to refuse a
   mark that overlaps another, or to share their verdicts, but two flaws can overlap.
@@ -37,8 +33,11 @@
 7. Only a loan's registrars can see its records or add to them, and only in their own name.
 8. Each registrar's latest verdict on a picture counts, and nobody's verdict can hide another's.
 9. No one registrar can use up a loan's room, and nobody can take away another's room to disagree.
+10. Nobody gets an account without the code.
 
 ## Other rules that a user would notice
+- `/join` checks the code before anything else, so a body that can't be read gets `bad_code` too. The
+  code has to match exactly, and appears in no reply or log.
 - The most informative picture is the sharpest one from the middle of the distinct times that are
   still in doubt. Pictures with the same `taken_at` count as one time.
 - A picture that anyone has judged, even as `unclear`, isn't asked about again. `unclear` contradicts

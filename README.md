@@ -8,10 +8,15 @@ bracket the damage, and everyone who had custody between them.
 ## Running it
 
     stet build
-    tmp/main
+    JOIN_CODE=correct-horse-battery tmp/main
 
 It listens on 127.0.0.1:8080 and keeps its data in data/. HOST, PORT and DATA change those, and HOSTS
-lists the names that it answers to. Anyone who can reach it may sign up.
+lists the names that it answers to.
+
+Signing up takes `JOIN_CODE`, so give that to those you invite. Choose your own, at random, since
+guesses at it aren't limited. With fewer than 16 characters the server doesn't start, and if it's
+unset or empty nobody can sign up. Existing accounts work whatever it is. **Invited accounts are
+trusted with the server's room:** one of them can fill it, and nothing can be removed.
 
 ## An example
 
@@ -19,7 +24,7 @@ This needs curl, and any two JPEG, PNG or WebP files as before.jpg and after.jpg
 
 ```sh
 field() { sed "s/^[^}]*\"$1\":\"\([^\"]*\)\".*/\1/"; }
-token=$(curl -s 127.0.0.1:8080/join --json '{"name":"ann","password":"a long password"}' | field token)
+token=$(curl -s 127.0.0.1:8080/join --json '{"name":"ann","password":"a long password","code":"correct-horse-battery"}' | field token)
 api() { target=$1; shift; curl -s "127.0.0.1:8080$target" -H "Authorization: Bearer $token" "$@"; echo; }
 
 loan=/loans/$(api /loans --json '{"object":"Portrait of a Lady","lender":"Ghent"}' | field id)
@@ -41,6 +46,7 @@ api $damage/finding    # bracketed, with the custodians Fine Art Haulage, J. Pee
 ## Routes
 
 `/join` and `/login` take a `name` and a `password`, and return the bearer `token` that the rest need.
+`/join` also takes the `code`, and gives 403 `bad_code` without the right one.
 Below, `…` is `/loans/:loan`, and `?` marks an optional field.
 
 | Route | Takes |
@@ -101,6 +107,8 @@ verdict then counts, and nobody else's starts or stops counting. That the store'
 registrar's own verdicts is only tested.
 
 **Proved** of every route:
+- No account is made until its request has passed the check of the code, which passes just when the
+  body's `code` is the one that it was given. That it's given `JOIN_CODE` is only tested.
 - No loan, face, picture, handover, strike, damage or verdict row is ever changed or removed.
 - What those rows say, apart from the things that are named under "Only tested", can only be read
   for one of the loan's registrars. The check for that gives anyone else the same 404 as for a loan
@@ -132,6 +140,7 @@ that legs are listed.
 - That an outsider or a removed registrar can't tell what a loan has, even from a count or a refusal.
   That covers ids, faces' names, handovers' times, who is on a loan and who recorded what, but not a
   reply's timing.
+- That a short `JOIN_CODE` stops the server, and that the code reaches no reply, log or file.
 - That records and notes come back as they were sent, and that a file is kept, byte for byte.
 - Refusals of bad input, each limit on a loan or a damage, and the limit on an account's loans.
 - Crashes, disk faults and simultaneous requests, and the largest file and loan on the built program,

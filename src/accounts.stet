@@ -1,8 +1,10 @@
 // Signing up, and logging in and out. An account can't be renamed or deleted, since evidence has to
 // stay attributable to whoever gave it.
+import settings
 import server/http { Anyone, NoLimit, Request, Response, SignedIn }
 import server/members
 import server/verbs { Verbs }
+import ./invitations { JoinCode }
 import ./state { database }
 
 pub fn add_routes(edit router: http.Router<Text>) {
@@ -15,8 +17,9 @@ pub fn add_routes(edit router: http.Router<Text>) {
   })
 }
 
-// server/members limits the rate of these two itself.
+// server/members limits the rate of sign-ups and logins itself.
 fn join(_: Anyone<NoLimit>, request: Request) -> Response {
+  settings.Given<JoinCode>.get().require_in(request)
   members.sign_up_by_name(request, database)
 }
 

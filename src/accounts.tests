@@ -1,6 +1,9 @@
 import json
-import server/scenarios { Reply, anonymous }
-import ./helpers { join_code, refusal, with_server }
+import server/scenarios {
+  Reply, anonymous, checkpoint, count_writes_containing, run_command, start, wait,
+}
+import ./helpers { join_code, refusal, sign_up, with_server }
+import ./main
 
 with scenarios
 
@@ -28,5 +31,63 @@ test "a stranger gets no account, and isn't told which names are taken" {
 
     expect not join_with("eve", join_code).text_at("token").is_empty()
     expect refusal(join_with("ann", join_code)) == "409 taken"
+  })
+}
+
+test "only the exact code will do, and it reaches no reply, log or file" {
+  with_server(() => {
+    since = checkpoint()
+    start([])
+    near_misses = [
+      "{join_code} ",
+      join_code.repeat(2),
+      "{join_code}\u{0}",
+      copy join_code[..16],
+      "",
+    ]
+    unreadable = [json.encode([copy join_code]), "null", "7", "\"{join_code}"]
+    for sent in near_misses.map(code => json.quote(code)) + unreadable {
+      body = `{"name":"eve","password":"eve password","code":` + sent + "}"
+      reply = anonymous().post("/join?code={join_code}", body)
+      expect refusal(reply) == "403 bad_code" and not reply.contains(join_code)
+    }
+
+    for (name, status) in [("eve", 200), ("eve", 409), ("", 400)] {
+      reply = join_with(name, join_code)
+      expect reply.status() == status and not reply.contains(join_code)
+    }
+
+    wait(5m)
+    expect since.places_reached(join_code).is_empty() and count_writes_containing(join_code) == 0
+  })
+}
+
+test "with no code set nobody can sign up, and existing accounts still work" {
+  scenarios.run(main.main, autostart: false, () => {
+    start(each([], ["JOIN_CODE="]))
+    for code in [some(join_code), some(""), none] {
+      expect refusal(join_with("eve", code)) == "403 bad_code"
+    }
+
+    start(["JOIN_CODE={join_code}"])
+    ann = sign_up("ann")
+    start([each("JOIN_CODE=", "JOIN_CODE=another-code-altogether")])
+    for code in [some(join_code), some(""), none] {
+      expect refusal(join_with("eve", code)) == "403 bad_code"
+    }
+
+    expect ann.get("/loans").status() == 200 and try_log_in("ann").status() == 200
+  })
+}
+
+test "a code of under 16 characters stops the server, which says why" {
+  code = each("§", "short", "x".repeat(15), "é".repeat(15))
+  scenarios.run(main.main, autostart: false, settings: ["JOIN_CODE={code}"], () => {
+    ended = run_command("")
+    expect ended.exit_code == 2 and ended.stderr.contains("at least 16 characters")
+    expect not ended.stderr.contains(code) and ended.stdout == ""
+
+    start(["JOIN_CODE={"é".repeat(16)}"])
+    expect join_with("ann", "é".repeat(16)).status() == 200
   })
 }

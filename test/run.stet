@@ -25,14 +25,22 @@ const verdicts_kept_each = 100
 // The number of the first picture that shows the scratch.
 const first_scratched = 12_345
 
-data Login is Json { name: Text, password: Text }
+const join_code: Literal = "correct-horse-battery"
+
+data Login is Json { name: Text, password: Text, code: Text }
 data Joined is Json { token: Text }
 data Created is Json { id: Text }
 
 // Starts the server, and waits until it says that it's ready.
 fn start() -> exec.Child {
   program = settings.program("PROGRAM") else panic("PROGRAM isn't set")
-  options = exec.Start { output: :pipe, error: :discard, overrides: exec.any_environment() }
+  options = exec.Start {
+    output: :pipe,
+    error: :discard,
+    settings: [exec.EnvVar { name: "JOIN_CODE", value: "{join_code}" }],
+    overrides: exec.any_environment(),
+  }
+
   :started(server) = exec.start(program, options) else panic("the server didn't start")
   if Exec.stream(server, :output)?.next() is none { panic("the server didn't start") }
   server
@@ -41,7 +49,7 @@ fn start() -> exec.Child {
 fn join(name: Str) -> web.Client {
   url = settings.url("URL") else panic("URL isn't set")
   var api = web.Client { site: web.site(url), timeout: 2m }
-  login = Login { name, password: "a long password" }
+  login = Login { name, password: "a long password", code: join_code }
   api.auth = web.bearer_from_secret(api.post_json<Joined>("/join", json.encode(login)).token, url)
   api
 }
