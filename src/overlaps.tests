@@ -1,7 +1,8 @@
 import json
-import server/scenarios { Reply, TestClient, start }
+import tasks
+import server/scenarios { Reply, TestClient, start, stored_rows }
 import ./helpers {
-  admit, hand_over, judge, open_loan, refusal, scratch_on, sign_up, upload, whole_front,
+  admit, hand_over, judge, open_loan, photograph, refusal, scratch_on, sign_up, upload, whole_front,
   with_server,
 }
 
@@ -64,5 +65,102 @@ test "a second mark on a scratch is sent to the first, unless it's said to be se
 
     start(["JOIN_CODE="])
     expect [a, b].map(id => finding_of(ann, loan, id).body) == findings.map(found => found.body)
+  })
+}
+
+// ## Any marks, against a model that's written from the ticket
+
+// A mark is a block of cells, each a thousandth of a millimetre square.
+type Cell = Int where 0 <= it <= 3
+type Span = Int where 1 <= it <= 3
+type Side = portrait_front | portrait_back | vase_front
+
+data Drawn {
+  side: Side,
+  corner: (Cell, Cell),
+  spans: (Span, Span),
+  is_by_lead: Bool,
+  is_on_later_picture: Bool,
+  is_wide: Bool,
+  is_taken_back: Bool,
+  separate: Bool?,
+}
+
+fn Drawn.cells(self) -> List<(Side, Int, Int)> {
+  (columns, rows) = @spans
+  List.filled_by(columns * rows, n => (@side, @corner.0 + n % columns, @corner.1 + n / columns))
+}
+
+fn Drawn.shares_a_cell(self, other: Drawn) -> Bool { @cells().any(cell => other.cells().has(cell)) }
+
+fn mm(cells: Int) -> F64 { F64(cells) / 1_000.0 }
+
+fn Drawn.marked_on(self, picture: Str) -> Text {
+  corner = json.object().put("x_mm", mm(@corner.0)).put("y_mm", mm(@corner.1))
+  area = corner.put("width_mm", mm(@spans.0)).put("height_mm", mm(@spans.1))
+  var body = json.object().put("picture", picture).object("area", area)
+  if @separate is some(separate) { body = body.put("separate", separate) }
+  body.put("size_mm", mm(if @is_wide { min(@spans.0, @spans.1) } else { 1 })).finish()
+}
+
+test "marks overlap only if they're said to be separate, and then name each other" (
+  marks: List<Drawn>,
+) {
+  set_time_limit(3m)
+  with_server(() => {
+    (ann, bo) = (sign_up("ann"), sign_up("bo"))
+    (portrait, vase) = (open_loan(ann), open_loan(ann))
+    for loan in [portrait, vase] { _ = admit(ann, loan, "bo") }
+
+    // These are in the order of Side.
+    loans = [portrait, portrait, vase]
+    views = [copy whole_front, whole_front.replace("front", "back"), copy whole_front]
+    pictures = List.filled_by(3, n => [1, 2].map(day => photograph(ann, loans[n], day, views[n])))
+
+    var saved = List<(Text, Drawn)>()
+    for mark in marks {
+      (client, loan) = (if mark.is_by_lead { ann } else { bo }, loans[Int(mark.side)])
+      picture = pictures[Int(mark.side)][if mark.is_on_later_picture { 1 } else { 0 }]
+      reply = client.post("{loan}/damages", mark.marked_on(picture))
+      oldest = saved.first_where(((_, other)) => mark.shares_a_cell(other))
+      if oldest is some((id, _)) and mark.separate != true {
+        expect_sent_to(reply, id)
+        continue
+      }
+
+      id = reply.text_at("id")
+      saved.push((id, mark))
+      if mark.is_taken_back {
+        expect judge(client, "{loan}/damages/{id}", picture, "unclear").status() == 201
+      }
+    }
+
+    expect stored_rows("damages").size == saved.size
+    for (id, mark) in saved {
+      others = saved.filter(((other_id, other)) => other_id != id and mark.shares_a_cell(other))
+      expect overlapping(ann, loans[Int(mark.side)], id) == others.map(((other_id, _)) => other_id)
+    }
+  })
+}
+
+test "when registrars mark one scratch at once, the rest are sent to whoever was first" {
+  with_server(() => {
+    clients = [sign_up("ann"), sign_up("bo"), sign_up("cy")]
+    loan = open_loan(clients[0])
+    for name in ["bo", "cy"] { _ = admit(clients[0], loan, name) }
+    scratch = scratch_on(photograph(clients[0], loan, 1))
+    if each(false, true) {
+      elsewhere = scratch.replace(`"x_mm":100`, `"x_mm":300`)
+      expect clients[0].post("{loan}/damages", elsewhere).status() == 201
+    }
+
+    replies = simulate(only: [], () => {
+      tasks.map_index(3, i => clients[i].post("{loan}/damages", scratch))
+    })
+
+    [first] = replies.filter(reply => reply.status() == 201) else panic("just one is saved")
+    for reply in replies.filter(reply => reply.status() != 201) {
+      expect_sent_to(reply, first.text_at("id"))
+    }
   })
 }
