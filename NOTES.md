@@ -1,9 +1,6 @@
 # Notes
 
 ## Open questions about the spec
-- **Are two marks on one spot the same damage?** Here each has its own verdicts and finding. So one
-  may name a custodian while a verdict on the other contradicts that. The alternative is to refuse a
-  mark that overlaps another, or to share their verdicts, but two flaws can overlap.
 - **May a registrar change a verdict?** The spec only says that pictures are final. Here they may,
   since otherwise one slip would leave a case contradictory for ever. Their latest verdict on a
   picture counts, and the earlier ones stay on record.
@@ -34,6 +31,8 @@
 8. Each registrar's latest verdict on a picture counts, and nobody's verdict can hide another's.
 9. No one registrar can use up a loan's room, and nobody can take away another's room to disagree.
 10. Nobody gets an account without the code.
+11. A new mark overlaps another only if its registrar said that it's separate, and then each one's
+    finding names the other.
 
 ## Other rules that a user would notice
 - `/join` checks the code before anything else, so a body that can't be read gets `bad_code` too. The
@@ -43,7 +42,8 @@
 - A picture that anyone has judged, even as `unclear`, isn't asked about again. `unclear` contradicts
   nothing.
 - Marking damage is also that registrar's `damaged` verdict on the picture. A mark can't be edited, so
-  take that verdict back and mark it again.
+  take that verdict back and mark it again, as `separate` if the two overlap.
+- `already_marked` comes after every other refusal. `separate` isn't saved with the mark.
 - `damaged` is accepted on any picture that shows part of the spot, however coarse. `undamaged` is
   refused unless the picture could clear it. Either may be given unasked, on a later picture too.
 - One picture has to cover the whole spot. Two that each show half of it clear nothing.

@@ -58,7 +58,7 @@ Below, `…` is `/loans/:loan`, and `?` marks an optional field.
 | `POST …/handovers` | `at`, `to` (a list of custodians), `note`? |
 | `POST …/handovers/:id/strike` | `reason`. Lead only. The handover stays listed, but no longer counts |
 | `POST …/pictures` | The file as the body. In the query, `face`, `x_mm`, `y_mm`, `width_mm`, `height_mm`, `smallest_flaw_mm`, `taken_at` and `occasion` (`packing`, `unpacking` or `inspection`) |
-| `POST …/damages` | `picture`, `area`, `size_mm`, `note`? |
+| `POST …/damages` | `picture`, `area`, `size_mm`, `note`?, `separate`? (false by default) |
 | `POST …/damages/:id/verdicts` | `picture`, `verdict` (`undamaged`, `damaged` or `unclear`), `note`? |
 | `GET …/damages/:id/finding` | |
 | `GET …`, `…/damages/:id`, `…/pictures/:id`, `…/pictures/:id/file`, `/healthz` | |
@@ -79,6 +79,13 @@ picture's `smallest_flaw_mm`. Times are RFC 3339, and in a query a `+` is writte
 | `never_cleared` | Nothing is left to ask, and no picture shows the spot undamaged | `first_damaged` |
 | `unconfirmed` | Every verdict of damage has been taken back | |
 
+Two marks overlap if they're on the same face of a loan and share more than an edge or a corner,
+whatever their pictures, sizes and verdicts. A mark that overlaps an earlier one gets 409
+`already_marked`, whose message has the id of the oldest, so give your verdicts on that one. If it's
+another flaw, send it with `"separate": true`, and it has its own verdicts. Every finding has
+`overlapping`, the ids of the other marks that overlap it, oldest first. **The service can't tell
+whether overlapping marks are one flaw, so open their findings too:** they may disagree.
+
 ## What's proved, and what's tested
 
 **Proved** of a finding, from whatever rows are stored to the value that's sent as JSON:
@@ -95,6 +102,8 @@ picture's `smallest_flaw_mm`. Times are RFC 3339, and in a query a `+` is writte
 - Only a capable, unjudged picture from the time that's still in doubt is asked about. No other
   would leave fewer distinct times in doubt after its less helpful answer, and no capable, unjudged
   picture from the same time is sharper.
+- `overlapping` has every other mark that shares a point of the same face, and no more, in the order
+  of their ids. That this is oldest first is only tested.
 
 **Proved** of the search itself: if the verdicts are true, they never conflict, and the damage
 happened inside any bracket. Answering a question `damaged` or `undamaged` never starts a
@@ -105,6 +114,11 @@ picture shows some of the spot (for `undamaged`, all of it in enough detail) and
 room. There's always room for a registrar's first 100 on a damage, whatever others have said. That
 verdict then counts, and nobody else's starts or stops counting. That the store's index counts each
 registrar's own verdicts is only tested.
+
+**Proved** of marking: a mark that isn't `separate` is saved only if it overlaps no earlier one. The
+search for one is begun in a read, so that other writers needn't wait, and is finished in the write.
+Each half is proved. That they join up, with marks that arrive in between, is only tested, and so
+are the refusal itself and that a mark is accepted otherwise.
 
 **Proved** of every route:
 - No account is made until its request has passed the check of the code, which passes just when the
@@ -120,7 +134,8 @@ registrar's own verdicts is only tested.
   that loan. That the room is then really given to others is only tested.
 - No new face's name differs from another's on its loan only in case, space at either end or how an
   accent was typed. This rule and the last count by indexes, whose keys are only tested.
-- No write walks through a loan's rows by their keys. That doesn't cover a walk by an index.
+- No write walks through a loan's rows by their keys, except to finish that search. That doesn't
+  cover a walk by an index.
 - A new verdict is numbered after all of that damage's others, and no two of a loan's handovers that
   count have the same time. These two are proved from an empty store onward.
 

@@ -53,6 +53,16 @@ pub fn Area.overlaps(self, other: Area) -> Bool {
     and other.y_mm < @y_mm + @height_mm
 }
 
+// Areas that only share an edge or a corner don't overlap.
+pub fn Flaw.overlaps(self, other: Flaw) -> Bool {
+  claim result
+    == (@face == other.face and any x: Millimetres {
+      any y: Millimetres { @area.has_point(x, y) and other.area.has_point(x, y) }
+    })
+
+  @face == other.face and @area.overlaps(other.area)
+}
+
 pub spec fn View.shows_every_point_of(self, flaw: Flaw) -> Bool {
   @face == flaw.face and every x: Millimetres {
     every y: Millimetres {

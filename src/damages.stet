@@ -2,15 +2,17 @@
 import error
 import json { Json }
 import server/http { Created, Reply, Request, Response, SignedIn }
+import server/saved_state { Tx }
 import server/verbs { Verbs }
 import ./access { Viewer }
 import ./coverage { Area, Flaw, Length }
 import ./faces
+import ./overlaps { Search }
 import ./paging { Page, Wanted }
 import ./pictures
 import ./room
-import ./state { Damage, database, Entry, Note, Stamp, Verdict }
-import ./verdicts
+import ./state { Damage, database, Entry, Note, Stamp, State, Verdict }
+import ./verdicts { stored_flaw }
 
 pub fn add_routes(edit router: http.Router<Text>) {
   router.write("POST /loans/:loan/damages", add)
@@ -34,37 +36,93 @@ fn damage_reply(viewer: Viewer, id: Str, entry: Entry<Damage>) -> DamageReply {
   DamageReply { id, picture, face, area, size_mm, note, recorded: entry.stamp }
 }
 
-data NewDamage is Json { picture: Text, area: Area, size_mm: Length, note: Note = "" }
+// `separate` says that it's another flaw than any whose mark it overlaps.
+data NewDamage is Json {
+  picture: Text,
+  area: Area,
+  size_mm: Length,
+  note: Note = "",
+  separate: Bool = false,
+}
+
+fn add(caller: SignedIn<Text>, request: Request, loan: Str, new: NewDamage) -> Response {
+  search = if new.separate { none } else { begin_search(caller, request, loan, new) }
+  database.write(request, caller, (state, tx) => {
+    id = tx.new_id()
+    Created(record(edit state, tx, loan, id, new, search)).respond()
+  })
+}
+
+// Returns none if the mark is refused. That's left for the write to say, since a retry has to get
+// the answer that's stored for its key.
+fn begin_search(caller: SignedIn<Text>, request: Request, loan: Str, new: NewDamage) -> Search? {
+  database.read(request, state => {
+    viewer = access.viewer_for(state, caller, loan) catch _ { return none }
+    flaw = stated_flaw(state, viewer, new) catch _ { return none }
+    some(overlaps.begin(state, viewer, flaw))
+  })
+}
+
+fn stated_flaw(state: State, viewer: Viewer, new: NewDamage) -> Flaw {
+  face = pictures.view_of(state, viewer, new.picture).face
+  faces.require_on_face(state, viewer, face, new.area)
+
+  // An overstated size would let pictures that are too coarse clear a period.
+  if new.size_mm > min(new.area.width_mm, new.area.height_mm) {
+    fail error.new(
+      422,
+      "size_mm is how narrow the flaw is, so it has to fit its area",
+      code: "size_over_area",
+    )
+  }
+
+  Flaw { face, area: new.area, size_mm: new.size_mm }
+}
 
 // Marking damage is also a verdict that the picture shows it.
-fn add(caller: SignedIn<Text>, request: Request, loan: Str, new: NewDamage) -> Response {
-  database.write(request, caller, (state, tx) => {
-    viewer = access.writer_for(state, tx, loan)
-    face = pictures.view_of(state, viewer, new.picture).face
-    faces.require_on_face(state, viewer, face, new.area)
-
-    // An overstated size would let pictures that are too coarse clear a period.
-    if new.size_mm > min(new.area.width_mm, new.area.height_mm) {
-      fail error.new(
-        422,
-        "size_mm is how narrow the flaw is, so it has to fit its area",
-        code: "size_over_area",
-      )
+fn record(
+  edit state: State,
+  tx: Tx,
+  loan: Str,
+  id: Str,
+  new: NewDamage,
+  search: Search?,
+) -> DamageReply {
+  // Unless it's separate, what's saved overlaps no earlier mark.
+  claim every viewer: Viewer {
+    if succeeds and not new.separate and viewer.loan() == loan {
+      search is some(begun)
+        and stored_flaw(state, viewer, id) is some(flaw)
+        and if begun.missed_none(old state, viewer, flaw) {
+          every other: Text { not overlaps.is_over(old state, viewer, other, flaw) }
+        }
     }
+  }
 
-    room.require_share(state.damages, it => it.loan_and_author, tx, loan, room.for_damages)
-    id = tx.new_id()
-    flaw = Flaw { face, area: new.area, size_mm: new.size_mm }
-    entry = viewer.sign(tx, Damage { flaw, picture: new.picture, note: new.note })
-    state.damages.insert((loan, id), entry)
-    _ = verdicts.record(edit state, tx, loan, id, Verdict {
-      picture: new.picture,
-      opinion: :damaged,
-      note: "",
-    })
+  viewer = access.writer_for(state, tx, loan)
+  flaw = stated_flaw(state, viewer, new)
+  room.require_share(state.damages, it => it.loan_and_author, tx, loan, room.for_damages)
 
-    Created(damage_reply(viewer, id, entry)).respond()
+  // With no search, they weren't yet on the loan when their request arrived.
+  earlier = if new.separate { none } else { error.found(search).finish(state, viewer, flaw) }
+  entry = viewer.sign(tx, Damage { flaw, picture: new.picture, note: new.note })
+  state.damages.insert((loan, id), entry)
+  _ = verdicts.record(edit state, tx, loan, id, Verdict {
+    picture: new.picture,
+    opinion: :damaged,
+    note: "",
   })
+
+  // This comes after every other refusal, including the verdict's. Failing undoes the edits above.
+  if earlier is some(oldest) {
+    // The server made this id, so it's safe to log and to send.
+    message = error.any_text(
+      "that overlaps the damage {oldest}, so judge that one or mark this as separate"
+    )
+    fail error.conflict(message, code: "already_marked")
+  }
+
+  damage_reply(viewer, id, entry)
 }
 
 fn list(caller: SignedIn<Text>, request: Request, loan: Str, wanted: Wanted) -> Page<DamageReply> {

@@ -1,5 +1,6 @@
 // The route that says what the evidence shows about some damage, or what to judge next. A finding
 // is never saved, so it takes in every picture, verdict and handover that has been recorded so far.
+import format
 import json { Json }
 import server/http { Request, SignedIn }
 import server/verbs { Verbs }
@@ -9,6 +10,7 @@ import ./evidence {
   cleared_at, Evidence, is_first_seen, is_in_conflict, is_last_cleared, is_worth_asking, Judged,
   seen_at,
 }
+import ./overlaps
 import ./pictures { PictureReply }
 import ./search
 import ./state { database, State }
@@ -19,6 +21,9 @@ pub fn add_routes(edit router: http.Router<Text>) {
     group.read("GET /loans/:loan/damages/:id/finding", show)
   })
 }
+
+// `overlapping` has the ids of other marks, which may be of the same flaw.
+data Report is Json { finding: format.Flat<FindingReply>, overlapping: List<Text> }
 
 // Only a Bracket has room for a period or a custodian.
 type FindingReply =
@@ -41,8 +46,21 @@ data Bracket {
   legs: List<LegReply>,
 }
 
-fn show(caller: SignedIn<Text>, request: Request, loan: Str, id: Str) -> FindingReply {
-  database.read(request, state => finding(state, access.viewer_for(state, caller, loan), id))
+fn show(caller: SignedIn<Text>, request: Request, loan: Str, id: Str) -> Report {
+  database.read(request, state => report(state, access.viewer_for(state, caller, loan), id))
+}
+
+fn report(state: State, viewer: Viewer, damage: Str) -> Report {
+  claim succeeds == state.damages.has((viewer.loan(), damage))
+  claim if succeeds { result.finding.value == finding(state, viewer, damage) }
+  claim if succeeds {
+    overlaps.are_others(state, viewer, damage, result.overlapping)
+  }
+
+  Report {
+    finding: format.Flat(finding(state, viewer, damage)),
+    overlapping: overlaps.others(state, viewer, damage),
+  }
 }
 
 fn finding(state: State, viewer: Viewer, damage: Str) -> FindingReply {

@@ -65,7 +65,7 @@ test "nobody is named if the damage is in the earliest picture, or the mark is t
   with_server(() => {
     tour = set_up_tour()
     expect judge(tour.ann, tour.damage, tour.shots[3], "undamaged").status() == 201
-    expect tour.finding().body == `{"status":"unconfirmed"}`
+    expect tour.finding().body == `{"status":"unconfirmed","overlapping":[]}`
 
     expect judge(tour.ann, tour.damage, tour.shots[3], "damaged").status() == 201
     tour.answer(1, "damaged")
@@ -116,7 +116,7 @@ test "removing a registrar doesn't remove their disagreement" {
 test "verdicts on one damage say nothing about another" {
   with_server(() => {
     tour = set_up_tour()
-    other = mark(tour.bo, tour.loan, tour.shots[2])
+    other = mark(tour.bo, tour.loan, tour.shots[2], separate: true)
     expect judge(tour.bo, other, tour.shots[1], "undamaged").status() == 201
     tour.answer(1, "damaged")
     expect tour.bo.get("{other}/finding").text_at("status") == "bracketed"

@@ -71,14 +71,15 @@ pub fn photograph(client: TestClient, loan: Str, day: Int, view: Str = whole_fro
 }
 
 // The request that marks a scratch on the front, 30 mm long and half a millimetre wide.
-pub fn scratch_on(picture: Str) -> Text {
+pub fn scratch_on(picture: Str, separate: Bool = false) -> Text {
   area = json.object().put("x_mm", 100).put("y_mm", 200).put("width_mm", 30).put("height_mm", 5)
-  json.object().put("picture", picture).object("area", area).put("size_mm", 0.5).finish()
+  body = json.object().put("picture", picture).object("area", area).put("size_mm", 0.5)
+  if separate { body.put("separate", true).finish() } else { body.finish() }
 }
 
 // Marks that scratch, and returns the damage's path.
-pub fn mark(client: TestClient, loan: Str, picture: Str) -> Text {
-  "{loan}/damages/{client.post("{loan}/damages", scratch_on(picture)).text_at("id")}"
+pub fn mark(client: TestClient, loan: Str, picture: Str, separate: Bool = false) -> Text {
+  "{loan}/damages/{client.post("{loan}/damages", scratch_on(picture, separate)).text_at("id")}"
 }
 
 pub fn judge(client: TestClient, damage: Str, picture: Str, verdict: Str) -> Reply {

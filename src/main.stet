@@ -20,6 +20,7 @@ import ./findings
 import ./handovers
 import ./invitations
 import ./loans
+import ./overlaps
 import ./pictures
 import ./state { database, store_options }
 import ./verdicts
@@ -34,9 +35,10 @@ claim before members.sign_up_by_name(request, _) inside accounts.join {
 claim never uses private_rows.read_as except [access.viewer_for, access.writer_for]
 
 // Changes take turns, so one that walked through a loan's rows would hold up everyone's. Only the
-// listed reads may do that. The rest are the library, for its own tables, and what's passed to it
-// isn't let off.
+// listed reads may do that, and `Search.finish`, which only goes on from where a read stopped. The
+// rest are the library, for its own tables, and what's passed to it isn't let off.
 claim never uses store.Table.all except [
+  damages.begin_search,
   damages.list,
   faces.list,
   findings.show,
@@ -44,6 +46,7 @@ claim never uses store.Table.all except [
   loans.list_registrars,
   pictures.list,
   verdicts.list,
+  overlaps.Search.finish,
   accounts.add_routes,
   attachments.receive_only,
   saved_state.Database.attend,

@@ -6,7 +6,7 @@ import server/scenarios { anonymous }
 import server/two_worlds
 import ./helpers {
   admit, hand_over, judge, mark, noon, open_loan, photograph, scratch_on, sign_up, upload,
-  with_server,
+  whole_front, with_server,
 }
 
 with scenarios
@@ -19,6 +19,13 @@ fn set_up_customer(name: Str) -> Customer {
   seat = admit(lead, loan, spare.name)
   (earlier, later) = (photograph(lead, loan, 1), photograph(lead, loan, 4))
   expect judge(colleague, mark(lead, loan, later), earlier, "undamaged").status() == 201
+
+  // The access test needs to see each of a mark's inputs work.
+  on_back = scratch_on(photograph(lead, loan, 4, whole_front.replace("front", "back")))
+  for separate in [false, true] {
+    inputs = "\"separate\":{separate},\"note\":\"{name} scuff\",\"size_mm\""
+    expect lead.post("{loan}/damages", on_back.replace(`"size_mm"`, inputs)).status() == 201
+  }
 
   // A request is only copied if it can work again, and striking this one out frees its time.
   mistake = hand_over(lead, loan, noon(3), ["{name} gallery"]).text_at("id")
@@ -66,12 +73,14 @@ test "nobody else can tell what's added to Ann's loan, even if they know its ids
     expect ann.delete(seat).status() == 204
 
     lid = `{"name":"lid","width_mm":80,"height_mm":40}`
+    elsewhere = scratch_on(picture).replace(`"x_mm":100`, `"x_mm":300`)
     _ = worlds.secretly(owner: ann, outsiders: [bo, cy, anonymous()], () => {
       expect ann.post("{loan}/registrars", `{"name":"di"}`).status() == 201
       expect ann.post("{loan}/faces", lid).status() == 201
       expect hand_over(ann, loan, noon(3), ["Haulage"]).status() == 201
       expect ann.post("{loan}/handovers/{handover}/strike", `{"reason":"a slip"}`).status() == 200
-      expect ann.post("{loan}/damages", scratch_on(picture)).status() == 201
+      expect ann.post("{loan}/damages", scratch_on(picture, separate: true)).status() == 201
+      expect ann.post("{loan}/damages", elsewhere).status() == 201
       expect judge(ann, damage, picture, "undamaged").status() == 201
       upload(ann, loan, noon(1))
     })
@@ -81,6 +90,7 @@ test "nobody else can tell what's added to Ann's loan, even if they know its ids
       _ = bo.post("{path}/registrars", `{"name":"di"}`)
       _ = bo.post("{path}/faces", lid)
       _ = upload(bo, path, noon(1))
+      _ = bo.post("{path}/damages", elsewhere)
       _ = hand_over(bo, path, noon(3), ["Haulage"])
       _ = bo.post("{path}/handovers/{handover}/strike", `{"reason":"a slip"}`)
     }

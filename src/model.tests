@@ -70,6 +70,12 @@ fn cells(left: Int, top: Int, columns: Int, rows: Int) -> List<(Int, Int)> {
 
 fn Damage.cells(self) -> List<(Int, Int)> { cells(@left, @top, @columns, @rows) }
 
+fn Damage.overlapping(self) -> List<Damage> {
+  Damage.all.filter(other => {
+    other != self and other.loan == @loan and other.cells().any(cell => @cells().has(cell))
+  })
+}
+
 fn Frame.has_cell(self, cell: (Int, Int)) -> Bool {
   @face == "front" and cells(@left, @top, @columns, @rows).has(cell)
 }
@@ -222,7 +228,8 @@ fn Frame.query(self) -> Text {
 fn Damage.marked_on(self, picture: Str) -> Text {
   corner = json.object().put("x_mm", @left * 10).put("y_mm", @top * 10)
   area = corner.put("width_mm", @columns * 10).put("height_mm", @rows * 10)
-  json.object().put("picture", picture).object("area", area).put("size_mm", @size_mm).finish()
+  body = json.object().put("picture", picture).object("area", area).put("size_mm", @size_mm)
+  body.put("separate", not @overlapping().is_empty()).finish()
 }
 
 // Each loan has pictures from days 1, 3 and 6, and Ann has marked each damage on the last.
@@ -297,7 +304,11 @@ fn expect_agreement(steps: List<Step>) {
     for step in steps + ending {
       world.apply(step)
       for damage in Damage.all {
-        expect_finding(world.finding(damage), damage, world.tours[Int(damage.loan)])
+        (found, tour) = (world.finding(damage), world.tours[Int(damage.loan)])
+        expect_finding(found, damage, tour)
+        ids = json.decode<List<Text>>(found.json_at("overlapping"))
+        expect ids.map(id => "{tour.path}/damages/{id}")
+          == damage.overlapping().map(other => world.damages[Int(other)])
       }
     }
   })

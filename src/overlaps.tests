@@ -1,6 +1,6 @@
 import json
 import tasks
-import server/scenarios { Reply, TestClient, start, stored_rows }
+import server/scenarios { Reply, TestClient, move_clock, start, stored_rows }
 import ./helpers {
   admit, hand_over, judge, open_loan, photograph, refusal, scratch_on, sign_up, upload, whole_front,
   with_server,
@@ -43,7 +43,7 @@ test "a second mark on a scratch is sent to the first, unless it's said to be se
     disputed = finding_of(ann, loan, a)
     expect disputed.text_at("status") == "contradictory" and not disputed.contains("Haulier")
 
-    separate = bob.post(damages, scratch.replace(`"size_mm"`, `"separate":true,"size_mm"`))
+    separate = bob.post(damages, scratch_on(unpacked, separate: true))
     expect separate.status() == 201
     b = separate.text_at("id")
     expect judge(bob, "{damages}/{b}", packed, "undamaged").status() == 201
@@ -65,6 +65,52 @@ test "a second mark on a scratch is sent to the first, unless it's said to be se
 
     start(["JOIN_CODE="])
     expect [a, b].map(id => finding_of(ann, loan, id).body) == findings.map(found => found.body)
+  })
+}
+
+test "a mark that's refused for another reason too is told that one" {
+  with_server(() => {
+    (ann, bo) = (sign_up("ann"), sign_up("bo"))
+    loan = open_loan(ann)
+    scratch = scratch_on(photograph(ann, loan, 1))
+    corner = photograph(ann, loan, 1, whole_front.replace("width_mm=600", "width_mm=100"))
+    expect ann.post("{loan}/damages", scratch).status() == 201
+    for (client, body, expected) in [
+      (bo, scratch, "404 not_found"),
+      (ann, scratch_on("none"), "422 unknown_picture"),
+      (ann, scratch_on(corner), "422 misses_spot"),
+      (ann, scratch.replace(`"width_mm":30`, `"width_mm":501`), "422 off_face"),
+    ] {
+      expect refusal(client.post("{loan}/damages", body)) == expected
+    }
+  })
+}
+
+test "a removed registrar's retry of a mark is told that it's already done" {
+  with_server(() => {
+    (ann, bo) = (sign_up("ann"), sign_up("bo").with_header("idempotency-key", "k"))
+    loan = open_loan(ann)
+    seat = admit(ann, loan, "bo")
+    scratch = scratch_on(photograph(ann, loan, 1))
+    expect bo.post("{loan}/damages", scratch).status() == 201
+    expect ann.delete(seat).status() == 204
+    expect refusal(bo.post("{loan}/damages", scratch)) == "409 already_done"
+  })
+}
+
+test "the oldest mark comes first, even after a restart with the clock set back" {
+  with_server(() => {
+    ann = sign_up("ann")
+    loan = open_loan(ann)
+    picture = photograph(ann, loan, 1)
+    ids = List.filled_by(3, _ => {
+      move_clock(-1h)
+      start([])
+      ann.post("{loan}/damages", scratch_on(picture, separate: true)).text_at("id")
+    })
+
+    expect_sent_to(ann.post("{loan}/damages", scratch_on(picture)), ids[0])
+    expect overlapping(ann, loan, ids[1]) == [ids[0], ids[2]]
   })
 }
 

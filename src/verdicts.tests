@@ -68,7 +68,7 @@ test "a registrar who has used up their verdicts leaves another room to disagree
     loan = open_loan(ann)
     _ = admit(ann, loan, "bo")
     (earlier, later) = (photograph(ann, loan, 1), photograph(ann, loan, 9))
-    (damage, other) = (mark(ann, loan, later), mark(ann, loan, later))
+    (damage, other) = (mark(ann, loan, later), mark(ann, loan, later, separate: true))
     for _ in 0..1_000 {
       expect judge(bo, damage, earlier, "undamaged").status() == 201
     }

@@ -144,7 +144,8 @@ fn handover(number: Int) -> Text {
 
 fn flaw(picture: Str, size_mm: F64) -> Text {
   area = json.object().put("x_mm", 1).put("y_mm", 1).put("width_mm", 30).put("height_mm", 5)
-  json.object().put("picture", picture).object("area", area).put("size_mm", size_mm).finish()
+  body = json.object().put("picture", picture).object("area", area).put("size_mm", size_mm)
+  body.put("separate", true).finish()
 }
 
 fn main() {
