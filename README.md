@@ -117,8 +117,9 @@ registrar's own verdicts is only tested.
 
 **Proved** of marking: a mark that isn't `separate` is saved only if it overlaps no earlier one. The
 search for one is begun in a read, so that other writers needn't wait, and is finished in the write.
-Each half is proved. That they join up, with marks that arrive in between, is only tested, and so
-are the refusal itself and that a mark is accepted otherwise.
+Each half is proved, and so is that the write goes on from the last mark that the read needed. That
+they join up, with marks that arrive in between, is only tested, and so are the refusal itself and
+that a mark is accepted otherwise.
 
 **Proved** of every route:
 - No account is made until its request has passed the check of the code, which passes just when the

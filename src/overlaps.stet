@@ -65,6 +65,11 @@ pub spec fn Search.missed_none(self, state: State, viewer: Viewer, flaw: Flaw) -
 pub fn begin(state: State, viewer: Viewer, flaw: Flaw) -> Search {
   claim result.missed_none(state, viewer, flaw)
 
+  // So the change has to look at only one of the marks that are here now.
+  claim is_over(state, viewer, result.from, flaw) or every id: Text {
+    if state.damages.row((viewer.loan(), id)) is not none { id <= result.from }
+  }
+
   oldest = Search { from: "" }.finish(state, viewer, flaw)
   newest = state.damages.all().under(viewer.loan()).reversed().limit(1).keys().first()?.1
   Search { from: oldest else newest else "" }
@@ -72,7 +77,7 @@ pub fn begin(state: State, viewer: Viewer, flaw: Flaw) -> Search {
 
 // Returns the id of the oldest mark that overlaps the flaw.
 pub fn Search.finish(self, state: State, viewer: Viewer, flaw: Flaw) -> Text? {
-  claim if result is some(id) { is_over(state, viewer, id, flaw) }
+  claim if result is some(id) { @from <= id and is_over(state, viewer, id, flaw) }
   claim if @missed_none(state, viewer, flaw) {
     every id: Text {
       if is_over(state, viewer, id, flaw) { result is some(oldest) and oldest <= id }

@@ -83,12 +83,19 @@ fn finding(api: web.Client, loan: Str, damage: Str) -> json.Doc {
   api.request("/loans/{loan}/damages/{damage}/finding", web.Request { max_body: 128 << 20 }).json()
 }
 
-fn expect_over_quota(api: web.Client, path: Url, body: web.Body) {
+fn expect_refused(api: web.Client, path: Url, body: web.Body, code: Str, words: Str = "") {
   :response(reply) =
     api.send(path, web.Request { method: "POST", body }) else panic("the server didn't reply")
-  if reply.status != 409 or reply.json().at("error").text() != "over_quota" {
-    panic("one too many wasn't refused as over_quota")
+  refusal = reply.json()
+  if reply.status != 409
+      or refusal.at("error").text() != code
+      or not refusal.at("message").text().contains(words) {
+    panic("a write wasn't refused as it should be")
   }
+}
+
+fn expect_over_quota(api: web.Client, path: Url, body: web.Body) {
+  expect_refused(api, path, body, "over_quota")
 }
 
 // Adds as many as there's room for, which all have to be accepted, and then tries one more.
@@ -142,10 +149,10 @@ fn handover(number: Int) -> Text {
   body.put("note", "\u{1}".repeat(2_000)).finish()
 }
 
-fn flaw(picture: Str, size_mm: F64) -> Text {
-  area = json.object().put("x_mm", 1).put("y_mm", 1).put("width_mm", 30).put("height_mm", 5)
+fn flaw(picture: Str, size_mm: F64, x_mm: Int = 1, separate: Bool = true) -> Text {
+  area = json.object().put("x_mm", x_mm).put("y_mm", 1).put("width_mm", 30).put("height_mm", 5)
   body = json.object().put("picture", picture).object("area", area).put("size_mm", size_mm)
-  body.put("separate", true).finish()
+  body.put("separate", separate).finish()
 }
 
 fn main() {
@@ -169,6 +176,8 @@ fn main() {
 
   // There's already one of each of these.
   fill(ann, "/loans/{loan}/damages", max_damages - 1, _ => scratch)
+  repeat = flaw(pictures[0], 0.5, separate: false)
+  expect_over_quota(ann, "/loans/{loan}/damages", :json(repeat))
   fill(ann, "/loans", max_loans - 1, _ => `{"object":"Vase","lender":"Delft"}`)
   fill(ann, "/loans/{loan}/faces", max_faces - 1, face)
 
@@ -258,9 +267,20 @@ fn main() {
   judge(late, loan, hairline, ends[0], "undamaged")
 
   // The last place for a handover is never taken, and the lender has a leg.
-  if finding(ann, loan, hairline).at("legs").items().count() != 2 * max_handovers {
-    panic("a leg is missing")
+  longest = finding(ann, loan, hairline)
+  if longest.at("legs").items().count() != 2 * max_handovers { panic("a leg is missing") }
+
+  // The ten others left room for ten marks, and all of the rest are on that spot.
+  overlapping = longest.at("overlapping")
+  if overlapping.items().count() != 2 * max_damages - 10 or overlapping.item(0).text() != damage {
+    panic("an overlapping mark is missing")
   }
+
+  // This mark is clear of all of those, and a repeat of it only clashes with the newest. So each
+  // takes a search of the whole loan.
+  chip = flaw(ends[1], 0.5, x_mm: 100, separate: false)
+  newest = late.post_json<Created>("/loans/{loan}/damages", chip).id
+  expect_refused(late, "/loans/{loan}/damages", :json(chip), "already_marked", newest)
 
   // The limit on loans is for each account.
   _ = others[0].post("/loans", :json(`{"object":"Vase","lender":"Delft"}`))
