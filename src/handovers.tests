@@ -39,6 +39,17 @@ test "an outsider can't record a handover" {
   })
 }
 
+test "an outsider gets the same refusal whether or not a handover has that time" {
+  with_server(() => {
+    (ann, eve) = (sign_up("ann"), sign_up("eve"))
+    loan = open_loan(ann)
+    expect hand_over(ann, loan, "2026-03-02T09:00:00Z", ["Haulier"]).status() == 201
+    taken = hand_over(eve, loan, "2026-03-02T09:00:00Z", ["Haulier"])
+    free = hand_over(eve, loan, "2026-03-03T09:00:00Z", ["Haulier"])
+    expect taken.status() == 404 and free.status() == 404 and taken.body == free.body
+  })
+}
+
 test "the lead can strike out a handover, which stays on record and frees its time" {
   with_server(() => {
     (ann, bo) = (sign_up("ann"), sign_up("bo"))
