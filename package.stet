@@ -13,3 +13,6 @@ limits src/main.stet
   nobody may use members.sign_up_as_guest, members.sign_up_with_identity
   nobody may use server/password_reset, server/social_login
   only src/invitations may use settings.Secret.expose
+  // Any code can search an index, or compare a row with a guess, and needs no Viewer for either.
+  only src/handover_times may use private_rows.Private.read_for_index
+  only src/access, src/loans may use private_rows.Private.new

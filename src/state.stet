@@ -6,6 +6,7 @@ import server/private_rows { Private }
 import server/saved_state { Tx }
 import server/store
 import ./coverage { Flaw, Length, View }
+import ./handover_times { HandoverIndexes }
 import ./handovers { times_differ }
 import ./room
 import ./search { Opinion }
@@ -81,18 +82,6 @@ pub type Custodians = List<Name> where 1 <= it.size <= 20, "must have 1 to 20 na
 
 // The start of a leg of the tour, which lasts until the next handover.
 pub data Handover { at: Moment, to: Custodians, note: Note }
-
-pub data HandoverIndexes {
-  loan_and_author: store.Index<(Text, Text)>,
-  loan_and_time: store.Index<(Text, Moment)>,
-}
-
-pub HandoverIndexes is store.Indexes<(Text, Text), Entry<Handover>> {
-  fn add_keys(edit self, key: (Text, Text), entry: Entry<Handover>) {
-    @loan_and_author.add((key.0, entry.stamp.registrar_id))
-    @loan_and_time.add((key.0, entry.body.read_for_index(@loan_and_time).at))
-  }
-}
 
 // Says that a handover was recorded by mistake. It stays on record, but no longer counts.
 pub data Strike { reason: Note }
