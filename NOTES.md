@@ -33,6 +33,7 @@
 10. Nobody gets an account without the code.
 11. A new mark overlaps another only if its registrar said that it's separate, and then each one's
     finding names the other.
+12. An outsider can't learn when an object changed hands.
 
 ## Other rules that a user would notice
 - `/join` checks the code before anything else, so a body that can't be read gets `bad_code` too. The

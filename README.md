@@ -127,7 +127,8 @@ that a mark is accepted otherwise.
 - No loan, face, picture, handover, strike, damage or verdict row is ever changed or removed.
 - What those rows say, apart from the things that are named under "Only tested", can only be read
   for one of the loan's registrars. The check for that gives anyone else the same 404 as for a loan
-  that doesn't exist.
+  that doesn't exist. That includes handovers' times: the compiler allows just one search of their
+  index, which comes after that check and only tells of that loan.
 - Only they can add to an open loan, and each addition carries its author's account id and the
   server's time. Only the lead changes who they are, or strikes out a handover. A loan is opened
   with one lead, and never loses them or gains another.
@@ -154,7 +155,7 @@ that legs are listed.
 - The whole server against a plain model, on two loans: what's saved and sent, which verdicts are
   refused, the order of a finding's lists, and a leg's note and who recorded it.
 - That an outsider or a removed registrar can't tell what a loan has, even from a count or a refusal.
-  That covers ids, faces' names, handovers' times, who is on a loan and who recorded what, but not a
+  That covers ids, faces' names, who is on a loan and who recorded what, but not a
   reply's timing.
 - That a short `JOIN_CODE` stops the server, and that the code reaches no reply, log or file.
 - That records and notes come back as they were sent, and that a file is kept, byte for byte.

@@ -16,3 +16,5 @@ limits src/main.stet
   // Any code can search an index, or compare a row with a guess, and needs no Viewer for either.
   only src/handover_times may use private_rows.Private.read_for_index
   only src/access, src/loans may use private_rows.Private.new
+  // `is_taken` takes a Viewer, and no other search of handovers' times can be added beside it.
+  nobody may use src/handover_times.stet except src/handover_times.is_taken, src/handover_times.HandoverIndexes.add_keys

@@ -6,6 +6,7 @@ import server/saved_state { Tx }
 import server/verbs { Verbs }
 import ./access { Viewer }
 import ./dates
+import ./handover_times
 import ./paging { Page, Wanted }
 import ./room
 import ./state { Custodians, database, Entry, Handover, Note, Stamp, State, Strike }
@@ -101,30 +102,6 @@ pub fn standing(state: State, viewer: Viewer) -> List<HandoverReply> {
   recorded.filter(handover => handover.struck is none).sorted_by(handover => handover.at)
 }
 
-// Whether a handover that hasn't been struck out has this time.
-fn is_taken(state: State, loan: Str, time: Moment) -> Bool {
-  claim every viewer: Viewer {
-    every id: Text {
-      if viewer.loan() == loan and counting(state, viewer, id) is some(handover) {
-        result or handover.at != time
-      }
-    }
-  }
-
-  keys = state.handovers.all_with_key(it => it.loan_and_time, (loan, time)).keys()
-  prove every viewer: Viewer {
-    every id: Text {
-      if viewer.loan() == loan
-          and counting(state, viewer, id) is some(handover)
-          and handover.at == time {
-        state.handovers.rows_with(it => it.loan_and_time, (loan, time)).has((loan, id))
-      }
-    }
-  }
-
-  keys.any(key => not state.strikes.has(key))
-}
-
 data NewHandover is Json { at: Moment, to: Custodians, note: Note = "" }
 
 fn add(caller: SignedIn<Text>, request: Request, loan: Str, new: NewHandover) -> Response {
@@ -142,7 +119,7 @@ fn record(edit state: State, tx: Tx, loan: Str, id: Str, handover: Handover) -> 
   dates.require_past(handover.at, tx.now)
 
   // Two at once would leave it open who had the object afterward.
-  if is_taken(state, loan, handover.at) {
+  if handover_times.is_taken(state, viewer, handover.at) {
     fail error.conflict("there's already a handover at that time", code: "same_time")
   }
 

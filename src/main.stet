@@ -30,8 +30,9 @@ claim before members.sign_up_by_name(request, _) inside accounts.join {
   invitations.JoinCode.require_in(_, request) returned _
 }
 
-// A loan's rows can only be read for one of its registrars. That takes this claim and those in
-// access.stet. It trusts sign-in, and doesn't follow a row once that's been read.
+// A loan's rows can only be read for one of its registrars. That takes this claim, those in
+// access.stet and the limits in package.stet. It trusts sign-in, and doesn't follow a row once
+// that's been read.
 claim never uses private_rows.read_as except [access.viewer_for, access.writer_for]
 
 // Changes take turns, so one that walked through a loan's rows would hold up everyone's. Only the
