@@ -1,23 +1,7 @@
 # Notes
 
 ## Open questions about the spec
-- **May a registrar change a verdict?** The spec only says that pictures are final. Here they may,
-  since otherwise one slip would leave a case contradictory for ever. Their latest verdict on a
-  picture counts, and the earlier ones stay on record.
-- **Who is a registrar?** Here an account sees only the loans that it opened or was added to. Whoever
-  opened a loan leads it, and alone decides who else is on it. Nobody is asked before they're added,
-  and they can't leave. The alternative is an invitation that they accept.
-- **How far is the lead trusted?** Here they can remove a registrar before they disagree, strike out a
-  handover to their own museum, or add a dozen accounts that together fill the loan. The alternative
-  is to need a second registrar's consent.
-- **Where does custody come from?** Here registrars record handovers, and the lender has the object
-  until the first one. A handover that nobody recorded leaves the previous custodian named.
-  Any registrar may record one at any past time, so a venue's can move the blame with a false one.
-  Its leg shows who recorded it and when. The alternative is to have the receiver confirm it.
-- **Can the stated time, area and detail of a picture be trusted?** They're taken as stated, and
-  shown with who stated them and when. A picture that was described wrongly can't be corrected:
-  judge it `unclear`, and upload it again. So the same file is accepted again under a later date.
-- **Are JPEG, PNG and WebP enough?** TIFF, HEIC and camera raw files are refused.
+None.
 
 ## Rules that must always hold
 1. A picture clears a period only if it shows the whole damaged spot in enough detail, and a
@@ -38,6 +22,16 @@
 ## Other rules that a user would notice
 - `/join` checks the code before anything else, so a body that can't be read gets `bad_code` too. The
   code has to match exactly, and appears in no reply or log.
+- An account sees only the loans that it opened or was added to. Whoever opened a loan leads it, and
+  alone decides who else is on it. Nobody is asked before they're added, and they can't leave.
+- The lead is trusted. They can remove a registrar before they disagree, strike out a handover to
+  their own museum, or add accounts that together fill the loan.
+- A registrar may change a verdict. The earlier ones stay on record.
+- Custody is taken on a registrar's word. The lender has the object until the first handover, and one
+  that nobody recorded leaves the previous custodian named. Any registrar may record one at any past
+  time, and its leg shows who did and when.
+- A picture's time, area and detail are taken as stated, and shown with who stated them and when. One
+  that was described wrongly can't be corrected: judge it `unclear`, and upload the file again.
 - The most informative picture is the sharpest one from the middle of the distinct times that are
   still in doubt. Pictures with the same `taken_at` count as one time.
 - A picture that anyone has judged, even as `unclear`, isn't asked about again. `unclear` contradicts
@@ -64,6 +58,7 @@
 - Once someone is removed from any loan, a retry of one of their earlier writes, on any loan, gets 409
   `already_done` and not its first reply. It still isn't saved twice.
 - A picture is a JPEG, PNG or WebP of up to 256 MiB, and is kept as it was sent, with its metadata.
+  TIFF, HEIC and camera raw files are refused.
 - A loan has room for 2,000 faces, 2,000 handovers (struck or not), 40,000 pictures and 20,000
   damages. A registrar may add one as long as that leaves room for as many as they then have there,
   so alone they can fill half.

@@ -145,7 +145,8 @@ that a mark is accepted otherwise.
 request that panics or runs out of time or memory. They don't cover reading a request, saving just
 what it stated, or writing the JSON, nor that the route passes on the loan and damage in its path.
 Of a picture in a finding, they cover its id, time, view and hash, but not its occasion, who recorded
-it or the link to its file.
+it or the link to its file. src/access.stet and src/loans.stet make private rows, so they're trusted
+not to compare one with a guess.
 
 **Checked as it runs, too:** the rules for every route refuse any change that breaks them, apart from
 the ones on walks, which the compiler checks, and on handovers' times, which is checked each time
@@ -161,7 +162,7 @@ that legs are listed.
 - That records and notes come back as they were sent, and that a file is kept, byte for byte.
 - Refusals of bad input, each limit on a loan or a damage, and the limit on an account's loans.
 - Crashes, disk faults and simultaneous requests, and the largest file and loan on the built program,
-  where refusing a handover stays quick.
+  where refusing a handover stays quick. That marking holds up no other writer was measured by hand.
 
 **Not checked:** the service doesn't look at a picture beyond its first bytes, so what it shows and
 when it was taken rest on the registrar's word. No test reaches an account's limit of 1 TiB or
