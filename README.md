@@ -115,11 +115,11 @@ room. There's always room for a registrar's first 100 on a damage, whatever othe
 verdict then counts, and nobody else's starts or stops counting. That the store's index counts each
 registrar's own verdicts is only tested.
 
-**Proved** of marking: a mark that isn't `separate` is saved only if it overlaps no earlier one. The
-search for one is begun in a read, so that other writers needn't wait, and is finished in the write.
-Each half is proved, and so is that the write goes on from the last mark that the read needed. That
-they join up, with marks that arrive in between, is only tested, and so are the refusal itself and
-that a mark is accepted otherwise.
+**Proved** of marking: the search for an overlap is begun in a read, so that other writers needn't
+wait. That passes over only marks that are clear of the new one, and the write goes on from where it
+stopped. Given such a start, a mark that isn't `separate` is saved only if it overlaps no earlier
+one. That the start still holds when marks arrive in between is only tested, and so are the refusal
+itself and that a mark is accepted otherwise.
 
 **Proved** of every route:
 - No account is made until its request has passed the check of the code, which passes just when the
