@@ -4,8 +4,8 @@
 None.
 
 ## Rules that must always hold
-1. A picture clears a period only if it shows the whole damaged spot in enough detail, and a
-   registrar has judged it undamaged.
+1. A period is cleared only if every point of the damaged spot was judged undamaged at its end or
+   later, on a picture that shows that point in enough detail.
 2. While verdicts contradict each other, they're shown, and no period or custodian is named.
 3. The two pictures that bracket the damage are the closest pair that the evidence allows.
 4. Everyone who had custody between those two pictures is named, and nobody else is.
@@ -18,6 +18,10 @@ None.
 11. A new mark overlaps another only if its registrar said that it's separate, and then each one's
     finding names the other.
 12. An outsider can't learn when an object changed hands.
+13. True verdicts never contradict each other, and the damage first appeared inside any bracket, even
+    if it fills little of its area or has grown since.
+14. Answering the question that I'm asked never starts a contradiction.
+15. Whatever one registrar uploads and judges, a finding comes within a second.
 
 ## Other rules that a user would notice
 - `/join` checks the code before anything else, so a body that can't be read gets `bad_code` too. The
@@ -32,17 +36,25 @@ None.
   time, and its leg shows who did and when.
 - A picture's time, area and detail are taken as stated, and shown with who stated them and when. One
   that was described wrongly can't be corrected: judge it `unclear`, and upload the file again.
-- The most informative picture is the sharpest one from the middle of the distinct times that are
-  still in doubt. Pictures with the same `taken_at` count as one time.
+- A picture's part is what it shows of the spot, and an edge or a corner alone isn't one. It's sharp
+  if its smallest flaw is at most the damage's size.
+- A picture is worth asking about if it's sharp, unjudged and earlier than every one judged damaged,
+  and some point of its part is in no picture judged undamaged from its time or later.
+- Those that show the whole spot are asked about first, and the others when none is left. The question
+  is from the middle of their distinct times, the later if there are two. From that time it's the
+  largest part, then the sharpest, and then the first uploaded.
 - A picture that anyone has judged, even as `unclear`, isn't asked about again. `unclear` contradicts
   nothing.
 - Marking damage is also that registrar's `damaged` verdict on the picture. A mark can't be edited, so
   take that verdict back and mark it again, as `separate` if the two overlap.
 - `already_marked` comes after every other refusal. `separate` isn't saved with the mark.
-- `damaged` is accepted on any picture that shows part of the spot, however coarse. `undamaged` is
-  refused unless the picture could clear it. Either may be given unasked, on a later picture too.
-- One picture has to cover the whole spot. Two that each show half of it clear nothing.
-- Repairs aren't modelled, so an undamaged picture after a damaged one is a contradiction.
+- `damaged` is accepted on any picture with a part, however coarse, and means damage somewhere in that
+  part. `undamaged` needs a sharp one, and speaks for its part alone. Either may be given unasked, on
+  a later picture too.
+- A picture judged damaged is contradicted when pictures judged undamaged, none earlier than it,
+  together cover its part. Less is no contradiction. Repairs aren't modelled.
+- A point is cleared until the latest picture of it that's judged undamaged. A bracket needs every
+  point cleared, so even a gap of 0.001 mm counts, and it starts with the first of `cleared_by`.
 - A finding is never final: a later picture, verdict or handover can change it.
 - A picture taken at the very time of a handover falls between the two legs, so a bracket that it
   starts leaves out the giver, and one that it ends leaves out the receiver.
@@ -63,5 +75,6 @@ None.
   damages. A registrar may add one as long as that leaves room for as many as they then have there,
   so alone they can fill half.
 - A registrar may give 1,000 verdicts on one damage, or 100 once it has 10,000 from everyone together.
+  Of those, 100 may say `undamaged` of less than the whole spot, counting any repeated or changed.
 - An account may open 10,000 loans, and upload 1 TiB in 1,000,000 files. A loan may have 100
   registrars. A handover has up to 20 custodians, a name 200 characters, and a note 2,000.
