@@ -53,6 +53,9 @@ pub fn Area.overlaps(self, other: Area) -> Bool {
     and other.y_mm < @y_mm + @height_mm
 }
 
+pub fn Area.right(self) -> Millimetres { @x_mm + @width_mm }
+pub fn Area.bottom(self) -> Millimetres { @y_mm + @height_mm }
+
 // Areas that only share an edge or a corner don't overlap.
 pub fn Flaw.overlaps(self, other: Flaw) -> Bool {
   claim result
@@ -89,4 +92,28 @@ pub fn View.may_show(self, flaw: Flaw) -> Bool {
     })
 
   @face == flaw.face and @area.overlaps(flaw.area)
+}
+
+// Whether this is a point of the flaw's spot, and the picture shows it.
+pub spec fn View.has_in_part(self, flaw: Flaw, x: Millimetres, y: Millimetres) -> Bool {
+  @face == flaw.face and @area.has_point(x, y) and flaw.area.has_point(x, y)
+}
+
+// Whether `area` is just what the picture shows of the spot.
+pub spec fn View.has_part(self, flaw: Flaw, area: Area) -> Bool {
+  every x: Millimetres {
+    every y: Millimetres { area.has_point(x, y) == @has_in_part(flaw, x, y) }
+  }
+}
+
+// A picture's part is what it shows of the flaw's spot.
+pub fn View.part(self, flaw: Flaw) -> Area {
+  require @may_show(flaw)
+  claim @has_part(flaw, result)
+
+  x_mm = max(@area.x_mm, flaw.area.x_mm)
+  y_mm = max(@area.y_mm, flaw.area.y_mm)
+  width_mm = min(@area.right(), flaw.area.right()) - x_mm
+  height_mm = min(@area.bottom(), flaw.area.bottom()) - y_mm
+  Area { x_mm, y_mm, width_mm, height_mm }
 }

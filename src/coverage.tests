@@ -35,3 +35,10 @@ test "a picture of another face, or one that only touches the spot, says nothing
 
   expect not view.may_show(scratch) and not view.can_reveal(scratch)
 }
+
+test "a picture's part is what it shows of the spot" {
+  expect front(area(0, 0, 900, 900)).part(scratch) == scratch.area
+  expect front(area(110, 201, 5, 2)).part(scratch) == area(110, 201, 5, 2)
+  expect front(area(0, 0, 110, 202)).part(scratch) == area(100, 200, 10, 2)
+  expect front(area(129.999, 204.999, 9, 9)).part(scratch) == area(129.999, 204.999, 0.001, 0.001)
+}

@@ -5,6 +5,7 @@ import json { Json }
 import server/http { Request, SignedIn }
 import server/verbs { Verbs }
 import ./access { Viewer }
+import ./coverage { Area }
 import ./custody { are_legs_between, had_custody, LegReply }
 import ./evidence {
   cleared_at, Evidence, is_first_seen, is_in_conflict, is_last_cleared, is_worth_asking, Judged,
@@ -36,7 +37,7 @@ type FindingReply =
 FindingReply is Json { tag = :member("status") }
 
 data Contradiction { conflicting: List<Judged> }
-data Question { picture: PictureReply }
+data Question { picture: PictureReply, look_at: Area }
 data NeverCleared { first_damaged: Judged }
 
 data Bracket {
@@ -83,7 +84,10 @@ fn finding(state: State, viewer: Viewer, damage: Str) -> FindingReply {
       prove found.is_right(state, viewer, damage)
       :contradictory(found)
     }
-    :ask(next) => :needs_verdict(Question { picture: judged[next].picture })
+    :ask(next) => {
+      look_at = gathered.exhibits[next].view.part(gathered.flaw)
+      :needs_verdict(Question { picture: judged[next].picture, look_at })
+    }
     :never_cleared(damaged) => :never_cleared(NeverCleared { first_damaged: judged[damaged] })
     :bracketed(clean, damaged) => :bracketed(bracket(state, viewer, judged[clean], judged[damaged]))
   }
@@ -121,12 +125,14 @@ spec fn Contradiction.is_right(self, state: State, viewer: Viewer, damage: Str) 
 }
 
 // The picture is worth asking about, and is the most informative of all that the loan has.
+// `look_at` is its part.
 spec fn Question.is_right(self, state: State, viewer: Viewer, damage: Str) -> Bool {
   is_worth_asking(state, viewer, damage, @picture.id)
     and (any id: Text { seen_at(state, viewer, damage, id) is not none })
     and any whole: Evidence {
       whole.is_on_record(state, viewer, damage) and any at, each in whole.pictures {
         each.picture == @picture
+          and whole.exhibits[at].view.has_part(whole.flaw, @look_at)
           and search.is_most_informative(whole.exhibits, whole.flaw, whole.exhibits[at])
       }
     }

@@ -80,6 +80,11 @@ fn Frame.has_cell(self, cell: (Int, Int)) -> Bool {
   @face == "front" and cells(@left, @top, @columns, @rows).has(cell)
 }
 
+// What it shows of the damage.
+fn Shot.part(self, damage: Damage) -> List<(Int, Int)> {
+  damage.cells().filter(cell => @frame.has_cell(cell))
+}
+
 fn Shot.is_capable(self, damage: Damage) -> Bool {
   damage.cells().all(cell => @frame.has_cell(cell)) and @frame.detail_mm <= damage.size_mm
 }
@@ -163,10 +168,19 @@ fn worst_case(open: [Shot], asked: Int) -> Int {
   max(days.count(day => day < asked), days.count(day => day > asked))
 }
 
-fn expect_question(found: Reply, open: [Shot]) {
+// Expects the reply to have the smallest area that holds these cells at `path`.
+fn expect_area(found: Reply, path: Str, inside: [(Int, Int)]) {
+  (xs, ys) = (inside.map(cell => cell.0 * 10).sorted(), inside.map(cell => cell.1 * 10).sorted())
+  shown = ["x", "y", "width", "height"].map(name => found.json_at("{path}.{name}_mm"))
+  wanted = [xs[0], ys[0], xs[xs.size - 1] + 10 - xs[0], ys[ys.size - 1] + 10 - ys[0]]
+  expect shown == wanted.map(mm => "{mm}.000")
+}
+
+fn expect_question(found: Reply, damage: Damage, open: [Shot]) {
   asked = open.first_where(shot => shot.id == found.text_at("picture.id"))
     else panic("it asks about a picture that isn't worth judging")
   expect found.text_at("picture.file").ends_with("/pictures/{asked.id}/file")
+  expect_area(found, "look_at", asked.part(damage))
   for other in open {
     expect worst_case(open, asked.day) <= worst_case(open, other.day)
     expect other.day != asked.day or asked.frame.detail_mm <= other.frame.detail_mm
@@ -200,7 +214,7 @@ fn expect_finding(found: Reply, damage: Damage, tour: Tour) {
     expect conflicting.all(shot => shown.has(shot)) and shown.map(shot => shot.day).is_sorted()
   } else if not open.is_empty() {
     expect status == "needs_verdict"
-    expect_question(found, open)
+    expect_question(found, damage, open)
   } else {
     expect status == if clean.is_empty() { "never_cleared" } else { "bracketed" }
     expect expect_judged(found, "first_damaged", damage, damaged).day == end
