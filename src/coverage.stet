@@ -56,6 +56,15 @@ pub fn Area.overlaps(self, other: Area) -> Bool {
 pub fn Area.right(self) -> Millimetres { @x_mm + @width_mm }
 pub fn Area.bottom(self) -> Millimetres { @y_mm + @height_mm }
 
+// The smallest area that covers both.
+pub fn Area.joined(self, other: Area) -> Area {
+  x_mm = min(@x_mm, other.x_mm)
+  y_mm = min(@y_mm, other.y_mm)
+  width_mm = max(@right(), other.right()) - x_mm
+  height_mm = max(@bottom(), other.bottom()) - y_mm
+  Area { x_mm, y_mm, width_mm, height_mm }
+}
+
 // Areas that only share an edge or a corner don't overlap.
 pub fn Flaw.overlaps(self, other: Flaw) -> Bool {
   claim result
