@@ -83,8 +83,7 @@ pub spec fn View.shows_every_point_of(self, flaw: Flaw) -> Bool {
   }
 }
 
-// Whether the flaw would have to be visible, if it was there. Only then does its absence mean
-// anything.
+// Whether the flaw would have to be visible, if it was anywhere on its spot.
 pub fn View.can_reveal(self, flaw: Flaw) -> Bool {
   claim result == (@smallest_flaw_mm <= flaw.size_mm and @shows_every_point_of(flaw))
 
@@ -101,6 +100,18 @@ pub fn View.may_show(self, flaw: Flaw) -> Bool {
     })
 
   @face == flaw.face and @area.overlaps(flaw.area)
+}
+
+// Whether the flaw would have to be visible, if it was in what the picture shows of its spot. Only
+// then does its absence mean anything.
+pub fn View.can_clear(self, flaw: Flaw) -> Bool {
+  claim if @can_reveal(flaw) { result }
+  claim result
+    == (@smallest_flaw_mm <= flaw.size_mm and any x: Millimetres {
+      any y: Millimetres { @has_in_part(flaw, x, y) }
+    })
+
+  @may_show(flaw) and @smallest_flaw_mm <= flaw.size_mm
 }
 
 // Whether this is a point of the flaw's spot, and the picture shows it.

@@ -12,7 +12,7 @@ test "a picture that's only just large and sharp enough can reveal a flaw" {
   expect front(scratch.area, 0.5).can_reveal(scratch)
 }
 
-test "a picture that's too coarse, or misses an edge, may show a flaw but can't rule it out" {
+test "a picture that's too coarse, or misses an edge, may show a flaw but can't rule it all out" {
   view = each(
     front(scratch.area, 0.501),
     front(area(100.001, 0, 900, 900)),
@@ -22,6 +22,7 @@ test "a picture that's too coarse, or misses an edge, may show a flaw but can't 
   )
 
   expect view.may_show(scratch) and not view.can_reveal(scratch)
+  expect view.can_clear(scratch) == (view.smallest_flaw_mm != 0.501)
 }
 
 test "a picture of another face, or one that only touches the spot, says nothing about it" {
@@ -33,7 +34,7 @@ test "a picture of another face, or one that only touches the spot, says nothing
     front(area(0, 0, 900, 200)),
   )
 
-  expect not view.may_show(scratch) and not view.can_reveal(scratch)
+  expect not view.may_show(scratch) and not view.can_reveal(scratch) and not view.can_clear(scratch)
 }
 
 test "a picture's part is what it shows of the spot" {

@@ -1,19 +1,19 @@
 // A loan's stored pictures, with the verdicts that count about one damage. The spec functions say
 // what those rows amount to, for the claims in findings.stet.
 import ./access { Viewer }
-import ./coverage { Flaw, View }
+import ./coverage { Area, Flaw, Millimetres, View }
 import ./pictures { PictureReply, stored_picture }
-import ./search { contradicts, Exhibit, is_open, Opinion }
+import ./search { Exhibit, is_open, Opinion }
 import ./standing { counts, Standing }
 import ./state { State }
 import ./verdicts { stored_flaw }
 
-// When this picture was taken, if it clears the spot: it shows all of it in enough detail, and
-// someone's latest verdict on it is `undamaged`.
+// When this picture was taken, if it clears its part of the spot: it shows that in enough detail,
+// and someone's latest verdict on it is `undamaged`.
 pub spec fn cleared_at(state: State, viewer: Viewer, damage: Str, id: Str) -> Moment? {
   flaw = try stored_flaw(state, viewer, damage)
   picture = try stored_picture(state, viewer, id)
-  if picture.view.can_reveal(flaw) and was_judged(state, viewer, damage, id, :undamaged) {
+  if picture.view.can_clear(flaw) and was_judged(state, viewer, damage, id, :undamaged) {
     picture.taken_at
   } else {
     none
@@ -52,28 +52,99 @@ pub spec fn was_judged(
   }
 }
 
-// Damage doesn't go away, so the verdicts on these two pictures can't all be right.
-pub spec fn are_at_odds(
+// Whether this is a point of the spot, and the picture shows it.
+pub spec fn is_in_part(
   state: State,
   viewer: Viewer,
   damage: Str,
-  clean: Str,
-  damaged: Str,
+  id: Str,
+  x: Millimetres,
+  y: Millimetres,
 ) -> Bool {
-  cleared_at(state, viewer, damage, clean) is some(cleared)
-    and seen_at(state, viewer, damage, damaged) is some(seen)
-    and seen <= cleared
+  stored_flaw(state, viewer, damage) is some(flaw)
+    and stored_picture(state, viewer, id) is some(picture)
+    and picture.view.has_in_part(flaw, x, y)
 }
 
-pub spec fn is_in_conflict(state: State, viewer: Viewer, damage: Str, id: Str) -> Bool {
-  any other: Text {
-    are_at_odds(state, viewer, damage, id, other) or are_at_odds(state, viewer, damage, other, id)
+// Whether this point of the spot was judged undamaged, on a picture from `time` or later.
+pub spec fn is_cleared(
+  state: State,
+  viewer: Viewer,
+  damage: Str,
+  x: Millimetres,
+  y: Millimetres,
+  time: Moment,
+) -> Bool {
+  any id: Text {
+    cleared_at(state, viewer, damage, id) is some(cleared)
+      and time <= cleared
+      and is_in_part(state, viewer, damage, id, x, y)
   }
 }
 
+// Whether all of the picture's part is cleared until `time`.
+pub spec fn is_covered(state: State, viewer: Viewer, damage: Str, id: Str, time: Moment) -> Bool {
+  every x: Millimetres {
+    every y: Millimetres {
+      if is_in_part(state, viewer, damage, id, x, y) {
+        is_cleared(state, viewer, damage, x, y, time)
+      }
+    }
+  }
+}
+
+// Damage doesn't go away, so it can't have been in a part that was all undamaged then or later.
+pub spec fn is_contradicted(state: State, viewer: Viewer, damage: Str, id: Str) -> Bool {
+  seen_at(state, viewer, damage, id) is some(seen) and is_covered(state, viewer, damage, id, seen)
+}
+
+// Whether `clean` speaks against some of the part of `damaged`.
+pub spec fn disputes(state: State, viewer: Viewer, damage: Str, clean: Str, damaged: Str) -> Bool {
+  cleared_at(state, viewer, damage, clean) is some(cleared)
+    and seen_at(state, viewer, damage, damaged) is some(seen)
+    and seen <= cleared
+    and any x: Millimetres {
+      any y: Millimetres {
+        is_in_part(state, viewer, damage, clean, x, y)
+          and is_in_part(state, viewer, damage, damaged, x, y)
+      }
+    }
+}
+
+pub spec fn is_in_conflict(state: State, viewer: Viewer, damage: Str, id: Str) -> Bool {
+  is_contradicted(state, viewer, damage, id) or any other: Text {
+    is_contradicted(state, viewer, damage, other) and disputes(state, viewer, damage, id, other)
+  }
+}
+
+// Whether it clears some point that no later picture does.
 pub spec fn is_last_cleared(state: State, viewer: Viewer, damage: Str, id: Str) -> Bool {
-  cleared_at(state, viewer, damage, id) is some(last) and every other: Text {
-    if cleared_at(state, viewer, damage, other) is some(time) { time <= last }
+  cleared_at(state, viewer, damage, id) is some(last) and any x: Millimetres {
+    any y: Millimetres {
+      is_in_part(state, viewer, damage, id, x, y) and every time: Moment {
+        if is_cleared(state, viewer, damage, x, y, time) { time <= last }
+      }
+    }
+  }
+}
+
+// Whether every point of the spot is cleared until `time`.
+pub spec fn is_all_cleared(state: State, viewer: Viewer, damage: Str, time: Moment) -> Bool {
+  stored_flaw(state, viewer, damage) is some(flaw) and every x: Millimetres {
+    every y: Millimetres {
+      if flaw.area.has_point(x, y) { is_cleared(state, viewer, damage, x, y, time) }
+    }
+  }
+}
+
+// Whether the area holds every point of the spot that's never cleared.
+pub spec fn holds_gaps(state: State, viewer: Viewer, damage: Str, area: Area) -> Bool {
+  stored_flaw(state, viewer, damage) is some(flaw) and every x: Millimetres {
+    every y: Millimetres {
+      if flaw.area.has_point(x, y) and not area.has_point(x, y) {
+        any time: Moment { is_cleared(state, viewer, damage, x, y, time) }
+      }
+    }
   }
 }
 
@@ -84,10 +155,11 @@ pub spec fn is_first_seen(state: State, viewer: Viewer, damage: Str, id: Str) ->
 }
 
 pub spec fn is_worth_asking(state: State, viewer: Viewer, damage: Str, id: Str) -> Bool {
-  unjudged_at(state, viewer, damage, id) is some(time) and every other: Text {
-    (if cleared_at(state, viewer, damage, other) is some(cleared) { cleared < time })
-      and (if seen_at(state, viewer, damage, other) is some(seen) { time < seen })
-  }
+  unjudged_at(state, viewer, damage, id) is some(time)
+    and not is_covered(state, viewer, damage, id, time)
+    and every other: Text {
+      if seen_at(state, viewer, damage, other) is some(seen) { time < seen }
+    }
 }
 
 pub data Judged { picture: PictureReply, verdicts: List<Standing> }
@@ -171,9 +243,7 @@ pub fn Evidence.conflicting(self) -> List<Judged> {
 }
 
 pub spec fn Evidence.has_conflict(self, at: Int) -> Bool {
-  @exhibits.get(at) is some(exhibit) and any other in @exhibits {
-    contradicts(@flaw, exhibit, other) or contradicts(@flaw, other, exhibit)
-  }
+  @exhibits.get(at) is some(exhibit) and search.has_conflict(@exhibits, @flaw, exhibit)
 }
 
 // Returns all of the loan's pictures, each with the verdicts that count about this damage.

@@ -8,8 +8,8 @@ import ./access { Viewer }
 import ./coverage { Area }
 import ./custody { are_legs_between, had_custody, LegReply }
 import ./evidence {
-  cleared_at, Evidence, is_first_seen, is_in_conflict, is_last_cleared, is_worth_asking, Judged,
-  seen_at,
+  Evidence, holds_gaps, is_all_cleared, is_first_seen, is_in_conflict, is_last_cleared,
+  is_worth_asking, Judged, seen_at,
 }
 import ./overlaps
 import ./pictures { PictureReply }
@@ -38,11 +38,12 @@ FindingReply is Json { tag = :member("status") }
 
 data Contradiction { conflicting: List<Judged> }
 data Question { picture: PictureReply, look_at: Area }
-data NeverCleared { first_damaged: Judged }
+data NeverCleared { first_damaged: Judged, uncleared: Area }
 
 data Bracket {
   last_undamaged: Judged,
   first_damaged: Judged,
+  cleared_by: List<Judged>,
   custodians: List<Text>,
   legs: List<LegReply>,
 }
@@ -88,8 +89,12 @@ fn finding(state: State, viewer: Viewer, damage: Str) -> FindingReply {
       look_at = gathered.exhibits[next].view.part(gathered.flaw)
       :needs_verdict(Question { picture: judged[next].picture, look_at })
     }
-    :never_cleared(damaged) => :never_cleared(NeverCleared { first_damaged: judged[damaged] })
-    :bracketed(clean, damaged) => :bracketed(bracket(state, viewer, judged[clean], judged[damaged]))
+    :never_cleared(damaged, uncleared) => {
+      :never_cleared(NeverCleared { first_damaged: judged[damaged], uncleared })
+    }
+    :bracketed(clean, damaged) => {
+      :bracketed(bracket(state, viewer, clean.map(at => judged[at]), judged[damaged]))
+    }
   }
 }
 
@@ -104,13 +109,12 @@ spec fn FindingReply.is_right(self, state: State, viewer: Viewer, damage: Str) -
       has_no_question
         and found.first_damaged.is_on_record(state, viewer, damage)
         and is_first_seen(state, viewer, damage, found.first_damaged.picture.id)
-        and every id: Text { cleared_at(state, viewer, damage, id) is none }
+        and found.shows_gaps(state, viewer, damage)
     }
     :bracketed(found) => {
       has_no_question
-        and found.last_undamaged.is_on_record(state, viewer, damage)
         and found.first_damaged.is_on_record(state, viewer, damage)
-        and is_last_cleared(state, viewer, damage, found.last_undamaged.picture.id)
+        and found.clears_every_point(state, viewer, damage)
         and is_first_seen(state, viewer, damage, found.first_damaged.picture.id)
         and found.names_custodians(state, viewer)
     }
@@ -138,6 +142,30 @@ spec fn Question.is_right(self, state: State, viewer: Viewer, damage: Str) -> Bo
     }
 }
 
+// Some point is never cleared, and `uncleared` is the smallest area that holds all such points.
+spec fn NeverCleared.shows_gaps(self, state: State, viewer: Viewer, damage: Str) -> Bool {
+  (every time: Moment { not is_all_cleared(state, viewer, damage, time) })
+    and holds_gaps(state, viewer, damage, @uncleared)
+    and every other: Area {
+      if holds_gaps(state, viewer, damage, other) { other.covers(@uncleared) }
+    }
+}
+
+// `cleared_by` has just the pictures that are the last to clear some point. The bracket starts with
+// one of the earliest of them, and the whole spot is cleared until then.
+spec fn Bracket.clears_every_point(self, state: State, viewer: Viewer, damage: Str) -> Bool {
+  start = @last_undamaged.picture.taken_at
+  @cleared_by.has(@last_undamaged)
+    and is_all_cleared(state, viewer, damage, start)
+    and (every each in @cleared_by {
+      each.is_on_record(state, viewer, damage) and start <= each.picture.taken_at
+    })
+    and every id: Text {
+      is_last_cleared(state, viewer, damage, id)
+        == any each in @cleared_by { each.picture.id == id }
+    }
+}
+
 // Everyone who had custody between the two pictures is named, and nobody else is, both overall and
 // leg by leg. A period is never blamed on nobody.
 spec fn Bracket.names_custodians(self, state: State, viewer: Viewer) -> Bool {
@@ -149,12 +177,15 @@ spec fn Bracket.names_custodians(self, state: State, viewer: Viewer) -> Bool {
   }
 }
 
-fn bracket(state: State, viewer: Viewer, last_undamaged: Judged, first_damaged: Judged) -> Bracket {
-  claim result.last_undamaged == last_undamaged and result.first_damaged == first_damaged
+fn bracket(state: State, viewer: Viewer, cleared_by: [Judged], first_damaged: Judged) -> Bracket {
+  require cleared_by.size > 0
+  claim result.cleared_by == cleared_by and result.last_undamaged == cleared_by[0]
+  claim result.first_damaged == first_damaged
   claim result.names_custodians(state, viewer)
 
+  last_undamaged = cleared_by[0]
   (start, end) = (last_undamaged.picture.taken_at, first_damaged.picture.taken_at)
   legs = custody.legs_between(state, viewer, start, end)
   custodians = Set.of(legs.flat_map(leg => leg.custodians)).keys()
-  Bracket { last_undamaged, first_damaged, custodians, legs }
+  Bracket { last_undamaged, first_damaged, cleared_by, custodians, legs }
 }

@@ -1,6 +1,7 @@
 // The search for when a flaw appeared. It works on plain values, and names pictures by their
 // positions in the list that it's given.
-import ./coverage { Flaw, View }
+import ./clearance { Clearing, Patch }
+import ./coverage { Area, Flaw, Millimetres, View }
 
 // `unclear` means that the registrar couldn't tell, as with glare on the spot.
 pub type Opinion = undamaged | damaged | unclear
@@ -11,21 +12,23 @@ pub data Exhibit { taken_at: Moment, view: View, opinions: List<Opinion> }
 pub type Finding =
   // No verdict says that there's damage any longer.
   | unconfirmed
-  // A picture was judged undamaged, though one that's no later was judged damaged.
+  // A picture was judged damaged, but all of its part was judged undamaged then or later.
   | contradictory
   // A verdict on this picture would narrow it down the most.
   | ask(picture: Int)
-  // There's nothing left to ask, and no picture shows the spot undamaged.
-  | never_cleared(first_damaged: Int)
-  | bracketed(last_undamaged: Int, first_damaged: Int)
+  // There's nothing left to ask, and some points were never judged undamaged.
+  | never_cleared(first_damaged: Int, uncleared: Area)
+  // `cleared_by` has each picture that's the latest to clear some point, earliest first.
+  | bracketed(cleared_by: List<Int>, first_damaged: Int)
 
+// Whether it clears its own part of the spot.
 pub fn Exhibit.clears(self, flaw: Flaw) -> Bool {
   claim result
-    == (@view.shows_every_point_of(flaw)
+    == (@view.may_show(flaw)
       and @view.smallest_flaw_mm <= flaw.size_mm
       and any opinion in @opinions { opinion is :undamaged })
 
-  @view.can_reveal(flaw) and @opinions.has(:undamaged)
+  @view.can_clear(flaw) and @opinions.has(:undamaged)
 }
 
 pub fn Exhibit.shows(self, flaw: Flaw) -> Bool {
@@ -39,29 +42,103 @@ pub fn Exhibit.shows(self, flaw: Flaw) -> Bool {
   @view.may_show(flaw) and @opinions.has(:damaged)
 }
 
-// Whether it's still worth asking about this picture: it could settle a time that's in doubt, and
-// nobody has judged it.
-pub spec fn is_open(exhibits: [Exhibit], flaw: Flaw, exhibit: Exhibit) -> Bool {
-  exhibit.view.can_reveal(flaw) and exhibit.opinions.size == 0 and every other in exhibits {
-    (if other.clears(flaw) { other.taken_at < exhibit.taken_at })
-      and (if other.shows(flaw) { exhibit.taken_at < other.taken_at })
+// Whether this point of the spot was judged undamaged, on a picture from `time` or later.
+pub spec fn is_cleared(
+  exhibits: [Exhibit],
+  flaw: Flaw,
+  x: Millimetres,
+  y: Millimetres,
+  time: Moment,
+) -> Bool {
+  any clean in exhibits {
+    clean.clears(flaw) and clean.view.has_in_part(flaw, x, y) and time <= clean.taken_at
   }
 }
 
-// Damage doesn't go away, so these two pictures can't both have been judged rightly.
-pub spec fn contradicts(flaw: Flaw, clean: Exhibit, damaged: Exhibit) -> Bool {
-  clean.clears(flaw) and damaged.shows(flaw) and damaged.taken_at <= clean.taken_at
+// Whether all of the picture's part was judged undamaged, on pictures from its time or later.
+pub spec fn is_covered(exhibits: [Exhibit], flaw: Flaw, exhibit: Exhibit) -> Bool {
+  every x: Millimetres {
+    every y: Millimetres {
+      if exhibit.view.has_in_part(flaw, x, y) { is_cleared(exhibits, flaw, x, y, exhibit.taken_at) }
+    }
+  }
+}
+
+// Whether it's still worth asking about this picture: it could settle a point at a time that's in
+// doubt, and nobody has judged it.
+pub spec fn is_open(exhibits: [Exhibit], flaw: Flaw, exhibit: Exhibit) -> Bool {
+  exhibit.view.can_reveal(flaw)
+    and exhibit.opinions.size == 0
+    and not is_covered(exhibits, flaw, exhibit)
+    and every other in exhibits {
+      if other.shows(flaw) { exhibit.taken_at < other.taken_at }
+    }
+}
+
+// Damage doesn't go away, so it can't have been in a part that was all undamaged then or later.
+pub spec fn is_contradicted(exhibits: [Exhibit], flaw: Flaw, damaged: Exhibit) -> Bool {
+  damaged.shows(flaw) and is_covered(exhibits, flaw, damaged)
 }
 
 pub spec fn is_contradictory(exhibits: [Exhibit], flaw: Flaw) -> Bool {
-  any clean in exhibits {
-    any damaged in exhibits { contradicts(flaw, clean, damaged) }
+  any damaged in exhibits { is_contradicted(exhibits, flaw, damaged) }
+}
+
+// Whether `clean` speaks against some of the part of `damaged`.
+pub spec fn disputes(flaw: Flaw, clean: Exhibit, damaged: Exhibit) -> Bool {
+  clean.clears(flaw) and damaged.taken_at <= clean.taken_at and any x: Millimetres {
+    any y: Millimetres {
+      clean.view.has_in_part(flaw, x, y) and damaged.view.has_in_part(flaw, x, y)
+    }
   }
 }
 
-pub spec fn is_last_undamaged(exhibits: [Exhibit], flaw: Flaw, at: Int) -> Bool {
-  0 <= at < exhibits.size and exhibits[at].clears(flaw) and every other in exhibits {
-    if other.clears(flaw) { other.taken_at <= exhibits[at].taken_at }
+pub spec fn has_conflict(exhibits: [Exhibit], flaw: Flaw, exhibit: Exhibit) -> Bool {
+  is_contradicted(exhibits, flaw, exhibit) or any damaged in exhibits {
+    is_contradicted(exhibits, flaw, damaged) and disputes(flaw, exhibit, damaged)
+  }
+}
+
+// Whether it clears some point that no later picture does.
+pub spec fn is_last_undamaged(exhibits: [Exhibit], flaw: Flaw, clean: Exhibit) -> Bool {
+  clean.clears(flaw) and any x: Millimetres {
+    any y: Millimetres {
+      clean.view.has_in_part(flaw, x, y) and every time: Moment {
+        if is_cleared(exhibits, flaw, x, y, time) { time <= clean.taken_at }
+      }
+    }
+  }
+}
+
+// Whether every point of the spot is cleared until `time`.
+pub spec fn is_all_cleared(exhibits: [Exhibit], flaw: Flaw, time: Moment) -> Bool {
+  every x: Millimetres {
+    every y: Millimetres {
+      if flaw.area.has_point(x, y) { is_cleared(exhibits, flaw, x, y, time) }
+    }
+  }
+}
+
+// Whether these are just the pictures that are the last to clear some point, earliest first, and
+// the whole spot is cleared until the first of them.
+pub spec fn are_last_undamaged(exhibits: [Exhibit], flaw: Flaw, found: [Int]) -> Bool {
+  found.size > 0
+    and (every at in found { 0 <= at < exhibits.size })
+    and (every at, exhibit in exhibits {
+      found.has(at) == is_last_undamaged(exhibits, flaw, exhibit)
+    })
+    and (every at in found { exhibits[found[0]].taken_at <= exhibits[at].taken_at })
+    and is_all_cleared(exhibits, flaw, exhibits[found[0]].taken_at)
+}
+
+// Whether the area holds every point of the spot that's never cleared.
+pub spec fn holds_gaps(exhibits: [Exhibit], flaw: Flaw, area: Area) -> Bool {
+  every x: Millimetres {
+    every y: Millimetres {
+      if flaw.area.has_point(x, y) and not area.has_point(x, y) {
+        any time: Moment { is_cleared(exhibits, flaw, x, y, time) }
+      }
+    }
   }
 }
 
@@ -110,28 +187,33 @@ pub fn assess(exhibits: [Exhibit], flaw: Flaw) -> Finding {
   }
 
   claim if result is :ask(next) { is_most_informative(exhibits, flaw, exhibits[next]) }
-  claim if result is :never_cleared(damaged) {
-    is_first_damaged(exhibits, flaw, damaged) and every exhibit in exhibits {
-      not exhibit.clears(flaw) and not is_open(exhibits, flaw, exhibit)
-    }
+  claim if result is :never_cleared(damaged, uncleared) {
+    is_first_damaged(exhibits, flaw, damaged)
+      and (every exhibit in exhibits { not is_open(exhibits, flaw, exhibit) })
+      and (every time: Moment { not is_all_cleared(exhibits, flaw, time) })
+      and holds_gaps(exhibits, flaw, uncleared)
+      and every other: Area {
+        if holds_gaps(exhibits, flaw, other) { other.covers(uncleared) }
+      }
   }
 
   claim if result is :bracketed(clean, damaged) {
-    is_last_undamaged(exhibits, flaw, clean)
+    are_last_undamaged(exhibits, flaw, clean)
       and is_first_damaged(exhibits, flaw, damaged)
-      and exhibits[clean].taken_at < exhibits[damaged].taken_at
+      and exhibits[clean[0]].taken_at < exhibits[damaged].taken_at
       and every exhibit in exhibits { not is_open(exhibits, flaw, exhibit) }
   }
 
   damaged = first_damaged(exhibits, flaw) else return :unconfirmed
-  clean = last_undamaged(exhibits, flaw)
-  start = clean.map(at => exhibits[at].taken_at)
-  end = exhibits[damaged].taken_at
-  if start is some(time) and time >= end { return :contradictory }
+  spot = cleared_spot(exhibits, flaw)
+  if not contradicted(exhibits, flaw, spot).is_empty() { return :contradictory }
 
+  end = exhibits[damaged].taken_at
   open = positions(exhibits, exhibit => {
-    is_in_doubt = exhibit.taken_at < end and (start is not some(time) or time < exhibit.taken_at)
-    is_in_doubt and exhibit.opinions.is_empty() and exhibit.view.can_reveal(flaw)
+    exhibit.taken_at < end
+      and exhibit.opinions.is_empty()
+      and exhibit.view.can_reveal(flaw)
+      and not exhibit.is_covered_in(spot, flaw)
   })
 
   if most_informative(exhibits, open) is some(next) {
@@ -142,29 +224,38 @@ pub fn assess(exhibits: [Exhibit], flaw: Flaw) -> Finding {
     return :ask(next)
   }
 
-  if clean is some(at) { :bracketed(at, damaged) } else { :never_cleared(damaged) }
+  if spot.uncleared() is some(area) { return :never_cleared(damaged, area) }
+  :bracketed(last_undamaged(exhibits, flaw, spot), damaged)
 }
 
-// Whether the verdicts are right about damage that happened just after `time`. A picture that
-// misses the spot or is too coarse may look undamaged whenever it was taken.
-pub spec fn are_truthful(exhibits: [Exhibit], flaw: Flaw, time: Moment) -> Bool {
+// A point of the spot that has been damaged since just after `time`.
+pub data Scar { x: Millimetres, y: Millimetres, time: Moment }
+
+pub spec fn Scar.is_in(self, flaw: Flaw, exhibit: Exhibit) -> Bool {
+  exhibit.view.has_in_part(flaw, @x, @y) and @time < exhibit.taken_at
+}
+
+// Whether the verdicts are right about damage at these points, however few they are, and whenever
+// each appeared. A picture that's too coarse may look undamaged whenever it was taken.
+pub spec fn are_truthful(exhibits: [Exhibit], flaw: Flaw, scars: [Scar]) -> Bool {
   every exhibit in exhibits {
-    if exhibit.taken_at <= time {
-      not exhibit.opinions.has(:damaged)
+    if any scar in scars { scar.is_in(flaw, exhibit) } {
+      not (exhibit.view.smallest_flaw_mm <= flaw.size_mm and exhibit.opinions.has(:undamaged))
     } else {
-      is_visible =
-        exhibit.view.shows_every_point_of(flaw) and exhibit.view.smallest_flaw_mm <= flaw.size_mm
-      not (is_visible and exhibit.opinions.has(:undamaged))
+      not exhibit.opinions.has(:damaged)
     }
   }
 }
 
-// The harm to rule out: truthful verdicts never put the blame on the wrong period.
-pub proof fn never_blames_the_wrong_period(exhibits: [Exhibit], flaw: Flaw, time: Moment) {
-  require are_truthful(exhibits, flaw, time)
+// The harm to rule out: truthful verdicts never put the blame on the wrong period. None of the
+// damage is from before a bracket, and some is from before its end.
+pub proof fn never_blames_the_wrong_period(exhibits: [Exhibit], flaw: Flaw, scars: [Scar]) {
+  require every scar in scars { flaw.area.has_point(scar.x, scar.y) }
+  require are_truthful(exhibits, flaw, scars)
   claim assess(exhibits, flaw) is not :contradictory
   claim if assess(exhibits, flaw) is :bracketed(clean, damaged) {
-    exhibits[clean].taken_at <= time < exhibits[damaged].taken_at
+    (every scar in scars { exhibits[clean[0]].taken_at <= scar.time })
+      and any scar in scars { scar.time < exhibits[damaged].taken_at }
   }
 }
 
@@ -190,18 +281,32 @@ pub proof fn either_answer_narrows_it(exhibits: [Exhibit], flaw: Flaw, next: Int
 // Returns every picture that takes part in a contradiction.
 pub fn in_conflict(exhibits: [Exhibit], flaw: Flaw) -> List<Int> {
   claim every at in result { 0 <= at < exhibits.size }
-  claim every at, exhibit in exhibits {
-    result.has(at) == any other in exhibits {
-      contradicts(flaw, exhibit, other) or contradicts(flaw, other, exhibit)
-    }
-  }
+  claim every at, exhibit in exhibits { result.has(at) == has_conflict(exhibits, flaw, exhibit) }
 
-  damaged = first_damaged(exhibits, flaw) else return []
-  clean = last_undamaged(exhibits, flaw) else return []
+  spot = cleared_spot(exhibits, flaw)
+  disputed = contradicted(exhibits, flaw, spot).sorted_by(at => exhibits[at].taken_at)
   positions(exhibits, exhibit => {
-    (exhibit.clears(flaw) and exhibits[damaged].taken_at <= exhibit.taken_at)
-      or (exhibit.shows(flaw) and exhibit.taken_at <= exhibits[clean].taken_at)
+    if exhibit.shows(flaw) and exhibit.is_covered_in(spot, flaw) { return true }
+    if not exhibit.clears(flaw) { return false }
+
+    // For a picture of the whole spot, this search ends at once.
+    part = exhibit.view.part(flaw)
+    earliest = disputed.first_where(at => exhibits[at].view.area.overlaps(part))
+    earliest is some(at) and exhibits[at].taken_at <= exhibit.taken_at
   })
+}
+
+fn cleared_spot(exhibits: [Exhibit], flaw: Flaw) -> Patch {
+  clean = exhibits.filter(exhibit => exhibit.clears(flaw))
+  clearance.of(flaw.area, clean.map(each => Clearing { area: each.view.area, time: each.taken_at }))
+}
+
+fn Exhibit.is_covered_in(self, spot: Patch, flaw: Flaw) -> Bool {
+  clearance.reaches(spot.cleared_until(@view.part(flaw)), @taken_at)
+}
+
+fn contradicted(exhibits: [Exhibit], flaw: Flaw, spot: Patch) -> List<Int> {
+  positions(exhibits, exhibit => exhibit.shows(flaw) and exhibit.is_covered_in(spot, flaw))
 }
 
 fn first_damaged(exhibits: [Exhibit], flaw: Flaw) -> Int? {
@@ -214,14 +319,14 @@ fn first_damaged(exhibits: [Exhibit], flaw: Flaw) -> Int? {
   positions(exhibits, exhibit => exhibit.shows(flaw)).min_by(at => exhibits[at].taken_at)
 }
 
-fn last_undamaged(exhibits: [Exhibit], flaw: Flaw) -> Int? {
-  claim if result is some(at) {
-    is_last_undamaged(exhibits, flaw, at)
-  } else {
-    every exhibit in exhibits { not exhibit.clears(flaw) }
-  }
+// All of a clean picture's part is cleared until its time or later. So it's the last to clear some
+// point just if that part isn't all cleared any longer.
+fn last_undamaged(exhibits: [Exhibit], flaw: Flaw, spot: Patch) -> List<Int> {
+  last = positions(exhibits, exhibit => {
+    exhibit.clears(flaw) and spot.cleared_until(exhibit.view.part(flaw)) == exhibit.taken_at
+  })
 
-  positions(exhibits, exhibit => exhibit.clears(flaw)).max_by(at => exhibits[at].taken_at)
+  last.sorted_by(at => exhibits[at].taken_at)
 }
 
 // Picks the middle one of the open pictures' times, so that either answer settles at least half of
