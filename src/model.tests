@@ -2,7 +2,9 @@
 // code. A face is a grid of cells, 10 mm square. There are two loans, and one has two damages.
 import json
 import server/scenarios { Reply, TestClient }
-import ./helpers { admit, hand_over, judge, noon, open_loan, photograph, sign_up, with_server }
+import ./helpers {
+  admit, hand_over, judge, noon, open_loan, photograph, refusal, sign_up, with_server,
+}
 
 with scenarios
 
@@ -39,11 +41,23 @@ table Frame   | face: Str | left: Int | top: Int | columns: Int | rows: Int | de
   right_half  | "front"   | 3         | 0        | 3            | 7         | 1
   top_half    | "front"   | 0         | 0        | 6            | 4         | 1
   bottom_half | "front"   | 0         | 4        | 6            | 3         | 1
+  dim_left    | "front"   | 0         | 0        | 3            | 7         | 2
+  corner      | "front"   | 3         | 3        | 3            | 1         | 1
   to_left     | "front"   | 0         | 0        | 2            | 7         | 1
   to_right    | "front"   | 4         | 0        | 2            | 7         | 1
   above       | "front"   | 0         | 0        | 6            | 3         | 1
   below       | "front"   | 0         | 5        | 6            | 2         | 1
   back        | "back"    | 0         | 0        | 6            | 7         | 1
+}
+
+// The frames that show only some of the scratch.
+table CloseUp | frame: Frame {
+  left        | :left_half
+  right       | :right_half
+  top         | :top_half
+  bottom      | :bottom_half
+  dim         | :dim_left
+  corner      | :corner
 }
 
 // They're all on the front.
@@ -55,6 +69,7 @@ table Damage | loan: Loan | left: Int | top: Int | columns: Int | rows: Int | si
 
 type Step =
   | take_picture(Loan, Day, Frame)
+  | judge_newest(Damage, Answer)
   | answer_question(Damage, Answer)
   | give_verdict(Person, Damage, Pick, Answer)
   | record_handover(Person, Loan, Day, Party)
@@ -85,13 +100,13 @@ fn Shot.part(self, damage: Damage) -> List<(Int, Int)> {
   damage.cells().filter(cell => @frame.has_cell(cell))
 }
 
-fn Shot.is_capable(self, damage: Damage) -> Bool {
-  damage.cells().all(cell => @frame.has_cell(cell)) and @frame.detail_mm <= damage.size_mm
-}
+fn Shot.is_sharp(self, damage: Damage) -> Bool { @frame.detail_mm <= damage.size_mm }
+fn Shot.is_whole(self, damage: Damage) -> Bool { @part(damage) == damage.cells() }
 
-fn Shot.accepts(self, damage: Damage, answer: Answer) -> Bool {
-  if answer is :undamaged { return @is_capable(damage) }
-  damage.cells().any(cell => @frame.has_cell(cell))
+// The status of the reply to this answer, and the code of a refusal.
+fn Shot.outcome(self, damage: Damage, answer: Answer) -> Text {
+  if @part(damage).is_empty() { return "422 misses_spot" }
+  if answer is :undamaged and not @is_sharp(damage) { "422 cannot_clear" } else { "201" }
 }
 
 fn Shot.was_judged(self, damage: Damage, answer: Answer) -> Bool {
@@ -187,41 +202,65 @@ fn expect_question(found: Reply, damage: Damage, open: [Shot]) {
   }
 }
 
+// The day of the latest of these pictures that shows the cell, or 0 if none does.
+fn cleared_until(clean: [Shot], cell: (Int, Int)) -> Int {
+  clean.filter(shot => shot.frame.has_cell(cell)).map(shot => shot.day).max() else 0
+}
+
+// Expects the reply to list just these shots at `path`, by day and then in order of upload.
+fn expect_listed(found: Reply, path: Str, damage: Damage, shots: [Shot]) {
+  expect found.int_at("{path}.size") == shots.size
+  for n, shot in shots.sorted_by(each => each.day) {
+    _ = expect_judged(found, "{path}.{n}", damage, [shot])
+  }
+}
+
 fn expect_finding(found: Reply, damage: Damage, tour: Tour) {
   shots = tour.shots
   status = found.text_at("status")
   clean = shots.filter(shot => shot.was_judged(damage, :undamaged))
   damaged = shots.filter(shot => shot.was_judged(damage, :damaged))
+  contradicted = damaged.filter(shot => {
+    shot.part(damage).all(cell => cleared_until(clean, cell) >= shot.day)
+  })
+
   conflicting = shots.filter(shot => {
-    (shot.was_judged(damage, :undamaged) and damaged.any(other => other.day <= shot.day))
-      or (shot.was_judged(damage, :damaged) and clean.any(other => other.day >= shot.day))
+    contradicted.has(shot)
+      or (clean.has(shot) and contradicted.any(other => {
+        other.day <= shot.day and other.part(damage).any(cell => shot.frame.has_cell(cell))
+      }))
   })
 
-  start = clean.map(shot => shot.day).max() else 0
-  end = damaged.map(shot => shot.day).min() else 0
   open = shots.filter(shot => {
-    shot.is_capable(damage) and shot.verdicts(damage).is_empty() and start < shot.day < end
+    shot.is_sharp(damage)
+      and shot.is_whole(damage)
+      and shot.verdicts(damage).is_empty()
+      and damaged.all(other => shot.day < other.day)
+      and shot.part(damage).any(cell => cleared_until(clean, cell) < shot.day)
   })
 
+  uncleared = damage.cells().filter(cell => cleared_until(clean, cell) == 0)
+  end = damaged.map(shot => shot.day).min() else 0
   if damaged.is_empty() {
     expect status == "unconfirmed"
   } else if not conflicting.is_empty() {
-    expect status == "contradictory" and found.int_at("conflicting.size") == conflicting.size
-    shown = List.filled_by(conflicting.size, n => {
-      expect_judged(found, "conflicting.{n}", damage, conflicting)
-    })
-
-    expect conflicting.all(shot => shown.has(shot)) and shown.map(shot => shot.day).is_sorted()
+    expect status == "contradictory"
+    expect_listed(found, "conflicting", damage, conflicting)
   } else if not open.is_empty() {
     expect status == "needs_verdict"
     expect_question(found, damage, open)
   } else {
-    expect status == if clean.is_empty() { "never_cleared" } else { "bracketed" }
+    expect status == if uncleared.is_empty() { "bracketed" } else { "never_cleared" }
     expect expect_judged(found, "first_damaged", damage, damaged).day == end
   }
 
+  if status == "never_cleared" { expect_area(found, "uncleared", uncleared) }
   if status == "bracketed" {
-    expect expect_judged(found, "last_undamaged", damage, clean).day == start
+    latest =
+      clean.filter(shot => shot.part(damage).any(cell => cleared_until(clean, cell) == shot.day))
+    expect_listed(found, "cleared_by", damage, latest)
+    expect found.json_at("last_undamaged") == found.json_at("cleared_by.0")
+    start = expect_judged(found, "last_undamaged", damage, latest).day
     expect_custody(found, damage.loan, tour, start, end)
   } else {
     expect_nobody_named(found)
@@ -270,6 +309,15 @@ fn World.finding(self, damage: Damage) -> Reply {
   @people[Int(Person.bo)].get("{@damages[Int(damage)]}/finding")
 }
 
+fn World.give_verdict(edit self, person: Person, damage: Damage, pick: Int, answer: Answer) {
+  edit shots = @tours[Int(damage.loan)].shots
+  edit shot = shots[pick % shots.size]
+  reply = judge(@people[Int(person)], @damages[Int(damage)], shot.id, answer.name)
+  outcome = if reply.status() == 201 { "201" } else { refusal(reply) }
+  expect outcome == shot.outcome(damage, answer)
+  if outcome == "201" { shot.answers[(damage, person)] = answer }
+}
+
 fn World.apply(edit self, step: Step) {
   (ann, bo) = (@people[0], @people[1])
   match step {
@@ -286,12 +334,9 @@ fn World.apply(edit self, step: Step) {
       expect judge(ann, @damages[Int(damage)], shot.id, answer.name).status() == 201
       shot.answers[(damage, :ann)] = answer
     }
-    :give_verdict(person, damage, pick, answer) => {
-      edit shots = @tours[Int(damage.loan)].shots
-      edit shot = shots[pick % shots.size]
-      reply = judge(@people[Int(person)], @damages[Int(damage)], shot.id, answer.name)
-      expect reply.status() == if shot.accepts(damage, answer) { 201 } else { 422 }
-      if shot.accepts(damage, answer) { shot.answers[(damage, person)] = answer }
+    :give_verdict(person, damage, pick, answer) => @give_verdict(person, damage, pick, answer)
+    :judge_newest(damage, answer) => {
+      @give_verdict(:bo, damage, @tours[Int(damage.loan)].shots.size - 1, answer)
     }
     :record_handover(person, loan, day, to) => {
       edit tour = @tours[Int(loan)]
@@ -357,6 +402,19 @@ test "it agrees on what to ask as the days fill with pictures" {
   var steps: List<Step> = [:take_picture(:portrait, 7, :whole)]
   for day in [5, 2, 4, 2, 2, 4] {
     for frame in [Frame.coarse, :tight, :tall] { steps.push(:take_picture(:portrait, day, frame)) }
+  }
+
+  expect_agreement(steps)
+}
+
+// Few of the generated steps above put verdicts on close-ups, so this one takes only those. Ann's
+// mark on day 6 stands, and the whole pictures before it are passed over.
+test "it agrees on what close-ups show together" (close_ups: List<(Day, CloseUp, Answer?)>) {
+  set_time_limit(3m)
+  var steps = [0, 1].map(pick => Step.give_verdict(:bo, :scratch, pick, :unclear))
+  for (day, close_up, answer) in close_ups {
+    steps.push(:take_picture(:portrait, day, close_up.frame))
+    if answer is some(given) { steps.push(:judge_newest(:scratch, given)) }
   }
 
   expect_agreement(steps)

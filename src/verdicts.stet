@@ -60,7 +60,7 @@ spec fn is_valid(state: State, viewer: Viewer, by: Str, damage: Str, verdict: Ve
     and stored_flaw(state, viewer, damage) is some(flaw)
     and pictures.stored_picture(state, viewer, verdict.picture) is some(picture)
     and if verdict.opinion is :undamaged {
-      picture.view.can_reveal(flaw)
+      picture.view.can_clear(flaw)
     } else {
       picture.view.may_show(flaw)
     }
@@ -116,12 +116,8 @@ pub fn record(edit state: State, tx: Tx, loan: Str, damage: Str, verdict: Verdic
     fail error.new(422, "that picture doesn't show the spot", code: "misses_spot")
   }
 
-  if verdict.opinion is :undamaged and not view.can_reveal(flaw) {
-    fail error.new(
-      422,
-      "that picture doesn't show the whole spot in enough detail",
-      code: "cannot_clear",
-    )
+  if verdict.opinion is :undamaged and not view.can_clear(flaw) {
+    fail error.new(422, "that picture doesn't show the spot in enough detail", code: "cannot_clear")
   }
 
   number = state.verdicts.count_under((loan, damage)) + 1
