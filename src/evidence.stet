@@ -32,12 +32,12 @@ pub spec fn seen_at(state: State, viewer: Viewer, damage: Str, id: Str) -> Momen
   }
 }
 
-// When this picture was taken, if it could clear the spot and nobody has judged it.
+// When this picture was taken, if it could clear its part of the spot and nobody has judged it.
 pub spec fn unjudged_at(state: State, viewer: Viewer, damage: Str, id: Str) -> Moment? {
   flaw = try stored_flaw(state, viewer, damage)
   picture = try stored_picture(state, viewer, id)
   is_judged = any verdict: Standing { counts(state, viewer, damage, id, verdict) }
-  if picture.view.can_reveal(flaw) and not is_judged { picture.taken_at } else { none }
+  if picture.view.can_clear(flaw) and not is_judged { picture.taken_at } else { none }
 }
 
 pub spec fn was_judged(
@@ -201,7 +201,7 @@ pub spec fn agrees(
   exhibit: Exhibit,
 ) -> Bool {
   time = some(exhibit.taken_at)
-  is_unjudged = exhibit.view.can_reveal(flaw) and exhibit.opinions.size == 0
+  is_unjudged = exhibit.view.can_clear(flaw) and exhibit.opinions.size == 0
   stored_picture(state, viewer, id) is some(stored)
     and stored.view == exhibit.view
     and stored.taken_at == exhibit.taken_at

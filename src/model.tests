@@ -191,14 +191,21 @@ fn expect_area(found: Reply, path: Str, inside: [(Int, Int)]) {
   expect shown == wanted.map(mm => "{mm}.000")
 }
 
-fn expect_question(found: Reply, damage: Damage, open: [Shot]) {
+fn expect_question(found: Reply, damage: Damage, worth_asking: [Shot]) {
+  has_whole = worth_asking.any(shot => shot.is_whole(damage))
+  open = worth_asking.filter(shot => shot.is_whole(damage) == has_whole)
   asked = open.first_where(shot => shot.id == found.text_at("picture.id"))
     else panic("it asks about a picture that isn't worth judging")
   expect found.text_at("picture.file").ends_with("/pictures/{asked.id}/file")
   expect_area(found, "look_at", asked.part(damage))
   for other in open {
     expect worst_case(open, asked.day) <= worst_case(open, other.day)
-    expect other.day != asked.day or asked.frame.detail_mm <= other.frame.detail_mm
+    expect other.day <= asked.day or worst_case(open, asked.day) < worst_case(open, other.day)
+    if other.day == asked.day {
+      expect other.part(damage).size <= asked.part(damage).size
+      expect other.part(damage).size < asked.part(damage).size
+        or asked.frame.detail_mm <= other.frame.detail_mm
+    }
   }
 }
 
@@ -233,7 +240,6 @@ fn expect_finding(found: Reply, damage: Damage, tour: Tour) {
 
   open = shots.filter(shot => {
     shot.is_sharp(damage)
-      and shot.is_whole(damage)
       and shot.verdicts(damage).is_empty()
       and damaged.all(other => shot.day < other.day)
       and shot.part(damage).any(cell => cleared_until(clean, cell) < shot.day)
@@ -333,6 +339,7 @@ fn World.apply(edit self, step: Step) {
         else panic("it asked about a picture that nobody took")
       expect judge(ann, @damages[Int(damage)], shot.id, answer.name).status() == 201
       shot.answers[(damage, :ann)] = answer
+      expect @finding(damage).text_at("status") != "contradictory"
     }
     :give_verdict(person, damage, pick, answer) => @give_verdict(person, damage, pick, answer)
     :judge_newest(damage, answer) => {

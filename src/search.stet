@@ -67,7 +67,7 @@ pub spec fn is_covered(exhibits: [Exhibit], flaw: Flaw, exhibit: Exhibit) -> Boo
 // Whether it's still worth asking about this picture: it could settle a point at a time that's in
 // doubt, and nobody has judged it.
 pub spec fn is_open(exhibits: [Exhibit], flaw: Flaw, exhibit: Exhibit) -> Bool {
-  exhibit.view.can_reveal(flaw)
+  exhibit.view.can_clear(flaw)
     and exhibit.opinions.size == 0
     and not is_covered(exhibits, flaw, exhibit)
     and every other in exhibits {
@@ -148,17 +148,25 @@ pub spec fn is_first_damaged(exhibits: [Exhibit], flaw: Flaw, at: Int) -> Bool {
   }
 }
 
-// The times of the open pictures, each listed once.
+// An open picture of less than the whole spot has to wait until no whole one is left.
+pub spec fn is_candidate(exhibits: [Exhibit], flaw: Flaw, exhibit: Exhibit) -> Bool {
+  is_open(exhibits, flaw, exhibit)
+    and (exhibit.view.can_reveal(flaw) or every other in exhibits {
+      not (is_open(exhibits, flaw, other) and other.view.can_reveal(flaw))
+    })
+}
+
+// The times of the candidates, each listed once.
 pub spec fn times_in_doubt(exhibits: [Exhibit], flaw: Flaw) -> [Moment] {
   claim result.strictly_sorted((a, b) => a < b)
   claim every time: Moment {
     result.has(time) == any exhibit in exhibits {
-      exhibit.taken_at == time and is_open(exhibits, flaw, exhibit)
+      exhibit.taken_at == time and is_candidate(exhibits, flaw, exhibit)
     }
   }
 
-  open = exhibits.filter(exhibit => is_open(exhibits, flaw, exhibit))
-  open.map(exhibit => exhibit.taken_at).sorted().deduped()
+  candidates = exhibits.filter(exhibit => is_candidate(exhibits, flaw, exhibit))
+  candidates.map(exhibit => exhibit.taken_at).sorted().deduped()
 }
 
 // How many of those times are left after the less helpful answer about a picture from `asked`.
@@ -166,17 +174,32 @@ pub spec fn worst_case_after(times: [Moment], asked: Moment) -> Int {
   max(times.count(time => time < asked), times.count(time => time > asked))
 }
 
-// No other question could leave fewer times in doubt, and no picture from the same time is sharper.
+spec fn part_size(flaw: Flaw, view: View) -> Int {
+  if not view.may_show(flaw) { return 0 }
+  view.part(flaw).width_mm.units * view.part(flaw).height_mm.units
+}
+
+// Whether its part is larger than the other's, or is as large and at least as sharp.
+spec fn is_as_good(flaw: Flaw, view: View, other: View) -> Bool {
+  part_size(flaw, view) > part_size(flaw, other)
+    or (part_size(flaw, view) == part_size(flaw, other)
+      and view.smallest_flaw_mm <= other.smallest_flaw_mm)
+}
+
+// It's a candidate from the middle of their times, the later if there are two. No other could leave
+// fewer of those times in doubt, and none from the same time is better.
 pub spec fn is_most_informative(exhibits: [Exhibit], flaw: Flaw, asked: Exhibit) -> Bool {
   times = times_in_doubt(exhibits, flaw)
   left = worst_case_after(times, asked.taken_at)
-  left <= times.size / 2 and every other in exhibits {
-    if is_open(exhibits, flaw, other) {
-      left <= worst_case_after(times, other.taken_at)
-        and (other.taken_at != asked.taken_at
-          or asked.view.smallest_flaw_mm <= other.view.smallest_flaw_mm)
+  is_candidate(exhibits, flaw, asked)
+    and times.get(times.size / 2) == asked.taken_at
+    and left <= times.size / 2
+    and every other in exhibits {
+      if is_candidate(exhibits, flaw, other) {
+        left <= worst_case_after(times, other.taken_at)
+          and (other.taken_at != asked.taken_at or is_as_good(flaw, asked.view, other.view))
+      }
     }
-  }
 }
 
 pub fn assess(exhibits: [Exhibit], flaw: Flaw) -> Finding {
@@ -212,14 +235,16 @@ pub fn assess(exhibits: [Exhibit], flaw: Flaw) -> Finding {
   open = positions(exhibits, exhibit => {
     exhibit.taken_at < end
       and exhibit.opinions.is_empty()
-      and exhibit.view.can_reveal(flaw)
+      and exhibit.view.can_clear(flaw)
       and not exhibit.is_covered_in(spot, flaw)
   })
 
-  if most_informative(exhibits, open) is some(next) {
+  whole = open.filter(at => exhibits[at].view.can_reveal(flaw))
+  candidates = if whole.is_empty() { open } else { whole }
+  if most_informative(exhibits, flaw, candidates) is some(next) {
     spec times = times_in_doubt(exhibits, flaw)
-    prove every time in times { times_of(exhibits, open).has(time) }
-    proof same_members_sorted(times, times_of(exhibits, open), (a, b) => a < b)
+    prove every time in times { times_of(exhibits, candidates).has(time) }
+    proof same_members_sorted(times, times_of(exhibits, candidates), (a, b) => a < b)
     proof middle_is_best(times)
     return :ask(next)
   }
@@ -272,7 +297,11 @@ pub proof fn either_answer_narrows_it(exhibits: [Exhibit], flaw: Flaw, next: Int
         and if answer is :damaged {
           other.taken_at < asked.taken_at
         } else {
-          other.taken_at > asked.taken_at
+          other.taken_at > asked.taken_at or any x: Millimetres {
+            any y: Millimetres {
+              other.view.has_in_part(flaw, x, y) and not asked.view.has_in_part(flaw, x, y)
+            }
+          }
         }
     }
   }
@@ -330,24 +359,26 @@ fn last_undamaged(exhibits: [Exhibit], flaw: Flaw, spot: Patch) -> List<Int> {
 }
 
 // Picks the middle one of the open pictures' times, so that either answer settles at least half of
-// those times. Of the pictures that were taken then, the sharpest is the easiest to judge.
-fn most_informative(exhibits: [Exhibit], open: [Int]) -> Int? {
-  require every at in open { 0 <= at < exhibits.size }
+// those times. Of the pictures that were taken then, the largest part settles the most, and the
+// sharpest is the easiest to judge.
+fn most_informative(exhibits: [Exhibit], flaw: Flaw, open: [Int]) -> Int? {
+  require every at in open { 0 <= at < exhibits.size and exhibits[at].view.may_show(flaw) }
   claim if result is some(next) { open.has(next) } else { open.is_empty() }
   claim if result is some(next) {
     times = times_of(exhibits, open)
     exhibits[next].taken_at == times[times.size / 2] and every at in open {
       if exhibits[at].taken_at == exhibits[next].taken_at {
-        exhibits[next].view.smallest_flaw_mm <= exhibits[at].view.smallest_flaw_mm
+        is_as_good(flaw, exhibits[next].view, exhibits[at].view)
       }
     }
   }
 
   times = times_of(exhibits, open)
   middle = try times.get(times.size / 2)
-  open
-    .filter(at => exhibits[at].taken_at == middle)
-    .min_by(at => exhibits[at].view.smallest_flaw_mm)
+  open.filter(at => exhibits[at].taken_at == middle).min_by(at => {
+    part = exhibits[at].view.part(flaw)
+    (-part.width_mm.units * part.height_mm.units, exhibits[at].view.smallest_flaw_mm)
+  })
 }
 
 fn times_of(exhibits: [Exhibit], chosen: [Int]) -> List<Moment> {

@@ -75,6 +75,12 @@ test "many pictures from one time count as one, and the sharpest is asked about"
   expect finding([shot(9, [:damaged])] + crowded) == :ask(6)
 }
 
+test "close-ups are asked about once no whole picture is left, and the largest part first" {
+  exhibits = [shot(9, [:damaged]), shot(5, [], :left), shot(5, [], :right), shot(4, [], :left)]
+  expect finding(exhibits[..] + [shot(1)]) == :ask(4)
+  expect finding(exhibits) == :ask(2)
+}
+
 test "ten questions find any day among 1,023" {
   first_day = each(0, 1, 511, 512, 700, 1_022, 1_023)
   var exhibits = List.filled_by(1_023, day => shot(day)), questions = 0
@@ -94,7 +100,9 @@ type Day = Int where 0 <= it <= 12
 // This tries every question, to see how many days each could leave in doubt.
 test "no other question has a better worst case" (unjudged: List<(Day, Kind)>) {
   exhibits = unjudged.map(((day, kind)) => shot(day, [], kind)) + [shot(10, [:damaged])]
-  useful = unjudged.filter(((day, kind)) => day < 10 and kind is :sharp | :adequate)
+  whole = unjudged.filter(((day, kind)) => day < 10 and kind is :sharp | :adequate)
+  partial = unjudged.filter(((day, kind)) => day < 10 and kind is :left | :right)
+  useful = if whole.is_empty() { partial } else { whole }
   days = Set.of(useful.map(((day, _)) => Int(day))).keys()
   :ask(next) = finding(exhibits) else {
     expect days.is_empty()
