@@ -1,6 +1,7 @@
 // A tour that's photographed in two halves, with a scratch across the seam. At check n, the picture
 // Ln shows the left half, and Rn shows the right half a minute later.
 import json
+import tasks
 import server/scenarios { Reply, TestClient, kill, start }
 import ./helpers { admit, hand_over, judge, open_loan, refusal, sign_up, upload, with_server }
 
@@ -36,12 +37,16 @@ fn set_up_tour(
     if not missing.has("R{n + 1}") { tour.add("R{n + 1}", "{checks[n]}T09:01", right) }
   }
 
-  corner = json.object().put("x_mm", mark_x_mm).put("y_mm", 200)
-  area = corner.put("width_mm", 100).put("height_mm", 10)
-  body = json.object().put("picture", tour.pictures["R4"]).object("area", area).put("size_mm", 0.3)
-  id = ann.post("{tour.loan}/damages", body.finish()).text_at("id")
-  tour.damage = "{tour.loan}/damages/{id}"
+  tour.mark(mark_x_mm)
   tour
+}
+
+// Has Ann mark a scratch on R4, which the other steps are then about.
+fn Tour.mark(edit self, x_mm: Int) {
+  area = json.object().put("x_mm", x_mm).put("y_mm", 200).put("width_mm", 100).put("height_mm", 10)
+  body = json.object().put("picture", @pictures["R4"]).object("area", area).put("size_mm", 0.3)
+  id = @ann.post("{@loan}/damages", body.put("separate", @damage != "").finish()).text_at("id")
+  @damage = "{@loan}/damages/{id}"
 }
 
 fn Tour.finding(self) -> Reply { @ann.get("{@damage}/finding") }
@@ -173,5 +178,47 @@ test "a half that only touches the spot has no say" {
     tour.expect_question("R3")
     tour.judge(tour.ann, "R3", "damaged")
     tour.expect_bracket(["R2"], "R3", ["Oslo"])
+  })
+}
+
+test "a registrar may clear part of the spot 100 times, which takes no room from anything else" {
+  set_time_limit(2m)
+  with_server(() => {
+    var tour = set_up_tour()
+    tour.add("V", "03-02T09:05", "x_mm=0&width_mm=600")
+    for (name, verdict) in [("V", "undamaged"), ("L1", "damaged"), ("L1", "unclear")] {
+      tour.judge(tour.bob, name, verdict)
+    }
+
+    for _ in 0..100 { tour.judge(tour.bob, "L1", "undamaged") }
+    expect refusal(tour.send(tour.bob, "L2", "undamaged")) == "409 over_quota"
+    tour.judge(tour.bob, "L4", "damaged")
+    tour.judge(tour.ann, "L2", "undamaged")
+    tour.judge(tour.bob, "V", "undamaged")
+
+    // Neither taking a verdict back nor a restart makes more room.
+    tour.judge(tour.bob, "L1", "unclear")
+    kill()
+    start([])
+    expect refusal(tour.send(tour.bob, "L1", "undamaged")) == "409 over_quota"
+
+    tour.mark(x_mm: 250)
+    tour.judge(tour.bob, "L2", "undamaged")
+  })
+}
+
+test "of two verdicts that are sent at once, only one gets the last place" {
+  set_time_limit(2m)
+  with_server(() => {
+    tour = set_up_tour()
+    for _ in 0..99 { tour.judge(tour.bob, "L1", "undamaged") }
+    (left, right) = simulate(only: [], () => {
+      tasks.all(
+        () => tour.send(tour.bob, "L2", "undamaged").status(),
+        () => tour.send(tour.bob, "R2", "undamaged").status(),
+      )
+    })
+
+    expect [left, right].sorted() == [201, 409]
   })
 }

@@ -103,6 +103,10 @@ pub VerdictIndexes is store.Indexes<VerdictKey, Entry<Verdict>> {
   }
 }
 
+// How many times one registrar has said `undamaged` of less than one damage's whole spot. It's kept
+// because other writers would have to wait while it was counted from their verdicts.
+pub data Tally { count: Int }
+
 // Each table's key begins with a loan's id, which is also the owner of its `Private` rows.
 pub type State {
   pub loans: store.Table<Text, Private<Loan>> = store.Table(),
@@ -117,6 +121,9 @@ pub type State {
   pub damages: Entries<Damage, AuthorIndexes<Damage>> = store.Table(),     // by loan and id
   pub verdicts: store.Table<VerdictKey, Entry<Verdict>, store.InMemory, VerdictIndexes> =
     store.Table(),
+
+  // by loan, damage and registrar
+  pub tallies: store.Table<(Text, Text, Text), Entry<Tally>> = store.Table(),
 }
 
 pub State is store.Tables
@@ -134,7 +141,8 @@ pub State is saved_state.Stored {
 
   fn rules(before: State, after: State, edit tx: Tx) {
     // A new table won't compile until it's listed here.
-    State { loans, registrars, faces, pictures, handovers, strikes, damages, verdicts } = after
+    State { loans, registrars, faces, pictures, handovers, strikes, damages, verdicts, tallies } =
+      after
 
     is_final = loans.all_old_rows(before.loans, _ => false)
       and faces.all_old_rows(before.faces, _ => false)
@@ -211,6 +219,13 @@ pub State is saved_state.Stored {
 
     kept_is_next = tx.keeps_rule("a damage's verdicts are numbered in order", is_next)
     proved require kept_is_next
+
+    is_own_tally = tallies.all_changes(before.tallies, ((loan, _, registrar), _, row) => {
+      registrar == tx.user_id and before.may_add(tx, loan, row)
+    })
+
+    kept_is_own_tally = tx.keeps_rule("nobody changes another registrar's tally", is_own_tally)
+    proved require kept_is_own_tally
 
     // These are true of a new server, and every change keeps them true.
     if not tx.skips_proof {

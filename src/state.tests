@@ -42,6 +42,7 @@ fn is_allowed(user_id: Str, make_edit: fn(edit State)) -> Bool {
   before.strikes.put(("tour", "struck"), signed("ann", strike))
   before.damages.put(("tour", "d"), signed("bo", damage))
   before.verdicts.put(("tour", "d", 1), signed("bo", verdict))
+  before.tallies.put(("tour", "d", "bo"), signed("bo", Tally { count: 1 }))
   var after = copy before, tx = saved_state.fake_tx(user_id, Moment.epoch())
   make_edit(edit after)
   saved_state.run_rules(before, after, edit tx)
@@ -140,6 +141,15 @@ test "damage and verdicts are added in a registrar's own name, and are never rem
 test "a verdict can't be slipped in ahead of another, or skip a number" {
   key = each(("tour", "d", -1), ("tour", "d", 0), ("tour", "d", 3), ("tour", "e", 2))
   expect not is_allowed("ann", state => state.verdicts.put(key, signed("ann", verdict)))
+}
+
+test "a tally is changed only by its own registrar, and is never removed" {
+  key = ("tour", "d", "bo")
+  tally = Tally { count: 2 }
+  expect is_allowed("bo", state => state.tallies.put(key, signed("bo", tally)))
+  expect not is_allowed("ann", state => state.tallies.put(key, signed("ann", tally)))
+  expect not is_allowed("cy", state => state.tallies.put(("tour", "d", "cy"), signed("cy", tally)))
+  expect not is_allowed("bo", state => state.tallies.remove(key))
 }
 
 // Whether Ann may add this many more of something.

@@ -10,13 +10,17 @@ import ./paging { Page, Wanted }
 import ./pictures
 import ./search { Opinion }
 import ./standing { counts, Standing }
-import ./state { database, Entry, Note, Stamp, State, Verdict }
+import ./state { database, Entry, Note, Stamp, State, Tally, Verdict }
 
 // How many verdicts one registrar may give on one damage. Once it's crowded they may give fewer,
 // but still enough for several searches, so that nobody can take away their room to disagree.
 const max_verdicts_each = 1_000
 const max_verdicts_each_if_crowded = 100
 const verdicts_in_a_crowd = 10_000
+
+// How many of those may say `undamaged` of less than the whole spot. Each cuts the spot into more
+// patches, and a finding has to work through them all.
+const max_partial_each = 100
 
 pub fn add_routes(edit router: http.Router<Text>) {
   router.write("POST /loans/:loan/damages/:id/verdicts", add)
@@ -48,10 +52,25 @@ spec fn given_by(state: State, damage: Str, registrar: Str) -> Int {
   state.verdicts.rows_with(it => it.damage_and_registrar, (damage, registrar)).size()
 }
 
+spec fn tally_of(state: State, viewer: Viewer, damage: Str, registrar: Str) -> Int {
+  entry = state.tallies.row((viewer.loan(), damage, registrar)) else return 0
+  viewer.sees(entry.body)?.count else 0
+}
+
+// Whether it says `undamaged` of less than the whole spot.
+spec fn is_partial(state: State, viewer: Viewer, damage: Str, verdict: Verdict) -> Bool {
+  verdict.opinion is :undamaged
+    and stored_flaw(state, viewer, damage) is some(flaw)
+    and pictures.stored_picture(state, viewer, verdict.picture) is some(picture)
+    and not picture.view.shows_every_point_of(flaw)
+}
+
 // The limits are written out, so that a slip in the constants above doesn't change the claim too.
-spec fn has_room(state: State, loan: Str, damage: Str, registrar: Str) -> Bool {
-  own = given_by(state, damage, registrar)
-  own < 100 or (own < 1_000 and state.verdicts.count_in(:under((loan, damage))) < 10_000)
+spec fn has_room(state: State, viewer: Viewer, by: Str, damage: Str, verdict: Verdict) -> Bool {
+  own = given_by(state, damage, by)
+  (own < 100 or (own < 1_000 and state.verdicts.count_in(:under((viewer.loan(), damage))) < 10_000))
+    and (not is_partial(state, viewer, damage, verdict)
+      or tally_of(state, viewer, damage, by) < 100)
 }
 
 // Whether it's from one of the loan's registrars, and its picture can support it.
@@ -73,14 +92,32 @@ pub fn record(edit state: State, tx: Tx, loan: Str, damage: Str, verdict: Verdic
     if viewer.loan() == loan {
       succeeds
         == (is_valid(old state, viewer, tx.user_id, damage, verdict)
-          and has_room(old state, loan, damage, tx.user_id))
+          and has_room(old state, viewer, tx.user_id, damage, verdict))
     }
   }
 
   // A harm to rule out: whatever others have said, they can't stop a registrar from being heard.
   claim every viewer: Viewer {
     if viewer.loan() == loan and is_valid(old state, viewer, tx.user_id, damage, verdict) {
-      succeeds or given_by(old state, damage, tx.user_id) >= 100
+      succeeds
+        or given_by(old state, damage, tx.user_id) >= 100
+        or (is_partial(old state, viewer, damage, verdict)
+          and tally_of(old state, viewer, damage, tx.user_id) >= 100)
+    }
+  }
+
+  // Its registrar's tally goes up by one if it's partial, and no other tally changes.
+  claim every viewer: Viewer {
+    every about: Text {
+      every by: Text {
+        is_counted = succeeds
+          and viewer.loan() == loan
+          and about == damage
+          and by == tx.user_id
+          and is_partial(old state, viewer, damage, verdict)
+        tally_of(state, viewer, about, by)
+          == tally_of(old state, viewer, about, by) + if is_counted { 1 } else { 0 }
+      }
     }
   }
 
@@ -132,9 +169,23 @@ pub fn record(edit state: State, tx: Tx, loan: Str, damage: Str, verdict: Verdic
     fail error.conflict("you have given too many verdicts on this damage", code: "over_quota")
   }
 
+  if verdict.opinion is :undamaged and not view.can_reveal(flaw) {
+    count_partial(edit state, tx, viewer, damage)
+  }
+
   entry = viewer.sign(tx, verdict)
   state.verdicts.insert((loan, damage, number), entry)
   verdict_reply(viewer, number, entry)
+}
+
+fn count_partial(edit state: State, tx: Tx, viewer: Viewer, damage: Str) {
+  key = (viewer.loan(), damage, tx.user_id)
+  count = state.tallies.get(key).map(entry => viewer.read(entry.body).count) else 0
+  if count >= max_partial_each {
+    fail error.conflict("you have cleared part of this damage too many times", code: "over_quota")
+  }
+
+  state.tallies.put(key, viewer.sign(tx, Tally { count: count + 1 }))
 }
 
 data NewVerdict is Json { picture: Text, verdict: Opinion, note: Note = "" }
