@@ -142,7 +142,10 @@ pub spec fn holds_gaps(state: State, viewer: Viewer, damage: Str, area: Area) ->
   stored_flaw(state, viewer, damage) is some(flaw) and every x: Millimetres {
     every y: Millimetres {
       if flaw.area.has_point(x, y) and not area.has_point(x, y) {
-        any time: Moment { is_cleared(state, viewer, damage, x, y, time) }
+        any id: Text {
+          cleared_at(state, viewer, damage, id) is not none
+            and is_in_part(state, viewer, damage, id, x, y)
+        }
       }
     }
   }
@@ -315,6 +318,18 @@ proof fn exhibit_agrees(
   claim agrees(state, viewer, damage, judged.picture.id, flaw, exhibit)
 }
 
+proof fn same_points(state: State, viewer: Viewer, damage: Str, evidence: Evidence) {
+  require evidence.is_on_record(state, viewer, damage)
+  claim every x: Millimetres {
+    every y: Millimetres {
+      every time: Moment {
+        search.is_cleared(evidence.exhibits, evidence.flaw, x, y, time)
+          == is_cleared(state, viewer, damage, x, y, time)
+      }
+    }
+  }
+}
+
 pub proof fn same_questions(state: State, viewer: Viewer, damage: Str, evidence: Evidence) {
   require evidence.is_on_record(state, viewer, damage)
   claim every at, exhibit in evidence.exhibits {
@@ -331,4 +346,82 @@ pub proof fn same_conflicts(state: State, viewer: Viewer, damage: Str, evidence:
 
   claim search.is_contradictory(evidence.exhibits, evidence.flaw)
     == any id: Text { is_in_conflict(state, viewer, damage, id) }
+
+  same_points(state, viewer, damage, evidence)
+  Evidence { flaw, pictures: judged, exhibits } = evidence
+  prove every at, each in judged {
+    search.is_contradicted(exhibits, flaw, exhibits[at])
+      == is_contradicted(state, viewer, damage, each.picture.id)
+  }
+
+  prove every at, each in judged {
+    every other_at, other in judged {
+      if exhibits[other_at].shows(flaw) {
+        search.disputes(flaw, exhibits[at], exhibits[other_at])
+          == disputes(state, viewer, damage, each.picture.id, other.picture.id)
+      }
+    }
+  }
+
+  prove every id: Text {
+    if is_contradicted(state, viewer, damage, id) {
+      any each in judged { each.picture.id == id }
+    }
+  }
+}
+
+pub proof fn same_clearings(state: State, viewer: Viewer, damage: Str, evidence: Evidence) {
+  require evidence.is_on_record(state, viewer, damage)
+  claim every time: Moment {
+    search.is_all_cleared(evidence.exhibits, evidence.flaw, time)
+      == is_all_cleared(state, viewer, damage, time)
+  }
+
+  claim every area: Area {
+    search.holds_gaps(evidence.exhibits, evidence.flaw, area)
+      == holds_gaps(state, viewer, damage, area)
+  }
+
+  claim every at, each in evidence.pictures {
+    search.is_last_undamaged(evidence.exhibits, evidence.flaw, evidence.exhibits[at])
+      == is_last_cleared(state, viewer, damage, each.picture.id)
+  }
+
+  same_points(state, viewer, damage, evidence)
+}
+
+pub proof fn lists_the_last(
+  state: State,
+  viewer: Viewer,
+  damage: Str,
+  evidence: Evidence,
+  positions: [Int],
+  listed: [Judged],
+) {
+  require evidence.is_on_record(state, viewer, damage)
+  require search.are_last_undamaged(evidence.exhibits, evidence.flaw, positions)
+  require listed == positions.map(at => evidence.pictures[at])
+  claim every id: Text {
+    is_last_cleared(state, viewer, damage, id) == any each in listed { each.picture.id == id }
+  }
+
+  same_clearings(state, viewer, damage, evidence)
+  prove every at, each in evidence.pictures {
+    positions.has(at) == is_last_cleared(state, viewer, damage, each.picture.id)
+  }
+
+  prove every n, at in positions {
+    listed[n] == evidence.pictures[at]
+      and is_last_cleared(state, viewer, damage, listed[n].picture.id)
+  }
+
+  prove every at, each in evidence.pictures {
+    if positions.has(at) { listed.has(each) }
+  }
+
+  prove every id: Text {
+    if is_last_cleared(state, viewer, damage, id) {
+      any each in evidence.pictures { each.picture.id == id }
+    }
+  }
 }

@@ -77,7 +77,14 @@ fn finding(state: State, viewer: Viewer, damage: Str) -> FindingReply {
   gathered = evidence.gather(state, viewer, damage)
   proof evidence.same_questions(state, viewer, damage, gathered)
   proof evidence.same_conflicts(state, viewer, damage, gathered)
+  proof evidence.same_clearings(state, viewer, damage, gathered)
   judged = gathered.pictures
+  prove every at, each in judged {
+    if search.is_first_damaged(gathered.exhibits, gathered.flaw, at) {
+      is_first_seen(state, viewer, damage, each.picture.id)
+    }
+  }
+
   match search.assess(gathered.exhibits, gathered.flaw) {
     :unconfirmed => :unconfirmed
     :contradictory => {
@@ -90,10 +97,16 @@ fn finding(state: State, viewer: Viewer, damage: Str) -> FindingReply {
       :needs_verdict(Question { picture: judged[next].picture, look_at })
     }
     :never_cleared(damaged, uncleared) => {
-      :never_cleared(NeverCleared { first_damaged: judged[damaged], uncleared })
+      found = NeverCleared { first_damaged: judged[damaged], uncleared }
+      prove found.shows_gaps(state, viewer, damage)
+      :never_cleared(found)
     }
     :bracketed(clean, damaged) => {
-      :bracketed(bracket(state, viewer, clean.map(at => judged[at]), judged[damaged]))
+      cleared_by = clean.map(at => judged[at])
+      proof evidence.lists_the_last(state, viewer, damage, gathered, clean, cleared_by)
+      found = bracket(state, viewer, cleared_by, judged[damaged])
+      prove found.clears_every_point(state, viewer, damage)
+      :bracketed(found)
     }
   }
 }

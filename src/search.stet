@@ -136,10 +136,19 @@ pub spec fn holds_gaps(exhibits: [Exhibit], flaw: Flaw, area: Area) -> Bool {
   every x: Millimetres {
     every y: Millimetres {
       if flaw.area.has_point(x, y) and not area.has_point(x, y) {
-        any time: Moment { is_cleared(exhibits, flaw, x, y, time) }
+        any clean in exhibits { clean.clears(flaw) and clean.view.has_in_part(flaw, x, y) }
       }
     }
   }
+}
+
+// Whether some point is never cleared, and this is the smallest area that holds all such points.
+pub spec fn just_holds_gaps(exhibits: [Exhibit], flaw: Flaw, area: Area) -> Bool {
+  (every time: Moment { not is_all_cleared(exhibits, flaw, time) })
+    and holds_gaps(exhibits, flaw, area)
+    and every other: Area {
+      if holds_gaps(exhibits, flaw, other) { other.covers(area) }
+    }
 }
 
 pub spec fn is_first_damaged(exhibits: [Exhibit], flaw: Flaw, at: Int) -> Bool {
@@ -210,14 +219,10 @@ pub fn assess(exhibits: [Exhibit], flaw: Flaw) -> Finding {
   }
 
   claim if result is :ask(next) { is_most_informative(exhibits, flaw, exhibits[next]) }
-  claim if result is :never_cleared(damaged, uncleared) {
+  claim if result is :never_cleared(damaged, area) {
     is_first_damaged(exhibits, flaw, damaged)
       and (every exhibit in exhibits { not is_open(exhibits, flaw, exhibit) })
-      and (every time: Moment { not is_all_cleared(exhibits, flaw, time) })
-      and holds_gaps(exhibits, flaw, uncleared)
-      and every other: Area {
-        if holds_gaps(exhibits, flaw, other) { other.covers(uncleared) }
-      }
+      and just_holds_gaps(exhibits, flaw, area)
   }
 
   claim if result is :bracketed(clean, damaged) {
@@ -230,26 +235,11 @@ pub fn assess(exhibits: [Exhibit], flaw: Flaw) -> Finding {
   damaged = first_damaged(exhibits, flaw) else return :unconfirmed
   spot = cleared_spot(exhibits, flaw)
   if not contradicted(exhibits, flaw, spot).is_empty() { return :contradictory }
-
-  end = exhibits[damaged].taken_at
-  open = positions(exhibits, exhibit => {
-    exhibit.taken_at < end
-      and exhibit.opinions.is_empty()
-      and exhibit.view.can_clear(flaw)
-      and not exhibit.is_covered_in(spot, flaw)
-  })
-
-  whole = open.filter(at => exhibits[at].view.can_reveal(flaw))
-  candidates = if whole.is_empty() { open } else { whole }
-  if most_informative(exhibits, flaw, candidates) is some(next) {
-    spec times = times_in_doubt(exhibits, flaw)
-    prove every time in times { times_of(exhibits, candidates).has(time) }
-    proof same_members_sorted(times, times_of(exhibits, candidates), (a, b) => a < b)
-    proof middle_is_best(times)
+  if question(exhibits, flaw, open_pictures(exhibits, flaw, spot, damaged)) is some(next) {
     return :ask(next)
   }
 
-  if spot.uncleared() is some(area) { return :never_cleared(damaged, area) }
+  if uncleared(exhibits, flaw, spot) is some(area) { return :never_cleared(damaged, area) }
   :bracketed(last_undamaged(exhibits, flaw, spot), damaged)
 }
 
@@ -313,29 +303,149 @@ pub fn in_conflict(exhibits: [Exhibit], flaw: Flaw) -> List<Int> {
   claim every at, exhibit in exhibits { result.has(at) == has_conflict(exhibits, flaw, exhibit) }
 
   spot = cleared_spot(exhibits, flaw)
-  disputed = contradicted(exhibits, flaw, spot).sorted_by(at => exhibits[at].taken_at)
-  positions(exhibits, exhibit => {
-    if exhibit.shows(flaw) and exhibit.is_covered_in(spot, flaw) { return true }
-    if not exhibit.clears(flaw) { return false }
+  disputed =
+    contradicted(exhibits, flaw, spot).map(at => exhibits[at]).sorted_by(each => each.taken_at)
+  prove every each in disputed { exhibits.has(each) and is_contradicted(exhibits, flaw, each) }
+  prove every each in exhibits {
+    if is_contradicted(exhibits, flaw, each) { disputed.has(each) }
+  }
 
-    // For a picture of the whole spot, this search ends at once.
-    part = exhibit.view.part(flaw)
-    earliest = disputed.first_where(at => exhibits[at].view.area.overlaps(part))
-    earliest is some(at) and exhibits[at].taken_at <= exhibit.taken_at
+  positions(exhibits, exhibit => {
+    (exhibit.shows(flaw) and exhibit.is_covered_in(spot, flaw))
+      or exhibit.disputes_any(disputed, flaw)
   })
 }
 
+// `damaged` is in order of time, so that for a picture of the whole spot this ends at once.
+fn Exhibit.disputes_any(self, damaged: [Exhibit], flaw: Flaw) -> Bool {
+  spec is_in_order = every j in 0..damaged.size {
+    every i in 0..j { damaged[i].taken_at <= damaged[j].taken_at }
+  }
+
+  claim if is_in_order and every each in damaged { each.shows(flaw) } {
+    result == any each in damaged { disputes(flaw, self, each) }
+  }
+
+  if not @clears(flaw) { return false }
+  part = @view.part(flaw)
+  earliest = damaged.first_where(each => each.view.area.overlaps(part)) else return false
+  earliest.taken_at <= @taken_at
+}
+
+// Whether the patch is the flaw's spot, with each point cleared just as the exhibits say.
+spec fn is_spot(exhibits: [Exhibit], flaw: Flaw, spot: Patch) -> Bool {
+  spot.area == flaw.area and every x: Millimetres {
+    every y: Millimetres {
+      every time: Moment {
+        if flaw.area.has_point(x, y) {
+          clearance.is_cleared(spot.clearings, x, y, time) == is_cleared(exhibits, flaw, x, y, time)
+        }
+      }
+    }
+  }
+}
+
 fn cleared_spot(exhibits: [Exhibit], flaw: Flaw) -> Patch {
+  claim is_spot(exhibits, flaw, result)
+
   clean = exhibits.filter(exhibit => exhibit.clears(flaw))
   clearance.of(flaw.area, clean.map(each => Clearing { area: each.view.area, time: each.taken_at }))
 }
 
 fn Exhibit.is_covered_in(self, spot: Patch, flaw: Flaw) -> Bool {
+  require @view.may_show(flaw), spot.area == flaw.area
+  claim every exhibits: List<Exhibit> {
+    if is_spot(exhibits, flaw, spot) { result == is_covered(exhibits, flaw, self) }
+  }
+
   clearance.reaches(spot.cleared_until(@view.part(flaw)), @taken_at)
 }
 
 fn contradicted(exhibits: [Exhibit], flaw: Flaw, spot: Patch) -> List<Int> {
+  proved require is_spot(exhibits, flaw, spot)
+  claim every at in result { 0 <= at < exhibits.size }
+  claim every at, exhibit in exhibits { result.has(at) == is_contradicted(exhibits, flaw, exhibit) }
+
   positions(exhibits, exhibit => exhibit.shows(flaw) and exhibit.is_covered_in(spot, flaw))
+}
+
+fn open_pictures(exhibits: [Exhibit], flaw: Flaw, spot: Patch, damaged: Int) -> List<Int> {
+  proved require is_spot(exhibits, flaw, spot) and is_first_damaged(exhibits, flaw, damaged)
+  claim every at in result { 0 <= at < exhibits.size }
+  claim every at, exhibit in exhibits { result.has(at) == is_open(exhibits, flaw, exhibit) }
+
+  end = exhibits[damaged].taken_at
+  positions(exhibits, exhibit => {
+    exhibit.taken_at < end
+      and exhibit.opinions.is_empty()
+      and exhibit.view.can_clear(flaw)
+      and not exhibit.is_covered_in(spot, flaw)
+  })
+}
+
+// Chooses one of the open pictures, and one of the whole spot if there is any.
+fn question(exhibits: [Exhibit], flaw: Flaw, open: List<Int>) -> Int? {
+  proved require every at in open { 0 <= at < exhibits.size }
+  proved require every at, exhibit in exhibits { open.has(at) == is_open(exhibits, flaw, exhibit) }
+  claim if result is some(next) {
+    0 <= next < exhibits.size and is_most_informative(exhibits, flaw, exhibits[next])
+  } else {
+    every exhibit in exhibits { not is_open(exhibits, flaw, exhibit) }
+  }
+
+  whole = open.filter(at => exhibits[at].view.can_reveal(flaw))
+  candidates = if whole.is_empty() { open } else { whole }
+  prove every at in candidates { 0 <= at < exhibits.size }
+  prove every at, exhibit in exhibits {
+    candidates.has(at) == is_candidate(exhibits, flaw, exhibit)
+  }
+
+  next = try most_informative(exhibits, flaw, candidates)
+  spec times = times_in_doubt(exhibits, flaw)
+  prove every time in times { times_of(exhibits, candidates).has(time) }
+  prove every time in times_of(exhibits, candidates) { times.has(time) }
+  proof same_members_sorted(times, times_of(exhibits, candidates), (a, b) => a < b)
+  proof middle_is_best(times)
+  next
+}
+
+fn uncleared(exhibits: [Exhibit], flaw: Flaw, spot: Patch) -> Area? {
+  proved require is_spot(exhibits, flaw, spot)
+  claim if result is some(area) {
+    just_holds_gaps(exhibits, flaw, area)
+  } else {
+    any time: Moment { is_all_cleared(exhibits, flaw, time) }
+  }
+
+  prove every x: Millimetres {
+    every y: Millimetres {
+      if flaw.area.has_point(x, y) {
+        (any each in spot.clearings { each.area.has_point(x, y) })
+          == any clean in exhibits { clean.clears(flaw) and clean.view.has_in_part(flaw, x, y) }
+      }
+    }
+  } by {
+    prove every each in spot.clearings {
+      if each.area.has_point(x, y) { is_cleared(exhibits, flaw, x, y, each.time) }
+    }
+
+    prove every clean in exhibits {
+      if clean.clears(flaw) and clean.view.has_in_part(flaw, x, y) {
+        clearance.is_cleared(spot.clearings, x, y, clean.taken_at)
+      }
+    }
+  }
+
+  prove every area: Area {
+    clearance.holds_gaps(spot.clearings, spot.area, area) == holds_gaps(exhibits, flaw, area)
+  }
+
+  prove every time: Moment {
+    clearance.is_all_cleared(spot.clearings, spot.area, spot.area, time)
+      == is_all_cleared(exhibits, flaw, time)
+  }
+
+  spot.uncleared()
 }
 
 fn first_damaged(exhibits: [Exhibit], flaw: Flaw) -> Int? {
@@ -350,11 +460,25 @@ fn first_damaged(exhibits: [Exhibit], flaw: Flaw) -> Int? {
 
 // All of a clean picture's part is cleared until its time or later. So it's the last to clear some
 // point just if that part isn't all cleared any longer.
-fn last_undamaged(exhibits: [Exhibit], flaw: Flaw, spot: Patch) -> List<Int> {
-  last = positions(exhibits, exhibit => {
-    exhibit.clears(flaw) and spot.cleared_until(exhibit.view.part(flaw)) == exhibit.taken_at
-  })
+fn Exhibit.is_last_in(self, spot: Patch, flaw: Flaw) -> Bool {
+  require spot.area == flaw.area
+  claim every exhibits: List<Exhibit> {
+    if is_spot(exhibits, flaw, spot) and exhibits.has(self) {
+      result == is_last_undamaged(exhibits, flaw, self)
+    }
+  }
 
+  @clears(flaw) and spot.cleared_until(@view.part(flaw)) == @taken_at
+}
+
+fn last_undamaged(exhibits: [Exhibit], flaw: Flaw, spot: Patch) -> List<Int> {
+  proved require is_spot(exhibits, flaw, spot)
+  proved require any time: Moment { is_all_cleared(exhibits, flaw, time) }
+  claim are_last_undamaged(exhibits, flaw, result)
+
+  last = positions(exhibits, exhibit => exhibit.is_last_in(spot, flaw))
+  prove every at, exhibit in exhibits { last.has(at) == is_last_undamaged(exhibits, flaw, exhibit) }
+  proof some_picture_starts_it(exhibits, flaw, spot)
   last.sorted_by(at => exhibits[at].taken_at)
 }
 
@@ -426,4 +550,48 @@ proof fn splits_at(times: [Moment], at: Int) {
   require times.strictly_sorted((a, b) => a < b), 0 <= at < times.size
   claim times.count(time => time < times[at]) == at
   claim times.count(time => time > times[at]) == times.size - 1 - at
+}
+
+// ## Why a bracket has a start
+
+// The point that's cleared least has a latest picture, and every other point is cleared until then.
+proof fn some_picture_starts_it(exhibits: [Exhibit], flaw: Flaw, spot: Patch) {
+  require is_spot(exhibits, flaw, spot)
+  require any time: Moment { is_all_cleared(exhibits, flaw, time) }
+  claim any clean in exhibits {
+    is_last_undamaged(exhibits, flaw, clean) and is_all_cleared(exhibits, flaw, clean.taken_at)
+  }
+
+  prove every time: Moment {
+    clearance.is_all_cleared(spot.clearings, spot.area, spot.area, time)
+      == is_all_cleared(exhibits, flaw, time)
+  }
+
+  spec until = spot.cleared_until(spot.area)
+  prove until is not none
+  if until is some(start) {
+    prove is_all_cleared(exhibits, flaw, start)
+    prove every x: Millimetres {
+      every y: Millimetres {
+        if flaw.area.has_point(x, y) and clearance.lasts(spot.clearings, x, y, until) {
+          any clean in exhibits {
+            is_last_undamaged(exhibits, flaw, clean) and clean.taken_at == start
+          }
+        }
+      }
+    } by {
+      prove is_cleared(exhibits, flaw, x, y, start)
+      prove every time: Moment {
+        if is_cleared(exhibits, flaw, x, y, time) { time <= start }
+      }
+
+      prove every clean in exhibits {
+        if clean.clears(flaw) and clean.view.has_in_part(flaw, x, y) and start <= clean.taken_at {
+          is_cleared(exhibits, flaw, x, y, clean.taken_at)
+            and clean.taken_at == start
+            and is_last_undamaged(exhibits, flaw, clean)
+        }
+      }
+    }
+  }
 }
