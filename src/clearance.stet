@@ -31,15 +31,22 @@ pub spec fn lasts(clearings: [Clearing], x: Millimetres, y: Millimetres, until: 
   every time: Moment { is_cleared(clearings, x, y, time) == reaches(until, time) }
 }
 
-// Whether `gaps` holds every point of the area that's never cleared.
-pub spec fn holds_gaps(clearings: [Clearing], area: Area, gaps: Area) -> Bool {
-  every x: Millimetres {
+// Whether this is a point of the area that's never cleared.
+pub spec fn is_gap(clearings: [Clearing], area: Area, x: Millimetres, y: Millimetres) -> Bool {
+  area.has_point(x, y) and every each in clearings { not each.area.has_point(x, y) }
+}
+
+// Whether `box` holds every gap and has one on each of its four edges, so no smaller area would do.
+pub spec fn just_holds_gaps(clearings: [Clearing], area: Area, box: Area) -> Bool {
+  (every x: Millimetres {
     every y: Millimetres {
-      if area.has_point(x, y) and not gaps.has_point(x, y) {
-        any each in clearings { each.area.has_point(x, y) }
-      }
+      if is_gap(clearings, area, x, y) { box.has_point(x, y) }
     }
-  }
+  })
+    and (any y: Millimetres { is_gap(clearings, area, box.x_mm, y) })
+    and (any y: Millimetres { is_gap(clearings, area, box.x_mm + box.width_mm - 0.001, y) })
+    and (any x: Millimetres { is_gap(clearings, area, x, box.y_mm) })
+    and any x: Millimetres { is_gap(clearings, area, x, box.y_mm + box.height_mm - 0.001) }
 }
 
 spec fn are_halves(area: Area, one: Area, other: Area) -> Bool {
@@ -104,12 +111,13 @@ pub fn Patch.cleared_until(self, part: Area) -> Moment? {
 
 // The smallest area that holds every point that isn't cleared, if there are any.
 pub fn Patch.uncleared(self) -> Area? {
-  claim (result is none) == any time: Moment { is_all_cleared(@clearings, @area, @area, time) }
-  claim if result is some(gaps) {
-    holds_gaps(@clearings, @area, gaps) and every other: Area {
-      if holds_gaps(@clearings, @area, other) { other.covers(gaps) }
-    }
+  claim if result is some(box) {
+    just_holds_gaps(@clearings, @area, box)
+  } else {
+    any time: Moment { is_all_cleared(@clearings, @area, @area, time) }
   }
+
+  claim (result is none) == (@until is not none)
 
   prove if @until is some(time) { is_all_cleared(@clearings, @area, @area, time) }
   if @until is not none { return none }
@@ -122,16 +130,16 @@ pub fn Patch.uncleared(self) -> Area? {
       prove if each.area.has_point(x, y) { is_cleared(@clearings, x, y, each.time) }
     }
 
-    prove every other: Area {
-      if holds_gaps(@clearings, @area, other) { other.covers(@area) }
-    }
-
+    prove is_gap(@clearings, @area, @area.x_mm, @area.y_mm)
+    prove is_gap(@clearings, @area, @area.right() - 0.001, @area.bottom() - 0.001)
     return @area
   }
 
-  prove every other: Area {
-    holds_gaps(@clearings, @area, other)
-      == (holds_gaps(@clearings, first.area, other) and holds_gaps(@clearings, second.area, other))
+  prove every x: Millimetres {
+    every y: Millimetres {
+      is_gap(@clearings, @area, x, y)
+        == (is_gap(@clearings, first.area, x, y) or is_gap(@clearings, second.area, x, y))
+    }
   }
 
   one = first.uncleared() else return second.uncleared()

@@ -59,9 +59,6 @@ pub fn Area.bottom(self) -> Millimetres { @y_mm + @height_mm }
 // The smallest area that covers both.
 pub fn Area.joined(self, other: Area) -> Area {
   claim result.covers(self) and result.covers(other)
-  claim every outer: Area {
-    if outer.covers(self) and outer.covers(other) { outer.covers(result) }
-  }
 
   x_mm = min(@x_mm, other.x_mm)
   y_mm = min(@y_mm, other.y_mm)

@@ -137,18 +137,37 @@ pub spec fn is_all_cleared(state: State, viewer: Viewer, damage: Str, time: Mome
   }
 }
 
-// Whether the area holds every point of the spot that's never cleared.
-pub spec fn holds_gaps(state: State, viewer: Viewer, damage: Str, area: Area) -> Bool {
-  stored_flaw(state, viewer, damage) is some(flaw) and every x: Millimetres {
-    every y: Millimetres {
-      if flaw.area.has_point(x, y) and not area.has_point(x, y) {
-        any id: Text {
-          cleared_at(state, viewer, damage, id) is not none
-            and is_in_part(state, viewer, damage, id, x, y)
-        }
-      }
+// Whether this is a point of the spot that's never cleared.
+pub spec fn is_gap(
+  state: State,
+  viewer: Viewer,
+  damage: Str,
+  x: Millimetres,
+  y: Millimetres,
+) -> Bool {
+  stored_flaw(state, viewer, damage) is some(flaw)
+    and flaw.area.has_point(x, y)
+    and every id: Text {
+      cleared_at(state, viewer, damage, id) is none
+        or not is_in_part(state, viewer, damage, id, x, y)
     }
-  }
+}
+
+// Whether `box` holds every gap and has one on each of its four edges, so no smaller area would do.
+pub spec fn just_holds_gaps(state: State, viewer: Viewer, damage: Str, box: Area) -> Bool {
+  (every x: Millimetres {
+    every y: Millimetres {
+      if is_gap(state, viewer, damage, x, y) { box.has_point(x, y) }
+    }
+  })
+    and (any y: Millimetres { is_gap(state, viewer, damage, box.x_mm, y) })
+    and (any y: Millimetres {
+      is_gap(state, viewer, damage, box.x_mm + box.width_mm - 0.001, y)
+    })
+    and (any x: Millimetres { is_gap(state, viewer, damage, x, box.y_mm) })
+    and any x: Millimetres {
+      is_gap(state, viewer, damage, x, box.y_mm + box.height_mm - 0.001)
+    }
 }
 
 pub spec fn is_first_seen(state: State, viewer: Viewer, damage: Str, id: Str) -> Bool {
@@ -377,9 +396,10 @@ pub proof fn same_clearings(state: State, viewer: Viewer, damage: Str, evidence:
       == is_all_cleared(state, viewer, damage, time)
   }
 
-  claim every area: Area {
-    search.holds_gaps(evidence.exhibits, evidence.flaw, area)
-      == holds_gaps(state, viewer, damage, area)
+  claim every x: Millimetres {
+    every y: Millimetres {
+      search.is_gap(evidence.exhibits, evidence.flaw, x, y) == is_gap(state, viewer, damage, x, y)
+    }
   }
 
   claim every at, each in evidence.pictures {

@@ -8,8 +8,8 @@ import ./access { Viewer }
 import ./coverage { Area }
 import ./custody { are_legs_between, had_custody, LegReply }
 import ./evidence {
-  Evidence, holds_gaps, is_all_cleared, is_first_seen, is_in_conflict, is_last_cleared,
-  is_worth_asking, Judged, seen_at,
+  Evidence, is_all_cleared, is_first_seen, is_in_conflict, is_last_cleared, is_worth_asking, Judged,
+  just_holds_gaps, seen_at,
 }
 import ./overlaps
 import ./pictures { PictureReply }
@@ -98,7 +98,7 @@ fn finding(state: State, viewer: Viewer, damage: Str) -> FindingReply {
     }
     :never_cleared(damaged, uncleared) => {
       found = NeverCleared { first_damaged: judged[damaged], uncleared }
-      prove found.shows_gaps(state, viewer, damage)
+      prove just_holds_gaps(state, viewer, damage, uncleared)
       :never_cleared(found)
     }
     :bracketed(clean, damaged) => {
@@ -122,7 +122,7 @@ spec fn FindingReply.is_right(self, state: State, viewer: Viewer, damage: Str) -
       has_no_question
         and found.first_damaged.is_on_record(state, viewer, damage)
         and is_first_seen(state, viewer, damage, found.first_damaged.picture.id)
-        and found.shows_gaps(state, viewer, damage)
+        and just_holds_gaps(state, viewer, damage, found.uncleared)
     }
     :bracketed(found) => {
       has_no_question
@@ -152,15 +152,6 @@ spec fn Question.is_right(self, state: State, viewer: Viewer, damage: Str) -> Bo
           and whole.exhibits[at].view.has_part(whole.flaw, @look_at)
           and search.is_most_informative(whole.exhibits, whole.flaw, whole.exhibits[at])
       }
-    }
-}
-
-// Some point is never cleared, and `uncleared` is the smallest area that holds all such points.
-spec fn NeverCleared.shows_gaps(self, state: State, viewer: Viewer, damage: Str) -> Bool {
-  (every time: Moment { not is_all_cleared(state, viewer, damage, time) })
-    and holds_gaps(state, viewer, damage, @uncleared)
-    and every other: Area {
-      if holds_gaps(state, viewer, damage, other) { other.covers(@uncleared) }
     }
 }
 

@@ -131,24 +131,24 @@ pub spec fn are_last_undamaged(exhibits: [Exhibit], flaw: Flaw, found: [Int]) ->
     and is_all_cleared(exhibits, flaw, exhibits[found[0]].taken_at)
 }
 
-// Whether the area holds every point of the spot that's never cleared.
-pub spec fn holds_gaps(exhibits: [Exhibit], flaw: Flaw, area: Area) -> Bool {
-  every x: Millimetres {
-    every y: Millimetres {
-      if flaw.area.has_point(x, y) and not area.has_point(x, y) {
-        any clean in exhibits { clean.clears(flaw) and clean.view.has_in_part(flaw, x, y) }
-      }
-    }
+// Whether this is a point of the spot that's never cleared.
+pub spec fn is_gap(exhibits: [Exhibit], flaw: Flaw, x: Millimetres, y: Millimetres) -> Bool {
+  flaw.area.has_point(x, y) and every each in exhibits {
+    not (each.clears(flaw) and each.view.has_in_part(flaw, x, y))
   }
 }
 
-// Whether some point is never cleared, and this is the smallest area that holds all such points.
-pub spec fn just_holds_gaps(exhibits: [Exhibit], flaw: Flaw, area: Area) -> Bool {
-  (every time: Moment { not is_all_cleared(exhibits, flaw, time) })
-    and holds_gaps(exhibits, flaw, area)
-    and every other: Area {
-      if holds_gaps(exhibits, flaw, other) { other.covers(area) }
+// Whether `box` holds every gap and has one on each of its four edges, so no smaller area would do.
+pub spec fn just_holds_gaps(exhibits: [Exhibit], flaw: Flaw, box: Area) -> Bool {
+  (every x: Millimetres {
+    every y: Millimetres {
+      if is_gap(exhibits, flaw, x, y) { box.has_point(x, y) }
     }
+  })
+    and (any y: Millimetres { is_gap(exhibits, flaw, box.x_mm, y) })
+    and (any y: Millimetres { is_gap(exhibits, flaw, box.x_mm + box.width_mm - 0.001, y) })
+    and (any x: Millimetres { is_gap(exhibits, flaw, x, box.y_mm) })
+    and any x: Millimetres { is_gap(exhibits, flaw, x, box.y_mm + box.height_mm - 0.001) }
 }
 
 pub spec fn is_first_damaged(exhibits: [Exhibit], flaw: Flaw, at: Int) -> Bool {
@@ -436,8 +436,10 @@ fn uncleared(exhibits: [Exhibit], flaw: Flaw, spot: Patch) -> Area? {
     }
   }
 
-  prove every area: Area {
-    clearance.holds_gaps(spot.clearings, spot.area, area) == holds_gaps(exhibits, flaw, area)
+  prove every x: Millimetres {
+    every y: Millimetres {
+      clearance.is_gap(spot.clearings, spot.area, x, y) == is_gap(exhibits, flaw, x, y)
+    }
   }
 
   prove every time: Moment {
