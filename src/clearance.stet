@@ -119,7 +119,6 @@ pub fn Patch.uncleared(self) -> Area? {
 
   claim (result is none) == (@until is not none)
 
-  prove if @until is some(time) { is_all_cleared(@clearings, @area, @area, time) }
   if @until is not none { return none }
   [first, second] = @halves else {
     prove every x: Millimetres {
@@ -131,7 +130,6 @@ pub fn Patch.uncleared(self) -> Area? {
     }
 
     prove is_gap(@clearings, @area, @area.x_mm, @area.y_mm)
-    prove is_gap(@clearings, @area, @area.right() - 0.001, @area.bottom() - 0.001)
     return @area
   }
 

@@ -426,9 +426,6 @@ pub proof fn lists_the_last(
   }
 
   same_clearings(state, viewer, damage, evidence)
-  prove every at, each in evidence.pictures {
-    positions.has(at) == is_last_cleared(state, viewer, damage, each.picture.id)
-  }
 
   prove every n, at in positions {
     listed[n] == evidence.pictures[at]

@@ -442,11 +442,6 @@ fn uncleared(exhibits: [Exhibit], flaw: Flaw, spot: Patch) -> Area? {
     }
   }
 
-  prove every time: Moment {
-    clearance.is_all_cleared(spot.clearings, spot.area, spot.area, time)
-      == is_all_cleared(exhibits, flaw, time)
-  }
-
   spot.uncleared()
 }
 
@@ -564,13 +559,7 @@ proof fn some_picture_starts_it(exhibits: [Exhibit], flaw: Flaw, spot: Patch) {
     is_last_undamaged(exhibits, flaw, clean) and is_all_cleared(exhibits, flaw, clean.taken_at)
   }
 
-  prove every time: Moment {
-    clearance.is_all_cleared(spot.clearings, spot.area, spot.area, time)
-      == is_all_cleared(exhibits, flaw, time)
-  }
-
   spec until = spot.cleared_until(spot.area)
-  prove until is not none
   if until is some(start) {
     prove is_all_cleared(exhibits, flaw, start)
     prove every x: Millimetres {
@@ -582,7 +571,6 @@ proof fn some_picture_starts_it(exhibits: [Exhibit], flaw: Flaw, spot: Patch) {
         }
       }
     } by {
-      prove is_cleared(exhibits, flaw, x, y, start)
       prove every time: Moment {
         if is_cleared(exhibits, flaw, x, y, time) { time <= start }
       }
