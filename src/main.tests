@@ -68,6 +68,7 @@ test "nobody else can tell what's added to Ann's loan, even if they know its ids
     (loan, own) = (open_loan(ann), open_loan(bo))
     seat = admit(ann, loan, "cy")
     picture = photograph(cy, loan, 4)
+    close_up = photograph(cy, loan, 3, whole_front.replace("width_mm=600", "width_mm=110"))
     damage = mark(cy, loan, picture)
     handover = hand_over(cy, loan, noon(2), ["Oslo"]).text_at("id")
     expect ann.delete(seat).status() == 204
@@ -82,6 +83,7 @@ test "nobody else can tell what's added to Ann's loan, even if they know its ids
       expect ann.post("{loan}/damages", scratch_on(picture, separate: true)).status() == 201
       expect ann.post("{loan}/damages", elsewhere).status() == 201
       expect judge(ann, damage, picture, "undamaged").status() == 201
+      expect judge(ann, damage, close_up, "undamaged").status() == 201
       upload(ann, loan, noon(1))
     })
 
