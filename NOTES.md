@@ -1,7 +1,10 @@
 # Notes
 
 ## Open questions about the spec
-None.
+- Should a damage have a limit on everyone's partial `undamaged` verdicts together? The 100 are for
+  each registrar, so there's none. If many of them clear thin strips that cross, its finding takes over
+  a second from about 6 registrars, and gets 507 from about 14 until some take theirs back. For now the
+  lead is trusted not to add such accounts, since a shared limit would let them use up others' room.
 
 ## Rules that must always hold
 1. A period is cleared only if every point of the damaged spot was judged undamaged at its end or

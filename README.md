@@ -3,7 +3,8 @@
 An HTTP store of condition photos for museum objects on loan. Each picture states what it shows, and
 in how much detail. When a registrar marks damage, the service asks for verdicts on the earlier
 pictures that could show it, halving the search each time. It ends with the two pictures that
-bracket the damage, and everyone who had custody between them.
+bracket the damage, and everyone who had custody between them. Several close-ups can clear a spot
+together.
 
 ## Running it
 
@@ -17,6 +18,8 @@ Signing up takes `JOIN_CODE`, so give that to those you invite. Choose your own,
 guesses at it aren't limited. With fewer than 16 characters the server doesn't start, and if it's
 unset or empty nobody can sign up. Existing accounts work whatever it is. **Invited accounts are
 trusted with the server's room:** one of them can fill it, and nothing can be removed.
+
+This build opens the data of earlier ones, but they refuse its data, so keep a backup to go back.
 
 ## An example
 
@@ -71,13 +74,22 @@ Lengths are in millimetres, to three places, measured on the object from the top
 face. `size_mm` is how **narrow** the flaw is, such as a scratch's width, and is compared with each
 picture's `smallest_flaw_mm`. Times are RFC 3339, and in a query a `+` is written `%2B`.
 
+A picture's *part* is what it shows of the damage's area, the *spot*. It's *sharp* if its smallest flaw
+is at most the damage's size. `damaged` means damage somewhere in the part. `undamaged` needs a sharp
+picture, and clears each point of its part until that picture's time. A registrar may say it of less
+than the whole spot 100 times on one damage, and then gets 409 `over_quota`.
+
 | A finding's `status` | Means | Has |
 |-|-|-|
-| `needs_verdict` | Judge this picture next | `picture` |
-| `bracketed` | The damage happened between these two pictures | `last_undamaged`, `first_damaged`, `custodians`, `legs` |
-| `contradictory` | A picture was judged undamaged, but it or another that's no later was judged damaged | `conflicting` pictures, with their verdicts |
-| `never_cleared` | Nothing is left to ask, and no picture shows the spot undamaged | `first_damaged` |
+| `needs_verdict` | Judge this picture next | `picture`, and its part as `look_at` |
+| `bracketed` | The damage first appeared between these two pictures | `last_undamaged`, `first_damaged`, `cleared_by`, `custodians`, `legs` |
+| `contradictory` | A picture was judged damaged, but all of its part is cleared until then or later | `conflicting` pictures, with their verdicts |
+| `never_cleared` | Nothing is left to ask, and some point was never judged undamaged | `first_damaged`, and the smallest area that holds those points as `uncleared` |
 | `unconfirmed` | Every verdict of damage has been taken back | |
+
+`cleared_by` has each picture that's the latest to clear some point, earliest first and then in order
+of upload, and `last_undamaged` is the first of them. `conflicting` has each contradicted picture, and
+each one judged undamaged that's no earlier and shares some of its part.
 
 Two marks overlap if they're on the same face of a loan and share more than an edge or a corner,
 whatever their pictures, sizes and verdicts. A mark that overlaps an earlier one gets 409
@@ -90,30 +102,38 @@ whether overlapping marks are one flaw, so open their findings too:** they may d
 
 **Proved** of a finding, from whatever rows are stored to the value that's sent as JSON:
 - The verdicts that count are each registrar's latest on each picture, and no others.
-- A picture clears a period only if it shows every point of the spot, in enough detail, and a verdict
-  that counts says `undamaged`.
-- The finding is `contradictory` exactly when two verdicts that count conflict. It then lists just
-  the pictures that do, with all such verdicts on them, and has no field for a period or a custodian.
-- A bracket is the last picture that clears the spot and the first that shows the damage, with no
-  capable, unjudged picture between them.
+- A period is cleared only if every point of the spot is on a sharp picture from its end or later,
+  on which a verdict that counts says `undamaged`.
+- The finding is `contradictory` exactly when such pictures, none earlier than one that's judged
+  damaged, cover all of its part. It then lists just the pictures in conflict, with all the verdicts
+  that count on them, and has no field for a period or a custodian.
+- `never_cleared` and `bracketed` come only when no picture is worth asking about. `uncleared` is the
+  smallest area that holds every point that's never cleared, and there is such a point.
+- `cleared_by` has just the pictures that are the latest to clear some point. A bracket runs from one
+  of the earliest of them to the first picture that shows the damage.
 - Its custodians are everyone who had the object at some time between those two, and nobody else, by
   the lender and the handovers that aren't struck out. There's always at least one. Its legs cover
   that time, each takes up some of it, and each names just those who had the object during it.
-- Only a capable, unjudged picture from the time that's still in doubt is asked about. No other
-  would leave fewer distinct times in doubt after its less helpful answer, and no capable, unjudged
-  picture from the same time is sharper.
+- Only a sharp, unjudged picture is asked about, from before any that's judged damaged, and with a
+  point that isn't cleared until its time. One of the whole spot comes before any other. It's from the
+  middle of their distinct times, the later of two, and none from that time has a larger part, or is
+  sharper with as large a part. `look_at` is just its part.
 - `overlapping` has every other mark that shares a point of the same face, and no more, in the order
   of their ids. That this is oldest first is only tested.
 
-**Proved** of the search itself: if the verdicts are true, they never conflict, and the damage
-happened inside any bracket. Answering a question `damaged` or `undamaged` never starts a
-contradiction, and settles that picture's time and every time on one side of it.
+**Proved** of the search itself: if the verdicts are true, they never conflict, and the damage first
+appeared inside any bracket, whichever points of the spot it's on and whenever it reached each.
+Answering a question `damaged` or `undamaged` never starts a contradiction. After `damaged`, only
+earlier pictures are left to ask about. After `undamaged`, only later ones are, and those that show a
+point outside its part.
 
 **Proved** of the function that saves a verdict: it accepts a registrar's verdict exactly when the
-picture shows some of the spot (for `undamaged`, all of it in enough detail) and the limits leave
-room. There's always room for a registrar's first 100 on a damage, whatever others have said. That
-verdict then counts, and nobody else's starts or stops counting. That the store's index counts each
-registrar's own verdicts is only tested.
+picture shows some of the spot (for `undamaged`, in enough detail) and the limits leave room. That
+verdict then counts, and nobody else's starts or stops counting. It adds one to its registrar's tally
+just if it says `undamaged` of less than the whole spot, and changes no other tally. Whatever others
+have said, a registrar is only refused for room if they've given 100 verdicts on the damage, or it's
+such a verdict and their own tally is at 100. That the store's index counts each registrar's own
+verdicts is only tested.
 
 **Proved** of marking: the search for an overlap is begun in a read, so that other writers needn't
 wait. That passes over only marks that are clear of the new one, and the write goes on from where it
@@ -124,7 +144,8 @@ itself and that a mark is accepted otherwise.
 **Proved** of every route:
 - No account is made until its request has passed the check of the code, which passes just when the
   body's `code` is the one that it was given. That it's given `JOIN_CODE` is only tested.
-- No loan, face, picture, handover, strike, damage or verdict row is ever changed or removed.
+- No loan, face, picture, handover, strike, damage or verdict row is ever changed or removed. A tally
+  is changed only by its own registrar, and is never removed.
 - What those rows say, apart from the things that are named under "Only tested", can only be read
   for one of the loan's registrars. The check for that gives anyone else the same 404 as for a loan
   that doesn't exist. That includes handovers' times: the compiler allows just one search of their
@@ -155,8 +176,10 @@ that legs are listed.
 **Only tested:**
 - The whole server against a plain model, on two loans: what's saved and sent, which verdicts are
   refused, the order of a finding's lists, and a leg's note and who recorded it.
+- That a finding comes within a second, on the built program, when one registrar has 20,000 pictures
+  and has cleared 100 strips that cross. It takes about 0.1 s. NOTES.md says what many can do together.
 - That an outsider or a removed registrar can't tell what a loan has, even from a count or a refusal.
-  That covers ids, faces' names, who is on a loan and who recorded what, but not a
+  That covers ids, faces' names, who is on a loan, who recorded what and who has a tally, but not a
   reply's timing.
 - That a short `JOIN_CODE` stops the server, and that the code reaches no reply, log or file.
 - That records and notes come back as they were sent, and that a file is kept, byte for byte.
