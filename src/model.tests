@@ -103,10 +103,16 @@ fn Shot.part(self, damage: Damage) -> List<(Int, Int)> {
 fn Shot.is_sharp(self, damage: Damage) -> Bool { @frame.detail_mm <= damage.size_mm }
 fn Shot.is_whole(self, damage: Damage) -> Bool { @part(damage) == damage.cells() }
 
-// The status of the reply to this answer, and the code of a refusal.
-fn Shot.outcome(self, damage: Damage, answer: Answer) -> Text {
+fn Shot.is_partial(self, damage: Damage, answer: Answer) -> Bool {
+  answer is :undamaged and not @is_whole(damage)
+}
+
+// The status of the reply to this answer, and the code of a refusal, for someone who has given this
+// many partial ones.
+fn Shot.outcome(self, damage: Damage, answer: Answer, partials: Int) -> Text {
   if @part(damage).is_empty() { return "422 misses_spot" }
-  if answer is :undamaged and not @is_sharp(damage) { "422 cannot_clear" } else { "201" }
+  if answer is :undamaged and not @is_sharp(damage) { return "422 cannot_clear" }
+  if @is_partial(damage, answer) and partials >= 100 { "409 over_quota" } else { "201" }
 }
 
 fn Shot.was_judged(self, damage: Damage, answer: Answer) -> Bool {
@@ -276,7 +282,12 @@ fn expect_finding(found: Reply, damage: Damage, tour: Tour) {
 // ## Taking steps on both
 
 // Each list is in the order of Person, Loan or Damage. `damages` has their paths.
-data World { people: List<TestClient>, tours: List<Tour>, damages: List<Text> = [] }
+data World {
+  people: List<TestClient>,
+  tours: List<Tour>,
+  damages: List<Text> = [],
+  partials: Map<(Damage, Person), Int> = Map(),
+}
 
 fn Frame.query(self) -> Text {
   corner = "x_mm={@left * 10}&y_mm={@top * 10}"
@@ -320,8 +331,10 @@ fn World.give_verdict(edit self, person: Person, damage: Damage, pick: Int, answ
   edit shot = shots[pick % shots.size]
   reply = judge(@people[Int(person)], @damages[Int(damage)], shot.id, answer.name)
   outcome = if reply.status() == 201 { "201" } else { refusal(reply) }
-  expect outcome == shot.outcome(damage, answer)
-  if outcome == "201" { shot.answers[(damage, person)] = answer }
+  expect outcome == shot.outcome(damage, answer, @partials.get((damage, person)) else 0)
+  if outcome != "201" { return }
+  shot.answers[(damage, person)] = answer
+  if shot.is_partial(damage, answer) { @partials.increment((damage, person)) }
 }
 
 fn World.apply(edit self, step: Step) {
@@ -334,11 +347,11 @@ fn World.apply(edit self, step: Step) {
     :answer_question(damage, answer) => {
       question = @finding(damage)
       if question.text_at("status") != "needs_verdict" { return }
-      edit shots = @tours[Int(damage.loan)].shots
-      edit shot = shots.first_where(each => each.id == question.text_at("picture.id"))
+      shots = @tours[Int(damage.loan)].shots
+      pick = shots.find_where(each => each.id == question.text_at("picture.id"))
         else panic("it asked about a picture that nobody took")
-      expect judge(ann, @damages[Int(damage)], shot.id, answer.name).status() == 201
-      shot.answers[(damage, :ann)] = answer
+      expect shots[pick].outcome(damage, answer, partials: 0) == "201"
+      @give_verdict(:ann, damage, pick, answer)
       expect @finding(damage).text_at("status") != "contradictory"
     }
     :give_verdict(person, damage, pick, answer) => @give_verdict(person, damage, pick, answer)
@@ -425,6 +438,12 @@ test "it agrees on what close-ups show together" (close_ups: List<(Day, CloseUp,
   }
 
   expect_agreement(steps)
+}
+
+test "it agrees on which partial verdict is one too many" {
+  set_time_limit(2m)
+  steps: List<Step> = [:take_picture(:portrait, 5, :dim_left)]
+  expect_agreement(steps + List.filled(101, Step.judge_newest(:scratch, :undamaged)))
 }
 
 // Few of the generated steps above are handovers, so this one starts with a bracket and takes only
