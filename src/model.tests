@@ -427,9 +427,12 @@ test "it agrees on what to ask as the days fill with pictures" {
   expect_agreement(steps)
 }
 
+// The spot has four cells, so more than these would only make the test slow.
+type CloseUps = List<(Day, CloseUp, Answer?)> where it.size <= 20
+
 // Few of the generated steps above put verdicts on close-ups, so this one takes only those. Ann's
 // mark on day 6 stands, and the whole pictures before it are passed over.
-test "it agrees on what close-ups show together" (close_ups: List<(Day, CloseUp, Answer?)>) {
+test "it agrees on what close-ups show together" (close_ups: CloseUps) {
   set_time_limit(3m)
   var steps = [0, 1].map(pick => Step.give_verdict(:bo, :scratch, pick, :unclear))
   for (day, close_up, answer) in close_ups {
