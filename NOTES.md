@@ -1,10 +1,11 @@
 # Notes
 
 ## Open questions about the spec
-- Should a damage have a limit on everyone's partial `undamaged` verdicts together? The 100 are for
-  each registrar, so there's none. If many of them clear thin strips that cross, its finding takes over
-  a second from about 6 registrars, and gets 507 from about 14 until some take theirs back. For now the
-  lead is trusted not to add such accounts, since a shared limit would let them use up others' room.
+- Should a withdrawal also set aside other registrars' verdicts on the picture? The ticket says that
+  findings go on without it, but then its uploader could hide a verdict against their own museum, which
+  rules 2 and 8 forbid. So for now it stays in a damage's finding, with all of its verdicts, while
+  anyone else's latest on it there is `damaged` or `undamaged`. Until they take that back with
+  `unclear`, it can still be judged for that damage too, since rule 9 keeps the room to disagree.
 
 ## Rules that must always hold
 1. A period is cleared only if every point of the damaged spot was judged undamaged at its end or
@@ -25,6 +26,9 @@
     if it fills little of its area or has grown since.
 14. Answering the question that I'm asked never starts a contradiction.
 15. Whatever one registrar uploads and judges, a finding comes within a second.
+16. I'm never asked about a withdrawn picture.
+17. Only whoever uploaded a picture can withdraw it, and its file and details stay on record just as
+    they were submitted.
 
 ## Other rules that a user would notice
 - `/join` checks the code before anything else, so a body that can't be read gets `bad_code` too. The
@@ -32,17 +36,27 @@
 - An account sees only the loans that it opened or was added to. Whoever opened a loan leads it, and
   alone decides who else is on it. Nobody is asked before they're added, and they can't leave.
 - The lead is trusted. They can remove a registrar before they disagree, strike out a handover to
-  their own museum, or add accounts that together fill the loan.
+  their own museum, or add accounts that together fill the loan or slow a finding. There's no shared
+  limit on partial `undamaged` verdicts, so strips that cross can make one take over a second from about
+  6 registrars, and get 507 from about 14 until some take theirs back.
 - A registrar may change a verdict. The earlier ones stay on record.
 - Custody is taken on a registrar's word. The lender has the object until the first handover, and one
   that nobody recorded leaves the previous custodian named. Any registrar may record one at any past
   time, and its leg shows who did and when.
 - A picture's time, area and detail are taken as stated, and shown with who stated them and when. One
-  that was described wrongly can't be corrected: judge it `unclear`, and upload the file again.
+  that was described wrongly can't be corrected: withdraw it, and upload the file again.
+- A withdrawal needs a reason that isn't blank, and can't be undone. A bad reason is refused first, and
+  `not_uploader` comes before `already_withdrawn`. Once its uploader is removed from the loan, nobody
+  can withdraw a picture.
+- A withdrawn picture is still listed, its file can be fetched, and it takes up its room. Findings go
+  on without it, and without its uploader's own verdicts on it, apart from the open question above.
+  Those verdicts stay on record, and a mark that was made on it still overlaps others.
+- A verdict on a picture that a finding goes on without gets 422 `withdrawn`, and so does a mark on any
+  withdrawn one. A mark's area, size and room are checked before that.
 - A picture's part is what it shows of the spot, and an edge or a corner alone isn't one. It's sharp
   if its smallest flaw is at most the damage's size.
-- A picture is worth asking about if it's sharp, unjudged and earlier than every one judged damaged,
-  and some point of its part is in no picture judged undamaged from its time or later.
+- A picture is worth asking about if it's sharp, unjudged, not withdrawn and earlier than every one
+  judged damaged, and some point of its part is in no picture judged undamaged from its time or later.
 - Those that show the whole spot are asked about first, and the others when none is left. The question
   is from the middle of their distinct times, the later if there are two. From that time it's the
   largest part, then the sharpest, and then the first uploaded.
@@ -58,7 +72,7 @@
   together cover its part. Less is no contradiction. Repairs aren't modelled.
 - A point is cleared until the latest picture of it that's judged undamaged. A bracket needs every
   point cleared, so even a gap of 0.001 mm counts, and it starts with the first of `cleared_by`.
-- A finding is never final: a later picture, verdict or handover can change it.
+- A finding is never final: a later picture, withdrawal, verdict or handover can change it.
 - A picture taken at the very time of a handover falls between the two legs, so a bracket that it
   starts leaves out the giver, and one that it ends leaves out the receiver.
 - Handovers may be recorded in any order, but no two that count may have the same time.
