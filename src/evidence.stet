@@ -289,7 +289,7 @@ fn judged_pictures(state: State, viewer: Viewer, damage: Str) -> List<Judged> {
 
     (_, id) = row.key()
     each = Judged {
-      picture: pictures.picture_reply(viewer, id, row.value()),
+      picture: pictures.picture_reply(state, viewer, id, row.value()),
       verdicts: by_picture.get(id) else [],
     }
 

@@ -70,6 +70,10 @@ pub fn photograph(client: TestClient, loan: Str, day: Int, view: Str = whole_fro
   upload(client, loan, noon(day), view).text_at("id")
 }
 
+pub fn withdraw(client: TestClient, loan: Str, picture: Str, reason: Str = "wrong month") -> Reply {
+  client.post("{loan}/pictures/{picture}/withdraw", json.object().put("reason", reason).finish())
+}
+
 // The request that marks a scratch on the front, 30 mm long and half a millimetre wide.
 pub fn scratch_on(picture: Str, separate: Bool = false) -> Text {
   area = json.object().put("x_mm", 100).put("y_mm", 200).put("width_mm", 30).put("height_mm", 5)

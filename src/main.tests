@@ -6,7 +6,7 @@ import server/scenarios { anonymous }
 import server/two_worlds
 import ./helpers {
   admit, hand_over, judge, mark, noon, open_loan, photograph, scratch_on, sign_up, upload,
-  whole_front, with_server,
+  whole_front, with_server, withdraw,
 }
 
 with scenarios
@@ -26,6 +26,8 @@ fn set_up_customer(name: Str) -> Customer {
     inputs = "\"separate\":{separate},\"note\":\"{name} scuff\",\"size_mm\""
     expect lead.post("{loan}/damages", on_back.replace(`"size_mm"`, inputs)).status() == 201
   }
+
+  expect withdraw(lead, loan, photograph(lead, loan, 2), "{name} clock").status() == 200
 
   // A request is only copied if it can work again, and striking this one out frees its time.
   mistake = hand_over(lead, loan, noon(3), ["{name} gallery"]).text_at("id")
@@ -69,6 +71,7 @@ test "nobody else can tell what's added to Ann's loan, even if they know its ids
     seat = admit(ann, loan, "cy")
     picture = photograph(cy, loan, 4)
     close_up = photograph(cy, loan, 3, whole_front.replace("width_mm=600", "width_mm=110"))
+    misdated = photograph(ann, loan, 2)
     damage = mark(cy, loan, picture)
     handover = hand_over(cy, loan, noon(2), ["Oslo"]).text_at("id")
     expect ann.delete(seat).status() == 204
@@ -84,6 +87,7 @@ test "nobody else can tell what's added to Ann's loan, even if they know its ids
       expect ann.post("{loan}/damages", elsewhere).status() == 201
       expect judge(ann, damage, picture, "undamaged").status() == 201
       expect judge(ann, damage, close_up, "undamaged").status() == 201
+      expect withdraw(ann, loan, misdated).status() == 200
       upload(ann, loan, noon(1))
     })
 
@@ -92,6 +96,7 @@ test "nobody else can tell what's added to Ann's loan, even if they know its ids
       _ = bo.post("{path}/registrars", `{"name":"di"}`)
       _ = bo.post("{path}/faces", lid)
       _ = upload(bo, path, noon(1))
+      _ = withdraw(bo, path, misdated)
       _ = bo.post("{path}/damages", elsewhere)
       _ = hand_over(bo, path, noon(3), ["Haulage"])
       _ = bo.post("{path}/handovers/{handover}/strike", `{"reason":"a slip"}`)

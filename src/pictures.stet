@@ -2,7 +2,7 @@
 import error
 import json { Json }
 import server/attachments
-import server/http { Created, Reply, Request, SignedIn }
+import server/http { Created, Reply, Request, Response, SignedIn }
 import server/rules
 import server/verbs { Verbs }
 import ./access { Viewer }
@@ -11,7 +11,7 @@ import ./dates
 import ./faces
 import ./paging { Page, Wanted }
 import ./room
-import ./state { database, Entry, Name, Occasion, Picture, Stamp, State }
+import ./state { database, Entry, Name, Note, Occasion, Picture, Stamp, State, Withdrawal }
 
 const max_file_bytes = 256 << 20
 
@@ -23,9 +23,12 @@ pub fn add_routes(edit router: http.Router<Text>) {
   router.read("GET /loans/:loan/pictures", list)
   router.read("GET /loans/:loan/pictures/:id", show)
   router.stream("GET /loans/:loan/pictures/:id/file", download)
+  router.write("POST /loans/:loan/pictures/:id/withdraw", withdraw)
 }
 
-pub data PictureReply is Json {
+pub data WithdrawalReply is Json { reason: Text, recorded: Stamp }
+
+pub data PictureReply {
   id: Text,
   taken_at: Moment,
   occasion: Occasion,
@@ -35,7 +38,10 @@ pub data PictureReply is Json {
   file: Text,
   sha256: Text,
   recorded: Stamp,
+  withdrawn: WithdrawalReply?,
 }
+
+pub PictureReply is Json { writes_null = true }
 
 pub spec fn stored_picture(state: State, viewer: Viewer, id: Str) -> Picture? {
   viewer.sees((try state.pictures.row((viewer.loan(), id))).body)
@@ -48,10 +54,15 @@ pub spec fn PictureReply.tells(self, picture: Picture) -> Bool {
     and picture.view == View { face: @face, area: @area, smallest_flaw_mm: @smallest_flaw_mm }
 }
 
-pub fn picture_reply(viewer: Viewer, id: Str, entry: Entry<Picture>) -> PictureReply {
+pub fn picture_reply(state: State, viewer: Viewer, id: Str, entry: Entry<Picture>) -> PictureReply {
   claim result.id == id and viewer.sees(entry.body) is some(stored) and result.tells(stored)
+  claim (result.withdrawn is none) == (state.withdrawals.row((viewer.loan(), id)) is none)
 
   picture = viewer.read(entry.body)
+  withdrawn = state.withdrawals.get((viewer.loan(), id)).map(found => {
+    WithdrawalReply { reason: viewer.read(found.body).reason, recorded: found.stamp }
+  })
+
   PictureReply {
     id,
     taken_at: picture.taken_at,
@@ -62,6 +73,7 @@ pub fn picture_reply(viewer: Viewer, id: Str, entry: Entry<Picture>) -> PictureR
     file: "/loans/{viewer.loan()}/pictures/{id}/file",
     sha256: picture.file.sha256,
     recorded: entry.stamp,
+    withdrawn,
   }
 }
 
@@ -127,7 +139,7 @@ fn add(
 
       entry = viewer.sign(tx, picture)
       state.pictures.insert((loan, id), entry)
-      Created(picture_reply(viewer, id, entry)).respond()
+      Created(picture_reply(state, viewer, id, entry)).respond()
     },
   )
 }
@@ -136,16 +148,16 @@ fn list(caller: SignedIn<Text>, request: Request, loan: Str, wanted: Wanted) -> 
   database.read(request, state => {
     viewer = access.viewer_for(state, caller, loan)
     rows = state.pictures.all().under(loan)
-    paging.reply(
-      rows.page(wanted.from, wanted.limit, ((_, id), entry) => picture_reply(viewer, id, entry))
-    )
+    paging.reply(rows.page(wanted.from, wanted.limit, ((_, id), entry) => {
+      picture_reply(state, viewer, id, entry)
+    }))
   })
 }
 
 fn show(caller: SignedIn<Text>, request: Request, loan: Str, id: Str) -> PictureReply {
   database.read(request, state => {
     viewer = access.viewer_for(state, caller, loan)
-    picture_reply(viewer, id, error.found(state.pictures.get((loan, id))))
+    picture_reply(state, viewer, id, error.found(state.pictures.get((loan, id))))
   })
 }
 
@@ -156,4 +168,30 @@ fn download(caller: SignedIn<Text>, edit out: http.Stream, request: Request, loa
   })
 
   attachments.show(request, database.upload_folder(), picture.file, picture.media_type, edit out)
+}
+
+type Reason = Note where not it.is_blank(), "can't be blank"
+data NewWithdrawal is Json { reason: Reason }
+
+fn withdraw(
+  caller: SignedIn<Text>,
+  request: Request,
+  loan: Str,
+  id: Str,
+  new: NewWithdrawal,
+) -> Response {
+  database.write(request, caller, (state, tx) => {
+    viewer = access.writer_for(state, tx, loan)
+    entry = error.found(state.pictures.get((loan, id)))
+    if entry.stamp.registrar_id != tx.user_id {
+      fail error.forbidden("only whoever uploaded a picture may withdraw it", code: "not_uploader")
+    }
+
+    if state.withdrawals.has((loan, id)) {
+      fail error.conflict("that picture is already withdrawn", code: "already_withdrawn")
+    }
+
+    state.withdrawals.insert((loan, id), viewer.sign(tx, Withdrawal { reason: new.reason }))
+    http.json_of(200, picture_reply(state, viewer, id, entry))
+  })
 }

@@ -77,6 +77,9 @@ pub data Picture {
   media_type: Text,
 }
 
+// Says that a picture was described wrongly. The picture itself stays as it was submitted.
+pub data Withdrawal { reason: Note }
+
 // Several may share custody, such as a carrier and a courier.
 pub type Custodians = List<Name> where 1 <= it.size <= 20, "must have 1 to 20 names"
 
@@ -124,6 +127,9 @@ pub type State {
 
   // by loan, damage and registrar
   pub tallies: store.Table<(Text, Text, Text), Entry<Tally>> = store.Table(),
+
+  // by loan and picture
+  pub withdrawals: store.Table<(Text, Text), Entry<Withdrawal>> = store.Table(),
 }
 
 pub State is store.Tables
@@ -141,8 +147,18 @@ pub State is saved_state.Stored {
 
   fn rules(before: State, after: State, edit tx: Tx) {
     // A new table won't compile until it's listed here.
-    State { loans, registrars, faces, pictures, handovers, strikes, damages, verdicts, tallies } =
-      after
+    State {
+      loans,
+      registrars,
+      faces,
+      pictures,
+      handovers,
+      strikes,
+      damages,
+      verdicts,
+      tallies,
+      withdrawals,
+    } = after
 
     is_final = loans.all_old_rows(before.loans, _ => false)
       and faces.all_old_rows(before.faces, _ => false)
@@ -151,6 +167,7 @@ pub State is saved_state.Stored {
       and strikes.all_old_rows(before.strikes, _ => false)
       and damages.all_old_rows(before.damages, _ => false)
       and verdicts.all_old_rows(before.verdicts, _ => false)
+      and withdrawals.all_old_rows(before.withdrawals, _ => false)
     kept_is_final = tx.keeps_rule("evidence is never changed or removed", is_final)
     proved require kept_is_final
 
@@ -160,6 +177,10 @@ pub State is saved_state.Stored {
       and strikes.all_changes(before.strikes, (key, _, row) => before.may_add(tx, key.0, row))
       and damages.all_changes(before.damages, (key, _, row) => before.may_add(tx, key.0, row))
       and verdicts.all_changes(before.verdicts, (key, _, row) => before.may_add(tx, key.0, row))
+      and withdrawals.all_changes(
+        before.withdrawals,
+        (key, _, row) => before.may_add(tx, key.0, row),
+      )
     kept_is_signed =
       tx.keeps_rule("only a loan's registrars add to it, in their own name", is_signed)
     proved require kept_is_signed
@@ -196,6 +217,13 @@ pub State is saved_state.Stored {
 
     kept_lead_strikes = tx.keeps_rule("only a loan's lead strikes out a handover", lead_strikes)
     proved require kept_lead_strikes
+
+    is_by_uploader = withdrawals.all_changes(before.withdrawals, (key, _, _) => {
+      before.pictures.get(key) is some(picture) and picture.stamp.registrar_id == tx.user_id
+    })
+
+    kept_is_by_uploader = tx.keeps_rule("only its uploader withdraws a picture", is_by_uploader)
+    proved require kept_is_by_uploader
 
     leaves_room = leave_room(faces, before.faces, it => it.loan_and_author, tx, room.for_faces)
       and leave_room(pictures, before.pictures, it => it.loan_and_author, tx, room.for_pictures)

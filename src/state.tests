@@ -26,6 +26,7 @@ fn picture(contents: Str) -> Picture {
 
 const handover = Handover { at: Moment.epoch(), to: ["Oslo"], note: "" }
 const strike = Strike { reason: "a slip" }
+const withdrawal = Withdrawal { reason: "wrong month" }
 const damage = Damage { flaw: Flaw { face: "front", area, size_mm: 1 }, picture: "p", note: "" }
 const verdict = Verdict { picture: "p", opinion: :damaged, note: "" }
 
@@ -38,6 +39,9 @@ fn is_allowed(user_id: Str, make_edit: fn(edit State)) -> Bool {
   before.registrars.put(("tour", "bo"), :registrar)
   before.faces.put(("tour", "front"), signed("ann", face))
   before.pictures.put(("tour", "p"), signed("ann", picture("first")))
+  before.pictures.put(("tour", "bo's"), signed("bo", picture("second")))
+  before.pictures.put(("tour", "withdrawn"), signed("bo", picture("third")))
+  before.withdrawals.put(("tour", "withdrawn"), signed("bo", withdrawal))
   for id in ["h", "struck"] { before.handovers.put(("tour", id), signed("bo", handover)) }
   before.strikes.put(("tour", "struck"), signed("ann", strike))
   before.damages.put(("tour", "d"), signed("bo", damage))
@@ -116,6 +120,19 @@ test "a picture is added by a registrar, and is never replaced or removed" {
   expect not is_allowed("ann", state => state.pictures.remove(("tour", "p")))
 }
 
+test "a picture is withdrawn only by its uploader, in their own name and for good" {
+  (by_ann, by_bo) = (signed("ann", withdrawal), signed("bo", withdrawal))
+  expect is_allowed("bo", state => state.withdrawals.put(("tour", "bo's"), by_bo))
+  expect not is_allowed("bo", state => state.withdrawals.put(("tour", "bo's"), by_ann))
+  expect not is_allowed("ann", state => state.withdrawals.put(("tour", "bo's"), by_ann))
+  expect not is_allowed("bo", state => state.withdrawals.put(("tour", "p"), by_bo))
+  expect not is_allowed("bo", state => state.withdrawals.put(("tour", "q"), by_bo))
+
+  reworded = signed("bo", Withdrawal { reason: "wrong tile" })
+  expect not is_allowed("bo", state => state.withdrawals.put(("tour", "withdrawn"), reworded))
+  expect not is_allowed("bo", state => state.withdrawals.remove(("tour", "withdrawn")))
+}
+
 test "a handover is added by a registrar, and can only be struck out, by the lead, for good" {
   expect is_allowed("bo", state => state.handovers.put(("tour", "i"), signed("bo", handover)))
   expect not is_allowed("cy", state => state.handovers.put(("tour", "i"), signed("cy", handover)))
@@ -160,13 +177,14 @@ fn may_add_more(count: Int, add: fn(edit State, (Text, Text))) -> Bool {
 }
 
 test "nobody takes more of a loan's room than they leave free" {
-  // The loan has one or two of each already, so Ann has room for one less than half.
+  // The loan has one or two of each already, so Ann has room for one less than half. It has three
+  // pictures, which leaves her one less again.
   extra = each(0, 1)
   expect (extra == 0) == may_add_more(room.for_faces / 2 - 1 + extra, (state, key) => {
     state.faces.put(key, signed("ann", face))
   })
 
-  expect (extra == 0) == may_add_more(room.for_pictures / 2 - 1 + extra, (state, key) => {
+  expect (extra == 0) == may_add_more(room.for_pictures / 2 - 2 + extra, (state, key) => {
     state.pictures.put(key, signed("ann", picture("more")))
   })
 

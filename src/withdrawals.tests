@@ -1,0 +1,146 @@
+// A tour with the pictures P1 to P4 of the whole front, which are Ann's, and a scratch that she has
+// marked on P4. Bob has uploaded X with the wrong date, between P2 and P3.
+import tasks
+import server/scenarios { Reply, TestClient, kill, start }
+import ./helpers {
+  admit, hand_over, jpeg, longest_note, open_loan, photograph, refusal, sign_up, whole_front,
+  with_server, withdraw,
+}
+
+with scenarios
+
+// `pictures` has their ids by name.
+data Tour {
+  ann: TestClient,
+  bob: TestClient,
+  loan: Text,
+  pictures: Map<Text, Text> = Map(),
+  damage: Text = "",
+}
+
+const checks: List<Text> = ["03-02", "03-04", "06-01", "06-03"]
+const scratch = `{"x_mm":260,"y_mm":200,"width_mm":100,"height_mm":10}`
+
+fn set_up_tour(missing: [Text] = []) -> Tour {
+  (ann, bob) = (sign_up("ann"), sign_up("bob"))
+  var tour = Tour { ann, bob, loan: open_loan(ann) }
+  _ = admit(ann, tour.loan, "bob")
+  for n, (hour, to) in [("12", "Haulier"), ("08", "Oslo"), ("12", "Shipper"), ("08", "Bergen")] {
+    expect hand_over(ann, tour.loan, "2026-{checks[n]}T{hour}:00:00Z", [to]).status() == 201
+    name = "P{n + 1}"
+    if not missing.has(name) { _ = tour.add(ann, name, checks[n], jpeg(name)) }
+  }
+
+  _ = tour.add(bob, "X", "04-04", jpeg("X"))
+  tour.turn_to(tour.mark(ann, "P4", scratch))
+  tour
+}
+
+fn Tour.add(edit self, by: TestClient, name: Str, day: Str, file: [u8]) -> Reply {
+  stated = "{whole_front.replace("0.2", "0.1")}&taken_at=2026-{day}T09:00:00Z&occasion=packing"
+  added = by.call_with_bytes("POST", "{@loan}/pictures?{stated}", file)
+  @pictures[name] = added.text_at("id")
+  added
+}
+
+fn Tour.mark(self, by: TestClient, name: Str, area: Str) -> Reply {
+  body = "\{\"picture\":\"{@pictures[name]}\",\"area\":{area},\"size_mm\":0.3}"
+  by.post("{@loan}/damages", body)
+}
+
+// Has the other steps be about the damage that this reply made.
+fn Tour.turn_to(edit self, marked: Reply) {
+  expect marked.status() == 201
+  @damage = "{@loan}/damages/{marked.text_at("id")}"
+}
+
+fn Tour.withdraw(self, by: TestClient, name: Str, reason: Str = "wrong month") -> Reply {
+  withdraw(by, @loan, @pictures[name], reason)
+}
+
+fn Tour.show(self, name: Str) -> Reply { @ann.get("{@loan}/pictures/{@pictures[name]}") }
+fn Tour.finding(self) -> Reply { @ann.get("{@damage}/finding") }
+
+fn Tour.expect_question(self, name: Str) {
+  found = @finding()
+  expect found.text_at("status") == "needs_verdict"
+  expect found.text_at("picture.id") == @pictures[name]
+}
+
+test "a withdrawn picture stays on record as it was submitted, after a restart too" {
+  with_server(() => {
+    tour = set_up_tour()
+    submitted = tour.show("X")
+    withdrawn = tour.withdraw(tour.bob, "X")
+    expect withdrawn.status() == 200 and withdrawn.text_at("withdrawn.reason") == "wrong month"
+    expect withdrawn.text_at("withdrawn.recorded.registrar") == "bob"
+    expect withdrawn.body.replace(withdrawn.json_at("withdrawn"), "null") == submitted.body
+
+    for _ in 0..2 {
+      listed = tour.ann.get("{tour.loan}/pictures")
+      expect listed.int_at("items.size") == 5 and listed.json_at("items.4") == withdrawn.body
+      for n in 0..4 { expect listed.json_at("items.{n}.withdrawn") == "null" }
+      expect tour.show("X").body == withdrawn.body
+      expect tour.ann.get(withdrawn.text_at("file")).bytes() == jpeg("X")
+      kill()
+      start([])
+    }
+  })
+}
+
+test "only its uploader can withdraw a picture, with a reason, and only once" {
+  with_server(() => {
+    tour = set_up_tour()
+    expect refusal(tour.withdraw(tour.ann, "X")) == "403 not_uploader"
+    expect tour.withdraw(sign_up("cyd"), "X").status() == 404
+    expect tour.withdraw(tour.bob, "X", " ").status() == 400
+    tour.expect_question("X")
+
+    expect tour.withdraw(tour.bob, "X").status() == 200
+    expect refusal(tour.withdraw(tour.bob, "X", "wrong tile")) == "409 already_withdrawn"
+    expect refusal(tour.withdraw(tour.ann, "X")) == "403 not_uploader"
+    expect tour.show("X").text_at("withdrawn.reason") == "wrong month"
+  })
+}
+
+test "a reason has 1 to 2,000 characters, and isn't blank" {
+  with_server(() => {
+    tour = set_up_tour()
+    for body in [`{}`, `{"reason":null}`] {
+      expect tour.bob.post("{tour.loan}/pictures/{tour.pictures["X"]}/withdraw", body).status()
+        == 400
+    }
+
+    for reason in ["", "\t\n\u{a0}\u{3000}", longest_note() + "."] {
+      expect tour.withdraw(tour.bob, "X", reason).status() == 400
+    }
+
+    expect tour.withdraw(tour.bob, "X", longest_note()).text_at("withdrawn.reason")
+      == longest_note()
+  })
+}
+
+test "a picture can only be withdrawn through its own loan, by someone who is still on it" {
+  with_server(() => {
+    (tour, cyd) = (set_up_tour(), sign_up("cyd"))
+    expect withdraw(tour.bob, tour.loan, "none").status() == 404
+    expect withdraw(tour.bob, open_loan(tour.bob), tour.pictures["X"]).status() == 404
+
+    seat = admit(tour.ann, tour.loan, "cyd")
+    picture = photograph(cyd, tour.loan, 1)
+    expect tour.ann.delete(seat).status() == 204
+    expect withdraw(cyd, tour.loan, picture).status() == 404
+  })
+}
+
+test "of two withdrawals that are sent at once, only one is saved" {
+  with_server(() => {
+    tour = set_up_tour()
+    replies = simulate(only: [], () => {
+      tasks.map_index(2, n => tour.withdraw(tour.bob, "X", "reason {n}"))
+    })
+
+    expect replies.map(reply => reply.status()).sorted() == [200, 409]
+    expect replies.any(reply => reply.body == tour.show("X").body)
+  })
+}
