@@ -1,18 +1,19 @@
-// A loan's stored pictures, with the verdicts that count about one damage. The spec functions say
-// what those rows amount to, for the claims in findings.stet.
+// The pictures that are in the search for one damage, with the verdicts that count about it. The
+// spec functions say what those rows amount to, for the claims in findings.stet.
 import ./access { Viewer }
 import ./coverage { Area, Flaw, Millimetres, View }
-import ./pictures { PictureReply, stored_picture }
+import ./pictures { PictureReply }
 import ./search { Exhibit, is_open, Opinion }
 import ./standing { counts, Standing }
 import ./state { State }
 import ./verdicts { stored_flaw }
+import ./withdrawals { searched_picture }
 
 // When this picture was taken, if it clears its part of the spot: it shows that in enough detail,
 // and someone's latest verdict on it is `undamaged`.
 pub spec fn cleared_at(state: State, viewer: Viewer, damage: Str, id: Str) -> Moment? {
   flaw = try stored_flaw(state, viewer, damage)
-  picture = try stored_picture(state, viewer, id)
+  picture = try searched_picture(state, viewer, damage, id)
   if picture.view.can_clear(flaw) and was_judged(state, viewer, damage, id, :undamaged) {
     picture.taken_at
   } else {
@@ -24,7 +25,7 @@ pub spec fn cleared_at(state: State, viewer: Viewer, damage: Str, id: Str) -> Mo
 // `damaged`.
 pub spec fn seen_at(state: State, viewer: Viewer, damage: Str, id: Str) -> Moment? {
   flaw = try stored_flaw(state, viewer, damage)
-  picture = try stored_picture(state, viewer, id)
+  picture = try searched_picture(state, viewer, damage, id)
   if picture.view.may_show(flaw) and was_judged(state, viewer, damage, id, :damaged) {
     picture.taken_at
   } else {
@@ -35,7 +36,7 @@ pub spec fn seen_at(state: State, viewer: Viewer, damage: Str, id: Str) -> Momen
 // When this picture was taken, if it could clear its part of the spot and nobody has judged it.
 pub spec fn unjudged_at(state: State, viewer: Viewer, damage: Str, id: Str) -> Moment? {
   flaw = try stored_flaw(state, viewer, damage)
-  picture = try stored_picture(state, viewer, id)
+  picture = try searched_picture(state, viewer, damage, id)
   is_judged = any verdict: Standing { counts(state, viewer, damage, id, verdict) }
   if picture.view.can_clear(flaw) and not is_judged { picture.taken_at } else { none }
 }
@@ -62,7 +63,7 @@ pub spec fn is_in_part(
   y: Millimetres,
 ) -> Bool {
   stored_flaw(state, viewer, damage) is some(flaw)
-    and stored_picture(state, viewer, id) is some(picture)
+    and searched_picture(state, viewer, damage, id) is some(picture)
     and picture.view.has_in_part(flaw, x, y)
 }
 
@@ -186,9 +187,9 @@ pub spec fn is_worth_asking(state: State, viewer: Viewer, damage: Str, id: Str) 
 
 pub data Judged { picture: PictureReply, verdicts: List<Standing> }
 
-// Whether it tells of a stored picture, with all the verdicts that count on it and no others.
+// Whether it tells of a searched picture, with all the verdicts that count on it and no others.
 pub spec fn Judged.is_on_record(self, state: State, viewer: Viewer, damage: Str) -> Bool {
-  stored_picture(state, viewer, @picture.id) is some(stored)
+  searched_picture(state, viewer, damage, @picture.id) is some(stored)
     and @picture.tells(stored)
     and every verdict: Standing {
       @verdicts.has(verdict) == counts(state, viewer, damage, @picture.id, verdict)
@@ -198,7 +199,7 @@ pub spec fn Judged.is_on_record(self, state: State, viewer: Viewer, damage: Str)
 // `exhibits` are what the search is told about `pictures`, in the same order.
 pub data Evidence { flaw: Flaw, pictures: List<Judged>, exhibits: List<Exhibit> }
 
-// Whether it has every one of the loan's pictures, and says just what the stored rows do.
+// Whether it has every picture that's in the search, and says just what the stored rows do.
 pub spec fn Evidence.is_on_record(self, state: State, viewer: Viewer, damage: Str) -> Bool {
   stored_flaw(state, viewer, damage) == @flaw
     and @exhibits.size == @pictures.size
@@ -207,7 +208,7 @@ pub spec fn Evidence.is_on_record(self, state: State, viewer: Viewer, damage: St
         and agrees(state, viewer, damage, each.picture.id, @flaw, @exhibits[at])
     })
     and every id: Text {
-      if stored_picture(state, viewer, id) is not none {
+      if searched_picture(state, viewer, damage, id) is not none {
         any each in @pictures { each.picture.id == id }
       }
     }
@@ -224,7 +225,7 @@ pub spec fn agrees(
 ) -> Bool {
   time = some(exhibit.taken_at)
   is_unjudged = exhibit.view.can_clear(flaw) and exhibit.opinions.size == 0
-  stored_picture(state, viewer, id) is some(stored)
+  searched_picture(state, viewer, damage, id) is some(stored)
     and stored.view == exhibit.view
     and stored.taken_at == exhibit.taken_at
     and cleared_at(state, viewer, damage, id) == (if exhibit.clears(flaw) { time } else { none })
@@ -268,11 +269,11 @@ pub spec fn Evidence.has_conflict(self, at: Int) -> Bool {
   @exhibits.get(at) is some(exhibit) and search.has_conflict(@exhibits, @flaw, exhibit)
 }
 
-// Returns all of the loan's pictures, each with the verdicts that count about this damage.
+// Returns the pictures that are in the search, each with the verdicts that count about this damage.
 fn judged_pictures(state: State, viewer: Viewer, damage: Str) -> List<Judged> {
   claim every each in result { each.is_on_record(state, viewer, damage) }
   claim every id: Text {
-    if stored_picture(state, viewer, id) is not none {
+    if searched_picture(state, viewer, damage, id) is not none {
       any each in result { each.picture.id == id }
     }
   }
@@ -281,22 +282,25 @@ fn judged_pictures(state: State, viewer: Viewer, damage: Str) -> List<Judged> {
   var judged = List<Judged>()
   for row in state.pictures.all().under(viewer.loan()) {
     invariant every id: Text {
-      if stored_picture(state, viewer, id) is not none
+      if searched_picture(state, viewer, damage, id) is not none
           and not _rest.rows_left().has((viewer.loan(), id)) {
         any each in judged { each.picture.id == id }
       }
     }
 
     (_, id) = row.key()
-    each = Judged {
-      picture: pictures.picture_reply(state, viewer, id, row.value()),
-      verdicts: by_picture.get(id) else [],
-    }
-
+    entry = row.value()
+    given = by_picture.get(id) else []
     prove every verdict: Standing {
-      each.verdicts.has(verdict) == standing.is_listed(by_picture, id, verdict)
+      given.has(verdict) == standing.is_listed(by_picture, id, verdict)
     }
 
+    if state.withdrawals.has(row.key())
+        and not withdrawals.others_rely_on(given, entry.stamp.registrar_id) {
+      continue
+    }
+
+    each = Judged { picture: pictures.picture_reply(state, viewer, id, entry), verdicts: given }
     prove each.is_on_record(state, viewer, damage)
     judged.push(each)
   }

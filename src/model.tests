@@ -3,7 +3,7 @@
 import json
 import server/scenarios { Reply, TestClient }
 import ./helpers {
-  admit, hand_over, judge, noon, open_loan, photograph, refusal, sign_up, with_server,
+  admit, hand_over, judge, noon, open_loan, photograph, refusal, sign_up, with_server, withdraw,
 }
 
 with scenarios
@@ -69,6 +69,7 @@ table Damage | loan: Loan | left: Int | top: Int | columns: Int | rows: Int | si
 
 type Step =
   | take_picture(Loan, Day, Frame)
+  | withdraw_picture(Person, Loan, Pick)
   | judge_newest(Damage, Answer)
   | answer_question(Damage, Answer)
   | give_verdict(Person, Damage, Pick, Answer)
@@ -77,7 +78,19 @@ type Step =
 
 // ## Pictures
 
-data Shot { id: Text, day: Int, frame: Frame, answers: Map<(Damage, Person), Answer> = Map() }
+// Bo uploads them all.
+data Shot {
+  id: Text,
+  day: Int,
+  frame: Frame,
+  answers: Map<(Damage, Person), Answer> = Map(),
+  is_withdrawn: Bool = false,
+}
+
+// Bo's withdrawal can't hide what Ann says.
+fn Shot.is_in_search(self, damage: Damage) -> Bool {
+  not @is_withdrawn or @answers.get((damage, :ann)) is some(:damaged | :undamaged)
+}
 
 fn cells(left: Int, top: Int, columns: Int, rows: Int) -> List<(Int, Int)> {
   List.filled_by(columns * rows, n => (left + n % columns, top + n / columns))
@@ -180,6 +193,7 @@ fn expect_judged(found: Reply, path: Str, damage: Damage, among: [Shot]) -> Shot
   })
 
   expect shown.sorted() == shot.verdicts(damage)
+  expect (found.json_at("{path}.picture.withdrawn") != "null") == shot.is_withdrawn
   shot
 }
 
@@ -229,7 +243,7 @@ fn expect_listed(found: Reply, path: Str, damage: Damage, shots: [Shot]) {
 }
 
 fn expect_finding(found: Reply, damage: Damage, tour: Tour) {
-  shots = tour.shots
+  shots = tour.shots.filter(shot => shot.is_in_search(damage))
   status = found.text_at("status")
   clean = shots.filter(shot => shot.was_judged(damage, :undamaged))
   damaged = shots.filter(shot => shot.was_judged(damage, :damaged))
@@ -246,6 +260,7 @@ fn expect_finding(found: Reply, damage: Damage, tour: Tour) {
 
   open = shots.filter(shot => {
     shot.is_sharp(damage)
+      and not shot.is_withdrawn
       and shot.verdicts(damage).is_empty()
       and damaged.all(other => shot.day < other.day)
       and shot.part(damage).any(cell => cleared_until(clean, cell) < shot.day)
@@ -344,6 +359,13 @@ fn World.apply(edit self, step: Step) {
       edit tour = @tours[Int(loan)]
       tour.shots.push(Shot { id: photograph(bo, tour.path, day, frame.query()), day, frame })
     }
+    :withdraw_picture(person, loan, pick) => {
+      edit tour = @tours[Int(loan)]
+      edit shot = tour.shots[pick % tour.shots.size]
+      status = withdraw(@people[Int(person)], tour.path, shot.id).status()
+      expect status == if person is :ann { 403 } else if shot.is_withdrawn { 409 } else { 200 }
+      if person is :bo { shot.is_withdrawn = true }
+    }
     :answer_question(damage, answer) => {
       question = @finding(damage)
       if question.text_at("status") != "needs_verdict" { return }
@@ -415,6 +437,15 @@ test "it agrees when two registrars judge one picture, and the first thinks agai
     :give_verdict(:ann, :scratch, 1, each(Answer.all)),
     :give_verdict(:bo, :scratch, 1, each(Answer.all)),
     :give_verdict(:ann, :scratch, 1, each(Answer.all)),
+  ])
+}
+
+test "it agrees when two registrars judge one picture, and it's then withdrawn" {
+  set_time_limit(2m)
+  expect_agreement([
+    :give_verdict(:ann, :scratch, 1, each(Answer.all)),
+    :give_verdict(:bo, :scratch, 1, each(Answer.all)),
+    :withdraw_picture(:bo, :portrait, 1),
   ])
 }
 

@@ -1,9 +1,10 @@
 // A tour with the pictures P1 to P4 of the whole front, which are Ann's, and a scratch that she has
 // marked on P4. Bob has uploaded X with the wrong date, between P2 and P3.
+import json
 import tasks
 import server/scenarios { Reply, TestClient, kill, start }
 import ./helpers {
-  admit, hand_over, jpeg, longest_note, open_loan, photograph, refusal, sign_up, whole_front,
+  admit, hand_over, jpeg, judge, longest_note, open_loan, photograph, refusal, sign_up, whole_front,
   with_server, withdraw,
 }
 
@@ -67,6 +68,29 @@ fn Tour.expect_question(self, name: Str) {
   expect found.text_at("picture.id") == @pictures[name]
 }
 
+fn Tour.send(self, by: TestClient, name: Str, verdict: Str) -> Reply {
+  judge(by, @damage, @pictures[name], verdict)
+}
+
+fn Tour.judge(self, by: TestClient, name: Str, verdict: Str) {
+  expect @send(by, name, verdict).status() == 201
+}
+
+fn Tour.answer(self, name: Str, verdict: Str) {
+  @expect_question(name)
+  @judge(@ann, name, verdict)
+}
+
+fn Tour.expect_bracket(self, last_undamaged: Str, first_damaged: Str, custodians: [Text]) {
+  found = @finding()
+  expect found.text_at("status") == "bracketed"
+  expect found.text_at("last_undamaged.picture.id") == @pictures[last_undamaged]
+  expect found.text_at("first_damaged.picture.id") == @pictures[first_damaged]
+  expect found.json_at("custodians") == json.encode(custodians)
+}
+
+fn Tour.withdraw_x(self) { expect @withdraw(@bob, "X").status() == 200 }
+
 test "a withdrawn picture stays on record as it was submitted, after a restart too" {
   with_server(() => {
     tour = set_up_tour()
@@ -82,6 +106,7 @@ test "a withdrawn picture stays on record as it was submitted, after a restart t
       for n in 0..4 { expect listed.json_at("items.{n}.withdrawn") == "null" }
       expect tour.show("X").body == withdrawn.body
       expect tour.ann.get(withdrawn.text_at("file")).bytes() == jpeg("X")
+      tour.expect_question("P2")
       kill()
       start([])
     }
@@ -142,5 +167,88 @@ test "of two withdrawals that are sent at once, only one is saved" {
 
     expect replies.map(reply => reply.status()).sorted() == [200, 409]
     expect replies.any(reply => reply.body == tour.show("X").body)
+  })
+}
+
+test "a finding that asked about a withdrawn picture goes on without it" {
+  with_server(() => {
+    tour = set_up_tour()
+    tour.expect_question("X")
+    tour.withdraw_x()
+    tour.answer("P2", "undamaged")
+    tour.answer("P3", "damaged")
+    tour.expect_bracket("P2", "P3", ["Oslo"])
+  })
+}
+
+test "withdrawing the last picture that's worth asking about gives the bracket" {
+  with_server(() => {
+    tour = set_up_tour()
+    tour.judge(tour.ann, "P2", "undamaged")
+    tour.judge(tour.ann, "P3", "damaged")
+    tour.expect_question("X")
+    tour.withdraw_x()
+    tour.expect_bracket("P2", "P3", ["Oslo"])
+  })
+}
+
+test "a withdrawn picture's file can be uploaded again, as a new picture" {
+  with_server(() => {
+    var tour = set_up_tour()
+    tour.withdraw_x()
+    added = tour.add(tour.bob, "Y", "05-04", jpeg("X"))
+    expect added.json_at("withdrawn") == "null"
+    expect added.text_at("sha256") == tour.show("X").text_at("sha256")
+    tour.answer("Y", "undamaged")
+    tour.answer("P3", "damaged")
+    tour.expect_bracket("Y", "P3", ["Oslo"])
+  })
+}
+
+test "withdrawing the only earlier picture leaves the spot uncleared" {
+  with_server(() => {
+    tour = set_up_tour(missing: ["P1", "P2", "P3"])
+    tour.expect_question("X")
+    tour.withdraw_x()
+
+    found = tour.finding()
+    expect found.text_at("status") == "never_cleared"
+    expect found.text_at("first_damaged.picture.id") == tour.pictures["P4"]
+    expect found.json_at("uncleared")
+      == `{"x_mm":260.000,"y_mm":200.000,"width_mm":100.000,"height_mm":10.000}`
+  })
+}
+
+test "a withdrawal takes back its uploader's verdict, which stays on record" {
+  with_server(() => {
+    tour = set_up_tour()
+    tour.judge(tour.bob, "X", each("undamaged", "damaged"))
+    tour.judge(tour.ann, "X", "unclear")
+    tour.withdraw_x()
+    expect tour.ann.get("{tour.damage}/verdicts").int_at("items.size") == 3
+    tour.answer("P2", "undamaged")
+    tour.answer("P3", "damaged")
+    tour.expect_bracket("P2", "P3", ["Oslo"])
+
+    for name in ["P3", "P4"] { expect tour.withdraw(tour.ann, name).status() == 200 }
+    expect tour.finding().text_at("status") == "unconfirmed"
+  })
+}
+
+test "a withdrawal doesn't hide another registrar's verdict, or the contradiction that it's in" {
+  with_server(() => {
+    var tour = set_up_tour()
+    tour.answer("X", "damaged")
+    tour.judge(tour.bob, "P3", "undamaged")
+    tour.withdraw_x()
+
+    found = tour.finding()
+    expect found.text_at("status") == "contradictory" and not found.contains("Bergen")
+    expect found.text_at("conflicting.0.picture.withdrawn.reason") == "wrong month"
+    expect found.text_at("conflicting.0.verdicts.0.recorded.registrar") == "ann"
+
+    // It's still out of every other damage's search.
+    tour.turn_to(tour.mark(tour.ann, "P4", scratch.replace("260", "10")))
+    tour.expect_question("P2")
   })
 }

@@ -1,0 +1,31 @@
+// Which pictures a finding goes on without. Withdrawing one takes back its uploader's own verdicts
+// on it, but mustn't hide anyone else's. So it stays in the finding of any damage for which someone
+// else relies on it.
+import ./access { Viewer }
+import ./pictures { stored_picture }
+import ./standing { counts, Standing }
+import ./state { Picture, State }
+
+pub spec fn is_withdrawn(state: State, viewer: Viewer, id: Str) -> Bool {
+  state.withdrawals.row((viewer.loan(), id)) is not none
+}
+
+// Whether a `damaged` or `undamaged` verdict on it counts, from someone who didn't upload it.
+pub spec fn is_relied_on(state: State, viewer: Viewer, damage: Str, id: Str) -> Bool {
+  state.pictures.row((viewer.loan(), id)) is some(upload) and any given: Standing {
+    counts(state, viewer, damage, id, given)
+      and given.verdict is :damaged | :undamaged
+      and given.recorded.registrar_id != upload.stamp.registrar_id
+  }
+}
+
+// The stored picture with this id, unless this damage's finding goes on without it.
+pub spec fn searched_picture(state: State, viewer: Viewer, damage: Str, id: Str) -> Picture? {
+  if is_withdrawn(state, viewer, id) and not is_relied_on(state, viewer, damage, id) { return none }
+  stored_picture(state, viewer, id)
+}
+
+// `verdicts` are those that count on one picture, about one damage.
+pub fn others_rely_on(verdicts: [Standing], uploader: Str) -> Bool {
+  verdicts.any(each => each.verdict is not :unclear and each.recorded.registrar_id != uploader)
+}
