@@ -123,6 +123,7 @@ fn Shot.is_partial(self, damage: Damage, answer: Answer) -> Bool {
 // The status of the reply to this answer, and the code of a refusal, for someone who has given this
 // many partial ones.
 fn Shot.outcome(self, damage: Damage, answer: Answer, partials: Int) -> Text {
+  if not @is_in_search(damage) { return "422 withdrawn" }
   if @part(damage).is_empty() { return "422 misses_spot" }
   if answer is :undamaged and not @is_sharp(damage) { return "422 cannot_clear" }
   if @is_partial(damage, answer) and partials >= 100 { "409 over_quota" } else { "201" }
@@ -440,12 +441,16 @@ test "it agrees when two registrars judge one picture, and the first thinks agai
   ])
 }
 
-test "it agrees when two registrars judge one picture, and it's then withdrawn" {
+test "it agrees when two registrars judge one picture, before and after it's withdrawn" {
   set_time_limit(2m)
   expect_agreement([
     :give_verdict(:ann, :scratch, 1, each(Answer.all)),
     :give_verdict(:bo, :scratch, 1, each(Answer.all)),
     :withdraw_picture(:bo, :portrait, 1),
+    :give_verdict(:bo, :chip, 1, :damaged),
+    :give_verdict(:bo, :scratch, 1, :damaged),
+    :give_verdict(:ann, :scratch, 1, :unclear),
+    :give_verdict(:ann, :scratch, 1, :undamaged),
   ])
 }
 

@@ -11,6 +11,7 @@ import ./pictures
 import ./search { Opinion }
 import ./standing { counts, Standing }
 import ./state { database, Entry, Note, Stamp, State, Tally, Verdict }
+import ./withdrawals { is_withdrawn }
 
 // How many verdicts one registrar may give on one damage. Once it's crowded they may give fewer,
 // but still enough for several searches, so that nobody can take away their room to disagree.
@@ -86,12 +87,21 @@ spec fn is_valid(state: State, viewer: Viewer, by: Str, damage: Str, verdict: Ve
 }
 
 // The search would ignore a verdict that its picture can't support, so the registrar is told.
-pub fn record(edit state: State, tx: Tx, loan: Str, damage: Str, verdict: Verdict) -> VerdictReply {
+// `is_relied_on` says that the damage's finding still has the picture, even if it's withdrawn.
+pub fn record(
+  edit state: State,
+  tx: Tx,
+  loan: Str,
+  damage: Str,
+  verdict: Verdict,
+  is_relied_on: Bool = false,
+) -> VerdictReply {
   // A valid verdict is accepted whenever there's room.
   claim every viewer: Viewer {
     if viewer.loan() == loan {
       succeeds
         == (is_valid(old state, viewer, tx.user_id, damage, verdict)
+          and (is_relied_on or not is_withdrawn(old state, viewer, verdict.picture))
           and has_room(old state, viewer, tx.user_id, damage, verdict))
     }
   }
@@ -100,6 +110,7 @@ pub fn record(edit state: State, tx: Tx, loan: Str, damage: Str, verdict: Verdic
   claim every viewer: Viewer {
     if viewer.loan() == loan and is_valid(old state, viewer, tx.user_id, damage, verdict) {
       succeeds
+        or (is_withdrawn(old state, viewer, verdict.picture) and not is_relied_on)
         or given_by(old state, damage, tx.user_id) >= 100
         or (is_partial(old state, viewer, damage, verdict)
           and tally_of(old state, viewer, damage, tx.user_id) >= 100)
@@ -149,6 +160,10 @@ pub fn record(edit state: State, tx: Tx, loan: Str, damage: Str, verdict: Verdic
   viewer = access.writer_for(state, tx, loan)
   flaw = flaw_of(state, viewer, damage)
   view = pictures.view_of(state, viewer, verdict.picture)
+  if state.withdrawals.has((loan, verdict.picture)) and not is_relied_on {
+    fail error.new(422, "that picture has been withdrawn", code: "withdrawn")
+  }
+
   if not view.may_show(flaw) {
     fail error.new(422, "that picture doesn't show the spot", code: "misses_spot")
   }
@@ -190,10 +205,37 @@ fn count_partial(edit state: State, tx: Tx, viewer: Viewer, damage: Str) {
 
 data NewVerdict is Json { picture: Text, verdict: Opinion, note: Note = "" }
 
+// A withdrawn picture can be judged for as long as the finding has it, so that a verdict on it can
+// be disputed or taken back. Finding that out takes a walk, which is left until the picture has
+// been refused, and is done in a read so that other writers needn't wait.
 fn add(caller: SignedIn<Text>, request: Request, loan: Str, id: Str, new: NewVerdict) -> Response {
+  verdict = Verdict { picture: new.picture, opinion: new.verdict, note: new.note }
+  save(caller, request, loan, id, verdict, is_relied_on: false) catch error.Error(refusal) {
+    if refusal.code != "withdrawn" { fail refusal }
+    is_relied_on = database.read(request, state => {
+      withdrawals.find_reliance(state, access.viewer_for(state, caller, loan), id, verdict.picture)
+    })
+
+    if not is_relied_on { fail refusal }
+    save(caller, request, loan, id, verdict, is_relied_on)
+  }
+}
+
+fn save(
+  caller: SignedIn<Text>,
+  request: Request,
+  loan: Str,
+  damage: Str,
+  verdict: Verdict,
+  is_relied_on: Bool,
+) -> Response {
   database.write(request, caller, (state, tx) => {
-    verdict = Verdict { picture: new.picture, opinion: new.verdict, note: new.note }
-    Created(record(edit state, tx, loan, id, verdict)).respond()
+    saved = record(edit state, tx, loan, damage, verdict, is_relied_on) catch refusal {
+      tx.rollback()  // so that the request may write again
+      fail refusal
+    }
+
+    Created(saved).respond()
   })
 }
 

@@ -25,6 +25,15 @@ pub spec fn searched_picture(state: State, viewer: Viewer, damage: Str, id: Str)
   stored_picture(state, viewer, id)
 }
 
+// This walks through all of the damage's verdicts, so it's not for a change.
+pub fn find_reliance(state: State, viewer: Viewer, damage: Str, id: Str) -> Bool {
+  claim result == is_relied_on(state, viewer, damage, id)
+
+  upload = state.pictures.get((viewer.loan(), id)) else return false
+  by_picture = standing.by_picture(state, viewer, damage)
+  others_rely_on(by_picture.get(id) else [], upload.stamp.registrar_id)
+}
+
 // `verdicts` are those that count on one picture, about one damage.
 pub fn others_rely_on(verdicts: [Standing], uploader: Str) -> Bool {
   verdicts.any(each => each.verdict is not :unclear and each.recorded.registrar_id != uploader)

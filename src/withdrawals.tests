@@ -252,3 +252,88 @@ test "a withdrawal doesn't hide another registrar's verdict, or the contradictio
     tour.expect_question("P2")
   })
 }
+
+test "a withdrawn picture takes no new verdict or mark" {
+  with_server(() => {
+    var tour = set_up_tour()
+    tour.withdraw_x()
+    for verdict in ["undamaged", "damaged", "unclear"] {
+      expect refusal(tour.send(tour.ann, "X", verdict)) == "422 withdrawn"
+    }
+
+    chip = `{"x_mm":10,"y_mm":10,"width_mm":20,"height_mm":20}`
+    for area in [chip, scratch] {
+      expect refusal(tour.mark(tour.ann, "X", area)) == "422 withdrawn"
+    }
+
+    tour.turn_to(tour.mark(tour.ann, "P4", chip))
+    tour.expect_question("P2")
+  })
+}
+
+test "a verdict that outlasts a withdrawal can be disputed, until it's taken back" {
+  with_server(() => {
+    (tour, cyd) = (set_up_tour(), sign_up("cyd"))
+    _ = admit(tour.ann, tour.loan, "cyd")
+    tour.answer("X", "undamaged")
+    tour.answer("P3", "damaged")
+    tour.withdraw_x()
+    tour.expect_bracket("X", "P3", ["Oslo"])
+    expect refusal(tour.mark(cyd, "X", scratch.replace("260", "10"))) == "422 withdrawn"
+
+    tour.judge(cyd, "X", "damaged")
+    expect tour.finding().text_at("status") == "contradictory"
+    for registrar in [tour.ann, cyd] { tour.judge(registrar, "X", "unclear") }
+    tour.expect_question("P2")
+    expect refusal(tour.send(cyd, "X", "damaged")) == "422 withdrawn"
+  })
+}
+
+test "a verdict that's sent along with a withdrawal is either refused or counts" {
+  with_server(() => {
+    tour = set_up_tour()
+    tour.judge(tour.bob, "P3", "undamaged")
+    (_, sent) = simulate(only: [], () => {
+      tasks.all(() => tour.withdraw_x(), () => tour.send(tour.ann, "X", "damaged"))
+    })
+
+    is_saved = sent.status() == 201
+    expect is_saved or refusal(sent) == "422 withdrawn"
+    expect tour.finding().text_at("status") == if is_saved { "contradictory" } else { "bracketed" }
+  })
+}
+
+test "whatever fails, a verdict that's taken back during a withdrawal is saved once" {
+  with_server(() => {
+    tour = set_up_tour()
+    tour.answer("X", "damaged")
+    (ann, bob) =
+      (tour.ann.with_header("idempotency-key", "a"), tour.bob.with_header("idempotency-key", "b"))
+    (_, sent) = simulate(() => {
+      tasks.all(() => tour.withdraw(bob, "X"), () => tour.send(ann, "X", "unclear"))
+    })
+
+    expect sent.end is not :status(422)
+    expect tour.withdraw(bob, "X").status() == 200
+    for _ in 0..2 { tour.judge(ann, "X", "unclear") }
+    expect tour.ann.get("{tour.damage}/verdicts").int_at("items.size") == 3
+    tour.expect_question("P2")
+  })
+}
+
+test "a verdict that's sent as the last one is taken back is either refused or counts" {
+  with_server(() => {
+    (tour, cyd) = (set_up_tour(), sign_up("cyd"))
+    _ = admit(tour.ann, tour.loan, "cyd")
+    tour.answer("X", "undamaged")
+    tour.judge(tour.bob, "P3", "undamaged")
+    tour.withdraw_x()
+    (_, sent) = simulate(only: [], () => {
+      tasks.all(() => tour.judge(tour.ann, "X", "unclear"), () => tour.send(cyd, "X", "damaged"))
+    })
+
+    is_saved = sent.status() == 201
+    expect is_saved or refusal(sent) == "422 withdrawn"
+    expect tour.finding().text_at("status") == if is_saved { "contradictory" } else { "bracketed" }
+  })
+}
