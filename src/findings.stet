@@ -12,9 +12,12 @@ import ./evidence {
   just_holds_gaps, seen_at,
 }
 import ./overlaps
-import ./pictures { PictureReply }
+import ./pictures { PictureReply, stored_picture }
 import ./search
+import ./standing { counts, Standing }
 import ./state { database, State }
+import ./verdicts
+import ./withdrawals { is_withdrawn }
 
 pub fn add_routes(edit router: http.Router<Text>) {
   // With every leg at its longest, a reply takes over half of the usual CPU limit to write.
@@ -74,6 +77,21 @@ fn finding(state: State, viewer: Viewer, damage: Str) -> FindingReply {
     (result is :contradictory(_)) == any id: Text { is_in_conflict(state, viewer, damage, id) }
   }
 
+  claim if succeeds and result is :needs_verdict(found) {
+    not is_withdrawn(state, viewer, found.picture.id)
+  }
+
+  // A harm to rule out: by withdrawing a picture, its uploader hides damage that someone else saw
+  // in it, and so moves the blame to a later period.
+  claim if succeeds {
+    every id: Text {
+      if seen_by_another_at(state, viewer, damage, id) is some(seen) {
+        result is not :unconfirmed
+          and if result is :bracketed(found) { found.first_damaged.picture.taken_at <= seen }
+      }
+    }
+  }
+
   gathered = evidence.gather(state, viewer, damage)
   proof evidence.same_questions(state, viewer, damage, gathered)
   proof evidence.same_conflicts(state, viewer, damage, gathered)
@@ -111,6 +129,21 @@ fn finding(state: State, viewer: Viewer, damage: Str) -> FindingReply {
   }
 }
 
+// When this picture was taken, if it shows any of the spot and someone who didn't upload it says
+// that it's damaged. Whether it's withdrawn doesn't come into it.
+spec fn seen_by_another_at(state: State, viewer: Viewer, damage: Str, id: Str) -> Moment? {
+  flaw = try verdicts.stored_flaw(state, viewer, damage)
+  picture = try stored_picture(state, viewer, id)
+  uploader = (try state.pictures.row((viewer.loan(), id))).stamp.registrar_id
+  is_seen = any given: Standing {
+    counts(state, viewer, damage, id, given)
+      and given.verdict is :damaged
+      and given.recorded.registrar_id != uploader
+  }
+
+  if picture.view.may_show(flaw) and is_seen { picture.taken_at } else { none }
+}
+
 // What each kind of finding says about the stored rows.
 spec fn FindingReply.is_right(self, state: State, viewer: Viewer, damage: Str) -> Bool {
   has_no_question = every id: Text { not is_worth_asking(state, viewer, damage, id) }
@@ -141,7 +174,7 @@ spec fn Contradiction.is_right(self, state: State, viewer: Viewer, damage: Str) 
   }
 }
 
-// The picture is worth asking about, and is the most informative of all that the loan has.
+// The picture is worth asking about, and is the most informative of all that are in the search.
 // `look_at` is its part.
 spec fn Question.is_right(self, state: State, viewer: Viewer, damage: Str) -> Bool {
   is_worth_asking(state, viewer, damage, @picture.id)
