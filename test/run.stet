@@ -80,6 +80,12 @@ fn judge(api: web.Client, loan: Str, damage: Str, picture: Str, verdict: Str) {
   _ = api.post("/loans/{loan}/damages/{damage}/verdicts", :json(verdict_on(picture, verdict)))
 }
 
+// The reason takes as many bytes to store as one can.
+fn withdraw(api: web.Client, loan: Str, picture: Str) {
+  body = json.object().put("reason", "\u{1f4f7}".repeat(2_000)).finish()
+  _ = api.post("/loans/{loan}/pictures/{picture}/withdraw", :json(body))
+}
+
 fn finding(api: web.Client, loan: Str, damage: Str) -> json.Doc {
   api.request("/loans/{loan}/damages/{damage}/finding", web.Request { max_body: 128 << 20 }).json()
 }
@@ -159,9 +165,12 @@ fn flaw(picture: Str, size_mm: F64, x_mm: Int = 1, separate: Bool = true) -> Tex
 // A picture of the front that's taken at that minute. Lengths are in millimetres.
 data CloseUp { minute: Int, left: Int, top: Int, width: Int, height: Int }
 
+fn CloseUp.path(self, loan: Str) -> Url {
+  "/loans/{loan}/pictures?face=front&x_mm={@left}&y_mm={@top}&width_mm={@width}&height_mm={@height}&smallest_flaw_mm=0.2&occasion=packing&taken_at={minute(@minute)}"
+}
+
 fn CloseUp.upload(self, api: web.Client, loan: Str) -> Text {
-  path: Url = "/loans/{loan}/pictures?face=front&x_mm={@left}&y_mm={@top}&width_mm={@width}&height_mm={@height}&smallest_flaw_mm=0.2&occasion=packing&taken_at={minute(@minute)}"
-  api.post(path, :bytes("image/jpeg", jpeg(100))).parse_json<Created>().id
+  api.post(@path(loan), :bytes("image/jpeg", jpeg(100))).parse_json<Created>().id
 }
 
 // Takes the best of a few tries, so that a busy machine doesn't matter.
@@ -223,6 +232,11 @@ fn crosshatch(api: web.Client) {
   })
 
   expect_quick_finding(api, loan, damage, "contradictory")
+
+  // Withdrawing those pictures ends the contradiction, and gives none of their room back.
+  _ = tasks.map_index(others.size, max_tasks: 16, n => withdraw(api, loan, others[n]))
+  expect_quick_finding(api, loan, damage, "bracketed")
+  expect_over_quota(api, whole.path(loan), :bytes("image/jpeg", jpeg(100)))
 }
 
 fn main() {
@@ -351,6 +365,10 @@ fn main() {
   chip = flaw(ends[1], 0.5, x_mm: 100, separate: false)
   newest = late.post_json<Created>("/loans/{loan}/damages", chip).id
   expect_refused(late, "/loans/{loan}/damages", :json(chip), "already_marked", newest)
+
+  // Someone else has judged this one, which takes a search of all the scratch's verdicts to find.
+  withdraw(ann, loan, pictures[1])
+  judge(late, loan, damage, pictures[1], "undamaged")
 
   // The limit on loans is for each account.
   _ = others[0].post("/loans", :json(`{"object":"Vase","lender":"Delft"}`))
