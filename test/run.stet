@@ -1,13 +1,14 @@
 // Checks the built server on real sockets and files, with the largest picture and the fullest loan
-// that its limits allow, and that one more of anything is refused. It's run in an empty folder,
-// with the program's path in PROGRAM, a free port in PORT, and its address in URL.
+// that its limits allow, and that one more of anything is refused.
 import exec
 import json { Json }
-import settings
 import tasks
-import time
 import unix
 import web
+import ./steps {
+  Created, expect_over_quota, expect_refused, finding, join, jpeg, judge, max_pictures,
+  max_verdicts_each, minute, start, verdict_on, withdraw,
+}
 
 const max_file_bytes = 256 << 20
 const max_loans = 10_000
@@ -15,53 +16,13 @@ const max_loans = 10_000
 // One registrar may add this many to a loan, which has room for twice as many.
 const max_faces = 1_000
 const max_damages = 10_000
-const max_pictures = 20_000
 const max_handovers = 1_000
 
 const max_verdicts = 10_000
-const max_verdicts_each = 1_000
 const verdicts_kept_each = 100
-const max_partial_each = 100
 
 // The number of the first picture that shows the scratch.
 const first_scratched = 12_345
-
-const join_code: Literal = "correct-horse-battery"
-
-data Login is Json { name: Text, password: Text, code: Text }
-data Joined is Json { token: Text }
-data Created is Json { id: Text }
-
-// Starts the server, and waits until it says that it's ready.
-fn start() -> exec.Child {
-  program = settings.program("PROGRAM") else panic("PROGRAM isn't set")
-  options = exec.Start {
-    output: :pipe,
-    error: :discard,
-    settings: [exec.EnvVar { name: "JOIN_CODE", value: "{join_code}" }],
-    overrides: exec.any_environment(),
-  }
-
-  :started(server) = exec.start(program, options) else panic("the server didn't start")
-  if Exec.stream(server, :output)?.next() is none { panic("the server didn't start") }
-  server
-}
-
-fn join(name: Str) -> web.Client {
-  url = settings.url("URL") else panic("URL isn't set")
-  var api = web.Client { site: web.site(url), timeout: 2m }
-  login = Login { name, password: "a long password", code: join_code }
-  api.auth = web.bearer_from_secret(api.post_json<Joined>("/join", json.encode(login)).token, url)
-  api
-}
-
-fn minute(n: Int) -> Text { time.format(Moment.from_seconds(1_700_000_000) + 1m * n) }
-
-fn jpeg(size: Size) -> List<u8> {
-  var file: List<u8> = [0xff, 0xd8, 0xff, 0xe0]
-  file.grow_to(size, 7)
-  file
-}
 
 fn upload_path(loan: Str, number: Int, smallest_flaw_mm: Str = "0.2") -> Url {
   "/loans/{loan}/pictures?face=front&x_mm=0&y_mm=0&width_mm=600&height_mm=800&smallest_flaw_mm={smallest_flaw_mm}&occasion=packing&taken_at={minute(number)}"
@@ -69,40 +30,6 @@ fn upload_path(loan: Str, number: Int, smallest_flaw_mm: Str = "0.2") -> Url {
 
 fn upload(api: web.Client, loan: Str, number: Int, file: [u8]) -> Text {
   api.post(upload_path(loan, number), :bytes("image/jpeg", file)).parse_json<Created>().id
-}
-
-fn verdict_on(picture: Str, verdict: Str) -> Text {
-  body = json.object().put("picture", picture).put("verdict", verdict)
-  body.put("note", "n".repeat(2_000)).finish()
-}
-
-fn judge(api: web.Client, loan: Str, damage: Str, picture: Str, verdict: Str) {
-  _ = api.post("/loans/{loan}/damages/{damage}/verdicts", :json(verdict_on(picture, verdict)))
-}
-
-// The reason takes as many bytes to store as one can.
-fn withdraw(api: web.Client, loan: Str, picture: Str) {
-  body = json.object().put("reason", "\u{1f4f7}".repeat(2_000)).finish()
-  _ = api.post("/loans/{loan}/pictures/{picture}/withdraw", :json(body))
-}
-
-fn finding(api: web.Client, loan: Str, damage: Str) -> json.Doc {
-  api.request("/loans/{loan}/damages/{damage}/finding", web.Request { max_body: 128 << 20 }).json()
-}
-
-fn expect_refused(api: web.Client, path: Url, body: web.Body, code: Str, words: Str = "") {
-  :response(reply) =
-    api.send(path, web.Request { method: "POST", body }) else panic("the server didn't reply")
-  refusal = reply.json()
-  if reply.status != 409
-      or refusal.at("error").text() != code
-      or not refusal.at("message").text().contains(words) {
-    panic("a write wasn't refused as it should be")
-  }
-}
-
-fn expect_over_quota(api: web.Client, path: Url, body: web.Body) {
-  expect_refused(api, path, body, "over_quota")
 }
 
 // Adds as many as there's room for, which all have to be accepted, and then tries one more.
@@ -160,83 +87,6 @@ fn flaw(picture: Str, size_mm: F64, x_mm: Int = 1, separate: Bool = true) -> Tex
   area = json.object().put("x_mm", x_mm).put("y_mm", 1).put("width_mm", 30).put("height_mm", 5)
   body = json.object().put("picture", picture).object("area", area).put("size_mm", size_mm)
   body.put("separate", separate).finish()
-}
-
-// A picture of the front that's taken at that minute. Lengths are in millimetres.
-data CloseUp { minute: Int, left: Int, top: Int, width: Int, height: Int }
-
-fn CloseUp.path(self, loan: Str) -> Url {
-  "/loans/{loan}/pictures?face=front&x_mm={@left}&y_mm={@top}&width_mm={@width}&height_mm={@height}&smallest_flaw_mm=0.2&occasion=packing&taken_at={minute(@minute)}"
-}
-
-fn CloseUp.upload(self, api: web.Client, loan: Str) -> Text {
-  api.post(@path(loan), :bytes("image/jpeg", jpeg(100))).parse_json<Created>().id
-}
-
-// Takes the best of a few tries, so that a busy machine doesn't matter.
-fn expect_quick_finding(api: web.Client, loan: Str, damage: Str, status: Str) {
-  for _ in 0..5 {
-    began = Clock.monotonic()
-    if finding(api, loan, damage).at("status").text() != status { panic("the finding is wrong") }
-    if Clock.monotonic() - began < 1s { return }
-  }
-
-  panic("a finding takes over a second")
-}
-
-// One registrar cuts a spot into thousands of patches with strips that cross. All of their other
-// pictures have to be looked up, and each of their four edges runs through the patches.
-fn crosshatch(api: web.Client) {
-  loan = api.post_json<Created>("/loans", `{"object":"Tapestry","lender":"Ghent"}`).id
-  _ = api.post("/loans/{loan}/faces", :json(`{"name":"front","width_mm":600,"height_mm":600}`))
-  whole = CloseUp { minute: max_pictures, left: 0, top: 0, width: 600, height: 600 }
-  first = whole.upload(api, loan)
-  strips = tasks.map_index(max_partial_each, max_tasks: 16, n => {
-    strip = CloseUp { ..whole, minute: max_pictures + 1 + n }
-    across = CloseUp { ..strip, top: 3 + n / 2 * 12, height: 6 }
-    down = CloseUp { ..strip, left: 3 + n / 2 * 12, width: 6 }
-    (if n % 2 == 0 { across } else { down }).upload(api, loan)
-  })
-
-  last = CloseUp { ..whole, minute: 2 * max_pictures }.upload(api, loan)
-  others = tasks.map_index(max_pictures - max_partial_each - 2, max_tasks: 16, n => {
-    inset = 1 + n % 20
-    CloseUp {
-      minute: n,
-      left: inset,
-      top: inset,
-      width: 600 - 2 * inset,
-      height: 600 - 2 * inset,
-    }.upload(api, loan)
-  })
-
-  area = json.object().put("x_mm", 0).put("y_mm", 0).put("width_mm", 600).put("height_mm", 600)
-  mark = json.object().put("picture", last).object("area", area).put("size_mm", 0.5).finish()
-  damage = api.post_json<Created>("/loans/{loan}/damages", mark).id
-  for strip in strips { judge(api, loan, damage, strip, "undamaged") }
-  expect_over_quota(
-    api,
-    "/loans/{loan}/damages/{damage}/verdicts",
-    :json(verdict_on(others[0], "undamaged")),
-  )
-  expect_quick_finding(api, loan, damage, "needs_verdict")
-
-  judge(api, loan, damage, first, "undamaged")
-  expect_quick_finding(api, loan, damage, "bracketed")
-  if finding(api, loan, damage).at("cleared_by").items().count() != max_partial_each + 1 {
-    panic("a picture that clears some of the spot is missing")
-  }
-
-  _ = tasks.map_index(max_verdicts_each - max_partial_each - 2, max_tasks: 16, n => {
-    judge(api, loan, damage, others[n], "damaged")
-  })
-
-  expect_quick_finding(api, loan, damage, "contradictory")
-
-  // Withdrawing those pictures ends the contradiction, and gives none of their room back.
-  _ = tasks.map_index(others.size, max_tasks: 16, n => withdraw(api, loan, others[n]))
-  expect_quick_finding(api, loan, damage, "bracketed")
-  expect_over_quota(api, whole.path(loan), :bytes("image/jpeg", jpeg(100)))
 }
 
 fn main() {
@@ -372,8 +222,6 @@ fn main() {
 
   // The limit on loans is for each account.
   _ = others[0].post("/loans", :json(`{"object":"Vase","lender":"Delft"}`))
-
-  crosshatch(join("weaver"))
 
   // On Windows, :term is a kill.
   stopped = exec.stop(server, :term, 10s)
