@@ -24,7 +24,6 @@ import ./overlaps
 import ./pictures
 import ./state { database, store_options }
 import ./verdicts
-import ./withdrawals
 
 // Nobody gets an account without the code. package.stet rules out the other ways to make one.
 claim before members.sign_up_by_name(request, _) inside accounts.join {
@@ -48,7 +47,7 @@ claim never uses store.Table.all except [
   loans.list_registrars,
   pictures.list,
   verdicts.list,
-  withdrawals.find_reliance,
+  verdicts.read_reliance,
   overlaps.Search.finish,
   accounts.add_routes,
   attachments.receive_only,

@@ -212,13 +212,15 @@ fn add(caller: SignedIn<Text>, request: Request, loan: Str, id: Str, new: NewVer
   verdict = Verdict { picture: new.picture, opinion: new.verdict, note: new.note }
   save(caller, request, loan, id, verdict, is_relied_on: false) catch error.Error(refusal) {
     if refusal.code != "withdrawn" { fail refusal }
-    is_relied_on = database.read(request, state => {
-      withdrawals.find_reliance(state, access.viewer_for(state, caller, loan), id, verdict.picture)
-    })
-
-    if not is_relied_on { fail refusal }
-    save(caller, request, loan, id, verdict, is_relied_on)
+    if not read_reliance(caller, request, loan, id, verdict.picture) { fail refusal }
+    save(caller, request, loan, id, verdict, is_relied_on: true)
   }
+}
+
+fn read_reliance(caller: SignedIn<Text>, request: Request, loan: Str, damage: Str, picture: Str) -> Bool {
+  database.read(request, state => {
+    withdrawals.find_reliance(state, access.viewer_for(state, caller, loan), damage, picture)
+  })
 }
 
 fn save(
