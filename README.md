@@ -61,6 +61,7 @@ Below, `…` is `/loans/:loan`, and `?` marks an optional field.
 | `POST …/handovers` | `at`, `to` (a list of custodians), `note`? |
 | `POST …/handovers/:id/strike` | `reason`. Lead only. The handover stays listed, but no longer counts |
 | `POST …/pictures` | The file as the body. In the query, `face`, `x_mm`, `y_mm`, `width_mm`, `height_mm`, `smallest_flaw_mm`, `taken_at` and `occasion` (`packing`, `unpacking` or `inspection`) |
+| `POST …/pictures/:id/withdraw` | `reason`, which can't be blank. Its uploader only, and for good |
 | `POST …/damages` | `picture`, `area`, `size_mm`, `note`?, `separate`? (false by default) |
 | `POST …/damages/:id/verdicts` | `picture`, `verdict` (`undamaged`, `damaged` or `unclear`), `note`? |
 | `GET …/damages/:id/finding` | |
@@ -85,11 +86,18 @@ than the whole spot 100 times on one damage, and then gets 409 `over_quota`.
 | `bracketed` | The damage first appeared between these two pictures | `last_undamaged`, `first_damaged`, `cleared_by`, `custodians`, `legs` |
 | `contradictory` | A picture was judged damaged, but all of its part is cleared until then or later | `conflicting` pictures, with their verdicts |
 | `never_cleared` | Nothing is left to ask, and some point was never judged undamaged | `first_damaged`, and the smallest area that holds those points as `uncleared` |
-| `unconfirmed` | Every verdict of damage has been taken back | |
+| `unconfirmed` | Every verdict of damage has been taken back, or withdrawn with its picture | |
 
 `cleared_by` has each picture that's the latest to clear some point, earliest first and then in order
 of upload, and `last_undamaged` is the first of them. `conflicting` has each contradicted picture, and
 each one judged undamaged that's no earlier and shares some of its part.
+
+If you described a picture wrongly, withdraw it and upload the file again. Its `withdrawn`, which was
+null, then has the `reason` and who `recorded` it. It stays listed, with its file, but is never asked
+about. Findings go on without it and your own verdicts on it, and a new verdict or mark on it gets 422
+`withdrawn`. **A withdrawal can't hide someone else's verdict.** While another registrar says `damaged`
+or `undamaged` of it, it stays in that damage's finding, and can still be judged for that damage. It
+drops out once they've changed theirs to `unclear`.
 
 Two marks overlap if they're on the same face of a loan and share more than an edge or a corner,
 whatever their pictures, sizes and verdicts. A mark that overlaps an earlier one gets 409
@@ -102,6 +110,9 @@ whether overlapping marks are one flaw, so open their findings too:** they may d
 
 **Proved** of a finding, from whatever rows are stored to the value that's sent as JSON:
 - The verdicts that count are each registrar's latest on each picture, and no others.
+- A withdrawn picture is never asked about. It's left out, with its verdicts, unless a `damaged` or
+  `undamaged` one counts from someone who didn't upload it. If that's `damaged`, the finding isn't
+  `unconfirmed`, and no bracket ends after the picture. The rest is about the pictures that are left in.
 - A period is cleared only if every point of the spot is on a sharp picture from its end or later,
   on which a verdict that counts says `undamaged`.
 - The finding is `contradictory` exactly when such pictures, none earlier than one that's judged
@@ -128,12 +139,15 @@ earlier pictures are left to ask about. After `undamaged`, only later ones are, 
 point outside its part.
 
 **Proved** of the function that saves a verdict: it accepts a registrar's verdict exactly when the
-picture shows some of the spot (for `undamaged`, in enough detail) and the limits leave room. That
-verdict then counts, and nobody else's starts or stops counting. It adds one to its registrar's tally
-just if it says `undamaged` of less than the whole spot, and changes no other tally. Whatever others
-have said, a registrar is only refused for room if they've given 100 verdicts on the damage, or it's
-such a verdict and their own tally is at 100. That the store's index counts each registrar's own
-verdicts is only tested.
+picture shows some of the spot (for `undamaged`, in enough detail), the limits leave room, and the
+picture isn't withdrawn or the function is told that the finding still has it. That verdict then
+counts, and nobody else's starts or stops counting. It adds one to its registrar's tally just if it
+says `undamaged` of less than the whole spot, and changes no other tally. Whatever others have said, a
+registrar is only refused for room if they've given 100 verdicts on the damage, or it's such a verdict
+and their own tally is at 100. That the store's index counts each registrar's own verdicts is only
+tested. The read that works out whether a finding still has a withdrawn picture is proved too, but
+that the route passes its answer on is only tested. It comes just before the write, so a verdict that's
+sent as the last other one is taken back may still be saved, and then counts.
 
 **Proved** of marking: the search for an overlap is begun in a read, so that other writers needn't
 wait. That passes over only marks that are clear of the new one, and the write goes on from where it
@@ -144,8 +158,9 @@ itself and that a mark is accepted otherwise.
 **Proved** of every route:
 - No account is made until its request has passed the check of the code, which passes just when the
   body's `code` is the one that it was given. That it's given `JOIN_CODE` is only tested.
-- No loan, face, picture, handover, strike, damage or verdict row is ever changed or removed. A tally
-  is changed only by its own registrar, and is never removed.
+- No loan, face, picture, withdrawal, handover, strike, damage or verdict row is ever changed or
+  removed. A tally is changed only by its own registrar, and is never removed.
+- Only whoever uploaded a picture withdraws it.
 - What those rows say, apart from the things that are named under "Only tested", can only be read
   for one of the loan's registrars. The check for that gives anyone else the same 404 as for a loan
   that doesn't exist. That includes handovers' times: the compiler allows just one search of their
@@ -166,8 +181,8 @@ itself and that a mark is accepted otherwise.
 request that panics or runs out of time or memory. They don't cover reading a request, saving just
 what it stated, or writing the JSON, nor that the route passes on the loan and damage in its path.
 Of a picture in a finding, they cover its id, time, view and hash, but not its occasion, who recorded
-it or the link to its file. src/access.stet and src/loans.stet make private rows, so they're trusted
-not to compare one with a guess.
+it, its `withdrawn` or the link to its file. src/access.stet and src/loans.stet make private rows, so
+they're trusted not to compare one with a guess.
 
 **Checked as it runs, too:** the rules for every route refuse any change that breaks them, apart from
 the ones on walks, which the compiler checks, and on handovers' times, which is checked each time
@@ -177,12 +192,14 @@ that legs are listed.
 - The whole server against a plain model, on two loans: what's saved and sent, which verdicts are
   refused, the order of a finding's lists, and a leg's note and who recorded it.
 - That a finding comes within a second, on the built program, when one registrar has 20,000 pictures
-  and has cleared 100 strips that cross. It takes about 0.1 s. NOTES.md says what many can do together.
+  and has cleared 100 strips that cross, and again once they've withdrawn nearly all of those pictures.
+  It takes about 0.1 s. NOTES.md says what many can do together.
 - That an outsider or a removed registrar can't tell what a loan has, even from a count or a refusal.
   That covers ids, faces' names, who is on a loan, who recorded what and who has a tally, but not a
   reply's timing.
 - That a short `JOIN_CODE` stops the server, and that the code reaches no reply, log or file.
 - That records and notes come back as they were sent, and that a file is kept, byte for byte.
+- That an uploader's withdrawal is accepted, and that a mark on a withdrawn picture is refused.
 - Refusals of bad input, each limit on a loan or a damage, and the limit on an account's loans.
 - Crashes, disk faults and simultaneous requests, and the largest file and loan on the built program,
   where refusing a handover stays quick. That marking holds up no other writer was measured by hand.
