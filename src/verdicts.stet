@@ -217,7 +217,13 @@ fn add(caller: SignedIn<Text>, request: Request, loan: Str, id: Str, new: NewVer
   }
 }
 
-fn read_reliance(caller: SignedIn<Text>, request: Request, loan: Str, damage: Str, picture: Str) -> Bool {
+fn read_reliance(
+  caller: SignedIn<Text>,
+  request: Request,
+  loan: Str,
+  damage: Str,
+  picture: Str,
+) -> Bool {
   database.read(request, state => {
     withdrawals.find_reliance(state, access.viewer_for(state, caller, loan), damage, picture)
   })
