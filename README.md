@@ -110,18 +110,19 @@ whether overlapping marks are one flaw, so open their findings too:** they may d
 
 **Proved** of a finding, from whatever rows are stored to the value that's sent as JSON:
 - The verdicts that count are each registrar's latest on each picture, and no others.
-- A withdrawn picture is never asked about. It's left out, with its verdicts, unless a `damaged` or
-  `undamaged` one counts from someone who didn't upload it. If that's `damaged`, the finding isn't
-  `unconfirmed`, and no bracket ends after the picture. The rest is about the pictures that are left in.
+- A withdrawn picture is never asked about. It's left out of the finding, with its verdicts, unless
+  someone other than its uploader says `damaged` or `undamaged` of it. If they say `damaged`, the
+  finding isn't `unconfirmed`, and no bracket ends after the picture. The rest of this list is about
+  the pictures that are left in.
 - A period is cleared only if every point of the spot is on a sharp picture from its end or later,
   on which a verdict that counts says `undamaged`.
-- The finding is `contradictory` exactly when such pictures, none earlier than one that's judged
-  damaged, cover all of its part. It then lists just the pictures in conflict, with all the verdicts
+- The finding is `contradictory` exactly when a picture is judged damaged, but all of its part is
+  cleared until its time or later. It then lists just the pictures in conflict, with all the verdicts
   that count on them, and has no field for a period or a custodian.
 - `never_cleared` and `bracketed` come only when no picture is worth asking about. `uncleared` is the
   smallest area that holds every point that's never cleared, and there is such a point.
 - `cleared_by` has just the pictures that are the latest to clear some point. A bracket runs from one
-  of the earliest of them to the first picture that shows the damage.
+  of the earliest of them to the earliest picture that's judged damaged.
 - Its custodians are everyone who had the object at some time between those two, and nobody else, by
   the lender and the handovers that aren't struck out. There's always at least one. Its legs cover
   that time, each takes up some of it, and each names just those who had the object during it.
@@ -132,28 +133,31 @@ whether overlapping marks are one flaw, so open their findings too:** they may d
 - `overlapping` has every other mark that shares a point of the same face, and no more, in the order
   of their ids. That this is oldest first is only tested.
 
-**Proved** of the search itself: if the verdicts are true, they never conflict, and the damage first
-appeared inside any bracket, whichever points of the spot it's on and whenever it reached each.
-Answering a question `damaged` or `undamaged` never starts a contradiction. After `damaged`, only
-earlier pictures are left to ask about. After `undamaged`, only later ones are, and those that show a
-point outside its part.
+**Proved** of the search itself:
+- If the verdicts are true, and so are each picture's stated time, area and detail, the verdicts never
+  conflict and the damage first appeared inside any bracket. That holds whichever points of the spot
+  it's on, and whenever it reached each. **A wrongly described picture can put the blame on the wrong
+  period,** even after it's withdrawn, for as long as someone else's verdict keeps it in the finding.
+- Answering a question `damaged` or `undamaged` never starts a contradiction, if nothing else was
+  recorded since it was asked. Two registrars who answer it differently do start one.
+- After `damaged`, only earlier pictures are left to ask about. After `undamaged`, only later ones are,
+  and those that show a point outside its part.
 
-**Proved** of the function that saves a verdict: it accepts a registrar's verdict exactly when the
-picture shows some of the spot (for `undamaged`, in enough detail), the limits leave room, and the
-picture isn't withdrawn or the function is told that the finding still has it. That verdict then
-counts, and nobody else's starts or stops counting. It adds one to its registrar's tally just if it
-says `undamaged` of less than the whole spot, and changes no other tally. Whatever others have said, a
-registrar is only refused for room if they've given 100 verdicts on the damage, or it's such a verdict
-and their own tally is at 100. That the store's index counts each registrar's own verdicts is only
-tested. The read that works out whether a finding still has a withdrawn picture is proved too, but
-that the route passes its answer on is only tested. It comes just before the write, so a verdict that's
-sent as the last other one is taken back may still be saved, and then counts.
+**Proved** of saving a verdict:
+- A registrar's verdict is accepted exactly when the picture shows some of the spot (for `undamaged`,
+  in enough detail) and the limits leave room. On a withdrawn picture, the finding also has to have it
+  still. Working that out is proved, but that the route uses the answer is only tested. It's worked out
+  just before saving, so a verdict may still be saved on a picture that drops out at that moment.
+- The new verdict counts, and nobody else's starts or stops counting.
+- A registrar's *tally* on a damage is how often they've said `undamaged` of less than its whole spot.
+  Such a verdict adds one to it, and no other verdict changes it.
+- Whatever others have said, a registrar is refused for room only once they've given 100 verdicts on
+  the damage, or the verdict would take their tally past 100. Counting their verdicts is only tested.
 
-**Proved** of marking: the search for an overlap is begun in a read, so that other writers needn't
-wait. That passes over only marks that are clear of the new one, and the write goes on from where it
-stopped. Given such a start, a mark that isn't `separate` is saved only if it overlaps no earlier
-one. That the start still holds when marks arrive in between is only tested, and so are the refusal
-itself and that a mark is accepted otherwise.
+**Proved** of marking: a mark that isn't `separate` is saved only if it overlaps no earlier one. The
+search for an overlap is in two steps, so that other writers needn't wait, and each step is proved.
+That the two fit together, even when marks arrive in between, is only tested. So are the refusal itself,
+and that a mark is accepted otherwise.
 
 **Proved** of every route:
 - No account is made until its request has passed the check of the code, which passes just when the
@@ -161,19 +165,18 @@ itself and that a mark is accepted otherwise.
 - No loan, face, picture, withdrawal, handover, strike, damage or verdict row is ever changed or
   removed. A tally is changed only by its own registrar, and is never removed.
 - Only whoever uploaded a picture withdraws it.
-- What those rows say, apart from the things that are named under "Only tested", can only be read
-  for one of the loan's registrars. The check for that gives anyone else the same 404 as for a loan
-  that doesn't exist. That includes handovers' times: the compiler allows just one search of their
-  index, which comes after that check and only tells of that loan.
-- Only they can add to an open loan, and each addition carries its author's account id and the
-  server's time. Only the lead changes who they are, or strikes out a handover. A loan is opened
+- What those rows say can only be read for one of the loan's registrars, apart from the things that
+  are named under "Only tested". The check for that gives anyone else the same 404 as for a loan that
+  doesn't exist. It also guards the one search of handovers' times, which only tells of that loan.
+- Only its registrars can add to a loan, and each record that they add carries their account id and
+  the server's time. Only the lead changes who they are, or strikes out a handover. A loan is opened
   with one lead, and never loses them or gains another.
 - Whoever adds a face, picture, handover or damage leaves room for at least as many as they have on
   that loan. That the room is then really given to others is only tested.
 - No new face's name differs from another's on its loan only in case, space at either end or how an
-  accent was typed. This rule and the last count by indexes, whose keys are only tested.
-- No write walks through a loan's rows by their keys, except to finish that search. That doesn't
-  cover a walk by an index.
+  accent was typed. This rule and the one before rely on indexes, which are only tested.
+- No write holds up others by going through all of a loan's rows, except to finish the search for an
+  overlap. That doesn't cover going through them by an index.
 - A new verdict is numbered after all of that damage's others, and no two of a loan's handovers that
   count have the same time. These two are proved from an empty store onward.
 
@@ -181,12 +184,13 @@ itself and that a mark is accepted otherwise.
 request that panics or runs out of time or memory. They don't cover reading a request, saving just
 what it stated, or writing the JSON, nor that the route passes on the loan and damage in its path.
 Of a picture in a finding, they cover its id, time, view and hash, but not its occasion, who recorded
-it, its `withdrawn` or the link to its file. src/access.stet and src/loans.stet make private rows, so
-they're trusted not to compare one with a guess.
+it, its `withdrawn` or the link to its file. The proof of privacy ends once a row has been read for a
+registrar, so **that replies and pictures' files reach nobody else is only tested.** It also trusts
+src/access.stet and src/loans.stet, which make private rows, not to compare one with a guess.
 
-**Checked as it runs, too:** the rules for every route refuse any change that breaks them, apart from
-the ones on walks, which the compiler checks, and on handovers' times, which is checked each time
-that legs are listed.
+**Checked as it runs, too:** the store refuses any change that breaks the rules above on who may add or
+change what, on room, on faces' names or on verdicts' numbers. That handovers' times differ is checked
+each time that legs are listed.
 
 **Only tested:**
 - The whole server against a plain model, on two loans: what's saved and sent, which verdicts are
