@@ -1,5 +1,57 @@
 # Reviews
 
+## 9 January 2027, second review, at 412605c
+
+**One bug found.** This review looked where the one below didn't, and that one's seven gaps are still open.
+
+### The bug: someone who signs up with an e-mail address can never be added to a loan
+- **Input.** `POST /join` with the name `bob@museum.no`, a password and the right code gets 200. ann,
+  who leads a loan, then sends `{"name":"bob@museum.no"}` to `POST /loans/:loan/registrars`.
+- **The right answer** is 201, with bob on the loan. README.md says that the route takes an account's
+  `name`, and neither it nor NOTES.md rules out any name. If such names aren't wanted, `/join` should
+  refuse them, but the accounts that already have one would still need a way in.
+- **What it did.** It gave 422 `unknown_name`, "nobody has signed up with that name", which is false:
+  bob can log in and lead loans of his own, and a second `/join` with his name gets 409 `taken`. It's
+  the same after a restart. He gets 404 on ann's loan, so he can't upload, judge or disagree there. An
+  account can't be renamed, so he needs a second one, and nothing tells either of them that.
+- `bob@oslo`, `bob@` and `Bob @ Oslo` fail in the same way. `@bob`, `Bob Smith` and `Åse` are added.
+
+### What else was tried, on the built program
+- Some 30 account names, faces' names that need escaping in a query, Unicode blanks and a leap second.
+- Uploads under a used idempotency key with another file, gzipped or partial ones, and ones whose
+  sender was removed or logged out halfway. A retried verdict on a withdrawn picture.
+- A journal that was cut, altered or missing, a second server on the same data, and data reached by a
+  link. Damage stops the start, except that a journal cut short after `kill -9` opens with what's left,
+  and logs that. Stored files that were swapped or altered never came back whole, even by range.
+- Writes that the disk refused, and a full memory limit. They get 507, and nothing acknowledged was lost.
+- Data from five earlier builds, covering all four earlier layouts. Each opened, and each old build
+  refused the data once it held a withdrawal.
+- 200 findings at once on 30,000 pictures with the longest face name. All came within 4.4 s, and
+  another loan's finding and verdict took under 0.05 s meanwhile.
+- Not tried: setting the server's clock back, and an account's limit of 1 TiB.
+
+### For the owner to decide, worst first
+The examples use the same loan as the review below.
+
+1. **Whoever marks a damage first sets its size, and too large a size can clear the wrong museum.** A
+   scratch 0.3 mm wide appears in Oslo. In place of P3 there's C, taken on 2 June, which shows flaws down
+   to 2 mm. bob marks the scratch's 100 x 10 mm on P4 with size 10. ann's mark of size 0.3 gets 409
+   `already_marked`, and README.md tells her to judge his. She's asked about P2 and C, sees nothing in
+   either, and the finding names Shipper and Bergen. With her own mark it names Oslo too. Neither the
+   refusal nor the finding gives the size, and README.md's proof about blame doesn't list a true mark
+   among the things that it assumes. Should they show the size, or a finer mark be let through?
+2. **A password can't be changed or reset, and an account can't be shut.** Whoever learns a lead's
+   password can strike out handovers and remove registrars from then on, and `/logout` ends only the
+   caller's own session. If the lead forgets theirs or leaves, nobody can add a registrar or strike out
+   a handover on their loans again. Should there be a way to change a password, or to pass on a loan?
+3. **One invited account can stop every loan's writes in seconds.** README.md says that they're trusted
+   with the server's room. With `STET_MEMORY=1G`, 27,000 of the longest handovers on bob's own loans
+   took 11 s, and ann's verdicts and uploads on hers then got 507 until a restart. Reads and logins went
+   on. Wrong guesses at `JOIN_CODE` aren't slowed either: 5,000 took a second. Should an account have a
+   limit on the text that it stores?
+4. **Two accounts can look the same.** `аnn` with a Cyrillic а can sign up beside `ann`. Once the lead
+   adds both, only `registrar_id` tells their verdicts apart. Should `/join` refuse such a name?
+
 ## 9 January 2027, at 6993332
 
 **No bug found.** The gaps at the end could hurt a user, and are for the owner to decide.
