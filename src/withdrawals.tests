@@ -1,99 +1,25 @@
-// A tour with the pictures P1 to P4 of the whole front, which are Ann's, and a scratch that she has
-// marked on P4. Bob has uploaded X with the wrong date, between P2 and P3.
+// In most of these scenes Bob has uploaded X with the wrong date, between P2 and P3.
 import json
 import tasks
 import server/scenarios { Reply, TestClient, kill, start }
 import ./helpers {
-  admit, hand_over, jpeg, judge, longest_note, open_loan, photograph, refusal, sign_up, whole_front,
-  with_server, withdraw,
+  admit, jpeg, longest_note, open_loan, photograph, refusal, sign_up, with_server, withdraw,
 }
+import ./tours { scratch, set_up_scratch, Tour }
 
 with scenarios
 
-// `pictures` has their ids by name.
-data Tour {
-  ann: TestClient,
-  bob: TestClient,
-  loan: Text,
-  pictures: Map<Text, Text> = Map(),
-  damage: Text = "",
-}
-
-const checks: List<Text> = ["03-02", "03-04", "06-01", "06-03"]
-const scratch = `{"x_mm":260,"y_mm":200,"width_mm":100,"height_mm":10}`
-
-fn set_up_tour(missing: [Text] = []) -> Tour {
-  (ann, bob) = (sign_up("ann"), sign_up("bob"))
-  var tour = Tour { ann, bob, loan: open_loan(ann) }
-  _ = admit(ann, tour.loan, "bob")
-  for n, (hour, to) in [("12", "Haulier"), ("08", "Oslo"), ("12", "Shipper"), ("08", "Bergen")] {
-    expect hand_over(ann, tour.loan, "2026-{checks[n]}T{hour}:00:00Z", [to]).status() == 201
-    name = "P{n + 1}"
-    if not missing.has(name) { _ = tour.add(ann, name, checks[n], jpeg(name)) }
-  }
-
-  _ = tour.add(bob, "X", "04-04", jpeg("X"))
-  tour.turn_to(tour.mark(ann, "P4", scratch))
+fn set_up_with_x(missing: [Text] = []) -> Tour {
+  var tour = set_up_scratch(missing)
+  _ = tour.add(tour.bob, "X", "04-04", jpeg("X"))
   tour
-}
-
-fn Tour.add(edit self, by: TestClient, name: Str, day: Str, file: [u8]) -> Reply {
-  stated = "{whole_front.replace("0.2", "0.1")}&taken_at=2026-{day}T09:00:00Z&occasion=packing"
-  added = by.call_with_bytes("POST", "{@loan}/pictures?{stated}", file)
-  @pictures[name] = added.text_at("id")
-  added
-}
-
-fn Tour.mark(self, by: TestClient, name: Str, area: Str) -> Reply {
-  body = "\{\"picture\":\"{@pictures[name]}\",\"area\":{area},\"size_mm\":0.3}"
-  by.post("{@loan}/damages", body)
-}
-
-// Has the other steps be about the damage that this reply made.
-fn Tour.turn_to(edit self, marked: Reply) {
-  expect marked.status() == 201
-  @damage = "{@loan}/damages/{marked.text_at("id")}"
-}
-
-fn Tour.withdraw(self, by: TestClient, name: Str, reason: Str = "wrong month") -> Reply {
-  withdraw(by, @loan, @pictures[name], reason)
-}
-
-fn Tour.show(self, name: Str) -> Reply { @ann.get("{@loan}/pictures/{@pictures[name]}") }
-fn Tour.finding(self) -> Reply { @ann.get("{@damage}/finding") }
-
-fn Tour.expect_question(self, name: Str) {
-  found = @finding()
-  expect found.text_at("status") == "needs_verdict"
-  expect found.text_at("picture.id") == @pictures[name]
-}
-
-fn Tour.send(self, by: TestClient, name: Str, verdict: Str) -> Reply {
-  judge(by, @damage, @pictures[name], verdict)
-}
-
-fn Tour.judge(self, by: TestClient, name: Str, verdict: Str) {
-  expect @send(by, name, verdict).status() == 201
-}
-
-fn Tour.answer(self, name: Str, verdict: Str) {
-  @expect_question(name)
-  @judge(@ann, name, verdict)
-}
-
-fn Tour.expect_bracket(self, last_undamaged: Str, first_damaged: Str, custodians: [Text]) {
-  found = @finding()
-  expect found.text_at("status") == "bracketed"
-  expect found.text_at("last_undamaged.picture.id") == @pictures[last_undamaged]
-  expect found.text_at("first_damaged.picture.id") == @pictures[first_damaged]
-  expect found.json_at("custodians") == json.encode(custodians)
 }
 
 fn Tour.withdraw_x(self) { expect @withdraw(@bob, "X").status() == 200 }
 
 test "a withdrawn picture stays on record as it was submitted, after a restart too" {
   with_server(() => {
-    tour = set_up_tour()
+    tour = set_up_with_x()
     submitted = tour.show("X")
     withdrawn = tour.withdraw(tour.bob, "X")
     expect withdrawn.status() == 200 and withdrawn.text_at("withdrawn.reason") == "wrong month"
@@ -115,7 +41,7 @@ test "a withdrawn picture stays on record as it was submitted, after a restart t
 
 test "only its uploader can withdraw a picture, with a reason, and only once" {
   with_server(() => {
-    tour = set_up_tour()
+    tour = set_up_with_x()
     expect refusal(tour.withdraw(tour.ann, "X")) == "403 not_uploader"
     expect tour.withdraw(sign_up("cyd"), "X").status() == 404
     expect tour.withdraw(tour.bob, "X", " ").status() == 400
@@ -130,7 +56,7 @@ test "only its uploader can withdraw a picture, with a reason, and only once" {
 
 test "a reason has 1 to 2,000 characters, and isn't blank" {
   with_server(() => {
-    tour = set_up_tour()
+    tour = set_up_with_x()
     for body in [`{}`, `{"reason":null}`] {
       expect tour.bob.post("{tour.loan}/pictures/{tour.pictures["X"]}/withdraw", body).status()
         == 400
@@ -147,7 +73,7 @@ test "a reason has 1 to 2,000 characters, and isn't blank" {
 
 test "a picture can only be withdrawn through its own loan, by someone who is still on it" {
   with_server(() => {
-    (tour, cyd) = (set_up_tour(), sign_up("cyd"))
+    (tour, cyd) = (set_up_with_x(), sign_up("cyd"))
     expect withdraw(tour.bob, tour.loan, "none").status() == 404
     expect withdraw(tour.bob, open_loan(tour.bob), tour.pictures["X"]).status() == 404
 
@@ -160,7 +86,7 @@ test "a picture can only be withdrawn through its own loan, by someone who is st
 
 test "of two withdrawals that are sent at once, only one is saved" {
   with_server(() => {
-    tour = set_up_tour()
+    tour = set_up_with_x()
     replies = simulate(only: [], () => {
       tasks.map_index(2, n => tour.withdraw(tour.bob, "X", "reason {n}"))
     })
@@ -172,7 +98,7 @@ test "of two withdrawals that are sent at once, only one is saved" {
 
 test "a finding that asked about a withdrawn picture goes on without it" {
   with_server(() => {
-    tour = set_up_tour()
+    tour = set_up_with_x()
     tour.expect_question("X")
     tour.withdraw_x()
     tour.answer("P2", "undamaged")
@@ -183,7 +109,7 @@ test "a finding that asked about a withdrawn picture goes on without it" {
 
 test "withdrawing the last picture that's worth asking about gives the bracket" {
   with_server(() => {
-    tour = set_up_tour()
+    tour = set_up_with_x()
     tour.judge(tour.ann, "P2", "undamaged")
     tour.judge(tour.ann, "P3", "damaged")
     tour.expect_question("X")
@@ -194,7 +120,7 @@ test "withdrawing the last picture that's worth asking about gives the bracket" 
 
 test "a withdrawn picture's file can be uploaded again, as a new picture" {
   with_server(() => {
-    var tour = set_up_tour()
+    var tour = set_up_with_x()
     tour.withdraw_x()
     added = tour.add(tour.bob, "Y", "05-04", jpeg("X"))
     expect added.json_at("withdrawn") == "null"
@@ -207,7 +133,7 @@ test "a withdrawn picture's file can be uploaded again, as a new picture" {
 
 test "withdrawing the only earlier picture leaves the spot uncleared" {
   with_server(() => {
-    tour = set_up_tour(missing: ["P1", "P2", "P3"])
+    tour = set_up_with_x(missing: ["P1", "P2", "P3"])
     tour.expect_question("X")
     tour.withdraw_x()
 
@@ -221,7 +147,7 @@ test "withdrawing the only earlier picture leaves the spot uncleared" {
 
 test "a withdrawal takes back its uploader's verdict, which stays on record" {
   with_server(() => {
-    tour = set_up_tour()
+    tour = set_up_with_x()
     tour.judge(tour.bob, "X", each("undamaged", "damaged"))
     tour.judge(tour.ann, "X", "unclear")
     tour.withdraw_x()
@@ -237,7 +163,7 @@ test "a withdrawal takes back its uploader's verdict, which stays on record" {
 
 test "a withdrawal doesn't hide another registrar's verdict, or the contradiction that it's in" {
   with_server(() => {
-    var tour = set_up_tour()
+    var tour = set_up_with_x()
     tour.answer("X", "damaged")
     tour.judge(tour.bob, "P3", "undamaged")
     tour.withdraw_x()
@@ -255,7 +181,7 @@ test "a withdrawal doesn't hide another registrar's verdict, or the contradictio
 
 test "a withdrawn picture takes no new verdict or mark" {
   with_server(() => {
-    var tour = set_up_tour()
+    var tour = set_up_with_x()
     tour.withdraw_x()
     for verdict in ["undamaged", "damaged", "unclear"] {
       expect refusal(tour.send(tour.ann, "X", verdict)) == "422 withdrawn"
@@ -273,7 +199,7 @@ test "a withdrawn picture takes no new verdict or mark" {
 
 test "a verdict that outlasts a withdrawal can be disputed, until it's taken back" {
   with_server(() => {
-    (tour, cyd) = (set_up_tour(), sign_up("cyd"))
+    (tour, cyd) = (set_up_with_x(), sign_up("cyd"))
     _ = admit(tour.ann, tour.loan, "cyd")
     tour.answer("X", "undamaged")
     tour.answer("P3", "damaged")
@@ -291,7 +217,7 @@ test "a verdict that outlasts a withdrawal can be disputed, until it's taken bac
 
 test "a verdict that's sent along with a withdrawal is either refused or counts" {
   with_server(() => {
-    tour = set_up_tour()
+    tour = set_up_with_x()
     tour.judge(tour.bob, "P3", "undamaged")
     (_, sent) = simulate(only: [], () => {
       tasks.all(() => tour.withdraw_x(), () => tour.send(tour.ann, "X", "damaged"))
@@ -305,7 +231,7 @@ test "a verdict that's sent along with a withdrawal is either refused or counts"
 
 test "whatever fails, a verdict that's taken back during a withdrawal is saved once" {
   with_server(() => {
-    tour = set_up_tour()
+    tour = set_up_with_x()
     tour.answer("X", "damaged")
     (ann, bob) =
       (tour.ann.with_header("idempotency-key", "a"), tour.bob.with_header("idempotency-key", "b"))
@@ -323,7 +249,7 @@ test "whatever fails, a verdict that's taken back during a withdrawal is saved o
 
 test "a verdict that's sent as the last one is taken back is either refused or counts" {
   with_server(() => {
-    (tour, cyd) = (set_up_tour(), sign_up("cyd"))
+    (tour, cyd) = (set_up_with_x(), sign_up("cyd"))
     _ = admit(tour.ann, tour.loan, "cyd")
     tour.answer("X", "undamaged")
     tour.judge(tour.bob, "P3", "undamaged")
