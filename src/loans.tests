@@ -1,5 +1,7 @@
-import server/scenarios { anonymous, kill, start, wait }
+import json
+import server/scenarios { TestClient, anonymous, kill, start, wait }
 import ./helpers { admit, hand_over, noon, open_loan, refusal, sign_up, with_server }
+import ./tours { set_up_scratch }
 
 with scenarios
 
@@ -63,6 +65,26 @@ test "only the lead changes who is on a loan, and the lead stays on it" {
     expect refusal(ann.delete(lead)) == "409 is_lead"
     expect refusal(ann.post(registrars, `{"name":"ann"}`)) == "409 already_added"
     expect refusal(ann.post(registrars, `{"name":"di"}`)) == "422 unknown_name"
+  })
+}
+
+fn add_by_name(lead: TestClient, loan: Str, name: Str) -> scenarios.Reply {
+  lead.post("{loan}/registrars", json.object().put("name", name).finish())
+}
+
+test "an account whose name looks like an e-mail address can be added, after a restart too" {
+  with_server(() => {
+    tour = set_up_scratch()
+    newcomers = ["bob@museum.no", "bob@", "Bob @ Oslo"].map(name => sign_up(name))
+    if each(false, true) { start([]) }
+    for newcomer in newcomers {
+      added = add_by_name(tour.ann, tour.loan, newcomer.name)
+      expect added.status() == 201 and added.text_at("name") == newcomer.name
+      expect newcomer.get("{tour.damage}/finding").status() == 200
+    }
+
+    expect refusal(add_by_name(tour.ann, tour.loan, "BOB@museum.no")) == "409 already_added"
+    expect refusal(add_by_name(tour.ann, tour.loan, "eve@museum.no")) == "422 unknown_name"
   })
 }
 
