@@ -29,6 +29,7 @@
 16. I'm never asked about a withdrawn picture.
 17. Only whoever uploaded a picture can withdraw it, and its file and details stay on record just as
     they were submitted.
+18. Any account can be added to a loan by its name.
 
 ## Other rules that a user would notice
 - `/join` checks the code before anything else, so a body that can't be read gets `bad_code` too. The

@@ -49,7 +49,8 @@ api $damage/finding    # bracketed, with the custodians Fine Art Haulage, J. Pee
 ## Routes
 
 `/join` and `/login` take a `name` and a `password`, and return the bearer `token` that the rest need.
-`/join` also takes the `code`, and gives 403 `bad_code` without the right one.
+`/join` also takes the `code`, and gives 403 `bad_code` without the right one. An e-mail address is
+only a name here: **nobody checks whose it is,** so ask a colleague for their account's name.
 Below, `…` is `/loans/:loan`, and `?` marks an optional field.
 
 | Route | Takes |
@@ -201,6 +202,7 @@ each time that legs are listed.
 - That an outsider or a removed registrar can't tell what a loan has, even from a count or a refusal.
   That covers ids, faces' names, who is on a loan, who recorded what and who has a tally, but not a
   reply's timing.
+- That the lead can add any account by its name, including one that looks like an e-mail address.
 - That a short `JOIN_CODE` stops the server, and that the code reaches no reply, log or file.
 - That records and notes come back as they were sent, and that a file is kept, byte for byte.
 - That an uploader's withdrawal is accepted, and that a mark on a withdrawn picture is refused.

@@ -91,7 +91,9 @@ fn add_registrar(
 ) -> Response {
   database.write(request, caller, (state, tx) => {
     access.writer_for(state, tx, loan).require_lead()
-    member = tx.members.by_name(new.name)
+
+    // An e-mail address is only a name here. None is ever confirmed, so `by_name` would miss it.
+    member = tx.members.any_by_name(new.name)
       else fail error.new(422, "nobody has signed up with that name", code: "unknown_name")
     if state.registrars.has((loan, member.id)) {
       fail error.conflict("they're already on this loan", code: "already_added")

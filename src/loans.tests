@@ -1,6 +1,6 @@
 import json
 import server/scenarios { TestClient, anonymous, kill, start, wait }
-import ./helpers { admit, hand_over, noon, open_loan, refusal, sign_up, with_server }
+import ./helpers { admit, hand_over, join_code, noon, open_loan, refusal, sign_up, with_server }
 import ./tours { set_up_scratch }
 
 with scenarios
@@ -85,6 +85,33 @@ test "an account whose name looks like an e-mail address can be added, after a r
 
     expect refusal(add_by_name(tour.ann, tour.loan, "BOB@museum.no")) == "409 already_added"
     expect refusal(add_by_name(tour.ann, tour.loan, "eve@museum.no")) == "422 unknown_name"
+  })
+}
+
+table Piece | text: Str {
+  word      | "bob"
+  capital   | "Å"
+  accent    | "e\u{301}"
+  at        | "@"
+  domain    | "museum.no"
+  dot       | "."
+  space     | " "
+  plus      | "+"
+  colon     | ":"
+  slash     | "/"
+  quote     | "\""
+}
+
+test "whatever name /join accepts, the lead can add just that account by it" (pieces: List<Piece>) {
+  set_time_limit(2m)
+  name = pieces.map(piece => piece.text).join("")
+  with_server(() => {
+    ann = sign_up("ann")
+    loan = open_loan(ann)
+    login = json.object().put("name", name).put("password", "a long password")
+    joined = anonymous().post("/join", login.put("code", join_code).finish())
+    if joined.status() == 400 { return }
+    expect add_by_name(ann, loan, name).text_at("id") == joined.text_at("id")
   })
 }
 
