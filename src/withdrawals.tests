@@ -17,6 +17,20 @@ fn set_up_with_x(missing: [Text] = []) -> Tour {
 
 fn Tour.withdraw_x(self) { expect @withdraw(@bob, "X").status() == 200 }
 
+// Expects the finding to name nobody, and to list just these pictures.
+fn Tour.expect_resting_on(self, names: [Text]) {
+  found = @finding()
+  expect found.text_at("status") == "rests_on_withdrawn"
+  expect found.int_at("pictures.size") == names.size
+  for n, name in names {
+    expect found.json_at("pictures.{n}.picture") == @show(name).body
+  }
+
+  for word in ["custodians", "legs", "last_undamaged", "first_damaged", "cleared_by", "Oslo"] {
+    expect not found.body.contains(word)
+  }
+}
+
 test "a withdrawn picture stays on record as it was submitted, after a restart too" {
   with_server(() => {
     tour = set_up_with_x()
@@ -261,5 +275,70 @@ test "a verdict that's sent as the last one is taken back is either refused or c
     is_saved = sent.status() == 201
     expect is_saved or refusal(sent) == "422 withdrawn"
     expect tour.finding().text_at("status") == if is_saved { "contradictory" } else { "bracketed" }
+  })
+}
+
+test "nobody is named while the first damaged picture is withdrawn, after a restart too" {
+  with_server(() => {
+    tour = set_up_with_x()
+    tour.answer("X", "damaged")
+    tour.answer("P2", "undamaged")
+    tour.expect_bracket("P2", "X", ["Oslo"])
+
+    tour.withdraw_x()
+    tour.expect_resting_on(["X"])
+    found = tour.finding()
+    expect found.int_at("pictures.0.verdicts.size") == 1
+    expect found.text_at("pictures.0.verdicts.0.verdict") == "damaged"
+    expect found.text_at("pictures.0.verdicts.0.recorded.registrar") == "ann"
+    kill()
+    start([])
+    expect tour.finding().body == found.body
+
+    tour.judge(tour.ann, "X", "unclear")
+    tour.answer("P3", "undamaged")
+    tour.expect_bracket("P3", "P4", ["Oslo", "Shipper", "Bergen"])
+  })
+}
+
+test "nobody is named while a withdrawn picture clears the spot, even beside its new upload" {
+  with_server(() => {
+    var tour = set_up_with_x()
+    tour.answer("X", "undamaged")
+    tour.answer("P3", "damaged")
+    tour.withdraw_x()
+    tour.expect_resting_on(["X"])
+
+    _ = tour.add(tour.ann, "Y", "04-04", jpeg("X"))
+    tour.judge(tour.ann, "Y", "undamaged")
+    tour.expect_resting_on(["X"])
+    tour.judge(tour.ann, "X", "unclear")
+    tour.expect_bracket("Y", "P3", ["Oslo"])
+  })
+}
+
+test "every withdrawn picture from either end is listed, in order of upload" {
+  with_server(() => {
+    var tour = set_up_scratch()
+    for (name, day, verdict) in [
+      ("tied", "06-03", "damaged"),
+      ("later", "06-04", "damaged"),
+      ("clean", "06-02", "undamaged"),
+    ] {
+      _ = tour.add(tour.bob, name, day, jpeg(name))
+      tour.judge(tour.ann, name, verdict)
+    }
+
+    for name in ["clean", "later", "tied"] { expect tour.withdraw(tour.bob, name).status() == 200 }
+    tour.expect_resting_on(["tied", "clean"])
+  })
+}
+
+test "a bracket stands if it doesn't need the withdrawn picture" {
+  with_server(() => {
+    tour = set_up_with_x()
+    for name in ["X", "P3"] { tour.judge(tour.ann, name, "undamaged") }
+    tour.withdraw_x()
+    tour.expect_bracket("P3", "P4", ["Oslo", "Shipper", "Bergen"])
   })
 }
