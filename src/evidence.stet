@@ -7,7 +7,7 @@ import ./search { Exhibit, is_open, Opinion }
 import ./standing { counts, Standing }
 import ./state { State }
 import ./verdicts { stored_flaw }
-import ./withdrawals { searched_picture }
+import ./withdrawals { is_withdrawn, searched_picture }
 
 // When this picture was taken, if it clears its part of the spot: it shows that in enough detail,
 // and someone's latest verdict on it is `undamaged`.
@@ -191,6 +191,7 @@ pub data Judged { picture: PictureReply, verdicts: List<Standing> }
 pub spec fn Judged.is_on_record(self, state: State, viewer: Viewer, damage: Str) -> Bool {
   searched_picture(state, viewer, damage, @picture.id) is some(stored)
     and @picture.tells(stored)
+    and (@picture.withdrawn is not none) == is_withdrawn(state, viewer, @picture.id)
     and every verdict: Standing {
       @verdicts.has(verdict) == counts(state, viewer, damage, @picture.id, verdict)
     }
@@ -228,6 +229,7 @@ pub spec fn agrees(
   searched_picture(state, viewer, damage, id) is some(stored)
     and stored.view == exhibit.view
     and stored.taken_at == exhibit.taken_at
+    and is_withdrawn(state, viewer, id) == exhibit.is_withdrawn
     and cleared_at(state, viewer, damage, id) == (if exhibit.clears(flaw) { time } else { none })
     and seen_at(state, viewer, damage, id) == (if exhibit.shows(flaw) { time } else { none })
     and unjudged_at(state, viewer, damage, id) == (if is_unjudged { time } else { none })
@@ -316,14 +318,16 @@ spec fn Judged.is_shown_by(self, exhibit: Exhibit) -> Bool {
       smallest_flaw_mm: @picture.smallest_flaw_mm,
     }
     and exhibit.opinions == @verdicts.map(each => each.verdict)
+    and exhibit.is_withdrawn == (@picture.withdrawn is not none)
 }
 
 fn Judged.exhibit(self) -> Exhibit {
   claim @is_shown_by(result)
 
   PictureReply { taken_at, face, area, smallest_flaw_mm, .. } = @picture
+  view = View { face, area, smallest_flaw_mm }
   opinions = @verdicts.map(each => each.verdict)
-  Exhibit { taken_at, view: View { face, area, smallest_flaw_mm }, opinions }
+  Exhibit { taken_at, view, opinions, is_withdrawn: @picture.withdrawn is not none }
 }
 
 // ## What the search proves of exhibits is true of the stored rows

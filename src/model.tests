@@ -235,12 +235,10 @@ fn cleared_until(clean: [Shot], cell: (Int, Int)) -> Int {
   clean.filter(shot => shot.frame.has_cell(cell)).map(shot => shot.day).max() else 0
 }
 
-// Expects the reply to list just these shots at `path`, by day and then in order of upload.
+// Expects the reply to list just these shots at `path`, in this order.
 fn expect_listed(found: Reply, path: Str, damage: Damage, shots: [Shot]) {
   expect found.int_at("{path}.size") == shots.size
-  for n, shot in shots.sorted_by(each => each.day) {
-    _ = expect_judged(found, "{path}.{n}", damage, [shot])
-  }
+  for n, shot in shots { _ = expect_judged(found, "{path}.{n}", damage, [shot]) }
 }
 
 fn expect_finding(found: Reply, damage: Damage, tour: Tour) {
@@ -269,14 +267,23 @@ fn expect_finding(found: Reply, damage: Damage, tour: Tour) {
 
   uncleared = damage.cells().filter(cell => cleared_until(clean, cell) == 0)
   end = damaged.map(shot => shot.day).min() else 0
+  latest =
+    clean.filter(shot => shot.part(damage).any(cell => cleared_until(clean, cell) == shot.day))
+  doubted = shots.filter(shot => {
+    shot.is_withdrawn and (latest.has(shot) or (damaged.has(shot) and shot.day == end))
+  })
+
   if damaged.is_empty() {
     expect status == "unconfirmed"
   } else if not conflicting.is_empty() {
     expect status == "contradictory"
-    expect_listed(found, "conflicting", damage, conflicting)
+    expect_listed(found, "conflicting", damage, conflicting.sorted_by(shot => shot.day))
   } else if not open.is_empty() {
     expect status == "needs_verdict"
     expect_question(found, damage, open)
+  } else if uncleared.is_empty() and not doubted.is_empty() {
+    expect status == "rests_on_withdrawn"
+    expect_listed(found, "pictures", damage, doubted)
   } else {
     expect status == if uncleared.is_empty() { "bracketed" } else { "never_cleared" }
     expect expect_judged(found, "first_damaged", damage, damaged).day == end
@@ -284,9 +291,7 @@ fn expect_finding(found: Reply, damage: Damage, tour: Tour) {
 
   if status == "never_cleared" { expect_area(found, "uncleared", uncleared) }
   if status == "bracketed" {
-    latest =
-      clean.filter(shot => shot.part(damage).any(cell => cleared_until(clean, cell) == shot.day))
-    expect_listed(found, "cleared_by", damage, latest)
+    expect_listed(found, "cleared_by", damage, latest.sorted_by(shot => shot.day))
     expect found.json_at("last_undamaged") == found.json_at("cleared_by.0")
     start = expect_judged(found, "last_undamaged", damage, latest).day
     expect_custody(found, damage.loan, tour, start, end)
@@ -474,6 +479,27 @@ test "it agrees on what close-ups show together" (close_ups: CloseUps) {
   for (day, close_up, answer) in close_ups {
     steps.push(:take_picture(:portrait, day, close_up.frame))
     if answer is some(given) { steps.push(:judge_newest(:scratch, given)) }
+  }
+
+  expect_agreement(steps)
+}
+
+// With the three pictures that a loan starts with, a Pick reaches all of these.
+type Judgments = List<(Day, Frame, Answer, Bool)> where it.size <= 9
+
+// Few of the generated steps above withdraw a picture that Ann has judged, so this one has her
+// judge each new picture, and Bo withdraw some. It starts with a bracket from day 1 to day 6.
+test "it agrees on what rests on withdrawn pictures" (judgments: Judgments) {
+  set_time_limit(3m)
+  var steps: List<Step> = [
+    :give_verdict(:ann, :scratch, 0, :undamaged),
+    :give_verdict(:ann, :scratch, 1, :unclear),
+  ]
+
+  for n, (day, frame, answer, is_withdrawn) in judgments {
+    steps.push(:take_picture(:portrait, day, frame))
+    steps.push(:give_verdict(:ann, :scratch, 3 + n, answer))
+    if is_withdrawn { steps.push(:withdraw_picture(:bo, :portrait, 3 + n)) }
   }
 
   expect_agreement(steps)

@@ -6,8 +6,9 @@ import ./coverage { Area, Flaw, Millimetres, View }
 // `unclear` means that the registrar couldn't tell, as with glare on the spot.
 pub type Opinion = undamaged | damaged | unclear
 
-// A picture, with the current opinion of each registrar who has judged it.
-pub data Exhibit { taken_at: Moment, view: View, opinions: List<Opinion> }
+// A picture, with the current opinion of each registrar who has judged it. If it's withdrawn, its
+// time and view may well be wrong.
+pub data Exhibit { taken_at: Moment, view: View, opinions: List<Opinion>, is_withdrawn: Bool }
 
 pub type Finding =
   // No verdict says that there's damage any longer.
@@ -250,24 +251,26 @@ pub spec fn Scar.is_in(self, flaw: Flaw, exhibit: Exhibit) -> Bool {
   exhibit.view.has_in_part(flaw, @x, @y) and @time < exhibit.taken_at
 }
 
-// Whether the verdicts are right about damage at these points, however few they are, and whenever
+// Whether its verdicts are right about damage at these points, however few they are, and whenever
 // each appeared. A picture that's too coarse may look undamaged whenever it was taken.
-pub spec fn are_truthful(exhibits: [Exhibit], flaw: Flaw, scars: [Scar]) -> Bool {
-  every exhibit in exhibits {
-    if any scar in scars { scar.is_in(flaw, exhibit) } {
-      not (exhibit.view.smallest_flaw_mm <= flaw.size_mm and exhibit.opinions.has(:undamaged))
-    } else {
-      not exhibit.opinions.has(:damaged)
-    }
+pub spec fn Exhibit.is_truthful(self, flaw: Flaw, scars: [Scar]) -> Bool {
+  if any scar in scars { scar.is_in(flaw, self) } {
+    not (@view.smallest_flaw_mm <= flaw.size_mm and @opinions.has(:undamaged))
+  } else {
+    not @opinions.has(:damaged)
   }
 }
 
-// The harm to rule out: truthful verdicts never put the blame on the wrong period. None of the
-// damage is from before a bracket, and some is from before its end.
+// The harm to rule out: truthful verdicts never put the blame on the wrong period, however wrong
+// the withdrawn pictures are. None of the damage is from before a bracket, and some is from before
+// its end.
 pub proof fn never_blames_the_wrong_period(exhibits: [Exhibit], flaw: Flaw, scars: [Scar]) {
   require every scar in scars { flaw.area.has_point(scar.x, scar.y) }
-  require are_truthful(exhibits, flaw, scars)
-  claim assess(exhibits, flaw) is not :contradictory
+  require every exhibit in exhibits { exhibit.is_withdrawn or exhibit.is_truthful(flaw, scars) }
+  claim if every exhibit in exhibits { exhibit.is_truthful(flaw, scars) } {
+    assess(exhibits, flaw) is not :contradictory
+  }
+
   claim if assess(exhibits, flaw) is :bracketed(clean, damaged) {
     (every scar in scars { exhibits[clean[0]].taken_at <= scar.time })
       and any scar in scars { scar.time < exhibits[damaged].taken_at }

@@ -16,7 +16,7 @@ table Kind   | face: Str | left_mm: Length | width_mm: Length | detail_mm: Lengt
 fn shot(day: Int, opinions: [Opinion] = [], kind: Kind = :adequate) -> Exhibit {
   area = Area { x_mm: kind.left_mm, y_mm: 0, width_mm: kind.width_mm, height_mm: 800 }
   view = View { face: kind.face, area, smallest_flaw_mm: kind.detail_mm }
-  Exhibit { taken_at: Moment.epoch() + 24h * day, view, opinions }
+  Exhibit { taken_at: Moment.epoch() + 24h * day, view, opinions, is_withdrawn: false }
 }
 
 fn finding(exhibits: [Exhibit]) -> Finding { assess(exhibits, scratch) }
