@@ -1,11 +1,9 @@
 # Notes
 
 ## Open questions about the spec
-- Should a withdrawal also set aside other registrars' verdicts on the picture? The ticket says that
-  findings go on without it, but then its uploader could hide a verdict against their own museum, which
-  rules 2 and 8 forbid. So for now it stays in a damage's finding, with all of its verdicts, while
-  anyone else's latest on it there is `damaged` or `undamaged`. Until they take that back with
-  `unclear`, it can still be judged for that damage too, since rule 9 keeps the room to disagree.
+- Who can release a withdrawn picture when the verdict that keeps it in a finding is a removed
+  registrar's? Their verdicts still count, so the finding stays `rests_on_withdrawn` until the lead
+  adds them again and they change it, or other pictures move that end of the bracket past it.
 
 ## Rules that must always hold
 1. A period is cleared only if every point of the damaged spot was judged undamaged at its end or
@@ -30,6 +28,7 @@
 17. Only whoever uploaded a picture can withdraw it, and its file and details stay on record just as
     they were submitted.
 18. Any account can be added to a loan by its name.
+19. No period or custodian is named on the strength of a withdrawn picture.
 
 ## Other rules that a user would notice
 - `/join` checks the code before anything else, so a body that can't be read gets `bad_code` too. The
@@ -50,8 +49,11 @@
   `not_uploader` comes before `already_withdrawn`. Once its uploader is removed from the loan, nobody
   can withdraw a picture.
 - A withdrawn picture is still listed, its file can be fetched, and it takes up its room. Findings go
-  on without it, and without its uploader's own verdicts on it, apart from the open question above.
-  Those verdicts stay on record, and a mark that was made on it still overlaps others.
+  on without it, and without its uploader's own verdicts on it. Those verdicts stay on record, and a
+  mark that was made on it still overlaps others.
+- While anyone but its uploader says `damaged` or `undamaged` of a withdrawn picture, it stays in that
+  damage's finding with all of its verdicts. It can then be in a contradiction, end the questions or
+  be the `first_damaged` of `never_cleared`, but can't set either end of a bracket.
 - A verdict on a picture that a finding goes on without gets 422 `withdrawn`, and so does a mark on any
   withdrawn one. A mark's area, size and room are checked before that.
 - A picture's part is what it shows of the spot, and an edge or a corner alone isn't one. It's sharp

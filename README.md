@@ -85,6 +85,7 @@ than the whole spot 100 times on one damage, and then gets 409 `over_quota`.
 |-|-|-|
 | `needs_verdict` | Judge this picture next | `picture`, and its part as `look_at` |
 | `bracketed` | The damage first appeared between these two pictures | `last_undamaged`, `first_damaged`, `cleared_by`, `custodians`, `legs` |
+| `rests_on_withdrawn` | There would be a bracket, but a picture that sets one of its ends is withdrawn | Those `pictures`, with their verdicts |
 | `contradictory` | A picture was judged damaged, but all of its part is cleared until then or later | `conflicting` pictures, with their verdicts |
 | `never_cleared` | Nothing is left to ask, and some point was never judged undamaged | `first_damaged`, and the smallest area that holds those points as `uncleared` |
 | `unconfirmed` | Every verdict of damage has been taken back, or withdrawn with its picture | |
@@ -99,6 +100,11 @@ about. Findings go on without it and your own verdicts on it, and a new verdict 
 `withdrawn`. **A withdrawal can't hide someone else's verdict.** While another registrar says `damaged`
 or `undamaged` of it, it stays in that damage's finding, and can still be judged for that damage. It
 drops out once they've changed theirs to `unclear`.
+
+Until then, **nobody is named on its strength.** In place of a bracket, the finding is
+`rests_on_withdrawn` if a withdrawn picture would be in `cleared_by`, or is judged damaged and from the
+time of `first_damaged`. `pictures` has just those, in order of upload. To go on, upload the file
+again, judge that, and have the old verdicts changed to `unclear`.
 
 Two marks overlap if they're on the same face of a loan and share more than an edge or a corner,
 whatever their pictures, sizes and verdicts. A mark that overlaps an earlier one gets 409

@@ -177,6 +177,12 @@ pub spec fn is_first_seen(state: State, viewer: Viewer, damage: Str, id: Str) ->
   }
 }
 
+// Whether it's withdrawn, and would set one end of a bracket.
+pub spec fn is_withdrawn_end(state: State, viewer: Viewer, damage: Str, id: Str) -> Bool {
+  is_withdrawn(state, viewer, id)
+    and (is_last_cleared(state, viewer, damage, id) or is_first_seen(state, viewer, damage, id))
+}
+
 pub spec fn is_worth_asking(state: State, viewer: Viewer, damage: Str, id: Str) -> Bool {
   unjudged_at(state, viewer, damage, id) is some(time)
     and not is_covered(state, viewer, damage, id, time)

@@ -8,8 +8,8 @@ import ./access { Viewer }
 import ./coverage { Area }
 import ./custody { are_legs_between, had_custody, LegReply }
 import ./evidence {
-  Evidence, is_all_cleared, is_first_seen, is_in_conflict, is_last_cleared, is_worth_asking, Judged,
-  just_holds_gaps, seen_at,
+  Evidence, is_all_cleared, is_first_seen, is_in_conflict, is_last_cleared, is_withdrawn_end,
+  is_worth_asking, Judged, just_holds_gaps, seen_at,
 }
 import ./overlaps
 import ./pictures { PictureReply, stored_picture }
@@ -35,6 +35,7 @@ type FindingReply =
   | contradictory(Contradiction)
   | needs_verdict(Question)
   | never_cleared(NeverCleared)
+  | rests_on_withdrawn(WithdrawnEnds)
   | bracketed(Bracket)
 
 FindingReply is Json { tag = :member("status") }
@@ -42,6 +43,7 @@ FindingReply is Json { tag = :member("status") }
 data Contradiction { conflicting: List<Judged> }
 data Question { picture: PictureReply, look_at: Area }
 data NeverCleared { first_damaged: Judged, uncleared: Area }
+data WithdrawnEnds { pictures: List<Judged> }
 
 data Bracket {
   last_undamaged: Judged,
@@ -119,6 +121,9 @@ fn finding(state: State, viewer: Viewer, damage: Str) -> FindingReply {
       prove just_holds_gaps(state, viewer, damage, uncleared)
       :never_cleared(found)
     }
+    :rests_on_withdrawn(ends) => {
+      :rests_on_withdrawn(WithdrawnEnds { pictures: ends.map(at => judged[at]) })
+    }
     :bracketed(clean, damaged) => {
       cleared_by = clean.map(at => judged[at])
       proof evidence.lists_the_last(state, viewer, damage, gathered, clean, cleared_by)
@@ -157,8 +162,10 @@ spec fn FindingReply.is_right(self, state: State, viewer: Viewer, damage: Str) -
         and is_first_seen(state, viewer, damage, found.first_damaged.picture.id)
         and just_holds_gaps(state, viewer, damage, found.uncleared)
     }
+    :rests_on_withdrawn(found) => has_no_question and found.is_right(state, viewer, damage)
     :bracketed(found) => {
       has_no_question
+        and (every id: Text { not is_withdrawn_end(state, viewer, damage, id) })
         and found.first_damaged.is_on_record(state, viewer, damage)
         and found.clears_every_point(state, viewer, damage)
         and is_first_seen(state, viewer, damage, found.first_damaged.picture.id)
@@ -172,6 +179,17 @@ spec fn Contradiction.is_right(self, state: State, viewer: Viewer, damage: Str) 
   (every each in @conflicting { each.is_on_record(state, viewer, damage) }) and every id: Text {
     is_in_conflict(state, viewer, damage, id) == any each in @conflicting { each.picture.id == id }
   }
+}
+
+// The whole spot is cleared at some time, and it shows just the withdrawn pictures that would set
+// the bracket's ends, each with all of its verdicts.
+spec fn WithdrawnEnds.is_right(self, state: State, viewer: Viewer, damage: Str) -> Bool {
+  @pictures.size > 0
+    and (any time: Moment { is_all_cleared(state, viewer, damage, time) })
+    and (every each in @pictures { each.is_on_record(state, viewer, damage) })
+    and every id: Text {
+      is_withdrawn_end(state, viewer, damage, id) == any each in @pictures { each.picture.id == id }
+    }
 }
 
 // The picture is worth asking about, and is the most informative of all that are in the search.

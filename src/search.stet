@@ -19,6 +19,8 @@ pub type Finding =
   | ask(picture: Int)
   // There's nothing left to ask, and some points were never judged undamaged.
   | never_cleared(first_damaged: Int, uncleared: Area)
+  // There would be a bracket, but these pictures that set its ends are withdrawn.
+  | rests_on_withdrawn(pictures: List<Int>)
   // `cleared_by` has each picture that's the latest to clear some point, earliest first.
   | bracketed(cleared_by: List<Int>, first_damaged: Int)
 
@@ -158,6 +160,13 @@ pub spec fn is_first_damaged(exhibits: [Exhibit], flaw: Flaw, at: Int) -> Bool {
   }
 }
 
+// Whether it's withdrawn, and would set one end of a bracket.
+pub spec fn is_withdrawn_end(exhibits: [Exhibit], flaw: Flaw, at: Int) -> Bool {
+  0 <= at < exhibits.size
+    and exhibits[at].is_withdrawn
+    and (is_last_undamaged(exhibits, flaw, exhibits[at]) or is_first_damaged(exhibits, flaw, at))
+}
+
 // An open picture of less than the whole spot has to wait until no whole one is left.
 pub spec fn is_candidate(exhibits: [Exhibit], flaw: Flaw, exhibit: Exhibit) -> Bool {
   is_open(exhibits, flaw, exhibit)
@@ -226,10 +235,18 @@ pub fn assess(exhibits: [Exhibit], flaw: Flaw) -> Finding {
       and just_holds_gaps(exhibits, flaw, area)
   }
 
+  claim if result is :rests_on_withdrawn(found) {
+    found.size > 0
+      and (every at: Int { found.has(at) == is_withdrawn_end(exhibits, flaw, at) })
+      and (every exhibit in exhibits { not is_open(exhibits, flaw, exhibit) })
+      and any time: Moment { is_all_cleared(exhibits, flaw, time) }
+  }
+
   claim if result is :bracketed(clean, damaged) {
     are_last_undamaged(exhibits, flaw, clean)
       and is_first_damaged(exhibits, flaw, damaged)
       and exhibits[clean[0]].taken_at < exhibits[damaged].taken_at
+      and (every at: Int { not is_withdrawn_end(exhibits, flaw, at) })
       and every exhibit in exhibits { not is_open(exhibits, flaw, exhibit) }
   }
 
@@ -241,6 +258,8 @@ pub fn assess(exhibits: [Exhibit], flaw: Flaw) -> Finding {
   }
 
   if uncleared(exhibits, flaw, spot) is some(area) { return :never_cleared(damaged, area) }
+  withdrawn = withdrawn_ends(exhibits, flaw, spot, damaged)
+  if not withdrawn.is_empty() { return :rests_on_withdrawn(withdrawn) }
   :bracketed(last_undamaged(exhibits, flaw, spot), damaged)
 }
 
@@ -480,6 +499,17 @@ fn last_undamaged(exhibits: [Exhibit], flaw: Flaw, spot: Patch) -> List<Int> {
   prove every at, exhibit in exhibits { last.has(at) == is_last_undamaged(exhibits, flaw, exhibit) }
   proof some_picture_starts_it(exhibits, flaw, spot)
   last.sorted_by(at => exhibits[at].taken_at)
+}
+
+fn withdrawn_ends(exhibits: [Exhibit], flaw: Flaw, spot: Patch, damaged: Int) -> List<Int> {
+  proved require is_spot(exhibits, flaw, spot) and is_first_damaged(exhibits, flaw, damaged)
+  claim every at: Int { result.has(at) == is_withdrawn_end(exhibits, flaw, at) }
+
+  end = exhibits[damaged].taken_at
+  positions(exhibits, exhibit => {
+    exhibit.is_withdrawn
+      and (exhibit.is_last_in(spot, flaw) or (exhibit.shows(flaw) and exhibit.taken_at == end))
+  })
 }
 
 // Picks the middle one of the open pictures' times, so that either answer settles at least half of

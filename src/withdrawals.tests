@@ -1,5 +1,4 @@
 // In most of these scenes Bob has uploaded X with the wrong date, between P2 and P3.
-import json
 import tasks
 import server/scenarios { Reply, TestClient, kill, start }
 import ./helpers {
@@ -218,7 +217,7 @@ test "a verdict that outlasts a withdrawal can be disputed, until it's taken bac
     tour.answer("X", "undamaged")
     tour.answer("P3", "damaged")
     tour.withdraw_x()
-    tour.expect_bracket("X", "P3", ["Oslo"])
+    tour.expect_resting_on(["X"])
     expect refusal(tour.mark(cyd, "X", scratch.replace("260", "10"))) == "422 withdrawn"
 
     tour.judge(cyd, "X", "damaged")
