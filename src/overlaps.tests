@@ -2,9 +2,10 @@ import json
 import tasks
 import server/scenarios { Reply, TestClient, move_clock, start, stored_rows }
 import ./helpers {
-  admit, hand_over, judge, open_loan, photograph, refusal, scratch_on, sign_up, upload, whole_front,
-  with_server,
+  admit, hand_over, jpeg, judge, open_loan, photograph, refusal, scratch_on, sign_up, upload,
+  whole_front, with_server,
 }
+import ./tours { set_up_tour }
 
 with scenarios
 
@@ -65,6 +66,28 @@ test "a second mark on a scratch is sent to the first, unless it's said to be se
 
     start(["JOIN_CODE="])
     expect [a, b].map(id => finding_of(ann, loan, id).body) == findings.map(found => found.body)
+  })
+}
+
+test "a mark's size is in its finding, and in the refusal that sends someone to it" {
+  with_server(() => {
+    var tour = set_up_tour(missing: ["P3"])
+    overstated = tour.mark(tour.bob, "P4", tours.scratch, size_mm: 10.0)
+    _ = tour.add(tour.ann, "C", "06-02", jpeg("C"), detail_mm: "2")
+    refused = tour.mark(tour.ann, "P4", tours.scratch)
+    expect_sent_to(refused, overstated.text_at("id"))
+    expect refused.text_at("message").contains("size_mm 10,")
+    expect refused.text_at("message").contains("narrower flaw as separate")
+
+    tour.turn_to(overstated)
+    for name in ["P2", "C"] { tour.answer(name, "undamaged") }
+    tour.expect_bracket("C", "P4", ["Shipper", "Bergen"])
+    expect tour.finding().json_at("size_mm") == "10.000"
+
+    tour.turn_to(tour.mark(tour.ann, "P4", tours.scratch, separate: true))
+    tour.answer("P2", "undamaged")
+    tour.expect_bracket("P2", "P4", ["Oslo", "Shipper", "Bergen"])
+    expect tour.finding().json_at("size_mm") == "0.300"
   })
 }
 

@@ -36,16 +36,31 @@ pub fn set_up_scratch(missing: [Text] = []) -> Tour {
   tour
 }
 
-pub fn Tour.add(edit self, by: TestClient, name: Str, day: Str, file: [u8]) -> Reply {
-  stated = "{whole_front.replace("0.2", "0.1")}&taken_at=2026-{day}T09:00:00Z&occasion=packing"
+pub fn Tour.add(
+  edit self,
+  by: TestClient,
+  name: Str,
+  day: Str,
+  file: [u8],
+  detail_mm: Str = "0.1",
+) -> Reply {
+  view = whole_front.replace("0.2", detail_mm)
+  stated = "{view}&taken_at=2026-{day}T09:00:00Z&occasion=packing"
   added = by.call_with_bytes("POST", "{@loan}/pictures?{stated}", file)
   @pictures[name] = added.text_at("id")
   added
 }
 
-pub fn Tour.mark(self, by: TestClient, name: Str, area: Str) -> Reply {
-  body = "\{\"picture\":\"{@pictures[name]}\",\"area\":{area},\"size_mm\":0.3}"
-  by.post("{@loan}/damages", body)
+pub fn Tour.mark(
+  self,
+  by: TestClient,
+  name: Str,
+  area: Str,
+  size_mm: F64 = 0.3,
+  separate: Bool = false,
+) -> Reply {
+  body = json.object().put("picture", @pictures[name]).put("area", json.decode<json.Tree>(area))
+  by.post("{@loan}/damages", body.put("size_mm", size_mm).put("separate", separate).finish())
 }
 
 // Has the other steps be about the damage that this reply made.
