@@ -244,6 +244,8 @@ fn expect_listed(found: Reply, path: Str, damage: Damage, shots: [Shot]) {
 fn expect_finding(found: Reply, damage: Damage, tour: Tour) {
   shots = tour.shots.filter(shot => shot.is_in_search(damage))
   status = found.text_at("status")
+  expect found.json_at("size_mm") == "{damage.size_mm}.000"
+
   clean = shots.filter(shot => shot.was_judged(damage, :undamaged))
   damaged = shots.filter(shot => shot.was_judged(damage, :damaged))
   contradicted = damaged.filter(shot => {

@@ -164,12 +164,16 @@ fn Drawn.shares_a_cell(self, other: Drawn) -> Bool { @cells().any(cell => other.
 
 fn mm(cells: Int) -> F64 { F64(cells) / 1_000.0 }
 
+fn Drawn.size_mm(self) -> F64 {
+  mm(if @is_wide { min(@spans.0, @spans.1) } else { 1 })
+}
+
 fn Drawn.marked_on(self, picture: Str) -> Text {
   corner = json.object().put("x_mm", mm(@corner.0)).put("y_mm", mm(@corner.1))
   area = corner.put("width_mm", mm(@spans.0)).put("height_mm", mm(@spans.1))
   var body = json.object().put("picture", picture).object("area", area)
   if @separate is some(separate) { body = body.put("separate", separate) }
-  body.put("size_mm", mm(if @is_wide { min(@spans.0, @spans.1) } else { 1 })).finish()
+  body.put("size_mm", @size_mm()).finish()
 }
 
 test "marks overlap only if they're said to be separate, and then name each other" (
@@ -192,8 +196,9 @@ test "marks overlap only if they're said to be separate, and then name each othe
       picture = pictures[Int(mark.side)][if mark.is_on_later_picture { 1 } else { 0 }]
       reply = client.post("{loan}/damages", mark.marked_on(picture))
       oldest = saved.first_where(((_, other)) => mark.shares_a_cell(other))
-      if oldest is some((id, _)) and mark.separate != true {
+      if oldest is some((id, other)) and mark.separate != true {
         expect_sent_to(reply, id)
+        expect reply.text_at("message").contains("size_mm {other.size_mm()},")
         continue
       }
 
