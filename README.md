@@ -108,10 +108,15 @@ again, judge that, and have the old verdicts changed to `unclear`.
 
 Two marks overlap if they're on the same face of a loan and share more than an edge or a corner,
 whatever their pictures, sizes and verdicts. A mark that overlaps an earlier one gets 409
-`already_marked`, whose message has the id of the oldest, so give your verdicts on that one. If it's
-another flaw, send it with `"separate": true`, and it has its own verdicts. Every finding has
-`overlapping`, the ids of the other marks that overlap it, oldest first. **The service can't tell
-whether overlapping marks are one flaw, so open their findings too:** they may disagree.
+`already_marked`, whose message has the id and `size_mm` of the oldest, so give your verdicts on that
+one. If yours is another flaw, or is narrower than that size, send it with `"separate": true`, and it
+has its own verdicts. Every finding has `overlapping`, the ids of the other marks that overlap it,
+oldest first. **The service can't tell whether overlapping marks are one flaw, so open their findings
+too:** they may disagree.
+
+Every finding also has the `size_mm` that it goes by, which is its mark's. **The blame is only right if
+the mark's area and size are.** With too large a size, a picture that's too coarse to show the flaw can
+clear a period.
 
 ## What's proved, and what's tested
 

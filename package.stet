@@ -18,5 +18,5 @@ limits src/main.stet
   only src/access, src/loans may use private_rows.Private.new
   // `is_taken` takes a Viewer, and no other search of handovers' times can be added beside it.
   nobody may use src/handover_times.stet except src/handover_times.is_taken, src/handover_times.HandoverIndexes.add_keys
-  // `already_marked` puts an id in its message. No other refusal has text that isn't in the source.
+  // `already_marked` gives an id and a size. No other refusal has text that isn't in the source.
   only src/damages may use error.any_text

@@ -115,9 +115,10 @@ fn record(
 
   // This comes after every other refusal, including the verdict's. Failing undoes the edits above.
   if earlier is some(oldest) {
-    // The server made this id, so it's safe to log and to send.
+    // The server made this id, and the size is only a number, so they're safe to log and to send.
+    size = verdicts.flaw_of(state, viewer, oldest).size_mm.text().without_trailing_zeros()
     message = error.any_text(
-      "that overlaps the damage {oldest}, so judge that one or mark this as separate"
+      "that overlaps the damage {oldest} with size_mm {size}, so judge that one, or mark a different or narrower flaw as separate"
     )
     fail error.conflict(message, code: "already_marked")
   }

@@ -5,7 +5,7 @@ import json { Json }
 import server/http { Request, SignedIn }
 import server/verbs { Verbs }
 import ./access { Viewer }
-import ./coverage { Area }
+import ./coverage { Area, Length }
 import ./custody { are_legs_between, had_custody, LegReply }
 import ./evidence {
   Evidence, is_all_cleared, is_first_seen, is_in_conflict, is_last_cleared, is_withdrawn_end,
@@ -27,7 +27,7 @@ pub fn add_routes(edit router: http.Router<Text>) {
 }
 
 // `overlapping` has the ids of other marks, which may be of the same flaw.
-data Report is Json { finding: format.Flat<FindingReply>, overlapping: List<Text> }
+data Report is Json { finding: format.Flat<FindingReply>, size_mm: Length, overlapping: List<Text> }
 
 // Only a Bracket has room for a period or a custodian.
 type FindingReply =
@@ -61,11 +61,16 @@ fn report(state: State, viewer: Viewer, damage: Str) -> Report {
   claim succeeds == state.damages.has((viewer.loan(), damage))
   claim if succeeds { result.finding.value == finding(state, viewer, damage) }
   claim if succeeds {
+    verdicts.stored_flaw(state, viewer, damage)?.size_mm == result.size_mm
+  }
+
+  claim if succeeds {
     overlaps.are_others(state, viewer, damage, result.overlapping)
   }
 
   Report {
     finding: format.Flat(finding(state, viewer, damage)),
+    size_mm: verdicts.flaw_of(state, viewer, damage).size_mm,
     overlapping: overlaps.others(state, viewer, damage),
   }
 }
