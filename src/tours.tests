@@ -2,7 +2,7 @@
 // P1 to P4 of the whole front.
 import json
 import server/scenarios { Reply, TestClient }
-import ./helpers { admit, hand_over, jpeg, judge, open_loan, sign_up, whole_front, withdraw }
+import ./helpers { admit, hand_over, jpeg, judge, open_loan, sign_up, withdraw }
 
 // `pictures` has their ids by name.
 pub data Tour {
@@ -43,8 +43,9 @@ pub fn Tour.add(
   day: Str,
   file: [u8],
   detail_mm: Str = "0.1",
+  width_mm: Int = 600,
 ) -> Reply {
-  view = whole_front.replace("0.2", detail_mm)
+  view = "face=front&x_mm=0&y_mm=0&width_mm={width_mm}&height_mm=800&smallest_flaw_mm={detail_mm}"
   stated = "{view}&taken_at=2026-{day}T09:00:00Z&occasion=packing"
   added = by.call_with_bytes("POST", "{@loan}/pictures?{stated}", file)
   @pictures[name] = added.text_at("id")
@@ -101,4 +102,9 @@ pub fn Tour.expect_bracket(self, last_undamaged: Str, first_damaged: Str, custod
   expect found.text_at("last_undamaged.picture.id") == @pictures[last_undamaged]
   expect found.text_at("first_damaged.picture.id") == @pictures[first_damaged]
   expect found.json_at("custodians") == json.encode(custodians)
+}
+
+// Expects the finding to have the ids of just these pictures in that field, in this order.
+pub fn Tour.expect_ids(self, field: Str, names: [Text]) {
+  expect @finding().json_at(field) == json.encode(names.map(name => @pictures[name]))
 }

@@ -286,6 +286,7 @@ test "nobody is named while the first damaged picture is withdrawn, after a rest
 
     tour.withdraw_x()
     tour.expect_resting_on(["X"])
+    tour.expect_ids("withdrawn_pictures", ["X"])
     found = tour.finding()
     expect found.int_at("pictures.0.verdicts.size") == 1
     expect found.text_at("pictures.0.verdicts.0.verdict") == "damaged"
@@ -297,6 +298,7 @@ test "nobody is named while the first damaged picture is withdrawn, after a rest
     tour.judge(tour.ann, "X", "unclear")
     tour.answer("P3", "undamaged")
     tour.expect_bracket("P3", "P4", ["Oslo", "Shipper", "Bergen"])
+    tour.expect_ids("withdrawn_pictures", ["X"])
   })
 }
 
@@ -339,5 +341,23 @@ test "a bracket stands if it doesn't need the withdrawn picture" {
     for name in ["X", "P3"] { tour.judge(tour.ann, name, "undamaged") }
     tour.withdraw_x()
     tour.expect_bracket("P3", "P4", ["Oslo", "Shipper", "Bergen"])
+    tour.expect_ids("withdrawn_pictures", ["X"])
+  })
+}
+
+test "a withdrawal that ends a contradiction is listed, with the others that show the spot" {
+  with_server(() => {
+    var tour = set_up_scratch()
+    _ = tour.add(tour.bob, "X", "05-04", jpeg("X"))
+    _ = tour.add(tour.bob, "Z", "05-04", jpeg("Z"), width_mm: 260)
+    _ = tour.add(tour.bob, "V", "05-04", jpeg("V"), detail_mm: "2")
+    tour.judge(tour.bob, "X", "damaged")
+    tour.judge(tour.ann, "P3", "undamaged")
+    expect tour.finding().text_at("status") == "contradictory"
+    tour.expect_ids("withdrawn_pictures", [])
+
+    for name in ["V", "Z", "X"] { expect tour.withdraw(tour.bob, name).status() == 200 }
+    tour.expect_bracket("P3", "P4", ["Oslo", "Shipper", "Bergen"])
+    tour.expect_ids("withdrawn_pictures", ["X", "V"])
   })
 }
