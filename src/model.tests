@@ -245,6 +245,8 @@ fn expect_finding(found: Reply, damage: Damage, tour: Tour) {
   shots = tour.shots.filter(shot => shot.is_in_search(damage))
   status = found.text_at("status")
   expect found.json_at("size_mm") == "{damage.size_mm}.000"
+  withdrawn = tour.shots.filter(shot => shot.is_withdrawn and not shot.part(damage).is_empty())
+  expect found.json_at("withdrawn_pictures") == json.encode(withdrawn.map(shot => shot.id))
 
   clean = shots.filter(shot => shot.was_judged(damage, :undamaged))
   damaged = shots.filter(shot => shot.was_judged(damage, :damaged))
@@ -436,7 +438,7 @@ test "it agrees on what each frame can say about each damage" {
     for answer in Answer.all { steps.push(:give_verdict(:bo, damage, 3, answer)) }
   }
 
-  expect_agreement(steps)
+  expect_agreement(steps + Loan.all.map(loan => Step.withdraw_picture(:bo, loan, 3)))
 }
 
 test "it agrees when two registrars judge one picture, and the first thinks again" {
