@@ -106,6 +106,9 @@ Until then, **nobody is named on its strength.** In place of a bracket, the find
 time of `first_damaged`. `pictures` has just those, in order of upload. To go on, upload the file
 again, judge that, and have the old verdicts changed to `unclear`.
 
+Every finding has `withdrawn_pictures`, the ids of all withdrawn pictures that have a part, however
+coarse, judged or not, in order of upload. One of them may still show the damage.
+
 Two marks overlap if they're on the same face of a loan and share more than an edge or a corner,
 whatever their pictures, sizes and verdicts. A mark that overlaps an earlier one gets 409
 `already_marked`, whose message has the id and `size_mm` of the oldest, so give your verdicts on that

@@ -17,7 +17,7 @@ import ./search
 import ./standing { counts, Standing }
 import ./state { database, State }
 import ./verdicts
-import ./withdrawals { is_withdrawn }
+import ./withdrawals { is_withdrawn, is_withdrawn_from }
 
 pub fn add_routes(edit router: http.Router<Text>) {
   // With every leg at its longest, a reply takes over half of the usual CPU limit to write.
@@ -26,8 +26,14 @@ pub fn add_routes(edit router: http.Router<Text>) {
   })
 }
 
-// `overlapping` has the ids of other marks, which may be of the same flaw.
-data Report is Json { finding: format.Flat<FindingReply>, size_mm: Length, overlapping: List<Text> }
+// `overlapping` has the ids of other marks, which may be of the same flaw, and `withdrawn_pictures`
+// has those of pictures that may show it.
+data Report is Json {
+  finding: format.Flat<FindingReply>,
+  size_mm: Length,
+  overlapping: List<Text>,
+  withdrawn_pictures: List<Text>,
+}
 
 // Only a Bracket has room for a period or a custodian.
 type FindingReply =
@@ -68,10 +74,18 @@ fn report(state: State, viewer: Viewer, damage: Str) -> Report {
     overlaps.are_others(state, viewer, damage, result.overlapping)
   }
 
+  claim if succeeds {
+    verdicts.stored_flaw(state, viewer, damage) is some(marked) and every id: Text {
+      result.withdrawn_pictures.has(id) == is_withdrawn_from(state, viewer, marked, id)
+    }
+  }
+
+  flaw = verdicts.flaw_of(state, viewer, damage)
   Report {
     finding: format.Flat(finding(state, viewer, damage)),
-    size_mm: verdicts.flaw_of(state, viewer, damage).size_mm,
+    size_mm: flaw.size_mm,
     overlapping: overlaps.others(state, viewer, damage),
+    withdrawn_pictures: withdrawals.from_spot(state, viewer, flaw),
   }
 }
 

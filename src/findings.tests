@@ -65,7 +65,8 @@ test "nobody is named if the damage is in the earliest picture, or the mark is t
   with_server(() => {
     tour = set_up_tour()
     expect judge(tour.ann, tour.damage, tour.shots[3], "undamaged").status() == 201
-    expect tour.finding().body == `{"status":"unconfirmed","size_mm":0.500,"overlapping":[]}`
+    expect tour.finding().body
+      == `{"status":"unconfirmed","size_mm":0.500,"overlapping":[],"withdrawn_pictures":[]}`
 
     expect judge(tour.ann, tour.damage, tour.shots[3], "damaged").status() == 201
     tour.answer(1, "damaged")

@@ -2,6 +2,7 @@
 // on it, but mustn't hide anyone else's. So it stays in the finding of any damage for which someone
 // else relies on it.
 import ./access { Viewer }
+import ./coverage { Flaw }
 import ./pictures { stored_picture }
 import ./standing { counts, Standing }
 import ./state { Picture, State }
@@ -37,4 +38,24 @@ pub fn find_reliance(state: State, viewer: Viewer, damage: Str, id: Str) -> Bool
 // `verdicts` are those that count on one picture, about one damage.
 pub fn others_rely_on(verdicts: [Standing], uploader: Str) -> Bool {
   verdicts.any(each => each.verdict is not :unclear and each.recorded.registrar_id != uploader)
+}
+
+// Whether it's withdrawn and shows some of the spot, whether or not the finding still has it.
+pub spec fn is_withdrawn_from(state: State, viewer: Viewer, flaw: Flaw, id: Str) -> Bool {
+  is_withdrawn(state, viewer, id)
+    and stored_picture(state, viewer, id) is some(picture)
+    and picture.view.may_show(flaw)
+}
+
+// Returns the ids of those pictures. A later upload has a greater id, so they're in that order.
+pub fn from_spot(state: State, viewer: Viewer, flaw: Flaw) -> List<Text> {
+  claim every id: Text { result.has(id) == is_withdrawn_from(state, viewer, flaw, id) }
+
+  var ids = List<Text>()
+  for row in state.withdrawals.all().under(viewer.loan()) {
+    entry = state.pictures.get(row.key()) else panic("a withdrawn picture stays on record")
+    if viewer.read(entry.body).view.may_show(flaw) { ids.push(row.key().1) }
+  }
+
+  ids
 }
