@@ -299,6 +299,7 @@ test "nobody is named while the first damaged picture is withdrawn, after a rest
     tour.answer("P3", "undamaged")
     tour.expect_bracket("P3", "P4", ["Oslo", "Shipper", "Bergen"])
     tour.expect_ids("withdrawn_pictures", ["X"])
+    tour.expect_ids("passed_over", [])
   })
 }
 
