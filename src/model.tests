@@ -261,12 +261,16 @@ fn expect_finding(found: Reply, damage: Damage, tour: Tour) {
       }))
   })
 
-  open = shots.filter(shot => {
+  in_doubt = shots.filter(shot => {
     shot.is_sharp(damage)
       and not shot.is_withdrawn
-      and shot.verdicts(damage).is_empty()
       and damaged.all(other => shot.day < other.day)
       and shot.part(damage).any(cell => cleared_until(clean, cell) < shot.day)
+  })
+
+  open = in_doubt.filter(shot => shot.verdicts(damage).is_empty())
+  passed_over = in_doubt.filter(shot => {
+    shot.was_judged(damage, :unclear) and not clean.has(shot) and not damaged.has(shot)
   })
 
   uncleared = damage.cells().filter(cell => cleared_until(clean, cell) == 0)
@@ -291,6 +295,7 @@ fn expect_finding(found: Reply, damage: Damage, tour: Tour) {
   } else {
     expect status == if uncleared.is_empty() { "bracketed" } else { "never_cleared" }
     expect expect_judged(found, "first_damaged", damage, damaged).day == end
+    expect found.json_at("passed_over") == json.encode(passed_over.map(shot => shot.id))
   }
 
   if status == "never_cleared" { expect_area(found, "uncleared", uncleared) }
