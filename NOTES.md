@@ -29,6 +29,7 @@
     they were submitted.
 18. Any account can be added to a loan by its name.
 19. No period or custodian is named on the strength of a withdrawn picture.
+20. A bracket lists every picture that was passed over as unclear and could still narrow it.
 
 ## Other rules that a user would notice
 - `/join` checks the code before anything else, so a body that can't be read gets `bad_code` too. The

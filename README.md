@@ -84,15 +84,19 @@ than the whole spot 100 times on one damage, and then gets 409 `over_quota`.
 | A finding's `status` | Means | Has |
 |-|-|-|
 | `needs_verdict` | Judge this picture next | `picture`, and its part as `look_at` |
-| `bracketed` | The damage first appeared between these two pictures | `last_undamaged`, `first_damaged`, `cleared_by`, `custodians`, `legs` |
+| `bracketed` | The damage first appeared between these two pictures | `last_undamaged`, `first_damaged`, `cleared_by`, `custodians`, `legs`, `passed_over` |
 | `rests_on_withdrawn` | There would be a bracket, but a picture that sets one of its ends is withdrawn | Those `pictures`, with their verdicts |
 | `contradictory` | A picture was judged damaged, but all of its part is cleared until then or later | `conflicting` pictures, with their verdicts |
-| `never_cleared` | Nothing is left to ask, and some point was never judged undamaged | `first_damaged`, and the smallest area that holds those points as `uncleared` |
+| `never_cleared` | Nothing is left to ask, and some point was never judged undamaged | `first_damaged`, the smallest area that holds those points as `uncleared`, and `passed_over` |
 | `unconfirmed` | Every verdict of damage has been taken back, or withdrawn with its picture | |
 
 `cleared_by` has each picture that's the latest to clear some point, earliest first and then in order
 of upload, and `last_undamaged` is the first of them. `conflicting` has each contradicted picture, and
 each one judged undamaged that's no earlier and shares some of its part.
+
+Nobody is asked again about a picture that was judged `unclear`. `passed_over` has the id of each one
+that would otherwise be worth asking about, and on which every verdict that counts is `unclear`, in
+order of upload. **A second look at those may narrow the finding.**
 
 If you described a picture wrongly, withdraw it and upload the file again. Its `withdrawn`, which was
 null, then has the `reason` and who `recorded` it. It stays listed, with its file, but is never asked

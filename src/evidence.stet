@@ -41,6 +41,21 @@ pub spec fn unjudged_at(state: State, viewer: Viewer, damage: Str, id: Str) -> M
   if picture.view.can_clear(flaw) and not is_judged { picture.taken_at } else { none }
 }
 
+// When this picture was taken, if it could clear its part of the spot, isn't withdrawn, and has
+// verdicts that count, which are all `unclear`.
+pub spec fn unclear_at(state: State, viewer: Viewer, damage: Str, id: Str) -> Moment? {
+  flaw = try stored_flaw(state, viewer, damage)
+  picture = try searched_picture(state, viewer, damage, id)
+  is_unclear = was_judged(state, viewer, damage, id, :unclear)
+    and not was_judged(state, viewer, damage, id, :undamaged)
+    and not was_judged(state, viewer, damage, id, :damaged)
+  if picture.view.can_clear(flaw) and is_unclear and not is_withdrawn(state, viewer, id) {
+    picture.taken_at
+  } else {
+    none
+  }
+}
+
 pub spec fn was_judged(
   state: State,
   viewer: Viewer,
@@ -183,12 +198,26 @@ pub spec fn is_withdrawn_end(state: State, viewer: Viewer, damage: Str, id: Str)
     and (is_last_cleared(state, viewer, damage, id) or is_first_seen(state, viewer, damage, id))
 }
 
+// Whether `time` is before any damage was seen, and some of the picture's part isn't cleared then.
+pub spec fn is_in_doubt(state: State, viewer: Viewer, damage: Str, id: Str, time: Moment) -> Bool {
+  not is_covered(state, viewer, damage, id, time) and every other: Text {
+    if seen_at(state, viewer, damage, other) is some(seen) { time < seen }
+  }
+}
+
 pub spec fn is_worth_asking(state: State, viewer: Viewer, damage: Str, id: Str) -> Bool {
   unjudged_at(state, viewer, damage, id) is some(time)
-    and not is_covered(state, viewer, damage, id, time)
-    and every other: Text {
-      if seen_at(state, viewer, damage, other) is some(seen) { time < seen }
-    }
+    and is_in_doubt(state, viewer, damage, id, time)
+}
+
+// Whether these are the ids of just the pictures that would be worth asking about, had they not
+// been judged `unclear`.
+pub spec fn are_passed_over(state: State, viewer: Viewer, damage: Str, ids: [Text]) -> Bool {
+  every id: Text {
+    ids.has(id)
+      == (unclear_at(state, viewer, damage, id) is some(time)
+        and is_in_doubt(state, viewer, damage, id, time))
+  }
 }
 
 pub data Judged { picture: PictureReply, verdicts: List<Standing> }
@@ -232,6 +261,7 @@ pub spec fn agrees(
 ) -> Bool {
   time = some(exhibit.taken_at)
   is_unjudged = exhibit.view.can_clear(flaw) and exhibit.opinions.size == 0
+  is_unclear = exhibit.view.can_clear(flaw) and exhibit.is_unclear()
   searched_picture(state, viewer, damage, id) is some(stored)
     and stored.view == exhibit.view
     and stored.taken_at == exhibit.taken_at
@@ -239,6 +269,7 @@ pub spec fn agrees(
     and cleared_at(state, viewer, damage, id) == (if exhibit.clears(flaw) { time } else { none })
     and seen_at(state, viewer, damage, id) == (if exhibit.shows(flaw) { time } else { none })
     and unjudged_at(state, viewer, damage, id) == (if is_unjudged { time } else { none })
+    and unclear_at(state, viewer, damage, id) == (if is_unclear { time } else { none })
 }
 
 pub fn gather(state: State, viewer: Viewer, damage: Str) -> Evidence {

@@ -8,8 +8,8 @@ import ./access { Viewer }
 import ./coverage { Area, Length }
 import ./custody { are_legs_between, had_custody, LegReply }
 import ./evidence {
-  Evidence, is_all_cleared, is_first_seen, is_in_conflict, is_last_cleared, is_withdrawn_end,
-  is_worth_asking, Judged, just_holds_gaps, seen_at,
+  are_passed_over, Evidence, is_all_cleared, is_first_seen, is_in_conflict, is_last_cleared,
+  is_withdrawn_end, is_worth_asking, Judged, just_holds_gaps, seen_at,
 }
 import ./overlaps
 import ./pictures { PictureReply, stored_picture }
@@ -48,7 +48,7 @@ FindingReply is Json { tag = :member("status") }
 
 data Contradiction { conflicting: List<Judged> }
 data Question { picture: PictureReply, look_at: Area }
-data NeverCleared { first_damaged: Judged, uncleared: Area }
+data NeverCleared { first_damaged: Judged, uncleared: Area, passed_over: List<Text> }
 data WithdrawnEnds { pictures: List<Judged> }
 
 data Bracket {
@@ -57,6 +57,7 @@ data Bracket {
   cleared_by: List<Judged>,
   custodians: List<Text>,
   legs: List<LegReply>,
+  passed_over: List<Text>,
 }
 
 fn show(caller: SignedIn<Text>, request: Request, loan: Str, id: Str) -> Report {
@@ -135,18 +136,20 @@ fn finding(state: State, viewer: Viewer, damage: Str) -> FindingReply {
       look_at = gathered.exhibits[next].view.part(gathered.flaw)
       :needs_verdict(Question { picture: judged[next].picture, look_at })
     }
-    :never_cleared(damaged, uncleared) => {
-      found = NeverCleared { first_damaged: judged[damaged], uncleared }
+    :never_cleared(damaged, uncleared, unclear) => {
+      passed_over = unclear.map(at => judged[at].picture.id)
+      found = NeverCleared { first_damaged: judged[damaged], uncleared, passed_over }
       prove just_holds_gaps(state, viewer, damage, uncleared)
       :never_cleared(found)
     }
     :rests_on_withdrawn(ends) => {
       :rests_on_withdrawn(WithdrawnEnds { pictures: ends.map(at => judged[at]) })
     }
-    :bracketed(clean, damaged) => {
+    :bracketed(clean, damaged, unclear) => {
       cleared_by = clean.map(at => judged[at])
+      passed_over = unclear.map(at => judged[at].picture.id)
       proof evidence.lists_the_last(state, viewer, damage, gathered, clean, cleared_by)
-      found = bracket(state, viewer, cleared_by, judged[damaged])
+      found = bracket(state, viewer, cleared_by, judged[damaged], passed_over)
       prove found.clears_every_point(state, viewer, damage)
       :bracketed(found)
     }
@@ -180,6 +183,7 @@ spec fn FindingReply.is_right(self, state: State, viewer: Viewer, damage: Str) -
         and found.first_damaged.is_on_record(state, viewer, damage)
         and is_first_seen(state, viewer, damage, found.first_damaged.picture.id)
         and just_holds_gaps(state, viewer, damage, found.uncleared)
+        and are_passed_over(state, viewer, damage, found.passed_over)
     }
     :rests_on_withdrawn(found) => has_no_question and found.is_right(state, viewer, damage)
     :bracketed(found) => {
@@ -189,6 +193,7 @@ spec fn FindingReply.is_right(self, state: State, viewer: Viewer, damage: Str) -
         and found.clears_every_point(state, viewer, damage)
         and is_first_seen(state, viewer, damage, found.first_damaged.picture.id)
         and found.names_custodians(state, viewer)
+        and are_passed_over(state, viewer, damage, found.passed_over)
     }
   }
 }
@@ -251,15 +256,21 @@ spec fn Bracket.names_custodians(self, state: State, viewer: Viewer) -> Bool {
   }
 }
 
-fn bracket(state: State, viewer: Viewer, cleared_by: [Judged], first_damaged: Judged) -> Bracket {
+fn bracket(
+  state: State,
+  viewer: Viewer,
+  cleared_by: [Judged],
+  first_damaged: Judged,
+  passed_over: [Text],
+) -> Bracket {
   require cleared_by.size > 0
   claim result.cleared_by == cleared_by and result.last_undamaged == cleared_by[0]
-  claim result.first_damaged == first_damaged
+  claim result.first_damaged == first_damaged and result.passed_over == passed_over
   claim result.names_custodians(state, viewer)
 
   last_undamaged = cleared_by[0]
   (start, end) = (last_undamaged.picture.taken_at, first_damaged.picture.taken_at)
   legs = custody.legs_between(state, viewer, start, end)
   custodians = Set.of(legs.flat_map(leg => leg.custodians)).keys()
-  Bracket { last_undamaged, first_damaged, cleared_by, custodians, legs }
+  Bracket { last_undamaged, first_damaged, cleared_by, custodians, legs, passed_over }
 }

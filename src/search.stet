@@ -18,11 +18,11 @@ pub type Finding =
   // A verdict on this picture would narrow it down the most.
   | ask(picture: Int)
   // There's nothing left to ask, and some points were never judged undamaged.
-  | never_cleared(first_damaged: Int, uncleared: Area)
+  | never_cleared(first_damaged: Int, uncleared: Area, passed_over: List<Int>)
   // There would be a bracket, but these pictures that set its ends are withdrawn.
   | rests_on_withdrawn(pictures: List<Int>)
   // `cleared_by` has each picture that's the latest to clear some point, earliest first.
-  | bracketed(cleared_by: List<Int>, first_damaged: Int)
+  | bracketed(cleared_by: List<Int>, first_damaged: Int, passed_over: List<Int>)
 
 // Whether it clears its own part of the spot.
 pub fn Exhibit.clears(self, flaw: Flaw) -> Bool {
@@ -67,15 +67,32 @@ pub spec fn is_covered(exhibits: [Exhibit], flaw: Flaw, exhibit: Exhibit) -> Boo
   }
 }
 
-// Whether it's still worth asking about this picture: it could settle a point at a time that's in
-// doubt, and nobody has judged it.
-pub spec fn is_open(exhibits: [Exhibit], flaw: Flaw, exhibit: Exhibit) -> Bool {
+// Whether this picture could settle a point at a time that's in doubt.
+pub spec fn could_narrow(exhibits: [Exhibit], flaw: Flaw, exhibit: Exhibit) -> Bool {
   exhibit.view.can_clear(flaw)
-    and exhibit.opinions.size == 0
     and not is_covered(exhibits, flaw, exhibit)
     and every other in exhibits {
       if other.shows(flaw) { exhibit.taken_at < other.taken_at }
     }
+}
+
+// Whether it's still worth asking about this picture.
+pub spec fn is_open(exhibits: [Exhibit], flaw: Flaw, exhibit: Exhibit) -> Bool {
+  could_narrow(exhibits, flaw, exhibit) and exhibit.opinions.size == 0
+}
+
+// Whether it's been judged, and nobody could tell.
+pub fn Exhibit.is_unclear(self) -> Bool {
+  claim result == (@opinions.size > 0 and every opinion in @opinions { opinion is :unclear })
+
+  not @opinions.is_empty() and @opinions.all(opinion => opinion is :unclear)
+}
+
+// Whether these are just the pictures that would be open, had they not been judged `unclear`.
+pub spec fn are_passed_over(exhibits: [Exhibit], flaw: Flaw, found: [Int]) -> Bool {
+  (every at in found { 0 <= at < exhibits.size }) and every at, exhibit in exhibits {
+    found.has(at) == (exhibit.is_unclear() and could_narrow(exhibits, flaw, exhibit))
+  }
 }
 
 // Damage doesn't go away, so it can't have been in a part that was all undamaged then or later.
@@ -229,8 +246,9 @@ pub fn assess(exhibits: [Exhibit], flaw: Flaw) -> Finding {
   }
 
   claim if result is :ask(next) { is_most_informative(exhibits, flaw, exhibits[next]) }
-  claim if result is :never_cleared(damaged, area) {
+  claim if result is :never_cleared(damaged, area, unclear) {
     is_first_damaged(exhibits, flaw, damaged)
+      and are_passed_over(exhibits, flaw, unclear)
       and (every exhibit in exhibits { not is_open(exhibits, flaw, exhibit) })
       and just_holds_gaps(exhibits, flaw, area)
   }
@@ -242,9 +260,10 @@ pub fn assess(exhibits: [Exhibit], flaw: Flaw) -> Finding {
       and any time: Moment { is_all_cleared(exhibits, flaw, time) }
   }
 
-  claim if result is :bracketed(clean, damaged) {
+  claim if result is :bracketed(clean, damaged, unclear) {
     are_last_undamaged(exhibits, flaw, clean)
       and is_first_damaged(exhibits, flaw, damaged)
+      and are_passed_over(exhibits, flaw, unclear)
       and exhibits[clean[0]].taken_at < exhibits[damaged].taken_at
       and (every at: Int { not is_withdrawn_end(exhibits, flaw, at) })
       and every exhibit in exhibits { not is_open(exhibits, flaw, exhibit) }
@@ -257,10 +276,11 @@ pub fn assess(exhibits: [Exhibit], flaw: Flaw) -> Finding {
     return :ask(next)
   }
 
-  if uncleared(exhibits, flaw, spot) is some(area) { return :never_cleared(damaged, area) }
+  unclear = passed_over(exhibits, flaw, spot, damaged)
+  if uncleared(exhibits, flaw, spot) is some(area) { return :never_cleared(damaged, area, unclear) }
   withdrawn = withdrawn_ends(exhibits, flaw, spot, damaged)
   if not withdrawn.is_empty() { return :rests_on_withdrawn(withdrawn) }
-  :bracketed(last_undamaged(exhibits, flaw, spot), damaged)
+  :bracketed(last_undamaged(exhibits, flaw, spot), damaged, unclear)
 }
 
 // A point of the spot that has been damaged since just after `time`.
@@ -290,9 +310,20 @@ pub proof fn never_blames_the_wrong_period(exhibits: [Exhibit], flaw: Flaw, scar
     assess(exhibits, flaw) is not :contradictory
   }
 
-  claim if assess(exhibits, flaw) is :bracketed(clean, damaged) {
+  claim if assess(exhibits, flaw) is :bracketed(clean, damaged, _) {
     (every scar in scars { exhibits[clean[0]].taken_at <= scar.time })
       and any scar in scars { scar.time < exhibits[damaged].taken_at }
+  }
+}
+
+// Another harm: a bracket looks as narrow as it can be, while a picture from inside it shows the
+// whole spot in enough detail.
+pub proof fn hides_no_closer_picture(exhibits: [Exhibit], flaw: Flaw) {
+  claim if assess(exhibits, flaw) is :bracketed(clean, damaged, listed) {
+    every at, exhibit in exhibits {
+      is_inside = exhibits[clean[0]].taken_at < exhibit.taken_at < exhibits[damaged].taken_at
+      if is_inside and exhibit.view.can_reveal(flaw) { listed.has(at) }
+    }
   }
 }
 
@@ -397,12 +428,22 @@ fn open_pictures(exhibits: [Exhibit], flaw: Flaw, spot: Patch, damaged: Int) -> 
   claim every at, exhibit in exhibits { result.has(at) == is_open(exhibits, flaw, exhibit) }
 
   end = exhibits[damaged].taken_at
-  positions(exhibits, exhibit => {
-    exhibit.taken_at < end
-      and exhibit.opinions.is_empty()
-      and exhibit.view.can_clear(flaw)
-      and not exhibit.is_covered_in(spot, flaw)
-  })
+  positions(exhibits, exhibit => exhibit.opinions.is_empty() and exhibit.narrows(spot, flaw, end))
+}
+
+fn passed_over(exhibits: [Exhibit], flaw: Flaw, spot: Patch, damaged: Int) -> List<Int> {
+  proved require is_spot(exhibits, flaw, spot) and is_first_damaged(exhibits, flaw, damaged)
+  claim are_passed_over(exhibits, flaw, result)
+
+  end = exhibits[damaged].taken_at
+  positions(exhibits, exhibit => exhibit.is_unclear() and exhibit.narrows(spot, flaw, end))
+}
+
+// Whether a clear verdict on it would narrow down damage that was first seen at `end`.
+fn Exhibit.narrows(self, spot: Patch, flaw: Flaw, end: Moment) -> Bool {
+  require spot.area == flaw.area
+
+  @taken_at < end and @view.can_clear(flaw) and not @is_covered_in(spot, flaw)
 }
 
 // Chooses one of the open pictures, and one of the whole spot if there is any.

@@ -22,14 +22,14 @@ fn shot(day: Int, opinions: [Opinion] = [], kind: Kind = :adequate) -> Exhibit {
 fn finding(exhibits: [Exhibit]) -> Finding { assess(exhibits, scratch) }
 
 expect finding([]) == :unconfirmed
-expect finding([shot(1, [:damaged])]) == :never_cleared(0, spot)
-expect finding([shot(2, [:damaged]), shot(1, [:undamaged])]) == :bracketed([1], 0)
-expect finding([shot(1, [:unclear]), shot(2, [:damaged]), shot(3)]) == :never_cleared(1, spot)
+expect finding([shot(1, [:damaged])]) == :never_cleared(0, spot, [])
+expect finding([shot(2, [:damaged]), shot(1, [:undamaged])]) == :bracketed([1], 0, [])
+expect finding([shot(1, [:unclear]), shot(2, [:damaged]), shot(3)]) == :never_cleared(1, spot, [0])
 
 test "a picture that couldn't reveal the flaw is never asked about, and clears nothing" {
   kind = each(Kind.coarse, Kind.elsewhere, Kind.other_face)
   exhibits = [shot(1, [], kind), shot(2, [:undamaged], kind), shot(3, [:damaged])]
-  expect finding(exhibits) == :never_cleared(2, spot)
+  expect finding(exhibits) == :never_cleared(2, spot, [])
 }
 
 test "verdicts contradict each other on one picture, at one time, or out of order" {
@@ -40,8 +40,8 @@ test "verdicts contradict each other on one picture, at one time, or out of orde
 
 test "a close-up clears only its own part" {
   exhibits = [shot(2, [:undamaged], :right), shot(3, [:damaged])]
-  expect finding(exhibits) == :never_cleared(1, Area { ..spot, width_mm: 10 })
-  expect finding(exhibits[..] + [shot(1, [:undamaged], :left)]) == :bracketed([2, 0], 1)
+  expect finding(exhibits) == :never_cleared(1, Area { ..spot, width_mm: 10 }, [])
+  expect finding(exhibits[..] + [shot(1, [:undamaged], :left)]) == :bracketed([2, 0], 1, [])
 }
 
 test "every picture that's the latest for some point is listed, and ties are kept in order" {
@@ -54,12 +54,12 @@ test "every picture that's the latest for some point is listed, and ties are kep
     shot(4, [:damaged]),
   ]
 
-  expect finding(exhibits) == :bracketed([1, 3, 0], 5)
+  expect finding(exhibits) == :bracketed([1, 3, 0], 5, [])
 }
 
 test "close-ups contradict a picture only if together they cover its part" {
   exhibits = [shot(2, [:damaged]), shot(1, [:undamaged], :right), shot(3, [:undamaged], :left)]
-  expect finding(exhibits) == :bracketed([1, 2], 0)
+  expect finding(exhibits) == :bracketed([1, 2], 0, [])
 
   covered = exhibits[..] + [shot(2, [:undamaged], :right), shot(3, [:damaged], :right)]
   expect finding(covered) == :contradictory and in_conflict(covered, scratch) == [0, 2, 3]
@@ -92,7 +92,11 @@ test "ten questions find any day among 1,023" {
 
   expect questions == 10
   expect finding(exhibits)
-    == if first_day == 0 { :never_cleared(0, spot) } else { :bracketed([first_day - 1], first_day) }
+    == if first_day == 0 {
+      :never_cleared(0, spot, [])
+    } else {
+      :bracketed([first_day - 1], first_day, [])
+    }
 }
 
 type Day = Int where 0 <= it <= 12
