@@ -4,6 +4,9 @@
 - Who can release a withdrawn picture when the verdict that keeps it in a finding is a removed
   registrar's? Their verdicts still count, so the finding stays `rests_on_withdrawn` until the lead
   adds them again and they change it, or other pictures move that end of the bracket past it.
+- Should a close-up from the time of `first_damaged` or later be asked about, or be in `passed_over`?
+  Judging it undamaged can move a bracket's start, if it shows another part of the spot than the
+  damaged picture does. For now it's neither, since only earlier pictures are worth asking about.
 
 ## Rules that must always hold
 1. A period is cleared only if every point of the damaged spot was judged undamaged at its end or

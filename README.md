@@ -138,12 +138,17 @@ clear a period.
 - The finding is `contradictory` exactly when a picture is judged damaged, but all of its part is
   cleared until its time or later. It then lists just the pictures in conflict, with all the verdicts
   that count on them, and has no field for a period or a custodian.
-- `never_cleared` and `bracketed` come only when no picture is worth asking about. `uncleared` is the
-  smallest area that holds every point that's never cleared, and there is such a point.
+- `never_cleared`, `rests_on_withdrawn` and `bracketed` come only when no picture is worth asking about.
+  `uncleared` is the smallest area that holds every point that's never cleared, and there is such a point.
+- `passed_over` has just the pictures that would be worth asking about but for having been judged, and
+  on which every verdict that counts is `unclear`.
 - `cleared_by` has just the pictures that are the latest to clear some point. A bracket runs from one
   of the earliest of them to the earliest picture that's judged damaged.
-- Its custodians are everyone who had the object at some time between those two, and nobody else, by
-  the lender and the handovers that aren't struck out. There's always at least one. Its legs cover
+- There's no bracket if one of those is withdrawn, or any picture that's judged damaged from the time of
+  its end. `rests_on_withdrawn` comes only in place of such a bracket. It lists just those withdrawn
+  pictures, with the verdicts that count on them, and has no field for a period or a custodian.
+- A bracket's custodians are everyone who had the object at some time between its ends, and nobody else,
+  by the lender and the handovers that aren't struck out. There's always at least one. Its legs cover
   that time, each takes up some of it, and each names just those who had the object during it.
 - Only a sharp, unjudged picture is asked about, from before any that's judged damaged, and with a
   point that isn't cleared until its time. One of the whole spot comes before any other. It's from the
@@ -151,12 +156,16 @@ clear a period.
   sharper with as large a part. `look_at` is just its part.
 - `overlapping` has every other mark that shares a point of the same face, and no more, in the order
   of their ids. That this is oldest first is only tested.
+- `size_mm` is the mark's. `withdrawn_pictures` has every withdrawn picture that has a part, left in or
+  not, and no others.
 
 **Proved** of the search itself:
-- If the verdicts are true, and so are each picture's stated time, area and detail, the verdicts never
-  conflict and the damage first appeared inside any bracket. That holds whichever points of the spot
-  it's on, and whenever it reached each. **A wrongly described picture can put the blame on the wrong
-  period,** even after it's withdrawn, for as long as someone else's verdict keeps it in the finding.
+- If the mark's area and size are true, and so are the verdicts and each picture's stated time, area and
+  detail, the verdicts never conflict and the damage first appeared inside any bracket. That holds
+  whichever points of the spot it's on, and whenever it reached each. The part about the bracket holds
+  however wrong the withdrawn pictures and their verdicts are. **A wrongly described picture can put the
+  blame on the wrong period until it's withdrawn.**
+- Any sharp picture of the whole spot from between a bracket's ends is in its `passed_over`.
 - Answering a question `damaged` or `undamaged` never starts a contradiction, if nothing else was
   recorded since it was asked. Two registrars who answer it differently do start one.
 - After `damaged`, only earlier pictures are left to ask about. After `undamaged`, only later ones are,
@@ -176,7 +185,7 @@ clear a period.
 **Proved** of marking: a mark that isn't `separate` is saved only if it overlaps no earlier one. The
 search for an overlap is in two steps, so that other writers needn't wait, and each step is proved.
 That the two fit together, even when marks arrive in between, is only tested. So are the refusal itself,
-and that a mark is accepted otherwise.
+the size that it gives, and that a mark is accepted otherwise.
 
 **Proved** of every route:
 - No account is made until its request has passed the check of the code, which passes just when the
@@ -202,10 +211,11 @@ and that a mark is accepted otherwise.
 **Where the proofs stop:** they trust the server library's sign-in and store, and say nothing of a
 request that panics or runs out of time or memory. They don't cover reading a request, saving just
 what it stated, or writing the JSON, nor that the route passes on the loan and damage in its path.
-Of a picture in a finding, they cover its id, time, view and hash, but not its occasion, who recorded
-it, its `withdrawn` or the link to its file. The proof of privacy ends once a row has been read for a
-registrar, so **that replies and pictures' files reach nobody else is only tested.** It also trusts
-src/access.stet and src/loans.stet, which make private rows, not to compare one with a guess.
+Of a picture in a finding, they cover its id, time, view, hash and whether it's withdrawn, but not its
+occasion, who recorded it, what its `withdrawn` says or the link to its file. The proof of privacy ends
+once a row has been read for a registrar, so **that replies and pictures' files reach nobody else is only
+tested.** It also trusts src/access.stet and src/loans.stet, which make private rows, not to compare one
+with a guess.
 
 **Checked as it runs, too:** the store refuses any change that breaks the rules above on who may add or
 change what, on room, on faces' names or on verdicts' numbers. That handovers' times differ is checked

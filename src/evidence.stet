@@ -210,14 +210,14 @@ pub spec fn is_worth_asking(state: State, viewer: Viewer, damage: Str, id: Str) 
     and is_in_doubt(state, viewer, damage, id, time)
 }
 
-// Whether these are the ids of just the pictures that would be worth asking about, had they not
-// been judged `unclear`.
+// Whether it would be worth asking about, had it not been judged `unclear`.
+pub spec fn is_passed_over(state: State, viewer: Viewer, damage: Str, id: Str) -> Bool {
+  unclear_at(state, viewer, damage, id) is some(time)
+    and is_in_doubt(state, viewer, damage, id, time)
+}
+
 pub spec fn are_passed_over(state: State, viewer: Viewer, damage: Str, ids: [Text]) -> Bool {
-  every id: Text {
-    ids.has(id)
-      == (unclear_at(state, viewer, damage, id) is some(time)
-        and is_in_doubt(state, viewer, damage, id, time))
-  }
+  every id: Text { ids.has(id) == is_passed_over(state, viewer, damage, id) }
 }
 
 pub data Judged { picture: PictureReply, verdicts: List<Standing> }
@@ -455,6 +455,22 @@ pub proof fn same_clearings(state: State, viewer: Viewer, damage: Str, evidence:
   same_points(state, viewer, damage, evidence)
 }
 
+pub proof fn same_ends(state: State, viewer: Viewer, damage: Str, evidence: Evidence) {
+  require evidence.is_on_record(state, viewer, damage)
+  claim every at, each in evidence.pictures {
+    search.is_withdrawn_end(evidence.exhibits, evidence.flaw, at)
+      == is_withdrawn_end(state, viewer, damage, each.picture.id)
+  }
+
+  claim every id: Text {
+    if is_withdrawn_end(state, viewer, damage, id) {
+      any each in evidence.pictures { each.picture.id == id }
+    }
+  }
+
+  same_clearings(state, viewer, damage, evidence)
+}
+
 pub proof fn lists_the_last(
   state: State,
   viewer: Viewer,
@@ -485,5 +501,69 @@ pub proof fn lists_the_last(
     if is_last_cleared(state, viewer, damage, id) {
       any each in evidence.pictures { each.picture.id == id }
     }
+  }
+}
+
+pub proof fn lists_the_unclear(
+  state: State,
+  viewer: Viewer,
+  damage: Str,
+  evidence: Evidence,
+  positions: [Int],
+  ids: [Text],
+) {
+  require evidence.is_on_record(state, viewer, damage)
+  require search.are_passed_over(evidence.exhibits, evidence.flaw, positions)
+  require ids == positions.map(at => evidence.pictures[at].picture.id)
+  claim are_passed_over(state, viewer, damage, ids)
+
+  same_points(state, viewer, damage, evidence)
+
+  prove every at, each in evidence.pictures {
+    positions.has(at) == is_passed_over(state, viewer, damage, each.picture.id)
+  }
+
+  prove every n, at in positions {
+    ids[n] == evidence.pictures[at].picture.id and is_passed_over(state, viewer, damage, ids[n])
+  }
+
+  prove every at, each in evidence.pictures {
+    if positions.has(at) { ids.has(each.picture.id) }
+  }
+
+  prove every id: Text {
+    if is_passed_over(state, viewer, damage, id) {
+      any each in evidence.pictures { each.picture.id == id }
+    }
+  }
+}
+
+pub proof fn lists_the_ends(
+  state: State,
+  viewer: Viewer,
+  damage: Str,
+  evidence: Evidence,
+  positions: [Int],
+  listed: [Judged],
+) {
+  require evidence.is_on_record(state, viewer, damage)
+  require every at: Int {
+    positions.has(at) == search.is_withdrawn_end(evidence.exhibits, evidence.flaw, at)
+  }
+
+  require listed == positions.map(at => evidence.pictures[at])
+  claim every id: Text {
+    is_withdrawn_end(state, viewer, damage, id) == any each in listed { each.picture.id == id }
+  }
+
+  same_ends(state, viewer, damage, evidence)
+
+  prove every n, at in positions {
+    listed[n] == evidence.pictures[at]
+      and is_withdrawn_end(state, viewer, damage, listed[n].picture.id)
+  }
+
+  prove every at, each in evidence.pictures {
+    if positions.has(at) { listed.has(each) }
   }
 }

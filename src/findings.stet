@@ -118,6 +118,7 @@ fn finding(state: State, viewer: Viewer, damage: Str) -> FindingReply {
   proof evidence.same_questions(state, viewer, damage, gathered)
   proof evidence.same_conflicts(state, viewer, damage, gathered)
   proof evidence.same_clearings(state, viewer, damage, gathered)
+  proof evidence.same_ends(state, viewer, damage, gathered)
   judged = gathered.pictures
   prove every at, each in judged {
     if search.is_first_damaged(gathered.exhibits, gathered.flaw, at) {
@@ -138,16 +139,21 @@ fn finding(state: State, viewer: Viewer, damage: Str) -> FindingReply {
     }
     :never_cleared(damaged, uncleared, unclear) => {
       passed_over = unclear.map(at => judged[at].picture.id)
+      proof evidence.lists_the_unclear(state, viewer, damage, gathered, unclear, passed_over)
       found = NeverCleared { first_damaged: judged[damaged], uncleared, passed_over }
       prove just_holds_gaps(state, viewer, damage, uncleared)
       :never_cleared(found)
     }
     :rests_on_withdrawn(ends) => {
-      :rests_on_withdrawn(WithdrawnEnds { pictures: ends.map(at => judged[at]) })
+      found = WithdrawnEnds { pictures: ends.map(at => judged[at]) }
+      proof evidence.lists_the_ends(state, viewer, damage, gathered, ends, found.pictures)
+      prove found.is_right(state, viewer, damage)
+      :rests_on_withdrawn(found)
     }
     :bracketed(clean, damaged, unclear) => {
       cleared_by = clean.map(at => judged[at])
       passed_over = unclear.map(at => judged[at].picture.id)
+      proof evidence.lists_the_unclear(state, viewer, damage, gathered, unclear, passed_over)
       proof evidence.lists_the_last(state, viewer, damage, gathered, clean, cleared_by)
       found = bracket(state, viewer, cleared_by, judged[damaged], passed_over)
       prove found.clears_every_point(state, viewer, damage)

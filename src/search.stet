@@ -314,6 +314,13 @@ pub proof fn never_blames_the_wrong_period(exhibits: [Exhibit], flaw: Flaw, scar
     (every scar in scars { exhibits[clean[0]].taken_at <= scar.time })
       and any scar in scars { scar.time < exhibits[damaged].taken_at }
   }
+
+  // The last picture to clear a scar's point is in `cleared_by`, so it isn't withdrawn.
+  if assess(exhibits, flaw) is :bracketed(clean, _, _) {
+    prove every scar in scars { exhibits[clean[0]].taken_at <= scar.time } by {
+      some_picture_clears_it_last(exhibits, flaw, scar.x, scar.y, exhibits[clean[0]].taken_at)
+    }
+  }
 }
 
 // Another harm: a bracket looks as narrow as it can be, while a picture from inside it shows the
@@ -657,5 +664,31 @@ proof fn some_picture_starts_it(exhibits: [Exhibit], flaw: Flaw, spot: Patch) {
         }
       }
     }
+  }
+}
+
+// ## Why a cleared point has a last picture
+
+proof fn some_picture_clears_it_last(
+  exhibits: [Exhibit],
+  flaw: Flaw,
+  x: Millimetres,
+  y: Millimetres,
+  time: Moment,
+) {
+  require is_cleared(exhibits, flaw, x, y, time)
+  claim any clean in exhibits {
+    is_last_undamaged(exhibits, flaw, clean)
+      and clean.view.has_in_part(flaw, x, y)
+      and time <= clean.taken_at
+  }
+
+  spec clearing = exhibits.filter(each => each.clears(flaw) and each.view.has_in_part(flaw, x, y))
+  if clearing.max_by(each => each.taken_at) is some(last) {
+    prove every other: Moment {
+      if is_cleared(exhibits, flaw, x, y, other) { other <= last.taken_at }
+    }
+
+    prove exhibits.has(last) and is_last_undamaged(exhibits, flaw, last)
   }
 }

@@ -53,6 +53,12 @@ pub fn from_spot(state: State, viewer: Viewer, flaw: Flaw) -> List<Text> {
 
   var ids = List<Text>()
   for row in state.withdrawals.all().under(viewer.loan()) {
+    invariant every id: Text {
+      ids.has(id)
+        == (is_withdrawn_from(state, viewer, flaw, id)
+          and not _rest.rows_left().has((viewer.loan(), id)))
+    }
+
     entry = state.pictures.get(row.key()) else panic("a withdrawn picture stays on record")
     if viewer.read(entry.body).view.may_show(flaw) { ids.push(row.key().1) }
   }
