@@ -280,6 +280,13 @@ pub fn assess(exhibits: [Exhibit], flaw: Flaw) -> Finding {
   if uncleared(exhibits, flaw, spot) is some(area) { return :never_cleared(damaged, area, unclear) }
   withdrawn = withdrawn_ends(exhibits, flaw, spot, damaged)
   if not withdrawn.is_empty() { return :rests_on_withdrawn(withdrawn) }
+
+  // The first damaged picture isn't contradicted, so the bracket starts before it.
+  prove not is_covered(exhibits, flaw, exhibits[damaged])
+  prove every time: Moment {
+    if is_all_cleared(exhibits, flaw, time) { time < exhibits[damaged].taken_at }
+  }
+
   :bracketed(last_undamaged(exhibits, flaw, spot), damaged, unclear)
 }
 
@@ -688,7 +695,5 @@ proof fn some_picture_clears_it_last(
     prove every other: Moment {
       if is_cleared(exhibits, flaw, x, y, other) { other <= last.taken_at }
     }
-
-    prove exhibits.has(last) and is_last_undamaged(exhibits, flaw, last)
   }
 }
