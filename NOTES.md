@@ -26,7 +26,7 @@
 13. True verdicts never contradict each other, and the damage first appeared inside any bracket, even
     if it fills little of its area or has grown since.
 14. Answering the question that I'm asked never starts a contradiction.
-15. Whatever one registrar uploads and judges, a finding comes within a second.
+15. Whatever one registrar uploads, judges and withdraws, a finding comes within a second.
 16. I'm never asked about a withdrawn picture.
 17. Only whoever uploaded a picture can withdraw it, and its file and details stay on record just as
     they were submitted.

@@ -225,8 +225,8 @@ each time that legs are listed.
 - The whole server against a plain model, on two loans: what's saved and sent, which verdicts are
   refused, the order of a finding's lists, and a leg's note and who recorded it.
 - That a finding comes within a second, on the built program, when one registrar has 20,000 pictures
-  and has cleared 100 strips that cross, and again once they've withdrawn nearly all of those pictures.
-  It takes about 0.1 s. NOTES.md says what many can do together.
+  and has cleared 100 strips that cross. It's timed again once they've passed over 899 of those pictures,
+  and withdrawn nearly all. It takes about 0.1 s. NOTES.md says what many can do together.
 - That an outsider or a removed registrar can't tell what a loan has, even from a count or a refusal.
   That covers ids, faces' names, who is on a loan, who recorded what and who has a tally, but not a
   reply's timing.

@@ -32,6 +32,12 @@ fn expect_quick_finding(api: web.Client, loan: Str, damage: Str, status: Str) {
   panic("a finding takes over a second")
 }
 
+fn expect_listed(api: web.Client, loan: Str, damage: Str, field: Str, count: Int) {
+  if finding(api, loan, damage).at(field).items().count() != count {
+    panic("a picture is missing from a finding")
+  }
+}
+
 // One registrar cuts a spot into thousands of patches with strips that cross. All of their other
 // pictures have to be looked up, and each of their four edges runs through the patches.
 fn crosshatch(api: web.Client) {
@@ -59,7 +65,8 @@ fn crosshatch(api: web.Client) {
   })
 
   area = json.object().put("x_mm", 0).put("y_mm", 0).put("width_mm", 600).put("height_mm", 600)
-  mark = json.object().put("picture", last).object("area", area).put("size_mm", 0.5).finish()
+  marked = json.object().put("picture", last).object("area", area).put("size_mm", 0.5)
+  mark = marked.put("separate", true).finish()
   damage = api.post_json<Created>("/loans/{loan}/damages", mark).id
   for strip in strips { judge(api, loan, damage, strip, "undamaged") }
   expect_over_quota(
@@ -71,20 +78,43 @@ fn crosshatch(api: web.Client) {
 
   judge(api, loan, damage, first, "undamaged")
   expect_quick_finding(api, loan, damage, "bracketed")
-  if finding(api, loan, damage).at("cleared_by").items().count() != max_partial_each + 1 {
-    panic("a picture that clears some of the spot is missing")
-  }
+  expect_listed(api, loan, damage, "cleared_by", max_partial_each + 1)
 
-  _ = tasks.map_index(max_verdicts_each - max_partial_each - 2, max_tasks: 16, n => {
-    judge(api, loan, damage, others[n], "damaged")
-  })
-
+  judged = max_verdicts_each - max_partial_each - 2
+  _ = tasks.map_index(judged, max_tasks: 16, n => judge(api, loan, damage, others[n], "damaged"))
   expect_quick_finding(api, loan, damage, "contradictory")
 
-  // Withdrawing those pictures ends the contradiction, and gives none of their room back.
-  _ = tasks.map_index(others.size, max_tasks: 16, n => withdraw(api, loan, others[n]))
+  // On a second mark with the same strips, every picture that's left is passed over as unclear.
+  second = api.post_json<Created>("/loans/{loan}/damages", mark).id
+  for strip in strips { judge(api, loan, second, strip, "undamaged") }
+  judge(api, loan, second, first, "unclear")
+  _ = tasks.map_index(others.size, max_tasks: 16, n => {
+    if n < judged {
+      judge(api, loan, second, others[n], "unclear")
+    } else {
+      withdraw(api, loan, others[n])
+    }
+  })
+
+  expect_quick_finding(api, loan, second, "never_cleared")
+  expect_listed(api, loan, second, "passed_over", judged + 1)
+
+  // Withdrawing the rest ends the contradiction, and gives none of their room back.
+  _ = tasks.map_index(judged, max_tasks: 16, n => withdraw(api, loan, others[n]))
   expect_quick_finding(api, loan, damage, "bracketed")
+  expect_listed(api, loan, damage, "withdrawn_pictures", others.size)
   expect_over_quota(api, whole.path(loan), :bytes("image/jpeg", jpeg(100)))
+
+  // Someone else's verdicts keep the strips in the finding once they're withdrawn.
+  colleague = join("dyer")
+  _ = api.post("/loans/{loan}/registrars", :json(`{"name":"dyer"}`))
+  for strip in strips {
+    judge(colleague, loan, damage, strip, "undamaged")
+    withdraw(api, loan, strip)
+  }
+
+  expect_quick_finding(api, loan, damage, "rests_on_withdrawn")
+  expect_listed(api, loan, damage, "pictures", max_partial_each)
 }
 
 fn main() {
