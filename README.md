@@ -125,6 +125,13 @@ Every finding also has the `size_mm` that it goes by, which is its mark's. **The
 the mark's area and size are.** With too large a size, a picture that's too coarse to show the flaw can
 clear a period.
 
+## Limits
+
+- A removed registrar's verdict keeps a withdrawn picture in a finding until the lead adds them again
+  and they change it.
+- A close-up from the time of `first_damaged` or later is neither asked about nor in `passed_over`,
+  though judging it may move a bracket's start.
+
 ## What's proved, and what's tested
 
 **Proved** of a finding, from whatever rows are stored to the value that's sent as JSON:
