@@ -127,6 +127,15 @@ clear a period.
 
 ## Limits
 
+- A password can't be changed or reset, an account can't be shut or deleted, and a loan can't pass to
+  another lead.
+- Two accounts' names can look the same, as when one has a Cyrillic letter. Only `registrar_id` then
+  tells their records apart.
+- A face's size can't be corrected.
+- Striking out a handover can move the blame, and the strike doesn't show in the finding. It shows in
+  the loan's list of handovers.
+- An honest search across 30 tiles on 20 occasions can use up a registrar's 100 partial verdicts.
+  Another registrar then has to finish it.
 - A removed registrar's verdict keeps a withdrawn picture in a finding until the lead adds them again
   and they change it.
 - A close-up from the time of `first_damaged` or later is neither asked about nor in `passed_over`,
