@@ -7,17 +7,17 @@ import ./helpers {
 with scenarios
 
 // `shots` are the pictures from days 2, 4, 6 and 8, and Ann has marked a scratch on the last.
-data Tour { ann: TestClient, bo: TestClient, loan: Text, shots: List<Text>, damage: Text }
+data Tour { ann: TestClient, bob: TestClient, loan: Text, shots: List<Text>, damage: Text }
 
 fn set_up_tour() -> Tour {
-  (ann, bo) = (sign_up("ann"), sign_up("bo"))
+  (ann, bob) = (sign_up("ann"), sign_up("bob"))
   loan = open_loan(ann)
-  _ = admit(ann, loan, "bo")
-  expect hand_over(bo, loan, noon(5), ["Oslo"]).status() == 201
+  _ = admit(ann, loan, "bob")
+  expect hand_over(bob, loan, noon(5), ["Oslo"]).status() == 201
   expect hand_over(ann, loan, noon(3), ["Haulage", "Courier"]).status() == 201
-  expect hand_over(bo, loan, noon(7), ["Haulage"]).status() == 201
+  expect hand_over(bob, loan, noon(7), ["Haulage"]).status() == 201
   shots = [2, 4, 6, 8].map(day => photograph(ann, loan, day))
-  Tour { ann, bo, loan, shots, damage: mark(ann, loan, shots[3]) }
+  Tour { ann, bob, loan, shots, damage: mark(ann, loan, shots[3]) }
 }
 
 fn Tour.finding(self) -> scenarios.Reply { @ann.get("{@damage}/finding") }
@@ -56,7 +56,7 @@ test "an unclear picture is passed over, and a late upload reopens the search" {
     expect tour.finding().json_at("legs.0.from") == "null"
     expect tour.finding().json_at("legs.3.until") == "null"
 
-    late = photograph(tour.bo, tour.loan, 5)
+    late = photograph(tour.bob, tour.loan, 5)
     expect tour.finding().text_at("picture.id") == late
   })
 }
@@ -84,7 +84,7 @@ test "opposite verdicts given at once are both shown, and name nobody until one 
     _ = simulate(only: [], () => {
       tasks.all(
         () => judge(tour.ann, tour.damage, tour.shots[2], "damaged"),
-        () => judge(tour.bo, tour.damage, tour.shots[2], "undamaged"),
+        () => judge(tour.bob, tour.damage, tour.shots[2], "undamaged"),
       )
     })
 
@@ -117,10 +117,10 @@ test "removing a registrar doesn't remove their disagreement" {
 test "verdicts on one damage say nothing about another" {
   with_server(() => {
     tour = set_up_tour()
-    other = mark(tour.bo, tour.loan, tour.shots[2], separate: true)
-    expect judge(tour.bo, other, tour.shots[1], "undamaged").status() == 201
+    other = mark(tour.bob, tour.loan, tour.shots[2], separate: true)
+    expect judge(tour.bob, other, tour.shots[1], "undamaged").status() == 201
     tour.answer(1, "damaged")
-    expect tour.bo.get("{other}/finding").text_at("status") == "bracketed"
+    expect tour.bob.get("{other}/finding").text_at("status") == "bracketed"
   })
 }
 
@@ -131,7 +131,7 @@ test "a registrar who adds all the handovers that they can doesn't keep a true o
     tour.answer(1, "undamaged")
     tour.answer(2, "undamaged")
     var junk = Moment.epoch()
-    while hand_over(tour.bo, tour.loan, "{junk}", ["Nobody"]).status() == 201 { junk += 1m }
+    while hand_over(tour.bob, tour.loan, "{junk}", ["Nobody"]).status() == 201 { junk += 1m }
 
     expect hand_over(tour.ann, tour.loan, "2027-01-08T09:00:00Z", ["Bergen"]).status() == 201
     expect tour.finding().json_at("custodians") == `["Oslo","Haulage","Bergen"]`

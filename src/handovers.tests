@@ -35,7 +35,7 @@ test "a handover comes back as it was recorded, with its note, after a crash" {
 
 test "an outsider can't record a handover" {
   with_server(() => {
-    expect hand_over(sign_up("bo"), open_loan(sign_up("ann")), noon(1), ["Oslo"]).status() == 404
+    expect hand_over(sign_up("bob"), open_loan(sign_up("ann")), noon(1), ["Oslo"]).status() == 404
   })
 }
 
@@ -52,17 +52,17 @@ test "an outsider gets the same refusal whether or not a handover has that time"
 
 test "the lead can strike out a handover, which stays on record and frees its time" {
   with_server(() => {
-    (ann, bo) = (sign_up("ann"), sign_up("bo"))
+    (ann, bob) = (sign_up("ann"), sign_up("bob"))
     loan = open_loan(ann)
-    _ = admit(ann, loan, "bo")
-    path = "{loan}/handovers/{hand_over(bo, loan, noon(1), ["Olso"]).text_at("id")}/strike"
+    _ = admit(ann, loan, "bob")
+    path = "{loan}/handovers/{hand_over(bob, loan, noon(1), ["Olso"]).text_at("id")}/strike"
     reason = `{"reason":"misspelled"}`
-    expect refusal(bo.post(path, reason)) == "403 not_lead"
+    expect refusal(bob.post(path, reason)) == "403 not_lead"
     expect ann.post(path, reason).status() == 200
     expect refusal(ann.post(path, reason)) == "409 already_struck"
-    expect hand_over(bo, loan, noon(1), ["Oslo"]).status() == 201
+    expect hand_over(bob, loan, noon(1), ["Oslo"]).status() == 201
 
-    listed = bo.get("{loan}/handovers")
+    listed = bob.get("{loan}/handovers")
     expect listed.int_at("items.size") == 2
     expect listed.text_at("items.0.struck.reason") == "misspelled"
     expect listed.text_at("items.0.struck.recorded.registrar") == "ann"
@@ -71,9 +71,9 @@ test "the lead can strike out a handover, which stays on record and frees its ti
 
 test "when two registrars record a handover for the same time at once, only one succeeds" {
   with_server(() => {
-    clients = [sign_up("ann"), sign_up("bo")]
+    clients = [sign_up("ann"), sign_up("bob")]
     loan = open_loan(clients[0])
-    _ = admit(clients[0], loan, "bo")
+    _ = admit(clients[0], loan, "bob")
     statuses = simulate(only: [], () => {
       tasks.map_index(2, i => hand_over(clients[i], loan, noon(1), ["Oslo"]).status())
     })

@@ -23,31 +23,31 @@ test "a guest can't open a loan" {
 
 test "a registrar sees a loan only while they're on it" {
   with_server(() => {
-    (ann, bo) = (sign_up("ann"), sign_up("bo"))
+    (ann, bob) = (sign_up("ann"), sign_up("bob"))
     loan = open_loan(ann)
-    expect bo.get(loan).status() == 404
+    expect bob.get(loan).status() == 404
 
-    seat = admit(ann, loan, "bo")
-    expect bo.get(loan).text_at("object") == "Portrait of ann"
-    expect bo.get("/loans").text_at("items.0.lender") == "Ghent"
-    expect bo.get("{loan}/registrars").int_at("items.size") == 2
+    seat = admit(ann, loan, "bob")
+    expect bob.get(loan).text_at("object") == "Portrait of ann"
+    expect bob.get("/loans").text_at("items.0.lender") == "Ghent"
+    expect bob.get("{loan}/registrars").int_at("items.size") == 2
 
     expect ann.delete(seat).status() == 204
-    expect bo.get(loan).status() == 404
-    expect bo.get("/loans").int_at("items.size") == 0
+    expect bob.get(loan).status() == 404
+    expect bob.get("/loans").int_at("items.size") == 0
   })
 }
 
 test "a removed registrar can't get an old reply back by repeating its idempotency key" {
   with_server(() => {
-    (ann, bo) = (sign_up("ann"), sign_up("bo").with_header("idempotency-key", "k"))
+    (ann, bob) = (sign_up("ann"), sign_up("bob").with_header("idempotency-key", "k"))
     loan = open_loan(ann)
-    seat = admit(ann, loan, "bo")
-    id = hand_over(bo, loan, noon(1), ["Oslo"]).text_at("id")
-    expect hand_over(bo, loan, noon(1), ["Oslo"]).text_at("id") == id
+    seat = admit(ann, loan, "bob")
+    id = hand_over(bob, loan, noon(1), ["Oslo"]).text_at("id")
+    expect hand_over(bob, loan, noon(1), ["Oslo"]).text_at("id") == id
 
     expect ann.delete(seat).status() == 204
-    repeated = hand_over(bo, loan, noon(1), ["Oslo"])
+    repeated = hand_over(bob, loan, noon(1), ["Oslo"])
     expect not repeated.contains(id) and not repeated.contains("Oslo")
     expect ann.get("{loan}/handovers").int_at("items.size") == 1
   })
@@ -55,13 +55,13 @@ test "a removed registrar can't get an old reply back by repeating its idempoten
 
 test "only the lead changes who is on a loan, and the lead stays on it" {
   with_server(() => {
-    (ann, bo, _) = (sign_up("ann"), sign_up("bo"), sign_up("cy"))
+    (ann, bob, _) = (sign_up("ann"), sign_up("bob"), sign_up("cy"))
     loan = open_loan(ann)
     registrars = "{loan}/registrars"
     lead = "{registrars}/{ann.get(registrars).text_at("items.0.id")}"
-    _ = admit(ann, loan, "bo")
-    expect refusal(bo.post(registrars, `{"name":"cy"}`)) == "403 not_lead"
-    expect refusal(bo.delete(lead)) == "403 not_lead"
+    _ = admit(ann, loan, "bob")
+    expect refusal(bob.post(registrars, `{"name":"cy"}`)) == "403 not_lead"
+    expect refusal(bob.delete(lead)) == "403 not_lead"
     expect refusal(ann.delete(lead)) == "409 is_lead"
     expect refusal(ann.post(registrars, `{"name":"ann"}`)) == "409 already_added"
     expect refusal(ann.post(registrars, `{"name":"di"}`)) == "422 unknown_name"

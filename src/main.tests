@@ -53,21 +53,21 @@ test "no sequence of requests breaks a rule or panics" (seed: request_search.See
 test "nobody else can tell that Ann has a loan" {
   set_time_limit(5m)
   two_worlds.run(with_server, worlds => {
-    (ann, bo) = (set_up_customer("ann").people[0], set_up_customer("bo").people[0])
+    (ann, bob) = (set_up_customer("ann").people[0], set_up_customer("bob").people[0])
     _ = worlds.secretly(
       owner: ann,
-      outsiders: [bo, anonymous()],
+      outsiders: [bob, anonymous()],
       () => ann.post("/loans", `{"object":"Vase","lender":"Delft"}`),
     )
   })
 }
 
-// Bo has a loan of his own with the same names and times, and Cy used to be on Ann's.
+// Bob has a loan of his own with the same names and times, and Cy used to be on Ann's.
 test "nobody else can tell what's added to Ann's loan, even if they know its ids" {
   set_time_limit(5m)
   two_worlds.run(with_server, worlds => {
-    (ann, bo, cy, _) = (sign_up("ann"), sign_up("bo"), sign_up("cy"), sign_up("di"))
-    (loan, own) = (open_loan(ann), open_loan(bo))
+    (ann, bob, cy, _) = (sign_up("ann"), sign_up("bob"), sign_up("cy"), sign_up("di"))
+    (loan, own) = (open_loan(ann), open_loan(bob))
     seat = admit(ann, loan, "cy")
     picture = photograph(cy, loan, 4)
     close_up = photograph(cy, loan, 3, whole_front.replace("width_mm=600", "width_mm=110"))
@@ -78,7 +78,7 @@ test "nobody else can tell what's added to Ann's loan, even if they know its ids
 
     lid = `{"name":"lid","width_mm":80,"height_mm":40}`
     elsewhere = scratch_on(picture).replace(`"x_mm":100`, `"x_mm":300`)
-    _ = worlds.secretly(owner: ann, outsiders: [bo, cy, anonymous()], () => {
+    _ = worlds.secretly(owner: ann, outsiders: [bob, cy, anonymous()], () => {
       expect ann.post("{loan}/registrars", `{"name":"di"}`).status() == 201
       expect ann.post("{loan}/faces", lid).status() == 201
       expect hand_over(ann, loan, noon(3), ["Haulage"]).status() == 201
@@ -93,13 +93,13 @@ test "nobody else can tell what's added to Ann's loan, even if they know its ids
 
     // Each of these would clash with a secret, if it got that far.
     for path in [loan, own] {
-      _ = bo.post("{path}/registrars", `{"name":"di"}`)
-      _ = bo.post("{path}/faces", lid)
-      _ = upload(bo, path, noon(1))
-      _ = withdraw(bo, path, misdated)
-      _ = bo.post("{path}/damages", elsewhere)
-      _ = hand_over(bo, path, noon(3), ["Haulage"])
-      _ = bo.post("{path}/handovers/{handover}/strike", `{"reason":"a slip"}`)
+      _ = bob.post("{path}/registrars", `{"name":"di"}`)
+      _ = bob.post("{path}/faces", lid)
+      _ = upload(bob, path, noon(1))
+      _ = withdraw(bob, path, misdated)
+      _ = bob.post("{path}/damages", elsewhere)
+      _ = hand_over(bob, path, noon(3), ["Haulage"])
+      _ = bob.post("{path}/handovers/{handover}/strike", `{"reason":"a slip"}`)
     }
   })
 }

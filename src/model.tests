@@ -11,7 +11,7 @@ with scenarios
 type Day = Int where 1 <= it <= 7
 type Pick = Int where 0 <= it <= 11
 type Answer = undamaged | damaged | unclear
-type Person = ann | bo
+type Person = ann | bob
 
 table Loan | lender: Str {
   portrait | "Ghent"
@@ -78,7 +78,7 @@ type Step =
 
 // ## Pictures
 
-// Bo uploads them all.
+// Bob uploads them all.
 data Shot {
   id: Text,
   day: Int,
@@ -87,7 +87,7 @@ data Shot {
   is_withdrawn: Bool = false,
 }
 
-// Bo's withdrawal can't hide what Ann says.
+// Bob's withdrawal can't hide what Ann says.
 fn Shot.is_in_search(self, damage: Damage) -> Bool {
   not @is_withdrawn or @answers.get((damage, :ann)) is some(:damaged | :undamaged)
 }
@@ -336,9 +336,9 @@ fn Damage.marked_on(self, picture: Str) -> Text {
 fn set_up_world() -> World {
   ann = sign_up("ann")
   tours = Loan.all.map(loan => Tour { path: open_loan(ann, loan.lender) })
-  var world = World { people: [ann, sign_up("bo")], tours }
+  var world = World { people: [ann, sign_up("bob")], tours }
   for loan in Loan.all {
-    _ = admit(ann, tours[Int(loan)].path, "bo")
+    _ = admit(ann, tours[Int(loan)].path, "bob")
     for day in [1, 3, 6] { world.apply(:take_picture(loan, day, :whole)) }
   }
 
@@ -353,7 +353,7 @@ fn set_up_world() -> World {
 }
 
 fn World.finding(self, damage: Damage) -> Reply {
-  @people[Int(Person.bo)].get("{@damages[Int(damage)]}/finding")
+  @people[Int(Person.bob)].get("{@damages[Int(damage)]}/finding")
 }
 
 fn World.give_verdict(edit self, person: Person, damage: Damage, pick: Int, answer: Answer) {
@@ -368,18 +368,18 @@ fn World.give_verdict(edit self, person: Person, damage: Damage, pick: Int, answ
 }
 
 fn World.apply(edit self, step: Step) {
-  (ann, bo) = (@people[0], @people[1])
+  (ann, bob) = (@people[0], @people[1])
   match step {
     :take_picture(loan, day, frame) => {
       edit tour = @tours[Int(loan)]
-      tour.shots.push(Shot { id: photograph(bo, tour.path, day, frame.query()), day, frame })
+      tour.shots.push(Shot { id: photograph(bob, tour.path, day, frame.query()), day, frame })
     }
     :withdraw_picture(person, loan, pick) => {
       edit tour = @tours[Int(loan)]
       edit shot = tour.shots[pick % tour.shots.size]
       status = withdraw(@people[Int(person)], tour.path, shot.id).status()
       expect status == if person is :ann { 403 } else if shot.is_withdrawn { 409 } else { 200 }
-      if person is :bo { shot.is_withdrawn = true }
+      if person is :bob { shot.is_withdrawn = true }
     }
     :answer_question(damage, answer) => {
       question = @finding(damage)
@@ -393,7 +393,7 @@ fn World.apply(edit self, step: Step) {
     }
     :give_verdict(person, damage, pick, answer) => @give_verdict(person, damage, pick, answer)
     :judge_newest(damage, answer) => {
-      @give_verdict(:bo, damage, @tours[Int(damage.loan)].shots.size - 1, answer)
+      @give_verdict(:bob, damage, @tours[Int(damage.loan)].shots.size - 1, answer)
     }
     :record_handover(person, loan, day, to) => {
       edit tour = @tours[Int(loan)]
@@ -440,17 +440,17 @@ test "it agrees on what each frame can say about each damage" {
   frame = each(Frame.all)
   var steps = Loan.all.map(loan => Step.take_picture(loan, 4, frame))
   for damage in Damage.all {
-    for answer in Answer.all { steps.push(:give_verdict(:bo, damage, 3, answer)) }
+    for answer in Answer.all { steps.push(:give_verdict(:bob, damage, 3, answer)) }
   }
 
-  expect_agreement(steps + Loan.all.map(loan => Step.withdraw_picture(:bo, loan, 3)))
+  expect_agreement(steps + Loan.all.map(loan => Step.withdraw_picture(:bob, loan, 3)))
 }
 
 test "it agrees when two registrars judge one picture, and the first thinks again" {
   set_time_limit(2m)
   expect_agreement([
     :give_verdict(:ann, :scratch, 1, each(Answer.all)),
-    :give_verdict(:bo, :scratch, 1, each(Answer.all)),
+    :give_verdict(:bob, :scratch, 1, each(Answer.all)),
     :give_verdict(:ann, :scratch, 1, each(Answer.all)),
   ])
 }
@@ -459,10 +459,10 @@ test "it agrees when two registrars judge one picture, before and after it's wit
   set_time_limit(2m)
   expect_agreement([
     :give_verdict(:ann, :scratch, 1, each(Answer.all)),
-    :give_verdict(:bo, :scratch, 1, each(Answer.all)),
-    :withdraw_picture(:bo, :portrait, 1),
-    :give_verdict(:bo, :chip, 1, :damaged),
-    :give_verdict(:bo, :scratch, 1, :damaged),
+    :give_verdict(:bob, :scratch, 1, each(Answer.all)),
+    :withdraw_picture(:bob, :portrait, 1),
+    :give_verdict(:bob, :chip, 1, :damaged),
+    :give_verdict(:bob, :scratch, 1, :damaged),
     :give_verdict(:ann, :scratch, 1, :unclear),
     :give_verdict(:ann, :scratch, 1, :undamaged),
   ])
@@ -484,7 +484,7 @@ type CloseUps = List<(Day, CloseUp, Answer?)> where it.size <= 20
 // mark on day 6 stands, and the whole pictures before it are passed over.
 test "it agrees on what close-ups show together" (close_ups: CloseUps) {
   set_time_limit(3m)
-  var steps = [0, 1].map(pick => Step.give_verdict(:bo, :scratch, pick, :unclear))
+  var steps = [0, 1].map(pick => Step.give_verdict(:bob, :scratch, pick, :unclear))
   for (day, close_up, answer) in close_ups {
     steps.push(:take_picture(:portrait, day, close_up.frame))
     if answer is some(given) { steps.push(:judge_newest(:scratch, given)) }
@@ -497,7 +497,7 @@ test "it agrees on what close-ups show together" (close_ups: CloseUps) {
 type Judgments = List<(Day, Frame, Answer, Bool)> where it.size <= 9
 
 // Few of the generated steps above withdraw a picture that Ann has judged, so this one has her
-// judge each new picture, and Bo withdraw some. It starts with a bracket from day 1 to day 6.
+// judge each new picture, and Bob withdraw some. It starts with a bracket from day 1 to day 6.
 test "it agrees on what rests on withdrawn pictures" (judgments: Judgments) {
   set_time_limit(3m)
   var steps: List<Step> = [
@@ -508,7 +508,7 @@ test "it agrees on what rests on withdrawn pictures" (judgments: Judgments) {
   for n, (day, frame, answer, is_withdrawn) in judgments {
     steps.push(:take_picture(:portrait, day, frame))
     steps.push(:give_verdict(:ann, :scratch, 3 + n, answer))
-    if is_withdrawn { steps.push(:withdraw_picture(:bo, :portrait, 3 + n)) }
+    if is_withdrawn { steps.push(:withdraw_picture(:bob, :portrait, 3 + n)) }
   }
 
   expect_agreement(steps)
@@ -526,9 +526,9 @@ test "it agrees on who had custody" (changes: List<(Person, Day, Party?)>, is_wi
   set_time_limit(3m)
   var steps: List<Step> = [
     :record_handover(:ann, :vase, 4, :oslo),
-    :give_verdict(:bo, :scratch, 0, :undamaged),
-    :give_verdict(:bo, :scratch, 1, if is_wide { :unclear } else { :damaged }),
-    :give_verdict(:bo, :chip, 1, :undamaged),
+    :give_verdict(:bob, :scratch, 0, :undamaged),
+    :give_verdict(:bob, :scratch, 1, if is_wide { :unclear } else { :damaged }),
+    :give_verdict(:bob, :chip, 1, :undamaged),
   ]
 
   for (person, day, to) in changes {

@@ -93,13 +93,13 @@ test "a mark's size is in its finding, and in the refusal that sends someone to 
 
 test "a mark that's refused for another reason too is told that one" {
   with_server(() => {
-    (ann, bo) = (sign_up("ann"), sign_up("bo"))
+    (ann, bob) = (sign_up("ann"), sign_up("bob"))
     loan = open_loan(ann)
     scratch = scratch_on(photograph(ann, loan, 1))
     corner = photograph(ann, loan, 1, whole_front.replace("width_mm=600", "width_mm=100"))
     expect ann.post("{loan}/damages", scratch).status() == 201
     for (client, body, expected) in [
-      (bo, scratch, "404 not_found"),
+      (bob, scratch, "404 not_found"),
       (ann, scratch_on("none"), "422 unknown_picture"),
       (ann, scratch_on(corner), "422 misses_spot"),
       (ann, scratch.replace(`"width_mm":30`, `"width_mm":501`), "422 off_face"),
@@ -111,13 +111,13 @@ test "a mark that's refused for another reason too is told that one" {
 
 test "a removed registrar's retry of a mark is told that it's already done" {
   with_server(() => {
-    (ann, bo) = (sign_up("ann"), sign_up("bo").with_header("idempotency-key", "k"))
+    (ann, bob) = (sign_up("ann"), sign_up("bob").with_header("idempotency-key", "k"))
     loan = open_loan(ann)
-    seat = admit(ann, loan, "bo")
+    seat = admit(ann, loan, "bob")
     scratch = scratch_on(photograph(ann, loan, 1))
-    expect bo.post("{loan}/damages", scratch).status() == 201
+    expect bob.post("{loan}/damages", scratch).status() == 201
     expect ann.delete(seat).status() == 204
-    expect refusal(bo.post("{loan}/damages", scratch)) == "409 already_done"
+    expect refusal(bob.post("{loan}/damages", scratch)) == "409 already_done"
   })
 }
 
@@ -181,9 +181,9 @@ test "marks overlap only if they're said to be separate, and then name each othe
 ) {
   set_time_limit(3m)
   with_server(() => {
-    (ann, bo) = (sign_up("ann"), sign_up("bo"))
+    (ann, bob) = (sign_up("ann"), sign_up("bob"))
     (portrait, vase) = (open_loan(ann), open_loan(ann))
-    for loan in [portrait, vase] { _ = admit(ann, loan, "bo") }
+    for loan in [portrait, vase] { _ = admit(ann, loan, "bob") }
 
     // These are in the order of Side.
     loans = [portrait, portrait, vase]
@@ -192,7 +192,7 @@ test "marks overlap only if they're said to be separate, and then name each othe
 
     var saved = List<(Text, Drawn)>()
     for mark in marks {
-      (client, loan) = (if mark.is_by_lead { ann } else { bo }, loans[Int(mark.side)])
+      (client, loan) = (if mark.is_by_lead { ann } else { bob }, loans[Int(mark.side)])
       picture = pictures[Int(mark.side)][if mark.is_on_later_picture { 1 } else { 0 }]
       reply = client.post("{loan}/damages", mark.marked_on(picture))
       oldest = saved.first_where(((_, other)) => mark.shares_a_cell(other))
@@ -219,9 +219,9 @@ test "marks overlap only if they're said to be separate, and then name each othe
 
 test "when registrars mark one scratch at once, the rest are sent to whoever was first" {
   with_server(() => {
-    clients = [sign_up("ann"), sign_up("bo"), sign_up("cy")]
+    clients = [sign_up("ann"), sign_up("bob"), sign_up("cy")]
     loan = open_loan(clients[0])
-    for name in ["bo", "cy"] { _ = admit(clients[0], loan, name) }
+    for name in ["bob", "cy"] { _ = admit(clients[0], loan, name) }
     scratch = scratch_on(photograph(clients[0], loan, 1))
     if each(false, true) {
       elsewhere = scratch.replace(`"x_mm":100`, `"x_mm":300`)

@@ -109,13 +109,13 @@ test "an upload is refused unless it's a picture, with a complete and possible s
 
 test "an upload that's still arriving when its registrar is removed isn't saved" {
   with_server(() => {
-    (ann, bo) = (sign_up("ann"), sign_up("bo").with_slow_body(10s))
+    (ann, bob) = (sign_up("ann"), sign_up("bob").with_slow_body(10s))
     loan = open_loan(ann)
-    seat = admit(ann, loan, "bo")
-    expect upload(bo, loan, noon(1)).status() == 201
+    seat = admit(ann, loan, "bob")
+    expect upload(bob, loan, noon(1)).status() == 201
 
     (uploaded, removed) = tasks.all(
-      () => upload(bo, loan, noon(2)),
+      () => upload(bob, loan, noon(2)),
       () => {
         wait(5s)
         ann.delete(seat)

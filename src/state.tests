@@ -31,22 +31,22 @@ const damage = Damage { flaw: Flaw { face: "front", area, size_mm: 1 }, picture:
 const verdict = Verdict { picture: "p", opinion: :damaged, note: "" }
 
 // Returns whether the rules let `user_id` make this edit to a State that has the loan "tour",
-// which Ann leads and Bo is on.
+// which Ann leads and Bob is on.
 fn is_allowed(user_id: Str, make_edit: fn(edit State)) -> Bool {
   var before = State {}
   before.loans.put("tour", loan("tour"))
   before.registrars.put(("tour", "ann"), :lead)
-  before.registrars.put(("tour", "bo"), :registrar)
+  before.registrars.put(("tour", "bob"), :registrar)
   before.faces.put(("tour", "front"), signed("ann", face))
   before.pictures.put(("tour", "p"), signed("ann", picture("first")))
-  before.pictures.put(("tour", "bo's"), signed("bo", picture("second")))
-  before.pictures.put(("tour", "withdrawn"), signed("bo", picture("third")))
-  before.withdrawals.put(("tour", "withdrawn"), signed("bo", withdrawal))
-  for id in ["h", "struck"] { before.handovers.put(("tour", id), signed("bo", handover)) }
+  before.pictures.put(("tour", "bob's"), signed("bob", picture("second")))
+  before.pictures.put(("tour", "withdrawn"), signed("bob", picture("third")))
+  before.withdrawals.put(("tour", "withdrawn"), signed("bob", withdrawal))
+  for id in ["h", "struck"] { before.handovers.put(("tour", id), signed("bob", handover)) }
   before.strikes.put(("tour", "struck"), signed("ann", strike))
-  before.damages.put(("tour", "d"), signed("bo", damage))
-  before.verdicts.put(("tour", "d", 1), signed("bo", verdict))
-  before.tallies.put(("tour", "d", "bo"), signed("bo", Tally { count: 1 }))
+  before.damages.put(("tour", "d"), signed("bob", damage))
+  before.verdicts.put(("tour", "d", 1), signed("bob", verdict))
+  before.tallies.put(("tour", "d", "bob"), signed("bob", Tally { count: 1 }))
   var after = copy before, tx = saved_state.fake_tx(user_id, Moment.epoch())
   make_edit(edit after)
   saved_state.run_rules(before, after, edit tx)
@@ -60,9 +60,9 @@ test "a loan is never changed or removed" {
 
 test "only a loan's lead decides who is on it" {
   expect is_allowed("ann", state => state.registrars.put(("tour", "cy"), :registrar))
-  expect is_allowed("ann", state => state.registrars.remove(("tour", "bo")))
-  expect not is_allowed("bo", state => state.registrars.put(("tour", "cy"), :registrar))
-  expect not is_allowed("bo", state => state.registrars.remove(("tour", "ann")))
+  expect is_allowed("ann", state => state.registrars.remove(("tour", "bob")))
+  expect not is_allowed("bob", state => state.registrars.put(("tour", "cy"), :registrar))
+  expect not is_allowed("bob", state => state.registrars.remove(("tour", "ann")))
   expect not is_allowed("cy", state => state.registrars.put(("tour", "cy"), :lead))
 }
 
@@ -74,7 +74,7 @@ test "a loan keeps the lead who opened it, and never gets a second" {
 
   expect not is_allowed("ann", state => state.registrars.remove(("tour", "ann")))
   expect not is_allowed("ann", state => state.registrars.put(("tour", "ann"), :registrar))
-  expect not is_allowed("ann", state => state.registrars.put(("tour", "bo"), :lead))
+  expect not is_allowed("ann", state => state.registrars.put(("tour", "bob"), :lead))
 }
 
 test "a loan and its lead are saved together" {
@@ -102,53 +102,56 @@ test "a face has only one spelling" {
 
 test "only a loan's registrars add to it, in their own name and at the true time" {
   key = ("tour", "back")
-  expect is_allowed("bo", state => state.faces.put(key, signed("bo", face)))
-  expect not is_allowed("bo", state => state.faces.put(key, signed("ann", face)))
+  expect is_allowed("bob", state => state.faces.put(key, signed("bob", face)))
+  expect not is_allowed("bob", state => state.faces.put(key, signed("ann", face)))
   expect not is_allowed("cy", state => state.faces.put(key, signed("cy", face)))
-  expect not is_allowed("bo", state => state.faces.put(key, signed("bo", face, owner: "other")))
+  expect not is_allowed("bob", state => state.faces.put(key, signed("bob", face, owner: "other")))
 
-  var backdated = signed("bo", face)
+  var backdated = signed("bob", face)
   backdated.stamp.at = Moment.epoch() - 1h
-  expect not is_allowed("bo", state => state.faces.put(key, backdated))
+  expect not is_allowed("bob", state => state.faces.put(key, backdated))
 }
 
 test "a picture is added by a registrar, and is never replaced or removed" {
   other = signed("ann", picture("other"))
   expect is_allowed("ann", state => state.pictures.put(("tour", "q"), other))
-  expect not is_allowed("bo", state => state.pictures.put(("tour", "q"), other))
+  expect not is_allowed("bob", state => state.pictures.put(("tour", "q"), other))
   expect not is_allowed("ann", state => state.pictures.put(("tour", "p"), other))
   expect not is_allowed("ann", state => state.pictures.remove(("tour", "p")))
 }
 
 test "a picture is withdrawn only by its uploader, in their own name and for good" {
-  (by_ann, by_bo) = (signed("ann", withdrawal), signed("bo", withdrawal))
-  expect is_allowed("bo", state => state.withdrawals.put(("tour", "bo's"), by_bo))
-  expect not is_allowed("bo", state => state.withdrawals.put(("tour", "bo's"), by_ann))
-  expect not is_allowed("ann", state => state.withdrawals.put(("tour", "bo's"), by_ann))
-  expect not is_allowed("bo", state => state.withdrawals.put(("tour", "p"), by_bo))
-  expect not is_allowed("bo", state => state.withdrawals.put(("tour", "q"), by_bo))
+  (by_ann, by_bo) = (signed("ann", withdrawal), signed("bob", withdrawal))
+  expect is_allowed("bob", state => state.withdrawals.put(("tour", "bob's"), by_bo))
+  expect not is_allowed("bob", state => state.withdrawals.put(("tour", "bob's"), by_ann))
+  expect not is_allowed("ann", state => state.withdrawals.put(("tour", "bob's"), by_ann))
+  expect not is_allowed("bob", state => state.withdrawals.put(("tour", "p"), by_bo))
+  expect not is_allowed("bob", state => state.withdrawals.put(("tour", "q"), by_bo))
 
-  reworded = signed("bo", Withdrawal { reason: "wrong tile" })
-  expect not is_allowed("bo", state => state.withdrawals.put(("tour", "withdrawn"), reworded))
-  expect not is_allowed("bo", state => state.withdrawals.remove(("tour", "withdrawn")))
+  reworded = signed("bob", Withdrawal { reason: "wrong tile" })
+  expect not is_allowed("bob", state => state.withdrawals.put(("tour", "withdrawn"), reworded))
+  expect not is_allowed("bob", state => state.withdrawals.remove(("tour", "withdrawn")))
 }
 
 test "a handover is added by a registrar, and can only be struck out, by the lead, for good" {
-  expect is_allowed("bo", state => state.handovers.put(("tour", "i"), signed("bo", handover)))
+  expect is_allowed("bob", state => state.handovers.put(("tour", "i"), signed("bob", handover)))
   expect not is_allowed("cy", state => state.handovers.put(("tour", "i"), signed("cy", handover)))
   expect not is_allowed("ann", state => state.handovers.remove(("tour", "h")))
   expect is_allowed("ann", state => state.strikes.put(("tour", "h"), signed("ann", strike)))
-  expect not is_allowed("ann", state => state.strikes.put(("tour", "h"), signed("bo", strike)))
-  expect not is_allowed("bo", state => state.strikes.put(("tour", "h"), signed("bo", strike)))
+  expect not is_allowed("ann", state => state.strikes.put(("tour", "h"), signed("bob", strike)))
+  expect not is_allowed("bob", state => state.strikes.put(("tour", "h"), signed("bob", strike)))
   expect not is_allowed("ann", state => state.strikes.remove(("tour", "struck")))
 }
 
 test "damage and verdicts are added in a registrar's own name, and are never removed" {
-  expect is_allowed("bo", state => state.damages.put(("tour", "e"), signed("bo", damage)))
+  expect is_allowed("bob", state => state.damages.put(("tour", "e"), signed("bob", damage)))
   expect not is_allowed("cy", state => state.damages.put(("tour", "e"), signed("cy", damage)))
-  expect not is_allowed("bo", state => state.damages.remove(("tour", "d")))
+  expect not is_allowed("bob", state => state.damages.remove(("tour", "d")))
   expect is_allowed("ann", state => state.verdicts.put(("tour", "d", 2), signed("ann", verdict)))
-  expect not is_allowed("ann", state => state.verdicts.put(("tour", "d", 2), signed("bo", verdict)))
+  expect not is_allowed(
+    "ann",
+    state => state.verdicts.put(("tour", "d", 2), signed("bob", verdict)),
+  )
   expect not is_allowed(
     "ann",
     state => state.verdicts.put(("tour", "d", 1), signed("ann", verdict)),
@@ -161,12 +164,12 @@ test "a verdict can't be slipped in ahead of another, or skip a number" {
 }
 
 test "a tally is changed only by its own registrar, and is never removed" {
-  key = ("tour", "d", "bo")
+  key = ("tour", "d", "bob")
   tally = Tally { count: 2 }
-  expect is_allowed("bo", state => state.tallies.put(key, signed("bo", tally)))
+  expect is_allowed("bob", state => state.tallies.put(key, signed("bob", tally)))
   expect not is_allowed("ann", state => state.tallies.put(key, signed("ann", tally)))
   expect not is_allowed("cy", state => state.tallies.put(("tour", "d", "cy"), signed("cy", tally)))
-  expect not is_allowed("bo", state => state.tallies.remove(key))
+  expect not is_allowed("bob", state => state.tallies.remove(key))
 }
 
 // Whether Ann may add this many more of something.

@@ -43,21 +43,21 @@ test "a changed verdict stays on record" {
 
 test "a verdict comes back as it was given, with its note, after a crash" {
   with_server(() => {
-    (ann, bo) = (sign_up("ann"), sign_up("bo"))
+    (ann, bob) = (sign_up("ann"), sign_up("bob"))
     loan = open_loan(ann)
-    seat = admit(ann, loan, "bo")
+    seat = admit(ann, loan, "bob")
     picture = photograph(ann, loan, 1)
     verdicts = "{mark(ann, loan, photograph(ann, loan, 9))}/verdicts"
     body = json.object().put("picture", picture).put("verdict", "unclear")
-    expect bo.post(verdicts, body.put("note", longest_note() + ".").finish()).status() == 400
-    added = bo.post(verdicts, body.put("note", longest_note()).finish())
+    expect bob.post(verdicts, body.put("note", longest_note() + ".").finish()).status() == 400
+    added = bob.post(verdicts, body.put("note", longest_note()).finish())
     kill()
     start([])
 
     given = ann.get(verdicts)
     expect given.int_at("items.size") == 2 and given.json_at("items.1") == added.body
     expect added.text_at("note") == longest_note() and added.text_at("picture") == picture
-    expect added.text_at("recorded.registrar") == "bo"
+    expect added.text_at("recorded.registrar") == "bob"
     expect seat == "{loan}/registrars/{added.text_at("recorded.registrar_id")}"
   })
 }
@@ -65,19 +65,19 @@ test "a verdict comes back as it was given, with its note, after a crash" {
 test "a registrar who has used up their verdicts leaves another room to disagree" {
   set_time_limit(2m)
   with_server(() => {
-    (ann, bo) = (sign_up("ann"), sign_up("bo"))
+    (ann, bob) = (sign_up("ann"), sign_up("bob"))
     loan = open_loan(ann)
-    _ = admit(ann, loan, "bo")
+    _ = admit(ann, loan, "bob")
     (earlier, later) = (photograph(ann, loan, 1), photograph(ann, loan, 9))
     (damage, other) = (mark(ann, loan, later), mark(ann, loan, later, separate: true))
     for _ in 0..1_000 {
-      expect judge(bo, damage, earlier, "undamaged").status() == 201
+      expect judge(bob, damage, earlier, "undamaged").status() == 201
     }
 
-    expect refusal(judge(bo, damage, earlier, "unclear")) == "409 over_quota"
-    expect refusal(judge(bo, damage, later, "unclear")) == "409 over_quota"
+    expect refusal(judge(bob, damage, earlier, "unclear")) == "409 over_quota"
+    expect refusal(judge(bob, damage, later, "unclear")) == "409 over_quota"
     expect ann.get("{damage}/finding").text_at("status") == "bracketed"
-    expect judge(bo, other, earlier, "undamaged").status() == 201
+    expect judge(bob, other, earlier, "undamaged").status() == 201
 
     expect judge(ann, damage, earlier, "damaged").int_at("number") == 1_002
     expect ann.get("{damage}/finding").text_at("status") == "contradictory"

@@ -56,7 +56,7 @@ test "only its uploader can withdraw a picture, with a reason, and only once" {
   with_server(() => {
     tour = set_up_with_x()
     expect refusal(tour.withdraw(tour.ann, "X")) == "403 not_uploader"
-    expect tour.withdraw(sign_up("cyd"), "X").status() == 404
+    expect tour.withdraw(sign_up("cy"), "X").status() == 404
     expect tour.withdraw(tour.bob, "X", " ").status() == 400
     tour.expect_question("X")
 
@@ -86,14 +86,14 @@ test "a reason has 1 to 2,000 characters, and isn't blank" {
 
 test "a picture can only be withdrawn through its own loan, by someone who is still on it" {
   with_server(() => {
-    (tour, cyd) = (set_up_with_x(), sign_up("cyd"))
+    (tour, cy) = (set_up_with_x(), sign_up("cy"))
     expect withdraw(tour.bob, tour.loan, "none").status() == 404
     expect withdraw(tour.bob, open_loan(tour.bob), tour.pictures["X"]).status() == 404
 
-    seat = admit(tour.ann, tour.loan, "cyd")
-    picture = photograph(cyd, tour.loan, 1)
+    seat = admit(tour.ann, tour.loan, "cy")
+    picture = photograph(cy, tour.loan, 1)
     expect tour.ann.delete(seat).status() == 204
-    expect withdraw(cyd, tour.loan, picture).status() == 404
+    expect withdraw(cy, tour.loan, picture).status() == 404
   })
 }
 
@@ -212,19 +212,19 @@ test "a withdrawn picture takes no new verdict or mark" {
 
 test "a verdict that outlasts a withdrawal can be disputed, until it's taken back" {
   with_server(() => {
-    (tour, cyd) = (set_up_with_x(), sign_up("cyd"))
-    _ = admit(tour.ann, tour.loan, "cyd")
+    (tour, cy) = (set_up_with_x(), sign_up("cy"))
+    _ = admit(tour.ann, tour.loan, "cy")
     tour.answer("X", "undamaged")
     tour.answer("P3", "damaged")
     tour.withdraw_x()
     tour.expect_resting_on(["X"])
-    expect refusal(tour.mark(cyd, "X", scratch.replace("260", "10"))) == "422 withdrawn"
+    expect refusal(tour.mark(cy, "X", scratch.replace("260", "10"))) == "422 withdrawn"
 
-    tour.judge(cyd, "X", "damaged")
+    tour.judge(cy, "X", "damaged")
     expect tour.finding().text_at("status") == "contradictory"
-    for registrar in [tour.ann, cyd] { tour.judge(registrar, "X", "unclear") }
+    for registrar in [tour.ann, cy] { tour.judge(registrar, "X", "unclear") }
     tour.expect_question("P2")
-    expect refusal(tour.send(cyd, "X", "damaged")) == "422 withdrawn"
+    expect refusal(tour.send(cy, "X", "damaged")) == "422 withdrawn"
   })
 }
 
@@ -262,13 +262,13 @@ test "whatever fails, a verdict that's taken back during a withdrawal is saved o
 
 test "a verdict that's sent as the last one is taken back is either refused or counts" {
   with_server(() => {
-    (tour, cyd) = (set_up_with_x(), sign_up("cyd"))
-    _ = admit(tour.ann, tour.loan, "cyd")
+    (tour, cy) = (set_up_with_x(), sign_up("cy"))
+    _ = admit(tour.ann, tour.loan, "cy")
     tour.answer("X", "undamaged")
     tour.judge(tour.bob, "P3", "undamaged")
     tour.withdraw_x()
     (_, sent) = simulate(only: [], () => {
-      tasks.all(() => tour.judge(tour.ann, "X", "unclear"), () => tour.send(cyd, "X", "damaged"))
+      tasks.all(() => tour.judge(tour.ann, "X", "unclear"), () => tour.send(cy, "X", "damaged"))
     })
 
     is_saved = sent.status() == 201
