@@ -3,7 +3,7 @@
 import json
 import tasks
 import server/scenarios { Reply, TestClient, kill, start }
-import ./helpers { admit, hand_over, judge, open_loan, refusal, sign_up, upload, with_server }
+import ./helpers { admit, hand_over, judge, Mark, open_loan, refusal, sign_up, upload, with_server }
 
 with scenarios
 
@@ -25,7 +25,7 @@ fn Tour.add(edit self, name: Str, time: Str, columns: Str, detail_mm: Str = "0.1
 
 fn set_up_tour(
   right: Str = "x_mm=300&width_mm=300",
-  mark_x_mm: Int = 260,
+  mark_x_mm: F64 = 260,
   missing: [Text] = [],
 ) -> Tour {
   (ann, bob) = (sign_up("ann"), sign_up("bob"))
@@ -42,10 +42,9 @@ fn set_up_tour(
 }
 
 // Has Ann mark a scratch on R4, which the other steps are then about.
-fn Tour.mark(edit self, x_mm: Int) {
-  area = json.object().put("x_mm", x_mm).put("y_mm", 200).put("width_mm", 100).put("height_mm", 10)
-  body = json.object().put("picture", @pictures["R4"]).object("area", area).put("size_mm", 0.3)
-  id = @ann.post("{@loan}/damages", body.put("separate", @damage != "").finish()).text_at("id")
+fn Tour.mark(edit self, x_mm: F64) {
+  scratch = Mark { picture: @pictures["R4"], x: x_mm, y: 200, width: 100, height: 10, size: 0.3 }
+  id = Mark { ..scratch, separate: @damage != "" }.send(@ann, @loan).text_at("id")
   @damage = "{@loan}/damages/{id}"
 }
 

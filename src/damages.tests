@@ -1,7 +1,7 @@
-import json
 import server/scenarios { kill, start }
 import ./helpers {
-  longest_note, mark, open_loan, photograph, refusal, scratch_on, sign_up, whole_front, with_server,
+  longest_note, Mark, mark, open_loan, photograph, refusal, scratch_on, sign_up, whole_front,
+  with_server,
 }
 
 with scenarios
@@ -27,23 +27,17 @@ test "damage has to be on the face, in one of the loan's pictures, and no wider 
     loan = open_loan(ann)
     scratch = scratch_on(photograph(ann, loan, 1))
     corner = photograph(ann, loan, 1, whole_front.replace("width_mm=600", "width_mm=100"))
-    for (body, expected) in [
+    for (marked, expected) in [
       (scratch_on(photograph(ann, open_loan(ann), 1)), "422 unknown_picture"),
       (scratch_on(corner), "422 misses_spot"),
-      (scratch.replace(`"x_mm":100`, `"x_mm":571`), "422 off_face"),
-      (scratch.replace(`"size_mm":0.5`, `"size_mm":30`), "422 size_over_area"),
+      (Mark { ..scratch, x: 571 }, "422 off_face"),
+      (Mark { ..scratch, size: 30 }, "422 size_over_area"),
     ] {
-      expect refusal(ann.post("{loan}/damages", body)) == expected
+      expect refusal(marked.send(ann, loan)) == expected
     }
 
     expect ann.get("{loan}/damages").int_at("items.size") == 0
   })
-}
-
-fn described(picture: Str, note: Str) -> Text {
-  area = json.object().put("x_mm", 1).put("y_mm", 2).put("width_mm", 3).put("height_mm", 4.5)
-  body = json.object().put("picture", picture).object("area", area).put("size_mm", 0.25)
-  body.put("note", note).finish()
 }
 
 test "damage comes back as it was marked, with its note, after a crash" {
@@ -51,8 +45,9 @@ test "damage comes back as it was marked, with its note, after a crash" {
     ann = sign_up("ann")
     loan = open_loan(ann)
     picture = photograph(ann, loan, 1)
-    expect ann.post("{loan}/damages", described(picture, longest_note() + ".")).status() == 400
-    added = ann.post("{loan}/damages", described(picture, longest_note()))
+    chip = Mark { picture, x: 1, y: 2, width: 3, height: 4.5, size: 0.25, note: longest_note() }
+    expect Mark { ..chip, note: longest_note() + "." }.send(ann, loan).status() == 400
+    added = chip.send(ann, loan)
     kill()
     start([])
 

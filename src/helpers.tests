@@ -74,16 +74,35 @@ pub fn withdraw(client: TestClient, loan: Str, picture: Str, reason: Str = "wron
   client.post("{loan}/pictures/{picture}/withdraw", json.object().put("reason", reason).finish())
 }
 
-// The request that marks a scratch on the front, 30 mm long and half a millimetre wide.
-pub fn scratch_on(picture: Str, separate: Bool = false) -> Text {
-  area = json.object().put("x_mm", 100).put("y_mm", 200).put("width_mm", 30).put("height_mm", 5)
-  body = json.object().put("picture", picture).object("area", area).put("size_mm", 0.5)
-  if separate { body.put("separate", true).finish() } else { body.finish() }
+// A request to mark damage. Lengths are in millimetres, and a field that's none isn't sent.
+pub data Mark {
+  picture: Text,
+  x: F64,
+  y: F64,
+  width: F64,
+  height: F64,
+  size: F64,
+  note: Text? = none,
+  separate: Bool? = none,
+}
+
+pub fn Mark.send(self, client: TestClient, loan: Str) -> Reply {
+  corner = json.object().put("x_mm", @x).put("y_mm", @y)
+  area = corner.put("width_mm", @width).put("height_mm", @height)
+  var body = json.object().put("picture", @picture).object("area", area).put("size_mm", @size)
+  if @note is some(note) { body = body.put("note", note) }
+  if @separate is some(separate) { body = body.put("separate", separate) }
+  client.post("{loan}/damages", body.finish())
+}
+
+// A scratch that's 30 mm long and half a millimetre wide.
+pub fn scratch_on(picture: Str, separate: Bool? = none) -> Mark {
+  Mark { picture, x: 100, y: 200, width: 30, height: 5, size: 0.5, separate }
 }
 
 // Marks that scratch, and returns the damage's path.
-pub fn mark(client: TestClient, loan: Str, picture: Str, separate: Bool = false) -> Text {
-  "{loan}/damages/{client.post("{loan}/damages", scratch_on(picture, separate)).text_at("id")}"
+pub fn mark(client: TestClient, loan: Str, picture: Str, separate: Bool? = none) -> Text {
+  "{loan}/damages/{scratch_on(picture, separate).send(client, loan).text_at("id")}"
 }
 
 pub fn judge(client: TestClient, damage: Str, picture: Str, verdict: Str) -> Reply {

@@ -5,7 +5,7 @@ import server/request_search
 import server/scenarios { anonymous }
 import server/two_worlds
 import ./helpers {
-  admit, hand_over, judge, mark, noon, open_loan, photograph, scratch_on, sign_up, upload,
+  admit, hand_over, judge, Mark, mark, noon, open_loan, photograph, scratch_on, sign_up, upload,
   whole_front, with_server, withdraw,
 }
 
@@ -23,8 +23,7 @@ fn set_up_customer(name: Str) -> Customer {
   // The access test needs to see each of a mark's inputs work.
   on_back = scratch_on(photograph(lead, loan, 4, whole_front.replace("front", "back")))
   for separate in [false, true] {
-    inputs = "\"separate\":{separate},\"note\":\"{name} scuff\",\"size_mm\""
-    expect lead.post("{loan}/damages", on_back.replace(`"size_mm"`, inputs)).status() == 201
+    expect Mark { ..on_back, separate, note: "{name} scuff" }.send(lead, loan).status() == 201
   }
 
   expect withdraw(lead, loan, photograph(lead, loan, 2), "{name} clock").status() == 200
@@ -77,14 +76,14 @@ test "nobody else can tell what's added to Ann's loan, even if they know its ids
     expect ann.delete(seat).status() == 204
 
     lid = `{"name":"lid","width_mm":80,"height_mm":40}`
-    elsewhere = scratch_on(picture).replace(`"x_mm":100`, `"x_mm":300`)
+    elsewhere = Mark { ..scratch_on(picture), x: 300 }
     _ = worlds.secretly(owner: ann, outsiders: [bob, cy, anonymous()], () => {
       expect ann.post("{loan}/registrars", `{"name":"di"}`).status() == 201
       expect ann.post("{loan}/faces", lid).status() == 201
       expect hand_over(ann, loan, noon(3), ["Haulage"]).status() == 201
       expect ann.post("{loan}/handovers/{handover}/strike", `{"reason":"a slip"}`).status() == 200
-      expect ann.post("{loan}/damages", scratch_on(picture, separate: true)).status() == 201
-      expect ann.post("{loan}/damages", elsewhere).status() == 201
+      expect scratch_on(picture, separate: true).send(ann, loan).status() == 201
+      expect elsewhere.send(ann, loan).status() == 201
       expect judge(ann, damage, picture, "undamaged").status() == 201
       expect judge(ann, damage, close_up, "undamaged").status() == 201
       expect withdraw(ann, loan, misdated).status() == 200
@@ -97,7 +96,7 @@ test "nobody else can tell what's added to Ann's loan, even if they know its ids
       _ = bob.post("{path}/faces", lid)
       _ = upload(bob, path, noon(1))
       _ = withdraw(bob, path, misdated)
-      _ = bob.post("{path}/damages", elsewhere)
+      _ = elsewhere.send(bob, path)
       _ = hand_over(bob, path, noon(3), ["Haulage"])
       _ = bob.post("{path}/handovers/{handover}/strike", `{"reason":"a slip"}`)
     }

@@ -3,7 +3,8 @@
 import json
 import server/scenarios { Reply, TestClient }
 import ./helpers {
-  admit, hand_over, judge, noon, open_loan, photograph, refusal, sign_up, with_server, withdraw,
+  admit, hand_over, judge, Mark, noon, open_loan, photograph, refusal, sign_up, with_server,
+  withdraw,
 }
 
 with scenarios
@@ -325,11 +326,17 @@ fn Frame.query(self) -> Text {
   "face={@face}&{corner}&{size}&smallest_flaw_mm={@detail_mm}"
 }
 
-fn Damage.marked_on(self, picture: Str) -> Text {
-  corner = json.object().put("x_mm", @left * 10).put("y_mm", @top * 10)
-  area = corner.put("width_mm", @columns * 10).put("height_mm", @rows * 10)
-  body = json.object().put("picture", picture).object("area", area).put("size_mm", @size_mm)
-  body.put("separate", not @overlapping().is_empty()).finish()
+fn Damage.marked_on(self, picture: Str) -> Mark {
+  (x, y, width, height) = (F64(@left * 10), F64(@top * 10), F64(@columns * 10), F64(@rows * 10))
+  Mark {
+    picture,
+    x,
+    y,
+    width,
+    height,
+    size: F64(@size_mm),
+    separate: not @overlapping().is_empty(),
+  }
 }
 
 // Each loan has pictures from days 1, 3 and 6, and Ann has marked each damage on the last.
@@ -344,7 +351,7 @@ fn set_up_world() -> World {
 
   for damage in Damage.all {
     edit tour = world.tours[Int(damage.loan)]
-    id = ann.post("{tour.path}/damages", damage.marked_on(tour.shots[2].id)).text_at("id")
+    id = damage.marked_on(tour.shots[2].id).send(ann, tour.path).text_at("id")
     tour.shots[2].answers[(damage, :ann)] = :damaged
     world.damages.push("{tour.path}/damages/{id}")
   }

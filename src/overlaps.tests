@@ -2,7 +2,7 @@ import json
 import tasks
 import server/scenarios { Reply, TestClient, move_clock, start, stored_rows }
 import ./helpers {
-  admit, hand_over, jpeg, judge, open_loan, photograph, refusal, scratch_on, sign_up, upload,
+  admit, hand_over, jpeg, judge, Mark, open_loan, photograph, refusal, scratch_on, sign_up, upload,
   whole_front, with_server,
 }
 import ./tours { set_up_tour }
@@ -32,19 +32,19 @@ test "a second mark on a scratch is sent to the first, unless it's said to be se
     unpacked = upload(ann, loan, "2026-03-04T09:00:00Z").text_at("id")
     scratch = scratch_on(unpacked)
     keyed = ann.with_header("idempotency-key", "k")
-    a = keyed.post(damages, scratch).text_at("id")
+    a = scratch.send(keyed, loan).text_at("id")
     expect finding_of(ann, loan, a).text_at("picture.id") == packed
-    retry = keyed.post(damages, scratch)
+    retry = scratch.send(keyed, loan)
     expect retry.status() == 201 and retry.text_at("id") == a
 
-    expect_sent_to(bob.post(damages, scratch), a)
+    expect_sent_to(scratch.send(bob, loan), a)
     expect ann.get(damages).int_at("items.size") == 1 and overlapping(ann, loan, a).is_empty()
     expect judge(ann, "{damages}/{a}", packed, "damaged").status() == 201
     expect judge(bob, "{damages}/{a}", packed, "undamaged").status() == 201
     disputed = finding_of(ann, loan, a)
     expect disputed.text_at("status") == "contradictory" and not disputed.contains("Haulier")
 
-    separate = bob.post(damages, scratch_on(unpacked, separate: true))
+    separate = scratch_on(unpacked, separate: true).send(bob, loan)
     expect separate.status() == 201
     b = separate.text_at("id")
     expect judge(bob, "{damages}/{b}", packed, "undamaged").status() == 201
@@ -53,14 +53,12 @@ test "a second mark on a scratch is sent to the first, unless it's said to be se
     expect findings[1].json_at("custodians") == `["Haulier"]`
     expect overlapping(ann, loan, a) == [b] and overlapping(ann, loan, b) == [a]
 
-    corner = `"x_mm":100,"y_mm":200,"width_mm":30`
-    sliver = scratch.replace(corner, `"x_mm":129.999,"y_mm":200,"width_mm":10`)
-    expect_sent_to(ann.post(damages, sliver), a)
-    oversized = sliver.replace(`"size_mm":0.5`, `"size_mm":6`)
-    expect refusal(ann.post(damages, oversized)) == "422 size_over_area"
+    sliver = Mark { ..scratch, x: 129.999, width: 10 }
+    expect_sent_to(sliver.send(ann, loan), a)
+    expect refusal(Mark { ..sliver, size: 6 }.send(ann, loan)) == "422 size_over_area"
     back = upload(ann, loan, "2026-03-04T09:00:00Z", whole_front.replace("front", "back"))
-    for body in [sliver.replace("129.999", "130"), scratch_on(back.text_at("id"))] {
-      added = ann.post(damages, body)
+    for mark in [Mark { ..sliver, x: 130 }, scratch_on(back.text_at("id"))] {
+      added = mark.send(ann, loan)
       expect added.status() == 201 and overlapping(ann, loan, added.text_at("id")).is_empty()
     }
 
@@ -72,9 +70,10 @@ test "a second mark on a scratch is sent to the first, unless it's said to be se
 test "a mark's size is in its finding, and in the refusal that sends someone to it" {
   with_server(() => {
     var tour = set_up_tour(missing: ["P3"])
-    overstated = tour.mark(tour.bob, "P4", tours.scratch, size_mm: 10.0)
+    scratch = tour.scratch_on("P4")
+    overstated = tour.mark(tour.bob, Mark { ..scratch, size: 10 })
     _ = tour.add(tour.ann, "C", "06-02", jpeg("C"), detail_mm: "2")
-    refused = tour.mark(tour.ann, "P4", tours.scratch)
+    refused = tour.mark(tour.ann, scratch)
     expect_sent_to(refused, overstated.text_at("id"))
     expect refused.text_at("message").contains("size_mm 10,")
     expect refused.text_at("message").contains("narrower flaw as separate")
@@ -84,7 +83,7 @@ test "a mark's size is in its finding, and in the refusal that sends someone to 
     tour.expect_bracket("C", "P4", ["Shipper", "Bergen"])
     expect tour.finding().json_at("size_mm") == "10.000"
 
-    tour.turn_to(tour.mark(tour.ann, "P4", tours.scratch, separate: true))
+    tour.turn_to(tour.mark(tour.ann, Mark { ..scratch, separate: true }))
     tour.answer("P2", "undamaged")
     tour.expect_bracket("P2", "P4", ["Oslo", "Shipper", "Bergen"])
     expect tour.finding().json_at("size_mm") == "0.300"
@@ -97,14 +96,14 @@ test "a mark that's refused for another reason too is told that one" {
     loan = open_loan(ann)
     scratch = scratch_on(photograph(ann, loan, 1))
     corner = photograph(ann, loan, 1, whole_front.replace("width_mm=600", "width_mm=100"))
-    expect ann.post("{loan}/damages", scratch).status() == 201
-    for (client, body, expected) in [
+    expect scratch.send(ann, loan).status() == 201
+    for (client, mark, expected) in [
       (bob, scratch, "404 not_found"),
       (ann, scratch_on("none"), "422 unknown_picture"),
       (ann, scratch_on(corner), "422 misses_spot"),
-      (ann, scratch.replace(`"width_mm":30`, `"width_mm":501`), "422 off_face"),
+      (ann, Mark { ..scratch, width: 501 }, "422 off_face"),
     ] {
-      expect refusal(client.post("{loan}/damages", body)) == expected
+      expect refusal(mark.send(client, loan)) == expected
     }
   })
 }
@@ -115,9 +114,9 @@ test "a removed registrar's retry of a mark is told that it's already done" {
     loan = open_loan(ann)
     seat = admit(ann, loan, "bob")
     scratch = scratch_on(photograph(ann, loan, 1))
-    expect bob.post("{loan}/damages", scratch).status() == 201
+    expect scratch.send(bob, loan).status() == 201
     expect ann.delete(seat).status() == 204
-    expect refusal(bob.post("{loan}/damages", scratch)) == "409 already_done"
+    expect refusal(scratch.send(bob, loan)) == "409 already_done"
   })
 }
 
@@ -129,10 +128,10 @@ test "the oldest mark comes first, even after a restart with the clock set back"
     ids = List.filled_by(3, _ => {
       move_clock(-1h)
       start([])
-      ann.post("{loan}/damages", scratch_on(picture, separate: true)).text_at("id")
+      scratch_on(picture, separate: true).send(ann, loan).text_at("id")
     })
 
-    expect_sent_to(ann.post("{loan}/damages", scratch_on(picture)), ids[0])
+    expect_sent_to(scratch_on(picture).send(ann, loan), ids[0])
     expect overlapping(ann, loan, ids[1]) == [ids[0], ids[2]]
   })
 }
@@ -168,12 +167,9 @@ fn Drawn.size_mm(self) -> F64 {
   mm(if @is_wide { min(@spans.0, @spans.1) } else { 1 })
 }
 
-fn Drawn.marked_on(self, picture: Str) -> Text {
-  corner = json.object().put("x_mm", mm(@corner.0)).put("y_mm", mm(@corner.1))
-  area = corner.put("width_mm", mm(@spans.0)).put("height_mm", mm(@spans.1))
-  var body = json.object().put("picture", picture).object("area", area)
-  if @separate is some(separate) { body = body.put("separate", separate) }
-  body.put("size_mm", @size_mm()).finish()
+fn Drawn.marked_on(self, picture: Str) -> Mark {
+  (x, y, width, height) = (mm(@corner.0), mm(@corner.1), mm(@spans.0), mm(@spans.1))
+  Mark { picture, x, y, width, height, size: @size_mm(), separate: @separate }
 }
 
 test "marks overlap only if they're said to be separate, and then name each other" (
@@ -194,7 +190,7 @@ test "marks overlap only if they're said to be separate, and then name each othe
     for mark in marks {
       (client, loan) = (if mark.is_by_lead { ann } else { bob }, loans[Int(mark.side)])
       picture = pictures[Int(mark.side)][if mark.is_on_later_picture { 1 } else { 0 }]
-      reply = client.post("{loan}/damages", mark.marked_on(picture))
+      reply = mark.marked_on(picture).send(client, loan)
       oldest = saved.first_where(((_, other)) => mark.shares_a_cell(other))
       if oldest is some((id, other)) and mark.separate != true {
         expect_sent_to(reply, id)
@@ -224,13 +220,10 @@ test "when registrars mark one scratch at once, the rest are sent to whoever was
     for name in ["bob", "cy"] { _ = admit(clients[0], loan, name) }
     scratch = scratch_on(photograph(clients[0], loan, 1))
     if each(false, true) {
-      elsewhere = scratch.replace(`"x_mm":100`, `"x_mm":300`)
-      expect clients[0].post("{loan}/damages", elsewhere).status() == 201
+      expect Mark { ..scratch, x: 300 }.send(clients[0], loan).status() == 201
     }
 
-    replies = simulate(only: [], () => {
-      tasks.map_index(3, i => clients[i].post("{loan}/damages", scratch))
-    })
+    replies = simulate(only: [], () => { tasks.map_index(3, i => scratch.send(clients[i], loan)) })
 
     [first] = replies.filter(reply => reply.status() == 201) else panic("just one is saved")
     for reply in replies.filter(reply => reply.status() != 201) {

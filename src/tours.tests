@@ -2,7 +2,7 @@
 // P1 to P4 of the whole front.
 import json
 import server/scenarios { Reply, TestClient }
-import ./helpers { admit, hand_over, jpeg, judge, open_loan, sign_up, withdraw }
+import ./helpers { admit, hand_over, jpeg, judge, Mark, open_loan, sign_up, withdraw }
 
 // `pictures` has their ids by name.
 pub data Tour {
@@ -14,7 +14,6 @@ pub data Tour {
 }
 
 const checks: List<Text> = ["03-02", "03-04", "06-01", "06-03"]
-pub const scratch = `{"x_mm":260,"y_mm":200,"width_mm":100,"height_mm":10}`
 
 pub fn set_up_tour(missing: [Text] = []) -> Tour {
   (ann, bob) = (sign_up("ann"), sign_up("bob"))
@@ -32,7 +31,7 @@ pub fn set_up_tour(missing: [Text] = []) -> Tour {
 // The same, once Ann has marked the scratch on P4.
 pub fn set_up_scratch(missing: [Text] = []) -> Tour {
   var tour = set_up_tour(missing)
-  tour.turn_to(tour.mark(tour.ann, "P4", scratch))
+  tour.turn_to(tour.mark(tour.ann, tour.scratch_on("P4")))
   tour
 }
 
@@ -52,17 +51,12 @@ pub fn Tour.add(
   added
 }
 
-pub fn Tour.mark(
-  self,
-  by: TestClient,
-  name: Str,
-  area: Str,
-  size_mm: F64 = 0.3,
-  separate: Bool = false,
-) -> Reply {
-  body = json.object().put("picture", @pictures[name]).put("area", json.decode<json.Tree>(area))
-  by.post("{@loan}/damages", body.put("size_mm", size_mm).put("separate", separate).finish())
+// The tour's scratch is 100 mm long, and lies across the middle of the front.
+pub fn Tour.scratch_on(self, name: Str, x: F64 = 260) -> Mark {
+  Mark { picture: @pictures[name], x, y: 200, width: 100, height: 10, size: 0.3, separate: false }
 }
+
+pub fn Tour.mark(self, by: TestClient, mark: Mark) -> Reply { mark.send(by, @loan) }
 
 // Has the other steps be about the damage that this reply made.
 pub fn Tour.turn_to(edit self, marked: Reply) {

@@ -2,9 +2,9 @@
 import tasks
 import server/scenarios { Reply, TestClient, kill, start }
 import ./helpers {
-  admit, jpeg, longest_note, open_loan, photograph, refusal, sign_up, with_server, withdraw,
+  admit, jpeg, longest_note, Mark, open_loan, photograph, refusal, sign_up, with_server, withdraw,
 }
-import ./tours { scratch, set_up_scratch, Tour }
+import ./tours { set_up_scratch, Tour }
 
 with scenarios
 
@@ -187,7 +187,7 @@ test "a withdrawal doesn't hide another registrar's verdict, or the contradictio
     expect found.text_at("conflicting.0.verdicts.0.recorded.registrar") == "ann"
 
     // It's still out of every other damage's search.
-    tour.turn_to(tour.mark(tour.ann, "P4", scratch.replace("260", "10")))
+    tour.turn_to(tour.mark(tour.ann, tour.scratch_on("P4", x: 10)))
     tour.expect_question("P2")
   })
 }
@@ -200,12 +200,11 @@ test "a withdrawn picture takes no new verdict or mark" {
       expect refusal(tour.send(tour.ann, "X", verdict)) == "422 withdrawn"
     }
 
-    chip = `{"x_mm":10,"y_mm":10,"width_mm":20,"height_mm":20}`
-    for area in [chip, scratch] {
-      expect refusal(tour.mark(tour.ann, "X", area)) == "422 withdrawn"
-    }
+    scratch = tour.scratch_on("X")
+    chip = Mark { ..scratch, x: 10, y: 10, width: 20, height: 20 }
+    for mark in [chip, scratch] { expect refusal(tour.mark(tour.ann, mark)) == "422 withdrawn" }
 
-    tour.turn_to(tour.mark(tour.ann, "P4", chip))
+    tour.turn_to(tour.mark(tour.ann, Mark { ..chip, picture: tour.pictures["P4"] }))
     tour.expect_question("P2")
   })
 }
@@ -218,7 +217,7 @@ test "a verdict that outlasts a withdrawal can be disputed, until it's taken bac
     tour.answer("P3", "damaged")
     tour.withdraw_x()
     tour.expect_resting_on(["X"])
-    expect refusal(tour.mark(cy, "X", scratch.replace("260", "10"))) == "422 withdrawn"
+    expect refusal(tour.mark(cy, tour.scratch_on("X", x: 10))) == "422 withdrawn"
 
     tour.judge(cy, "X", "damaged")
     expect tour.finding().text_at("status") == "contradictory"
