@@ -48,9 +48,15 @@ pub fn jpeg(contents: Str) -> List<u8> {
   file
 }
 
-pub fn upload(client: TestClient, loan: Str, taken_at: Str, view: Str = whole_front) -> Reply {
+pub fn upload(
+  client: TestClient,
+  loan: Str,
+  taken_at: Str,
+  view: Str = whole_front,
+  contents: Str? = none,
+) -> Reply {
   path = "{loan}/pictures?{view}&taken_at={taken_at}&occasion=packing"
-  client.call_with_bytes("POST", path, jpeg("{client.name} {taken_at}"))
+  client.call_with_bytes("POST", path, jpeg(contents else "{client.name} {taken_at}"))
 }
 
 pub fn hand_over(

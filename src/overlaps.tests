@@ -2,10 +2,10 @@ import json
 import tasks
 import server/scenarios { Reply, TestClient, move_clock, start, stored_rows }
 import ./helpers {
-  admit, hand_over, jpeg, judge, Mark, open_loan, photograph, refusal, scratch_on, sign_up, upload,
+  admit, hand_over, judge, Mark, open_loan, photograph, refusal, scratch_on, sign_up, upload,
   whole_front, with_server,
 }
-import ./tours { set_up_tour }
+import ./tours { on, set_up_tour }
 
 with scenarios
 
@@ -72,7 +72,7 @@ test "a mark's size is in its finding, and in the refusal that sends someone to 
     var tour = set_up_tour(missing: ["P3"])
     scratch = tour.scratch_on("P4")
     overstated = tour.mark(tour.bob, Mark { ..scratch, size: 10 })
-    _ = tour.add(tour.ann, "C", "06-02", jpeg("C"), detail_mm: "2")
+    tour.add(tour.ann, "C", on("06-02"), detail: 2)
     refused = tour.mark(tour.ann, scratch)
     expect_sent_to(refused, overstated.text_at("id"))
     expect refused.text_at("message").contains("size_mm 10,")
@@ -80,12 +80,12 @@ test "a mark's size is in its finding, and in the refusal that sends someone to 
 
     tour.turn_to(overstated)
     for name in ["P2", "C"] { tour.answer(name, "undamaged") }
-    tour.expect_bracket("C", "P4", ["Shipper", "Bergen"])
+    tour.expect_bracket(["C"], "P4", ["Shipper", "Bergen"])
     expect tour.finding().json_at("size_mm") == "10.000"
 
     tour.turn_to(tour.mark(tour.ann, Mark { ..scratch, separate: true }))
     tour.answer("P2", "undamaged")
-    tour.expect_bracket("P2", "P4", ["Oslo", "Shipper", "Bergen"])
+    tour.expect_bracket(["P2"], "P4", ["Oslo", "Shipper", "Bergen"])
     expect tour.finding().json_at("size_mm") == "0.300"
   })
 }

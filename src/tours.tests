@@ -1,10 +1,10 @@
-// A tour that several files' scenes share. Ann leads it, with Bob as a registrar, and has uploaded
-// P1 to P4 of the whole front.
+// A loan that several files' scenes share. Ann leads it, with Bob as a registrar, and its steps
+// refer to pictures by name.
 import json
 import server/scenarios { Reply, TestClient }
-import ./helpers { admit, hand_over, jpeg, judge, Mark, open_loan, sign_up, withdraw }
+import ./helpers { admit, hand_over, judge, Mark, open_loan, sign_up, upload, withdraw }
 
-// `pictures` has their ids by name.
+// `pictures` has their ids by name, and `damage` is the path of the one that the steps are about.
 pub data Tour {
   ann: TestClient,
   bob: TestClient,
@@ -13,16 +13,33 @@ pub data Tour {
   damage: Text = "",
 }
 
-const checks: List<Text> = ["03-02", "03-04", "06-01", "06-03"]
+// The days on which the object changes hands, and is photographed.
+pub const checks: List<Text> = ["03-02", "03-04", "06-01", "06-03"]
 
-pub fn set_up_tour(missing: [Text] = []) -> Tour {
+// A time on a day of 2026, in UTC.
+pub fn on(day: Str, time: Str = "09:00") -> Text { "2026-{day}T{time}:00Z" }
+
+// It has no handovers or pictures yet.
+pub fn open_tour() -> Tour {
   (ann, bob) = (sign_up("ann"), sign_up("bob"))
-  var tour = Tour { ann, bob, loan: open_loan(ann) }
-  _ = admit(ann, tour.loan, "bob")
+  loan = open_loan(ann)
+  _ = admit(ann, loan, "bob")
+  Tour { ann, bob, loan }
+}
+
+pub fn Tour.record_handovers(self) {
   for n, (hour, to) in [("12", "Haulier"), ("08", "Oslo"), ("12", "Shipper"), ("08", "Bergen")] {
-    expect hand_over(ann, tour.loan, "2026-{checks[n]}T{hour}:00:00Z", [to]).status() == 201
+    expect hand_over(@ann, @loan, on(checks[n], "{hour}:00"), [to]).status() == 201
+  }
+}
+
+// The usual tour, on which Ann has taken P1 to P4 of the whole front, one at each check.
+pub fn set_up_tour(missing: [Text] = []) -> Tour {
+  var tour = open_tour()
+  tour.record_handovers()
+  for n, day in checks {
     name = "P{n + 1}"
-    if not missing.has(name) { _ = tour.add(ann, name, checks[n], jpeg(name)) }
+    if not missing.has(name) { tour.add(tour.ann, name, on(day)) }
   }
 
   tour
@@ -35,20 +52,20 @@ pub fn set_up_scratch(missing: [Text] = []) -> Tour {
   tour
 }
 
+// Uploads a picture of the front at its full height. Its file is its own, unless it's a `copy_of`
+// another's.
 pub fn Tour.add(
   edit self,
   by: TestClient,
   name: Str,
-  day: Str,
-  file: [u8],
-  detail_mm: Str = "0.1",
-  width_mm: Int = 600,
-) -> Reply {
-  view = "face=front&x_mm=0&y_mm=0&width_mm={width_mm}&height_mm=800&smallest_flaw_mm={detail_mm}"
-  stated = "{view}&taken_at=2026-{day}T09:00:00Z&occasion=packing"
-  added = by.call_with_bytes("POST", "{@loan}/pictures?{stated}", file)
-  @pictures[name] = added.text_at("id")
-  added
+  taken_at: Str,
+  x: F64 = 0,
+  width: F64 = 600,
+  detail: F64 = 0.1,
+  copy_of: Str? = none,
+) {
+  view = "face=front&x_mm={x}&y_mm=0&width_mm={width}&height_mm=800&smallest_flaw_mm={detail}"
+  @pictures[name] = upload(by, @loan, taken_at, view, contents: copy_of else name).text_at("id")
 }
 
 // The tour's scratch is 100 mm long, and lies across the middle of the front.
@@ -90,12 +107,25 @@ pub fn Tour.answer(self, name: Str, verdict: Str) {
   @judge(@ann, name, verdict)
 }
 
-pub fn Tour.expect_bracket(self, last_undamaged: Str, first_damaged: Str, custodians: [Text]) {
+pub fn Tour.expect_bracket(self, cleared_by: [Text], first_damaged: Str, custodians: [Text]) {
   found = @finding()
-  expect found.text_at("status") == "bracketed"
-  expect found.text_at("last_undamaged.picture.id") == @pictures[last_undamaged]
+  expect found.text_at("status") == "bracketed" and @names_in(found, "cleared_by") == cleared_by
+  expect found.text_at("last_undamaged.picture.id") == @pictures[cleared_by[0]]
   expect found.text_at("first_damaged.picture.id") == @pictures[first_damaged]
   expect found.json_at("custodians") == json.encode(custodians)
+}
+
+pub fn Tour.expect_conflict(self, names: [Text]) {
+  found = @finding()
+  expect found.text_at("status") == "contradictory" and @names_in(found, "conflicting") == names
+}
+
+// The names of the pictures that a finding lists in that field, with their verdicts.
+fn Tour.names_in(self, found: Reply, field: Str) -> List<Text> {
+  List.filled_by(found.int_at("{field}.size"), n => {
+    id = found.text_at("{field}.{n}.picture.id")
+    @pictures.keys().first_where(name => @pictures[name] == id) else panic("nobody took that one")
+  })
 }
 
 // Expects the finding to have the ids of just these pictures in that field, in this order.

@@ -2,15 +2,16 @@
 import tasks
 import server/scenarios { Reply, TestClient, kill, start }
 import ./helpers {
-  admit, jpeg, longest_note, Mark, open_loan, photograph, refusal, sign_up, with_server, withdraw,
+  admit, jpeg, longest_note, Mark, open_loan, photograph, refusal, sign_up, upload, with_server,
+  withdraw,
 }
-import ./tours { set_up_scratch, Tour }
+import ./tours { on, set_up_scratch, Tour }
 
 with scenarios
 
 fn set_up_with_x(missing: [Text] = []) -> Tour {
   var tour = set_up_scratch(missing)
-  _ = tour.add(tour.bob, "X", "04-04", jpeg("X"))
+  tour.add(tour.bob, "X", on("04-04"))
   tour
 }
 
@@ -116,7 +117,7 @@ test "a finding that asked about a withdrawn picture goes on without it" {
     tour.withdraw_x()
     tour.answer("P2", "undamaged")
     tour.answer("P3", "damaged")
-    tour.expect_bracket("P2", "P3", ["Oslo"])
+    tour.expect_bracket(["P2"], "P3", ["Oslo"])
   })
 }
 
@@ -127,7 +128,7 @@ test "withdrawing the last picture that's worth asking about gives the bracket" 
     tour.judge(tour.ann, "P3", "damaged")
     tour.expect_question("X")
     tour.withdraw_x()
-    tour.expect_bracket("P2", "P3", ["Oslo"])
+    tour.expect_bracket(["P2"], "P3", ["Oslo"])
   })
 }
 
@@ -135,12 +136,13 @@ test "a withdrawn picture's file can be uploaded again, as a new picture" {
   with_server(() => {
     var tour = set_up_with_x()
     tour.withdraw_x()
-    added = tour.add(tour.bob, "Y", "05-04", jpeg("X"))
+    added = upload(tour.bob, tour.loan, on("05-04"), contents: "X")
+    tour.pictures["Y"] = added.text_at("id")
     expect added.json_at("withdrawn") == "null"
     expect added.text_at("sha256") == tour.show("X").text_at("sha256")
     tour.answer("Y", "undamaged")
     tour.answer("P3", "damaged")
-    tour.expect_bracket("Y", "P3", ["Oslo"])
+    tour.expect_bracket(["Y"], "P3", ["Oslo"])
   })
 }
 
@@ -167,7 +169,7 @@ test "a withdrawal takes back its uploader's verdict, which stays on record" {
     expect tour.ann.get("{tour.damage}/verdicts").int_at("items.size") == 3
     tour.answer("P2", "undamaged")
     tour.answer("P3", "damaged")
-    tour.expect_bracket("P2", "P3", ["Oslo"])
+    tour.expect_bracket(["P2"], "P3", ["Oslo"])
 
     for name in ["P3", "P4"] { expect tour.withdraw(tour.ann, name).status() == 200 }
     expect tour.finding().text_at("status") == "unconfirmed"
@@ -281,7 +283,7 @@ test "nobody is named while the first damaged picture is withdrawn, after a rest
     tour = set_up_with_x()
     tour.answer("X", "damaged")
     tour.answer("P2", "undamaged")
-    tour.expect_bracket("P2", "X", ["Oslo"])
+    tour.expect_bracket(["P2"], "X", ["Oslo"])
 
     tour.withdraw_x()
     tour.expect_resting_on(["X"])
@@ -296,7 +298,7 @@ test "nobody is named while the first damaged picture is withdrawn, after a rest
 
     tour.judge(tour.ann, "X", "unclear")
     tour.answer("P3", "undamaged")
-    tour.expect_bracket("P3", "P4", ["Oslo", "Shipper", "Bergen"])
+    tour.expect_bracket(["P3"], "P4", ["Oslo", "Shipper", "Bergen"])
     tour.expect_ids("withdrawn_pictures", ["X"])
     tour.expect_ids("passed_over", [])
   })
@@ -310,11 +312,11 @@ test "nobody is named while a withdrawn picture clears the spot, even beside its
     tour.withdraw_x()
     tour.expect_resting_on(["X"])
 
-    _ = tour.add(tour.ann, "Y", "04-04", jpeg("X"))
+    tour.add(tour.ann, "Y", on("04-04"), copy_of: "X")
     tour.judge(tour.ann, "Y", "undamaged")
     tour.expect_resting_on(["X"])
     tour.judge(tour.ann, "X", "unclear")
-    tour.expect_bracket("Y", "P3", ["Oslo"])
+    tour.expect_bracket(["Y"], "P3", ["Oslo"])
   })
 }
 
@@ -326,7 +328,7 @@ test "every withdrawn picture from either end is listed, in order of upload" {
       ("later", "06-04", "damaged"),
       ("clean", "06-02", "undamaged"),
     ] {
-      _ = tour.add(tour.bob, name, day, jpeg(name))
+      tour.add(tour.bob, name, on(day))
       tour.judge(tour.ann, name, verdict)
     }
 
@@ -340,7 +342,7 @@ test "a bracket stands if it doesn't need the withdrawn picture" {
     tour = set_up_with_x()
     for name in ["X", "P3"] { tour.judge(tour.ann, name, "undamaged") }
     tour.withdraw_x()
-    tour.expect_bracket("P3", "P4", ["Oslo", "Shipper", "Bergen"])
+    tour.expect_bracket(["P3"], "P4", ["Oslo", "Shipper", "Bergen"])
     tour.expect_ids("withdrawn_pictures", ["X"])
   })
 }
@@ -348,16 +350,16 @@ test "a bracket stands if it doesn't need the withdrawn picture" {
 test "a withdrawal that ends a contradiction is listed, with the others that show the spot" {
   with_server(() => {
     var tour = set_up_scratch()
-    _ = tour.add(tour.bob, "X", "05-04", jpeg("X"))
-    _ = tour.add(tour.bob, "Z", "05-04", jpeg("Z"), width_mm: 260)
-    _ = tour.add(tour.bob, "V", "05-04", jpeg("V"), detail_mm: "2")
+    tour.add(tour.bob, "X", on("05-04"))
+    tour.add(tour.bob, "Z", on("05-04"), width: 260)
+    tour.add(tour.bob, "V", on("05-04"), detail: 2)
     tour.judge(tour.bob, "X", "damaged")
     tour.judge(tour.ann, "P3", "undamaged")
     expect tour.finding().text_at("status") == "contradictory"
     tour.expect_ids("withdrawn_pictures", [])
 
     for name in ["V", "Z", "X"] { expect tour.withdraw(tour.bob, name).status() == 200 }
-    tour.expect_bracket("P3", "P4", ["Oslo", "Shipper", "Bergen"])
+    tour.expect_bracket(["P3"], "P4", ["Oslo", "Shipper", "Bergen"])
     tour.expect_ids("withdrawn_pictures", ["X", "V"])
   })
 }
