@@ -1,25 +1,13 @@
 // Times the hardest finding that one registrar can set up, on the built server.
 import exec
-import json
 import tasks
 import web
 import ./steps {
-  Created, expect_over_quota, finding, join, jpeg, judge, max_pictures, max_verdicts_each, minute,
-  start, verdict_on, withdraw,
+  admit, expect_over_quota, finding, join, jpeg, judge, Mark, max_pictures, max_verdicts_each,
+  open_loan, Shot, start, verdict_on, withdraw,
 }
 
 const max_partial_each = 100
-
-// A picture of the front that's taken at that minute. Lengths are in millimetres.
-data CloseUp { minute: Int, left: Int, top: Int, width: Int, height: Int }
-
-fn CloseUp.path(self, loan: Str) -> Url {
-  "/loans/{loan}/pictures?face=front&x_mm={@left}&y_mm={@top}&width_mm={@width}&height_mm={@height}&smallest_flaw_mm=0.2&occasion=packing&taken_at={minute(@minute)}"
-}
-
-fn CloseUp.upload(self, api: web.Client, loan: Str) -> Text {
-  api.post(@path(loan), :bytes("image/jpeg", jpeg(100))).parse_json<Created>().id
-}
 
 // Takes the best of a few tries, so that a busy machine doesn't matter.
 fn expect_quick_finding(api: web.Client, loan: Str, damage: Str, status: Str) {
@@ -41,33 +29,25 @@ fn expect_listed(api: web.Client, loan: Str, damage: Str, field: Str, count: Int
 // One registrar cuts a spot into thousands of patches with strips that cross. All of their other
 // pictures have to be looked up, and each of their four edges runs through the patches.
 fn crosshatch(api: web.Client) {
-  loan = api.post_json<Created>("/loans", `{"object":"Tapestry","lender":"Ghent"}`).id
-  _ = api.post("/loans/{loan}/faces", :json(`{"name":"front","width_mm":600,"height_mm":600}`))
-  whole = CloseUp { minute: max_pictures, left: 0, top: 0, width: 600, height: 600 }
+  loan = open_loan(api)
+  whole = Shot { minute: max_pictures, height: 600 }
   first = whole.upload(api, loan)
   strips = tasks.map_index(max_partial_each, max_tasks: 16, n => {
-    strip = CloseUp { ..whole, minute: max_pictures + 1 + n }
-    across = CloseUp { ..strip, top: 3 + n / 2 * 12, height: 6 }
-    down = CloseUp { ..strip, left: 3 + n / 2 * 12, width: 6 }
+    strip = Shot { ..whole, minute: max_pictures + 1 + n }
+    across = Shot { ..strip, y: 3 + n / 2 * 12, height: 6 }
+    down = Shot { ..strip, x: 3 + n / 2 * 12, width: 6 }
     (if n % 2 == 0 { across } else { down }).upload(api, loan)
   })
 
-  last = CloseUp { ..whole, minute: 2 * max_pictures }.upload(api, loan)
+  last = Shot { ..whole, minute: 2 * max_pictures }.upload(api, loan)
   others = tasks.map_index(max_pictures - max_partial_each - 2, max_tasks: 16, n => {
     inset = 1 + n % 20
-    CloseUp {
-      minute: n,
-      left: inset,
-      top: inset,
-      width: 600 - 2 * inset,
-      height: 600 - 2 * inset,
-    }.upload(api, loan)
+    side = 600 - 2 * inset
+    Shot { minute: n, x: inset, y: inset, width: side, height: side }.upload(api, loan)
   })
 
-  area = json.object().put("x_mm", 0).put("y_mm", 0).put("width_mm", 600).put("height_mm", 600)
-  marked = json.object().put("picture", last).object("area", area).put("size_mm", 0.5)
-  mark = marked.put("separate", true).finish()
-  damage = api.post_json<Created>("/loans/{loan}/damages", mark).id
+  mark = Mark { picture: last, x: 0, y: 0, width: 600, height: 600 }
+  damage = mark.send(api, loan)
   for strip in strips { judge(api, loan, damage, strip, "undamaged") }
   expect_over_quota(
     api,
@@ -85,7 +65,7 @@ fn crosshatch(api: web.Client) {
   expect_quick_finding(api, loan, damage, "contradictory")
 
   // On a second mark with the same strips, every picture that's left is passed over as unclear.
-  second = api.post_json<Created>("/loans/{loan}/damages", mark).id
+  second = mark.send(api, loan)
   for strip in strips { judge(api, loan, second, strip, "undamaged") }
   judge(api, loan, second, first, "unclear")
   _ = tasks.map_index(others.size, max_tasks: 16, n => {
@@ -106,8 +86,7 @@ fn crosshatch(api: web.Client) {
   expect_over_quota(api, whole.path(loan), :bytes("image/jpeg", jpeg(100)))
 
   // Someone else's verdicts keep the strips in the finding once they're withdrawn.
-  colleague = join("dyer")
-  _ = api.post("/loans/{loan}/registrars", :json(`{"name":"dyer"}`))
+  colleague = admit(api, loan, "dyer")
   for strip in strips {
     judge(colleague, loan, damage, strip, "undamaged")
     withdraw(api, loan, strip)

@@ -1,13 +1,13 @@
 // Checks the built server on real sockets and files, with the largest picture and the fullest loan
 // that its limits allow, and that one more of anything is refused.
 import exec
-import json { Json }
+import json
 import tasks
 import unix
 import web
 import ./steps {
-  Created, expect_over_quota, expect_refused, finding, join, jpeg, judge, max_pictures,
-  max_verdicts_each, minute, start, verdict_on, withdraw,
+  admit, expect_over_quota, expect_refused, finding, join, jpeg, judge, Mark, max_pictures,
+  max_verdicts_each, minute, open_loan, Shot, start, verdict_on, withdraw,
 }
 
 const max_file_bytes = 256 << 20
@@ -23,14 +23,6 @@ const verdicts_kept_each = 100
 
 // The number of the first picture that shows the scratch.
 const first_scratched = 12_345
-
-fn upload_path(loan: Str, number: Int, smallest_flaw_mm: Str = "0.2") -> Url {
-  "/loans/{loan}/pictures?face=front&x_mm=0&y_mm=0&width_mm=600&height_mm=800&smallest_flaw_mm={smallest_flaw_mm}&occasion=packing&taken_at={minute(number)}"
-}
-
-fn upload(api: web.Client, loan: Str, number: Int, file: [u8]) -> Text {
-  api.post(upload_path(loan, number), :bytes("image/jpeg", file)).parse_json<Created>().id
-}
 
 // Adds as many as there's room for, which all have to be accepted, and then tries one more.
 fn fill(api: web.Client, path: Url, room: Size, body: pure fn(Int) -> Text) {
@@ -83,35 +75,28 @@ fn handover(number: Int) -> Text {
   body.put("note", "\u{1}".repeat(2_000)).finish()
 }
 
-fn flaw(picture: Str, size_mm: F64, x_mm: Int = 1, separate: Bool = true) -> Text {
-  area = json.object().put("x_mm", x_mm).put("y_mm", 1).put("width_mm", 30).put("height_mm", 5)
-  body = json.object().put("picture", picture).object("area", area).put("size_mm", size_mm)
-  body.put("separate", separate).finish()
-}
-
 fn main() {
   var server = start()
   ann = join("ann")
-  loan = ann.post_json<Created>("/loans", `{"object":"Portrait","lender":"Ghent"}`).id
-  _ = ann.post("/loans/{loan}/faces", :json(`{"name":"front","width_mm":600,"height_mm":800}`))
+  loan = open_loan(ann)
 
   // Picture n is taken at minute n, and handover n is at minute 20n.
-  largest = jpeg(max_file_bytes)
   pictures = tasks.map_index(max_pictures, max_tasks: 16, n => {
-    if n == 0 { upload(ann, loan, n, largest) } else { upload(ann, loan, n, jpeg(100)) }
+    Shot { minute: n }.upload(ann, loan, if n == 0 { max_file_bytes } else { 100 })
   })
 
-  expect_over_quota(ann, upload_path(loan, max_pictures), :bytes("image/jpeg", jpeg(100)))
+  upload_path = Shot { minute: max_pictures }.path(loan)
+  expect_over_quota(ann, upload_path, :bytes("image/jpeg", jpeg(100)))
 
   fill(ann, "/loans/{loan}/handovers", max_handovers, handover)
 
-  scratch = flaw(pictures[max_pictures - 1], 0.5)
-  damage = ann.post_json<Created>("/loans/{loan}/damages", scratch).id
+  scratch = Mark { picture: pictures[max_pictures - 1] }
+  damage = scratch.send(ann, loan)
 
   // There's already one of each of these.
-  fill(ann, "/loans/{loan}/damages", max_damages - 1, _ => scratch)
-  repeat = flaw(pictures[0], 0.5, separate: false)
-  expect_over_quota(ann, "/loans/{loan}/damages", :json(repeat))
+  fill(ann, "/loans/{loan}/damages", max_damages - 1, _ => scratch.body())
+  repeat = Mark { picture: pictures[0], separate: false }
+  expect_over_quota(ann, "/loans/{loan}/damages", :json(repeat.body()))
   fill(ann, "/loans", max_loans - 1, _ => `{"object":"Vase","lender":"Delft"}`)
   fill(ann, "/loans/{loan}/faces", max_faces - 1, face)
 
@@ -129,7 +114,7 @@ fn main() {
     max_body: max_file_bytes,
   })
 
-  if file.full_body() != largest { panic("the picture has changed") }
+  if file.full_body() != jpeg(max_file_bytes) { panic("the picture has changed") }
 
   var verdicts = 1
   loop {
@@ -150,14 +135,7 @@ fn main() {
   }
 
   // Ten more registrars use up the verdicts, and every one of theirs is part of a contradiction.
-  others = List.filled_by(max_verdicts / max_verdicts_each, n => {
-    other = join("registrar{n}")
-    _ = ann.post(
-      "/loans/{loan}/registrars",
-      :json(json.object().put("name", "registrar{n}").finish()),
-    )
-    other
-  })
+  others = List.filled_by(max_verdicts / max_verdicts_each, n => admit(ann, loan, "registrar{n}"))
 
   wrong = max_verdicts - verdicts
   _ = tasks.map_index(
@@ -183,21 +161,23 @@ fn main() {
   // Ann has left the others room, and so does each of them.
   json_type = "application/json"
   share_the_rest(others, "/loans/{loan}/faces", json_type, max_faces, n => face(n).into_bytes())
-  share_the_rest(others, "/loans/{loan}/damages", json_type, max_damages, _ => copy scratch.bytes)
-  share_the_rest(others, upload_path(loan, 0), "image/jpeg", max_pictures, _ => jpeg(100))
+  share_the_rest(
+    others,
+    "/loans/{loan}/damages",
+    json_type,
+    max_damages,
+    _ => scratch.body().into_bytes(),
+  )
+  share_the_rest(others, Shot { minute: 0 }.path(loan), "image/jpeg", max_pictures, _ => jpeg(100))
   share_the_rest(others, "/loans/{loan}/handovers", json_type, max_handovers, n => {
     handover(n).into_bytes()
   })
 
   // A latecomer can still record a hairline that only two pictures show, from either end of the
   // tour. Its finding is the largest there is.
-  late = join("latecomer")
-  _ = ann.post("/loans/{loan}/registrars", :json(`{"name":"latecomer"}`))
-  ends = [-1, 40 * max_handovers].map(n => {
-    late.post(upload_path(loan, n, "0.1"), :bytes("image/jpeg", jpeg(100))).parse_json<Created>().id
-  })
-
-  hairline = late.post_json<Created>("/loans/{loan}/damages", flaw(ends[1], 0.1)).id
+  late = admit(ann, loan, "latecomer")
+  ends = [-1, 40 * max_handovers].map(n => Shot { minute: n, detail: 0.1 }.upload(late, loan))
+  hairline = Mark { picture: ends[1], size: 0.1 }.send(late, loan)
   judge(late, loan, hairline, ends[0], "undamaged")
 
   // The last place for a handover is never taken, and the lender has a leg.
@@ -212,9 +192,9 @@ fn main() {
 
   // This mark is clear of all of those, and a repeat of it only clashes with the newest. So each
   // takes a search of the whole loan.
-  chip = flaw(ends[1], 0.5, x_mm: 100, separate: false)
-  newest = late.post_json<Created>("/loans/{loan}/damages", chip).id
-  expect_refused(late, "/loans/{loan}/damages", :json(chip), "already_marked", newest)
+  chip = Mark { picture: ends[1], x: 100, separate: false }
+  newest = chip.send(late, loan)
+  expect_refused(late, "/loans/{loan}/damages", :json(chip.body()), "already_marked", newest)
 
   // Someone else has judged this one, which takes a search of all the scratch's verdicts to find.
   withdraw(ann, loan, pictures[1])

@@ -14,7 +14,7 @@ const join_code: Literal = "correct-horse-battery"
 
 data Login is Json { name: Text, password: Text, code: Text }
 data Joined is Json { token: Text }
-pub data Created is Json { id: Text }
+data Created is Json { id: Text }
 
 // Starts the server, and waits until it says that it's ready.
 pub fn start() -> exec.Child {
@@ -39,12 +39,68 @@ pub fn join(name: Str) -> web.Client {
   api
 }
 
+// Opens a loan whose object has a front of 600 by 800 mm, and returns its id.
+pub fn open_loan(lead: web.Client) -> Text {
+  loan = lead.post_json<Created>("/loans", `{"object":"Portrait","lender":"Ghent"}`).id
+  _ = lead.post("/loans/{loan}/faces", :json(`{"name":"front","width_mm":600,"height_mm":800}`))
+  loan
+}
+
+// Signs someone up, and has the lead add them to the loan.
+pub fn admit(lead: web.Client, loan: Str, name: Str) -> web.Client {
+  colleague = join(name)
+  _ = lead.post("/loans/{loan}/registrars", :json(json.object().put("name", name).finish()))
+  colleague
+}
+
 pub fn minute(n: Int) -> Text { time.format(Moment.from_seconds(1_700_000_000) + 1m * n) }
 
 pub fn jpeg(size: Size) -> List<u8> {
   var file: List<u8> = [0xff, 0xd8, 0xff, 0xe0]
   file.grow_to(size, 7)
   file
+}
+
+// A picture of the front that's taken at that minute. Lengths are in millimetres.
+pub data Shot {
+  minute: Int,
+  x: Int = 0,
+  y: Int = 0,
+  width: Int = 600,
+  height: Int = 800,
+  detail: F64 = 0.2,
+}
+
+pub fn Shot.path(self, loan: Str) -> Url {
+  "/loans/{loan}/pictures?face=front&x_mm={@x}&y_mm={@y}&width_mm={@width}&height_mm={@height}&smallest_flaw_mm={@detail}&occasion=packing&taken_at={minute(@minute)}"
+}
+
+// Returns the picture's id.
+pub fn Shot.upload(self, api: web.Client, loan: Str, file_bytes: Size = 100) -> Text {
+  api.post(@path(loan), :bytes("image/jpeg", jpeg(file_bytes))).parse_json<Created>().id
+}
+
+// A request to mark damage. Lengths are in millimetres.
+pub data Mark {
+  picture: Text,
+  x: Int = 1,
+  y: Int = 1,
+  width: Int = 30,
+  height: Int = 5,
+  size: F64 = 0.5,
+  separate: Bool = true,
+}
+
+pub fn Mark.body(self) -> Text {
+  corner = json.object().put("x_mm", @x).put("y_mm", @y)
+  area = corner.put("width_mm", @width).put("height_mm", @height)
+  body = json.object().put("picture", @picture).object("area", area).put("size_mm", @size)
+  body.put("separate", @separate).finish()
+}
+
+// Returns the damage's id.
+pub fn Mark.send(self, api: web.Client, loan: Str) -> Text {
+  api.post_json<Created>("/loans/{loan}/damages", @body()).id
 }
 
 pub fn verdict_on(picture: Str, verdict: Str) -> Text {
