@@ -1,9 +1,10 @@
 import json
 import server/scenarios {
-  Reply, anonymous, checkpoint, count_writes_containing, run_command, start, wait,
+  Reply, anonymous, as_user, checkpoint, count_writes_containing, run_command, start, wait,
 }
 import ./helpers { join_code, refusal, sign_up, with_server }
 import ./main
+import ./tours { set_up_scratch }
 
 with scenarios
 
@@ -77,6 +78,18 @@ test "with no code set nobody can sign up, and existing accounts still work" {
     }
 
     expect ann.get("/loans").status() == 200 and try_log_in("ann").status() == 200
+  })
+}
+
+test "logging out ends only that session, after a restart too" {
+  with_server(() => {
+    tour = set_up_scratch()
+    second = as_user("ann").with_login(try_log_in("ann"))
+    expect second.post("/logout", "").status() == 204
+    for _ in 0..2 {
+      expect second.get(tour.loan).status() == 401 and tour.ann.get(tour.loan).status() == 200
+      start([])
+    }
   })
 }
 

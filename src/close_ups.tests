@@ -3,7 +3,7 @@
 import tasks
 import server/scenarios { kill, start }
 import ./helpers { Mark, refusal, with_server }
-import ./tours { checks, on, open_tour, Tour }
+import ./tours { checks, on, open_tour, set_up_scratch, Tour }
 
 with scenarios
 
@@ -120,6 +120,25 @@ test "a half that only touches the spot has no say" {
     tour.expect_question("R3")
     tour.judge(tour.ann, "R3", "damaged")
     tour.expect_bracket(["R2"], "R3", ["Oslo"])
+  })
+}
+
+test "a half from the time of the first damage isn't asked about, but can move the bracket's start" {
+  with_server(() => {
+    var tour = set_up_scratch(missing: ["P2", "P3"])
+    tour.add(tour.ann, "L2", on("03-04"), width: 300)
+    tour.add(tour.ann, "L3", on("06-01"), width: 300)
+    tour.add(tour.ann, "R3", on("06-01"), x: 300, width: 300)
+    for name in ["P1", "L2"] { tour.judge(tour.ann, name, "undamaged") }
+    tour.judge(tour.ann, "L3", "damaged")
+    tour.expect_bracket(["P1", "L2"], "L3", ["Ghent", "Haulier", "Oslo"])
+
+    tour.judge(tour.ann, "R3", "unclear")
+    tour.expect_bracket(["P1", "L2"], "L3", ["Ghent", "Haulier", "Oslo"])
+    tour.expect_ids("passed_over", [])
+
+    tour.judge(tour.ann, "R3", "undamaged")
+    tour.expect_bracket(["L2", "R3"], "L3", ["Oslo"])
   })
 }
 

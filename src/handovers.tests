@@ -2,6 +2,7 @@ import json
 import tasks
 import server/scenarios { kill, start }
 import ./helpers { admit, hand_over, longest_note, noon, open_loan, refusal, sign_up, with_server }
+import ./tours { on, set_up_scratch }
 
 with scenarios
 
@@ -14,6 +15,17 @@ test "a handover is to someone, and has already happened" {
     expect refusal(hand_over(ann, loan, "9999-01-01T00:00:00Z", ["Oslo"])) == "422 in_future"
     expect hand_over(ann, loan, noon(1), ["Haulage", "Courier"]).status() == 201
     expect ann.get("{loan}/handovers").json_at("items.0.to") == `["Haulage","Courier"]`
+  })
+}
+
+test "a handover is to at most 20 custodians, whose names have at most 200 characters" {
+  with_server(() => {
+    tour = set_up_scratch()
+    couriers = List.filled_by(21, n => "Courier {n}")
+    (longest, july) = ("é".repeat(200), on("07-01"))
+    expect hand_over(tour.ann, tour.loan, july, couriers).status() == 400
+    expect hand_over(tour.ann, tour.loan, july, [longest + "é"]).status() == 400
+    expect hand_over(tour.ann, tour.loan, july, couriers[..19] + [longest]).status() == 201
   })
 }
 

@@ -4,6 +4,7 @@ import ./helpers {
   admit, judge, longest_note, mark, open_loan, photograph, refusal, sign_up, whole_front,
   with_server,
 }
+import ./tours { set_up_scratch }
 
 with scenarios
 
@@ -39,6 +40,28 @@ test "a changed verdict stays on record" {
     expect given.text_at("items.0.verdict") == "damaged"
     expect given.text_at("items.1.verdict") == "unclear"
   })
+}
+
+test "verdicts are listed in order of number, in pages of 1 to 200" {
+  with_server(() => {
+    tour = set_up_scratch()
+    for _ in 0..11 { tour.judge(tour.ann, "P1", "unclear") }
+
+    verdicts = "{tour.damage}/verdicts"
+    first = tour.ann.get("{verdicts}?limit=5")
+    second = tour.ann.get("{verdicts}?limit=5&from={first.text_at("next")}")
+    last = tour.ann.get("{verdicts}?limit=5&from={second.text_at("next")}")
+    expect numbers_on(first) == [1, 2, 3, 4, 5] and numbers_on(second) == [6, 7, 8, 9, 10]
+    expect numbers_on(last) == [11, 12] and last.json_at("next") == "null"
+
+    for (limit, status) in [(200, 200), (0, 400), (201, 400)] {
+      expect tour.ann.get("{verdicts}?limit={limit}").status() == status
+    }
+  })
+}
+
+fn numbers_on(page: scenarios.Reply) -> List<Int> {
+  List.filled_by(page.int_at("items.size"), n => page.int_at("items.{n}.number"))
 }
 
 test "a verdict comes back as it was given, with its note, after a crash" {

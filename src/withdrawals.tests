@@ -2,12 +2,14 @@
 import tasks
 import server/scenarios { Reply, TestClient, kill, start }
 import ./helpers {
-  admit, jpeg, longest_note, Mark, open_loan, photograph, refusal, sign_up, upload, with_server,
-  withdraw,
+  admit, jpeg, judge, longest_note, Mark, open_loan, photograph, refusal, sign_up, upload,
+  with_server, withdraw,
 }
 import ./tours { on, set_up_scratch, Tour }
 
 with scenarios
+
+const whole_spot = `{"x_mm":260.000,"y_mm":200.000,"width_mm":100.000,"height_mm":10.000}`
 
 fn set_up_with_x(missing: [Text] = []) -> Tour {
   var tour = set_up_scratch(missing)
@@ -155,8 +157,7 @@ test "withdrawing the only earlier picture leaves the spot uncleared" {
     found = tour.finding()
     expect found.text_at("status") == "never_cleared"
     expect found.text_at("first_damaged.picture.id") == tour.pictures["P4"]
-    expect found.json_at("uncleared")
-      == `{"x_mm":260.000,"y_mm":200.000,"width_mm":100.000,"height_mm":10.000}`
+    expect found.json_at("uncleared") == whole_spot
   })
 }
 
@@ -361,5 +362,85 @@ test "a withdrawal that ends a contradiction is listed, with the others that sho
     for name in ["V", "Z", "X"] { expect tour.withdraw(tour.bob, name).status() == 200 }
     tour.expect_bracket(["P3"], "P4", ["Oslo", "Shipper", "Bergen"])
     tour.expect_ids("withdrawn_pictures", ["X", "V"])
+  })
+}
+
+test "a removed registrar's verdict keeps a withdrawn picture, until they're back and change it" {
+  with_server(() => {
+    var tour = set_up_scratch()
+    tour.add(tour.ann, "X", on("04-04"))
+    bob_id = tour.send(tour.bob, "X", "damaged").text_at("recorded.registrar_id")
+    tour.judge(tour.ann, "P2", "undamaged")
+    expect tour.withdraw(tour.ann, "X").status() == 200
+    expect tour.ann.delete("{tour.loan}/registrars/{bob_id}").status() == 204
+    tour.judge(tour.ann, "X", "unclear")
+
+    tour.expect_resting_on(["X"])
+    found = tour.finding()
+    expect found.int_at("pictures.0.verdicts.size") == 2
+    for n, (registrar, verdict) in [("bob", "damaged"), ("ann", "unclear")] {
+      expect found.text_at("pictures.0.verdicts.{n}.recorded.registrar") == registrar
+      expect found.text_at("pictures.0.verdicts.{n}.verdict") == verdict
+    }
+
+    _ = admit(tour.ann, tour.loan, "bob")
+    tour.judge(tour.bob, "X", "unclear")
+    tour.expect_question("P3")
+  })
+}
+
+test "a mark outlasts the picture that it was made on, and can be confirmed on another" {
+  with_server(() => {
+    var tour = set_up_scratch()
+    expect tour.withdraw(tour.ann, "P4").status() == 200
+    expect tour.finding().text_at("status") == "unconfirmed"
+    tour.expect_ids("withdrawn_pictures", ["P4"])
+
+    tour.add(tour.ann, "Y", on("06-03"))
+    repeated = tour.mark(tour.ann, tour.scratch_on("Y"))
+    expect refusal(repeated) == "409 already_marked"
+    expect repeated.text_at("message").contains(tour.ann.get(tour.damage).text_at("id"))
+
+    tour.judge(tour.ann, "Y", "damaged")
+    tour.expect_question("P2")
+  })
+}
+
+test "a withdrawn picture can be the first damaged one of a spot that's never cleared" {
+  with_server(() => {
+    tour = set_up_scratch()
+    tour.judge(tour.bob, "P1", "damaged")
+    expect tour.withdraw(tour.ann, "P1").status() == 200
+
+    found = tour.finding()
+    expect found.text_at("status") == "never_cleared" and not found.contains("custodians")
+    expect found.text_at("first_damaged.picture.id") == tour.pictures["P1"]
+    expect found.text_at("first_damaged.picture.withdrawn.reason") == "wrong month"
+    expect found.json_at("uncleared") == whole_spot
+  })
+}
+
+test "a blank reason is refused before its sender, and a bad mark before its withdrawn picture" {
+  with_server(() => {
+    tour = set_up_scratch()
+    expect tour.withdraw(tour.bob, "P2", " ").status() == 400
+    expect tour.withdraw(tour.ann, "P2").status() == 200
+
+    scratch = tour.scratch_on("P2")
+    expect refusal(tour.mark(tour.ann, Mark { ..scratch, size: 11 })) == "422 size_over_area"
+    expect refusal(tour.mark(tour.ann, Mark { ..scratch, x: 501 })) == "422 off_face"
+    expect refusal(tour.mark(tour.ann, scratch)) == "422 withdrawn"
+  })
+}
+
+test "a verdict or a mark on a withdrawn picture is refused for that, before it misses the spot" {
+  with_server(() => {
+    var tour = set_up_scratch()
+    tour.add(tour.ann, "Z", on("04-04"), width: 260)
+    expect tour.withdraw(tour.ann, "Z").status() == 200
+    expect refusal(tour.send(tour.ann, "Z", "damaged")) == "422 withdrawn"
+    expect refusal(tour.mark(tour.ann, tour.scratch_on("Z"))) == "422 withdrawn"
+    expect judge(tour.ann, "{tour.loan}/damages/none", tour.pictures["Z"], "damaged").status()
+      == 404
   })
 }
