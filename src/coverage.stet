@@ -86,7 +86,7 @@ pub spec fn View.shows_every_point_of(self, flaw: Flaw) -> Bool {
 }
 
 // Whether the flaw would have to be visible, if it was anywhere on its spot.
-pub fn View.can_reveal(self, flaw: Flaw) -> Bool {
+pub fn View.can_clear_whole_spot(self, flaw: Flaw) -> Bool {
   claim result == (@smallest_flaw_mm <= flaw.size_mm and @shows_every_point_of(flaw))
 
   @face == flaw.face and @area.covers(flaw.area) and @smallest_flaw_mm <= flaw.size_mm
@@ -95,7 +95,7 @@ pub fn View.can_reveal(self, flaw: Flaw) -> Bool {
 // Whether the flaw might be visible. A registrar who does see it in a coarse or partial picture is
 // believed. Otherwise they'd have to overstate its size, and coarse pictures would then clear it.
 pub fn View.may_show(self, flaw: Flaw) -> Bool {
-  claim if @can_reveal(flaw) { result }
+  claim if @can_clear_whole_spot(flaw) { result }
   claim result
     == (@face == flaw.face and any x: Millimetres {
       any y: Millimetres { @area.has_point(x, y) and flaw.area.has_point(x, y) }
@@ -106,8 +106,8 @@ pub fn View.may_show(self, flaw: Flaw) -> Bool {
 
 // Whether the flaw would have to be visible, if it was in what the picture shows of its spot. Only
 // then does its absence mean anything.
-pub fn View.can_clear(self, flaw: Flaw) -> Bool {
-  claim if @can_reveal(flaw) { result }
+pub fn View.can_clear_its_part(self, flaw: Flaw) -> Bool {
+  claim if @can_clear_whole_spot(flaw) { result }
   claim result
     == (@smallest_flaw_mm <= flaw.size_mm and any x: Millimetres {
       any y: Millimetres { @has_in_part(flaw, x, y) }

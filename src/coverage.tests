@@ -9,7 +9,7 @@ fn front(area: Area, smallest_flaw_mm: Length = 0.1) -> View {
 const scratch = Flaw { face: "front", area: area(100, 200, 30, 5), size_mm: 0.5 }
 
 test "a picture that's only just large and sharp enough can reveal a flaw" {
-  expect front(scratch.area, 0.5).can_reveal(scratch)
+  expect front(scratch.area, 0.5).can_clear_whole_spot(scratch)
 }
 
 test "a picture that's too coarse, or misses an edge, may show a flaw but can't rule it all out" {
@@ -21,8 +21,8 @@ test "a picture that's too coarse, or misses an edge, may show a flaw but can't 
     front(area(0, 0, 900, 204.999)),
   )
 
-  expect view.may_show(scratch) and not view.can_reveal(scratch)
-  expect view.can_clear(scratch) == (view.smallest_flaw_mm != 0.501)
+  expect view.may_show(scratch) and not view.can_clear_whole_spot(scratch)
+  expect view.can_clear_its_part(scratch) == (view.smallest_flaw_mm != 0.501)
 }
 
 test "a picture of another face, or one that only touches the spot, says nothing about it" {
@@ -34,7 +34,9 @@ test "a picture of another face, or one that only touches the spot, says nothing
     front(area(0, 0, 900, 200)),
   )
 
-  expect not view.may_show(scratch) and not view.can_reveal(scratch) and not view.can_clear(scratch)
+  expect not view.may_show(scratch)
+    and not view.can_clear_whole_spot(scratch)
+    and not view.can_clear_its_part(scratch)
 }
 
 test "a picture's part is what it shows of the spot" {

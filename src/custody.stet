@@ -1,7 +1,7 @@
 // Who had the object between two times, by the handovers that are on record.
 import json { Json }
 import ./access { Viewer }
-import ./handovers { are_standing, counting, HandoverReply, standing }
+import ./handovers { are_all_counting, counting, HandoverReply, timeline }
 import ./legs
 import ./loans
 import ./state { Stamp, State }
@@ -84,7 +84,7 @@ pub fn legs_between(state: State, viewer: Viewer, start: Moment, end: Moment) ->
   claim are_legs_between(state, viewer, result, start, end)
 
   // `between` checks that no two of these have the same time.
-  handovers = standing(state, viewer)
+  handovers = timeline(state, viewer)
   times = handovers.map(handover => handover.at)
   numbers = legs.between(times, start, end)
   prove every time: Moment {
@@ -98,7 +98,7 @@ pub fn legs_between(state: State, viewer: Viewer, start: Moment, end: Moment) ->
 
 fn leg_reply(state: State, viewer: Viewer, handovers: [HandoverReply], leg: Int) -> LegReply {
   require 0 <= leg <= handovers.size
-  proved require are_standing(state, viewer, handovers)
+  proved require are_all_counting(state, viewer, handovers)
   proved require every j in 0..handovers.size {
     every i in 0..j { handovers[i].at < handovers[j].at }
   }

@@ -7,7 +7,7 @@ import server/verbs { Verbs }
 import ./access { Viewer }
 import ./coverage { Area, Flaw, Length }
 import ./faces
-import ./overlaps { Search }
+import ./overlaps { Scan }
 import ./paging { Page, Wanted }
 import ./pictures
 import ./room
@@ -46,16 +46,16 @@ data NewDamage is Json {
 }
 
 fn add(caller: SignedIn<Text>, request: Request, loan: Str, new: NewDamage) -> Response {
-  search = if new.separate { none } else { begin_search(caller, request, loan, new) }
+  scan = if new.separate { none } else { begin_scan(caller, request, loan, new) }
   database.write(request, caller, (state, tx) => {
     id = tx.new_id()
-    Created(record(edit state, tx, loan, id, new, search)).respond()
+    Created(record(edit state, tx, loan, id, new, scan)).respond()
   })
 }
 
 // Returns none if the mark is refused. That's left for the write to say, since a retry has to get
 // the answer that's stored for its key.
-fn begin_search(caller: SignedIn<Text>, request: Request, loan: Str, new: NewDamage) -> Search? {
+fn begin_scan(caller: SignedIn<Text>, request: Request, loan: Str, new: NewDamage) -> Scan? {
   database.read(request, state => {
     viewer = access.viewer_for(state, caller, loan) catch _ { return none }
     flaw = stated_flaw(state, viewer, new) catch _ { return none }
@@ -86,12 +86,12 @@ fn record(
   loan: Str,
   id: Str,
   new: NewDamage,
-  search: Search?,
+  scan: Scan?,
 ) -> DamageReply {
   // Unless it's separate, what's saved overlaps no earlier mark.
   claim every viewer: Viewer {
     if succeeds and not new.separate and viewer.loan() == loan {
-      search is some(begun)
+      scan is some(begun)
         and stored_flaw(state, viewer, id) is some(flaw)
         and if begun.missed_none(old state, viewer, flaw) {
           every other: Text { not overlaps.is_over(old state, viewer, other, flaw) }
@@ -103,8 +103,8 @@ fn record(
   flaw = stated_flaw(state, viewer, new)
   room.require_share(state.damages, it => it.loan_and_author, tx, loan, room.for_damages)
 
-  // With no search, they weren't yet on the loan when their request arrived.
-  earlier = if new.separate { none } else { error.found(search).finish(state, viewer, flaw) }
+  // With no scan, they weren't yet on the loan when their request arrived.
+  earlier = if new.separate { none } else { error.found(scan).finish(state, viewer, flaw) }
   entry = viewer.sign(tx, Damage { flaw, picture: new.picture, note: new.note })
   state.damages.insert((loan, id), entry)
   _ = verdicts.record(edit state, tx, loan, id, Verdict {

@@ -6,7 +6,7 @@ part evidence/specs, evidence/lemmas
 import ./access { Viewer }
 import ./coverage { Area, Flaw, Millimetres, View }
 import ./pictures { PictureReply }
-import ./search { Exhibit, is_open, Opinion }
+import ./search { Exhibit, Opinion }
 import ./standing { counts, Standing }
 import ./state { State }
 import ./verdicts { stored_flaw }
@@ -85,11 +85,11 @@ fn Judged.exhibit(self) -> Exhibit {
 pub fn Evidence.conflicting(self) -> List<Judged> {
   proved require @exhibits.size == @pictures.size
   claim every each in result {
-    any at in 0..@pictures.size { @pictures[at] == each and @has_conflict(at) }
+    any at in 0..@pictures.size { @pictures[at] == each and @is_in_conflict(at) }
   }
 
   claim every at, each in @pictures {
-    if @has_conflict(at) { result.has(each) }
+    if @is_in_conflict(at) { result.has(each) }
   }
 
   positions = search.in_conflict(@exhibits, @flaw)

@@ -8,7 +8,7 @@ import ./access { Viewer }
 import ./coverage { Area, Length }
 import ./custody { are_legs_between, had_custody, LegReply }
 import ./evidence {
-  are_passed_over, Evidence, is_all_cleared, is_first_seen, is_in_conflict, is_last_cleared,
+  are_passed_over, Evidence, is_all_cleared, is_first_damaged, is_in_conflict, is_last_undamaged,
   is_withdrawn_end, is_worth_asking, Judged, just_holds_gaps, seen_at,
 }
 import ./overlaps
@@ -122,7 +122,7 @@ fn finding(state: State, viewer: Viewer, damage: Str) -> FindingReply {
   judged = gathered.pictures
   prove every at, each in judged {
     if search.is_first_damaged(gathered.exhibits, gathered.flaw, at) {
-      is_first_seen(state, viewer, damage, each.picture.id)
+      is_first_damaged(state, viewer, damage, each.picture.id)
     }
   }
 
@@ -187,7 +187,7 @@ spec fn FindingReply.is_right(self, state: State, viewer: Viewer, damage: Str) -
     :never_cleared(found) => {
       has_no_question
         and found.first_damaged.is_on_record(state, viewer, damage)
-        and is_first_seen(state, viewer, damage, found.first_damaged.picture.id)
+        and is_first_damaged(state, viewer, damage, found.first_damaged.picture.id)
         and just_holds_gaps(state, viewer, damage, found.uncleared)
         and are_passed_over(state, viewer, damage, found.passed_over)
     }
@@ -197,7 +197,7 @@ spec fn FindingReply.is_right(self, state: State, viewer: Viewer, damage: Str) -
         and (every id: Text { not is_withdrawn_end(state, viewer, damage, id) })
         and found.first_damaged.is_on_record(state, viewer, damage)
         and found.clears_every_point(state, viewer, damage)
-        and is_first_seen(state, viewer, damage, found.first_damaged.picture.id)
+        and is_first_damaged(state, viewer, damage, found.first_damaged.picture.id)
         and found.names_custodians(state, viewer)
         and are_passed_over(state, viewer, damage, found.passed_over)
     }
@@ -246,7 +246,7 @@ spec fn Bracket.clears_every_point(self, state: State, viewer: Viewer, damage: S
       each.is_on_record(state, viewer, damage) and start <= each.picture.taken_at
     })
     and every id: Text {
-      is_last_cleared(state, viewer, damage, id)
+      is_last_undamaged(state, viewer, damage, id)
         == any each in @cleared_by { each.picture.id == id }
     }
 }

@@ -66,7 +66,7 @@ pub spec fn HandoverReply.tells(self, handover: Handover) -> Bool {
 }
 
 // Whether these tell of every handover that counts, and of no other.
-pub spec fn are_standing(state: State, viewer: Viewer, replies: [HandoverReply]) -> Bool {
+pub spec fn are_all_counting(state: State, viewer: Viewer, replies: [HandoverReply]) -> Bool {
   (every reply in replies {
     counting(state, viewer, reply.id) is some(handover) and reply.tells(handover)
   })
@@ -78,8 +78,8 @@ pub spec fn are_standing(state: State, viewer: Viewer, replies: [HandoverReply])
 }
 
 // Returns the handovers that haven't been struck out, in the order that they happened.
-pub fn standing(state: State, viewer: Viewer) -> List<HandoverReply> {
-  claim are_standing(state, viewer, result)
+pub fn timeline(state: State, viewer: Viewer) -> List<HandoverReply> {
+  claim are_all_counting(state, viewer, result)
 
   rows = state.handovers.all().under(viewer.loan()).to_list()
   recorded = rows.map((((_, id), entry)) => handover_reply(state, viewer, id, entry))

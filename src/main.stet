@@ -36,10 +36,10 @@ claim before members.sign_up_by_name(request, _) inside accounts.join {
 claim never uses private_rows.read_as except [access.viewer_for, access.writer_for]
 
 // Changes take turns, so one that walked through a loan's rows would hold up everyone's. Only the
-// listed reads may do that, and `Search.finish`, which only goes on from where a read stopped. The
+// listed reads may do that, and `Scan.finish`, which only goes on from where a read stopped. The
 // rest are the library, for its own tables, and what's passed to it isn't let off.
 claim never uses store.Table.all except [
-  damages.begin_search,
+  damages.begin_scan,
   damages.list,
   faces.list,
   findings.show,
@@ -48,7 +48,7 @@ claim never uses store.Table.all except [
   pictures.list,
   verdicts.list,
   verdicts.read_reliance,
-  overlaps.Search.finish,
+  overlaps.Scan.finish,
   accounts.add_routes,
   attachments.receive_only,
   saved_state.Database.attend,

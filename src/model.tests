@@ -200,8 +200,8 @@ fn expect_judged(found: Reply, path: Str, damage: Damage, among: [Shot]) -> Shot
 }
 
 // How many days are still in doubt after the less helpful answer about this one.
-fn worst_case(open: [Shot], asked: Int) -> Int {
-  days = Set.of(open.map(shot => shot.day))
+fn worst_case(candidates: [Shot], asked: Int) -> Int {
+  days = Set.of(candidates.map(shot => shot.day))
   max(days.count(day => day < asked), days.count(day => day > asked))
 }
 
@@ -215,14 +215,15 @@ fn expect_area(found: Reply, path: Str, inside: [(Int, Int)]) {
 
 fn expect_question(found: Reply, damage: Damage, worth_asking: [Shot]) {
   has_whole = worth_asking.any(shot => shot.is_whole(damage))
-  open = worth_asking.filter(shot => shot.is_whole(damage) == has_whole)
-  asked = open.first_where(shot => shot.id == found.text_at("picture.id"))
+  candidates = worth_asking.filter(shot => shot.is_whole(damage) == has_whole)
+  asked = candidates.first_where(shot => shot.id == found.text_at("picture.id"))
     else panic("it asks about a picture that isn't worth judging")
   expect found.text_at("picture.file").ends_with("/pictures/{asked.id}/file")
   expect_area(found, "look_at", asked.part(damage))
-  for other in open {
-    expect worst_case(open, asked.day) <= worst_case(open, other.day)
-    expect other.day <= asked.day or worst_case(open, asked.day) < worst_case(open, other.day)
+  for other in candidates {
+    expect worst_case(candidates, asked.day) <= worst_case(candidates, other.day)
+    expect other.day <= asked.day
+      or worst_case(candidates, asked.day) < worst_case(candidates, other.day)
     if other.day == asked.day {
       expect other.part(damage).size <= asked.part(damage).size
       expect other.part(damage).size < asked.part(damage).size
@@ -269,7 +270,7 @@ fn expect_finding(found: Reply, damage: Damage, tour: Tour) {
       and shot.part(damage).any(cell => cleared_until(clean, cell) < shot.day)
   })
 
-  open = in_doubt.filter(shot => shot.verdicts(damage).is_empty())
+  worth_asking = in_doubt.filter(shot => shot.verdicts(damage).is_empty())
   passed_over = in_doubt.filter(shot => {
     shot.was_judged(damage, :unclear) and not clean.has(shot) and not damaged.has(shot)
   })
@@ -287,9 +288,9 @@ fn expect_finding(found: Reply, damage: Damage, tour: Tour) {
   } else if not conflicting.is_empty() {
     expect status == "contradictory"
     expect_listed(found, "conflicting", damage, conflicting.sorted_by(shot => shot.day))
-  } else if not open.is_empty() {
+  } else if not worth_asking.is_empty() {
     expect status == "needs_verdict"
-    expect_question(found, damage, open)
+    expect_question(found, damage, worth_asking)
   } else if uncleared.is_empty() and not doubted.is_empty() {
     expect status == "rests_on_withdrawn"
     expect_listed(found, "pictures", damage, doubted)

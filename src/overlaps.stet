@@ -49,20 +49,20 @@ pub fn others(state: State, viewer: Viewer, damage: Str) -> List<Text> {
   ids
 }
 
-// A search for the oldest mark that overlaps a new one. A full loan takes too long to search while
+// A scan for the oldest mark that overlaps a new one. A full loan takes too long to scan while
 // other writers wait, so it's begun in a read and finished in the change. No mark is changed or
 // removed in between, and any that's added comes after `from`.
-pub type Search { from: Text }
+pub type Scan { from: Text }
 
 // Whether the marks that it has gone past are all clear of the flaw.
-pub spec fn Search.missed_none(self, state: State, viewer: Viewer, flaw: Flaw) -> Bool {
+pub spec fn Scan.missed_none(self, state: State, viewer: Viewer, flaw: Flaw) -> Bool {
   every id: Text {
     if id < @from { not is_over(state, viewer, id, flaw) }
   }
 }
 
 // Goes as far as the oldest mark that overlaps the flaw, or else the newest mark.
-pub fn begin(state: State, viewer: Viewer, flaw: Flaw) -> Search {
+pub fn begin(state: State, viewer: Viewer, flaw: Flaw) -> Scan {
   claim result.missed_none(state, viewer, flaw)
 
   // So the change has to look at only one of the marks that are here now.
@@ -70,13 +70,13 @@ pub fn begin(state: State, viewer: Viewer, flaw: Flaw) -> Search {
     if state.damages.row((viewer.loan(), id)) is not none { id <= result.from }
   }
 
-  oldest = Search { from: "" }.finish(state, viewer, flaw)
+  oldest = Scan { from: "" }.finish(state, viewer, flaw)
   newest = state.damages.all().under(viewer.loan()).reversed().limit(1).keys().first()?.1
-  Search { from: oldest else newest else "" }
+  Scan { from: oldest else newest else "" }
 }
 
 // Returns the id of the oldest mark that overlaps the flaw.
-pub fn Search.finish(self, state: State, viewer: Viewer, flaw: Flaw) -> Text? {
+pub fn Scan.finish(self, state: State, viewer: Viewer, flaw: Flaw) -> Text? {
   claim if result is some(id) { @from <= id and is_over(state, viewer, id, flaw) }
   claim if @missed_none(state, viewer, flaw) {
     every id: Text {

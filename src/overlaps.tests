@@ -136,7 +136,7 @@ test "the oldest mark comes first, even after a restart with the clock set back"
   })
 }
 
-// ## Any marks, against a model that's written from the ticket
+// ## Any marks, against a model that compares them cell by cell
 
 // A mark is a block of cells, each a thousandth of a millimetre square.
 type Cell = Int where 0 <= it <= 3

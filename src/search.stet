@@ -31,21 +31,21 @@ pub fn assess(exhibits: [Exhibit], flaw: Flaw) -> Finding {
   claim (result is :unconfirmed) == every exhibit in exhibits { not exhibit.shows(flaw) }
   claim (result is :contradictory) == is_contradictory(exhibits, flaw)
   claim if result is :ask(next) {
-    0 <= next < exhibits.size and is_open(exhibits, flaw, exhibits[next])
+    0 <= next < exhibits.size and is_worth_asking(exhibits, flaw, exhibits[next])
   }
 
   claim if result is :ask(next) { is_most_informative(exhibits, flaw, exhibits[next]) }
   claim if result is :never_cleared(damaged, area, unclear) {
     is_first_damaged(exhibits, flaw, damaged)
       and are_passed_over(exhibits, flaw, unclear)
-      and (every exhibit in exhibits { not is_open(exhibits, flaw, exhibit) })
+      and (every exhibit in exhibits { not is_worth_asking(exhibits, flaw, exhibit) })
       and just_holds_gaps(exhibits, flaw, area)
   }
 
   claim if result is :rests_on_withdrawn(found) {
     found.size > 0
       and (every at: Int { found.has(at) == is_withdrawn_end(exhibits, flaw, at) })
-      and (every exhibit in exhibits { not is_open(exhibits, flaw, exhibit) })
+      and (every exhibit in exhibits { not is_worth_asking(exhibits, flaw, exhibit) })
       and any time: Moment { is_all_cleared(exhibits, flaw, time) }
   }
 
@@ -55,13 +55,13 @@ pub fn assess(exhibits: [Exhibit], flaw: Flaw) -> Finding {
       and are_passed_over(exhibits, flaw, unclear)
       and exhibits[clean[0]].taken_at < exhibits[damaged].taken_at
       and (every at: Int { not is_withdrawn_end(exhibits, flaw, at) })
-      and every exhibit in exhibits { not is_open(exhibits, flaw, exhibit) }
+      and every exhibit in exhibits { not is_worth_asking(exhibits, flaw, exhibit) }
   }
 
   damaged = first_damaged(exhibits, flaw) else return :unconfirmed
   spot = cleared_spot(exhibits, flaw)
   if not contradicted(exhibits, flaw, spot).is_empty() { return :contradictory }
-  if question(exhibits, flaw, open_pictures(exhibits, flaw, spot, damaged)) is some(next) {
+  if question(exhibits, flaw, worth_asking(exhibits, flaw, spot, damaged)) is some(next) {
     return :ask(next)
   }
 
@@ -106,27 +106,31 @@ fn contradicted(exhibits: [Exhibit], flaw: Flaw, spot: Patch) -> List<Int> {
   positions(exhibits, exhibit => exhibit.shows(flaw) and exhibit.is_covered_in(spot, flaw))
 }
 
-fn open_pictures(exhibits: [Exhibit], flaw: Flaw, spot: Patch, damaged: Int) -> List<Int> {
+fn worth_asking(exhibits: [Exhibit], flaw: Flaw, spot: Patch, damaged: Int) -> List<Int> {
   proved require is_spot(exhibits, flaw, spot) and is_first_damaged(exhibits, flaw, damaged)
   claim every at in result { 0 <= at < exhibits.size }
-  claim every at, exhibit in exhibits { result.has(at) == is_open(exhibits, flaw, exhibit) }
+  claim every at, exhibit in exhibits { result.has(at) == is_worth_asking(exhibits, flaw, exhibit) }
 
   end = exhibits[damaged].taken_at
   positions(exhibits, exhibit => exhibit.opinions.is_empty() and exhibit.narrows(spot, flaw, end))
 }
 
-// Chooses one of the open pictures, and one of the whole spot if there is any.
-fn question(exhibits: [Exhibit], flaw: Flaw, open: List<Int>) -> Int? {
-  proved require every at in open { 0 <= at < exhibits.size }
-  proved require every at, exhibit in exhibits { open.has(at) == is_open(exhibits, flaw, exhibit) }
+// Chooses one of the pictures that are worth asking about, and one of the whole spot if there is
+// any.
+fn question(exhibits: [Exhibit], flaw: Flaw, worthwhile: List<Int>) -> Int? {
+  proved require every at in worthwhile { 0 <= at < exhibits.size }
+  proved require every at, exhibit in exhibits {
+    worthwhile.has(at) == is_worth_asking(exhibits, flaw, exhibit)
+  }
+
   claim if result is some(next) {
     0 <= next < exhibits.size and is_most_informative(exhibits, flaw, exhibits[next])
   } else {
-    every exhibit in exhibits { not is_open(exhibits, flaw, exhibit) }
+    every exhibit in exhibits { not is_worth_asking(exhibits, flaw, exhibit) }
   }
 
-  whole = open.filter(at => exhibits[at].view.can_reveal(flaw))
-  candidates = if whole.is_empty() { open } else { whole }
+  whole = worthwhile.filter(at => exhibits[at].view.can_clear_whole_spot(flaw))
+  candidates = if whole.is_empty() { worthwhile } else { whole }
   prove every at in candidates { 0 <= at < exhibits.size }
   prove every at, exhibit in exhibits {
     candidates.has(at) == is_candidate(exhibits, flaw, exhibit)
@@ -141,24 +145,24 @@ fn question(exhibits: [Exhibit], flaw: Flaw, open: List<Int>) -> Int? {
   next
 }
 
-// Picks the middle one of the open pictures' times, so that either answer settles at least half of
+// Picks the middle one of the candidates' times, so that either answer settles at least half of
 // those times. Of the pictures that were taken then, the largest part settles the most, and the
 // sharpest is the easiest to judge.
-fn most_informative(exhibits: [Exhibit], flaw: Flaw, open: [Int]) -> Int? {
-  require every at in open { 0 <= at < exhibits.size and exhibits[at].view.may_show(flaw) }
-  claim if result is some(next) { open.has(next) } else { open.is_empty() }
+fn most_informative(exhibits: [Exhibit], flaw: Flaw, candidates: [Int]) -> Int? {
+  require every at in candidates { 0 <= at < exhibits.size and exhibits[at].view.may_show(flaw) }
+  claim if result is some(next) { candidates.has(next) } else { candidates.is_empty() }
   claim if result is some(next) {
-    times = times_of(exhibits, open)
-    exhibits[next].taken_at == times[times.size / 2] and every at in open {
+    times = times_of(exhibits, candidates)
+    exhibits[next].taken_at == times[times.size / 2] and every at in candidates {
       if exhibits[at].taken_at == exhibits[next].taken_at {
         is_as_good(flaw, exhibits[next].view, exhibits[at].view)
       }
     }
   }
 
-  times = times_of(exhibits, open)
+  times = times_of(exhibits, candidates)
   middle = try times.get(times.size / 2)
-  open.filter(at => exhibits[at].taken_at == middle).min_by(at => {
+  candidates.filter(at => exhibits[at].taken_at == middle).min_by(at => {
     part = exhibits[at].view.part(flaw)
     (-part.width_mm.units * part.height_mm.units, exhibits[at].view.smallest_flaw_mm)
   })
@@ -248,7 +252,7 @@ fn last_undamaged(exhibits: [Exhibit], flaw: Flaw, spot: Patch) -> List<Int> {
 // Returns every picture that takes part in a contradiction.
 pub fn in_conflict(exhibits: [Exhibit], flaw: Flaw) -> List<Int> {
   claim every at in result { 0 <= at < exhibits.size }
-  claim every at, exhibit in exhibits { result.has(at) == has_conflict(exhibits, flaw, exhibit) }
+  claim every at, exhibit in exhibits { result.has(at) == is_in_conflict(exhibits, flaw, exhibit) }
 
   spot = cleared_spot(exhibits, flaw)
   disputed =
@@ -289,7 +293,7 @@ pub fn Exhibit.clears(self, flaw: Flaw) -> Bool {
       and @view.smallest_flaw_mm <= flaw.size_mm
       and any opinion in @opinions { opinion is :undamaged })
 
-  @view.can_clear(flaw) and @opinions.has(:undamaged)
+  @view.can_clear_its_part(flaw) and @opinions.has(:undamaged)
 }
 
 pub fn Exhibit.shows(self, flaw: Flaw) -> Bool {
@@ -323,7 +327,7 @@ fn Exhibit.is_covered_in(self, spot: Patch, flaw: Flaw) -> Bool {
 fn Exhibit.narrows(self, spot: Patch, flaw: Flaw, end: Moment) -> Bool {
   require spot.area == flaw.area
 
-  @taken_at < end and @view.can_clear(flaw) and not @is_covered_in(spot, flaw)
+  @taken_at < end and @view.can_clear_its_part(flaw) and not @is_covered_in(spot, flaw)
 }
 
 // All of a clean picture's part is cleared until its time or later. So it's the last to clear some

@@ -80,7 +80,7 @@ spec fn is_valid(state: State, viewer: Viewer, by: Str, damage: Str, verdict: Ve
     and stored_flaw(state, viewer, damage) is some(flaw)
     and pictures.stored_picture(state, viewer, verdict.picture) is some(picture)
     and if verdict.opinion is :undamaged {
-      picture.view.can_clear(flaw)
+      picture.view.can_clear_its_part(flaw)
     } else {
       picture.view.may_show(flaw)
     }
@@ -168,7 +168,7 @@ pub fn record(
     fail error.new(422, "that picture doesn't show the spot", code: "misses_spot")
   }
 
-  if verdict.opinion is :undamaged and not view.can_clear(flaw) {
+  if verdict.opinion is :undamaged and not view.can_clear_its_part(flaw) {
     fail error.new(422, "that picture doesn't show the spot in enough detail", code: "cannot_clear")
   }
 
@@ -184,7 +184,7 @@ pub fn record(
     fail error.conflict("you have given too many verdicts on this damage", code: "over_quota")
   }
 
-  if verdict.opinion is :undamaged and not view.can_reveal(flaw) {
+  if verdict.opinion is :undamaged and not view.can_clear_whole_spot(flaw) {
     count_partial(edit state, tx, viewer, damage)
   }
 

@@ -29,7 +29,7 @@ proof fn same_points(state: State, viewer: Viewer, damage: Str, evidence: Eviden
 pub proof fn same_questions(state: State, viewer: Viewer, damage: Str, evidence: Evidence) {
   require evidence.is_on_record(state, viewer, damage)
   claim every at, exhibit in evidence.exhibits {
-    is_open(evidence.exhibits, evidence.flaw, exhibit)
+    search.is_worth_asking(evidence.exhibits, evidence.flaw, exhibit)
       == is_worth_asking(state, viewer, damage, evidence.pictures[at].picture.id)
   }
 }
@@ -37,7 +37,7 @@ pub proof fn same_questions(state: State, viewer: Viewer, damage: Str, evidence:
 pub proof fn same_conflicts(state: State, viewer: Viewer, damage: Str, evidence: Evidence) {
   require evidence.is_on_record(state, viewer, damage)
   claim every at, each in evidence.pictures {
-    evidence.has_conflict(at) == is_in_conflict(state, viewer, damage, each.picture.id)
+    evidence.is_in_conflict(at) == is_in_conflict(state, viewer, damage, each.picture.id)
   }
 
   claim search.is_contradictory(evidence.exhibits, evidence.flaw)
@@ -81,7 +81,7 @@ pub proof fn same_clearings(state: State, viewer: Viewer, damage: Str, evidence:
 
   claim every at, each in evidence.pictures {
     search.is_last_undamaged(evidence.exhibits, evidence.flaw, evidence.exhibits[at])
-      == is_last_cleared(state, viewer, damage, each.picture.id)
+      == is_last_undamaged(state, viewer, damage, each.picture.id)
   }
 
   same_points(state, viewer, damage, evidence)
@@ -115,14 +115,14 @@ pub proof fn lists_the_last(
   require search.are_last_undamaged(evidence.exhibits, evidence.flaw, positions)
   require listed == positions.map(at => evidence.pictures[at])
   claim every id: Text {
-    is_last_cleared(state, viewer, damage, id) == any each in listed { each.picture.id == id }
+    is_last_undamaged(state, viewer, damage, id) == any each in listed { each.picture.id == id }
   }
 
   same_clearings(state, viewer, damage, evidence)
 
   prove every n, at in positions {
     listed[n] == evidence.pictures[at]
-      and is_last_cleared(state, viewer, damage, listed[n].picture.id)
+      and is_last_undamaged(state, viewer, damage, listed[n].picture.id)
   }
 
   prove every at, each in evidence.pictures {
@@ -130,7 +130,7 @@ pub proof fn lists_the_last(
   }
 
   prove every id: Text {
-    if is_last_cleared(state, viewer, damage, id) {
+    if is_last_undamaged(state, viewer, damage, id) {
       any each in evidence.pictures { each.picture.id == id }
     }
   }

@@ -7,7 +7,7 @@ part of evidence
 pub spec fn cleared_at(state: State, viewer: Viewer, damage: Str, id: Str) -> Moment? {
   flaw = try stored_flaw(state, viewer, damage)
   picture = try searched_picture(state, viewer, damage, id)
-  if picture.view.can_clear(flaw) and was_judged(state, viewer, damage, id, :undamaged) {
+  if picture.view.can_clear_its_part(flaw) and was_judged(state, viewer, damage, id, :undamaged) {
     picture.taken_at
   } else {
     none
@@ -31,7 +31,7 @@ pub spec fn unjudged_at(state: State, viewer: Viewer, damage: Str, id: Str) -> M
   flaw = try stored_flaw(state, viewer, damage)
   picture = try searched_picture(state, viewer, damage, id)
   is_judged = any verdict: Standing { counts(state, viewer, damage, id, verdict) }
-  if picture.view.can_clear(flaw) and not is_judged { picture.taken_at } else { none }
+  if picture.view.can_clear_its_part(flaw) and not is_judged { picture.taken_at } else { none }
 }
 
 // When this picture was taken, if it could clear its part of the spot, isn't withdrawn, and has
@@ -42,7 +42,7 @@ pub spec fn unclear_at(state: State, viewer: Viewer, damage: Str, id: Str) -> Mo
   is_unclear = was_judged(state, viewer, damage, id, :unclear)
     and not was_judged(state, viewer, damage, id, :undamaged)
     and not was_judged(state, viewer, damage, id, :damaged)
-  if picture.view.can_clear(flaw) and is_unclear and not is_withdrawn(state, viewer, id) {
+  if picture.view.can_clear_its_part(flaw) and is_unclear and not is_withdrawn(state, viewer, id) {
     picture.taken_at
   } else {
     none
@@ -127,7 +127,7 @@ pub spec fn is_in_conflict(state: State, viewer: Viewer, damage: Str, id: Str) -
 }
 
 // Whether it clears some point that no later picture does.
-pub spec fn is_last_cleared(state: State, viewer: Viewer, damage: Str, id: Str) -> Bool {
+pub spec fn is_last_undamaged(state: State, viewer: Viewer, damage: Str, id: Str) -> Bool {
   cleared_at(state, viewer, damage, id) is some(last) and any x: Millimetres {
     any y: Millimetres {
       is_in_part(state, viewer, damage, id, x, y) and every time: Moment {
@@ -179,7 +179,7 @@ pub spec fn just_holds_gaps(state: State, viewer: Viewer, damage: Str, box: Area
     }
 }
 
-pub spec fn is_first_seen(state: State, viewer: Viewer, damage: Str, id: Str) -> Bool {
+pub spec fn is_first_damaged(state: State, viewer: Viewer, damage: Str, id: Str) -> Bool {
   seen_at(state, viewer, damage, id) is some(first) and every other: Text {
     if seen_at(state, viewer, damage, other) is some(time) { first <= time }
   }
@@ -188,7 +188,8 @@ pub spec fn is_first_seen(state: State, viewer: Viewer, damage: Str, id: Str) ->
 // Whether it's withdrawn, and would set one end of a bracket.
 pub spec fn is_withdrawn_end(state: State, viewer: Viewer, damage: Str, id: Str) -> Bool {
   is_withdrawn(state, viewer, id)
-    and (is_last_cleared(state, viewer, damage, id) or is_first_seen(state, viewer, damage, id))
+    and (is_last_undamaged(state, viewer, damage, id)
+      or is_first_damaged(state, viewer, damage, id))
 }
 
 // Whether `time` is before any damage was seen, and some of the picture's part isn't cleared then.
@@ -250,8 +251,8 @@ pub spec fn agrees(
   exhibit: Exhibit,
 ) -> Bool {
   time = some(exhibit.taken_at)
-  is_unjudged = exhibit.view.can_clear(flaw) and exhibit.opinions.size == 0
-  is_unclear = exhibit.view.can_clear(flaw) and exhibit.is_unclear()
+  is_unjudged = exhibit.view.can_clear_its_part(flaw) and exhibit.opinions.size == 0
+  is_unclear = exhibit.view.can_clear_its_part(flaw) and exhibit.is_unclear()
   searched_picture(state, viewer, damage, id) is some(stored)
     and stored.view == exhibit.view
     and stored.taken_at == exhibit.taken_at
@@ -273,6 +274,6 @@ spec fn Judged.is_shown_by(self, exhibit: Exhibit) -> Bool {
     and exhibit.is_withdrawn == (@picture.withdrawn is not none)
 }
 
-pub spec fn Evidence.has_conflict(self, at: Int) -> Bool {
-  @exhibits.get(at) is some(exhibit) and search.has_conflict(@exhibits, @flaw, exhibit)
+pub spec fn Evidence.is_in_conflict(self, at: Int) -> Bool {
+  @exhibits.get(at) is some(exhibit) and search.is_in_conflict(@exhibits, @flaw, exhibit)
 }

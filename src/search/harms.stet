@@ -47,7 +47,7 @@ pub proof fn hides_no_closer_picture(exhibits: [Exhibit], flaw: Flaw) {
   claim if assess(exhibits, flaw) is :bracketed(clean, damaged, listed) {
     every at, exhibit in exhibits {
       is_inside = exhibits[clean[0]].taken_at < exhibit.taken_at < exhibits[damaged].taken_at
-      if is_inside and exhibit.view.can_reveal(flaw) { listed.has(at) }
+      if is_inside and exhibit.view.can_clear_whole_spot(flaw) { listed.has(at) }
     }
   }
 }
@@ -60,8 +60,8 @@ pub proof fn either_answer_narrows_it(exhibits: [Exhibit], flaw: Flaw, next: Int
   spec answered = exhibits.with_item_at(next, Exhibit { ..asked, opinions: [answer] })
   claim not is_contradictory(answered, flaw)
   claim every other in answered {
-    if is_open(answered, flaw, other) {
-      is_open(exhibits, flaw, other)
+    if is_worth_asking(answered, flaw, other) {
+      is_worth_asking(exhibits, flaw, other)
         and if answer is :damaged {
           other.taken_at < asked.taken_at
         } else {

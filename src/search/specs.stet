@@ -26,7 +26,7 @@ pub spec fn is_covered(exhibits: [Exhibit], flaw: Flaw, exhibit: Exhibit) -> Boo
 
 // Whether this picture could settle a point at a time that's in doubt.
 pub spec fn could_narrow(exhibits: [Exhibit], flaw: Flaw, exhibit: Exhibit) -> Bool {
-  exhibit.view.can_clear(flaw)
+  exhibit.view.can_clear_its_part(flaw)
     and not is_covered(exhibits, flaw, exhibit)
     and every other in exhibits {
       if other.shows(flaw) { exhibit.taken_at < other.taken_at }
@@ -34,11 +34,12 @@ pub spec fn could_narrow(exhibits: [Exhibit], flaw: Flaw, exhibit: Exhibit) -> B
 }
 
 // Whether it's still worth asking about this picture.
-pub spec fn is_open(exhibits: [Exhibit], flaw: Flaw, exhibit: Exhibit) -> Bool {
+pub spec fn is_worth_asking(exhibits: [Exhibit], flaw: Flaw, exhibit: Exhibit) -> Bool {
   could_narrow(exhibits, flaw, exhibit) and exhibit.opinions.size == 0
 }
 
-// Whether these are just the pictures that would be open, had they not been judged `unclear`.
+// Whether these are just the pictures that would be worth asking about, had they not been judged
+// `unclear`.
 pub spec fn are_passed_over(exhibits: [Exhibit], flaw: Flaw, found: [Int]) -> Bool {
   (every at in found { 0 <= at < exhibits.size }) and every at, exhibit in exhibits {
     found.has(at) == (exhibit.is_unclear() and could_narrow(exhibits, flaw, exhibit))
@@ -63,7 +64,7 @@ pub spec fn disputes(flaw: Flaw, clean: Exhibit, damaged: Exhibit) -> Bool {
   }
 }
 
-pub spec fn has_conflict(exhibits: [Exhibit], flaw: Flaw, exhibit: Exhibit) -> Bool {
+pub spec fn is_in_conflict(exhibits: [Exhibit], flaw: Flaw, exhibit: Exhibit) -> Bool {
   is_contradicted(exhibits, flaw, exhibit) or any damaged in exhibits {
     is_contradicted(exhibits, flaw, damaged) and disputes(flaw, exhibit, damaged)
   }
@@ -134,11 +135,11 @@ pub spec fn is_withdrawn_end(exhibits: [Exhibit], flaw: Flaw, at: Int) -> Bool {
     and (is_last_undamaged(exhibits, flaw, exhibits[at]) or is_first_damaged(exhibits, flaw, at))
 }
 
-// An open picture of less than the whole spot has to wait until no whole one is left.
+// A picture of less than the whole spot has to wait until no whole one is worth asking about.
 pub spec fn is_candidate(exhibits: [Exhibit], flaw: Flaw, exhibit: Exhibit) -> Bool {
-  is_open(exhibits, flaw, exhibit)
-    and (exhibit.view.can_reveal(flaw) or every other in exhibits {
-      not (is_open(exhibits, flaw, other) and other.view.can_reveal(flaw))
+  is_worth_asking(exhibits, flaw, exhibit)
+    and (exhibit.view.can_clear_whole_spot(flaw) or every other in exhibits {
+      not (is_worth_asking(exhibits, flaw, other) and other.view.can_clear_whole_spot(flaw))
     })
 }
 
