@@ -81,6 +81,24 @@ fn Judged.exhibit(self) -> Exhibit {
   Exhibit { taken_at, view, opinions, is_withdrawn: @picture.withdrawn is not none }
 }
 
+// The search names pictures by their positions. These two turn those into what a finding lists.
+pub fn Evidence.pictures_at(self, positions: [Int]) -> List<Judged> {
+  proved require every at in positions { 0 <= at < @pictures.size }
+  claim result.size == positions.size and every n, at in positions { result[n] == @pictures[at] }
+  claim every id: Text {
+    (any each in result { each.picture.id == id }) == @has_at(positions, id)
+  }
+
+  positions.map(at => @pictures[at])
+}
+
+pub fn Evidence.ids_at(self, positions: [Int]) -> List<Text> {
+  proved require every at in positions { 0 <= at < @pictures.size }
+  claim every id: Text { result.has(id) == @has_at(positions, id) }
+
+  positions.map(at => @pictures[at].picture.id)
+}
+
 // Returns the pictures that take part in a contradiction, earliest first.
 pub fn Evidence.conflicting(self) -> List<Judged> {
   proved require @exhibits.size == @pictures.size
@@ -92,7 +110,10 @@ pub fn Evidence.conflicting(self) -> List<Judged> {
     if @is_in_conflict(at) { result.has(each) }
   }
 
-  positions = search.in_conflict(@exhibits, @flaw)
-  found = positions.map(at => @pictures[at])
-  found.sorted_by(each => each.picture.taken_at)
+  claim every id: Text {
+    (any each in result { each.picture.id == id })
+      == any at, each in @pictures { @is_in_conflict(at) and each.picture.id == id }
+  }
+
+  @pictures_at(search.in_conflict(@exhibits, @flaw)).sorted_by(each => each.picture.taken_at)
 }

@@ -8,8 +8,8 @@ import ./access { Viewer }
 import ./coverage { Area, Length }
 import ./custody { are_legs_between, had_custody, LegReply }
 import ./evidence {
-  are_passed_over, Evidence, is_all_cleared, is_first_damaged, is_in_conflict, is_last_undamaged,
-  is_withdrawn_end, is_worth_asking, Judged, just_holds_gaps, seen_at,
+  are_passed_over, Evidence, has_no_question, is_all_cleared, is_first_damaged, is_in_conflict,
+  is_last_undamaged, is_withdrawn_end, is_worth_asking, Judged, just_holds_gaps, seen_at,
 }
 import ./overlaps
 import ./pictures { PictureReply, stored_picture }
@@ -115,52 +115,50 @@ fn finding(state: State, viewer: Viewer, damage: Str) -> FindingReply {
   }
 
   gathered = evidence.gather(state, viewer, damage)
-  proof evidence.same_questions(state, viewer, damage, gathered)
-  proof evidence.same_conflicts(state, viewer, damage, gathered)
-  proof evidence.same_clearings(state, viewer, damage, gathered)
-  proof evidence.same_ends(state, viewer, damage, gathered)
-  judged = gathered.pictures
-  prove every at, each in judged {
-    if search.is_first_damaged(gathered.exhibits, gathered.flaw, at) {
-      is_first_damaged(state, viewer, damage, each.picture.id)
-    }
-  }
+  assessed = search.assess(gathered.exhibits, gathered.flaw)
+  proof evidence.same_finding(state, viewer, damage, gathered, assessed)
 
-  match search.assess(gathered.exhibits, gathered.flaw) {
+  match assessed {
     :unconfirmed => :unconfirmed
-    :contradictory => {
-      found = Contradiction { conflicting: gathered.conflicting() }
-      prove found.is_right(state, viewer, damage)
-      :contradictory(found)
-    }
-    :ask(next) => {
-      look_at = gathered.exhibits[next].view.part(gathered.flaw)
-      :needs_verdict(Question { picture: judged[next].picture, look_at })
-    }
-    :never_cleared(damaged, uncleared, unclear) => {
-      passed_over = unclear.map(at => judged[at].picture.id)
-      proof evidence.lists_the_unclear(state, viewer, damage, gathered, unclear, passed_over)
-      found = NeverCleared { first_damaged: judged[damaged], uncleared, passed_over }
-      prove just_holds_gaps(state, viewer, damage, uncleared)
-      :never_cleared(found)
-    }
-    :rests_on_withdrawn(ends) => {
-      found = WithdrawnEnds { pictures: ends.map(at => judged[at]) }
-      proof evidence.lists_the_ends(state, viewer, damage, gathered, ends, found.pictures)
-      prove found.is_right(state, viewer, damage)
-      :rests_on_withdrawn(found)
-    }
+    :contradictory => :contradictory(Contradiction { conflicting: gathered.conflicting() })
+    :ask(next) => :needs_verdict(Question {
+      picture: gathered.pictures[next].picture,
+      look_at: gathered.exhibits[next].view.part(gathered.flaw),
+    })
+    :never_cleared(damaged, uncleared, unclear) => :never_cleared(NeverCleared {
+      first_damaged: gathered.pictures[damaged],
+      uncleared,
+      passed_over: gathered.ids_at(unclear),
+    })
+    :rests_on_withdrawn(ends) =>
+      :rests_on_withdrawn(WithdrawnEnds { pictures: gathered.pictures_at(ends) })
     :bracketed(clean, damaged, unclear) => {
-      cleared_by = clean.map(at => judged[at])
-      passed_over = unclear.map(at => judged[at].picture.id)
-      proof evidence.lists_the_unclear(state, viewer, damage, gathered, unclear, passed_over)
-      proof evidence.lists_the_last(state, viewer, damage, gathered, clean, cleared_by)
-      found = bracket(state, viewer, cleared_by, judged[damaged], passed_over)
-      prove found.clears_every_point(state, viewer, damage)
-      :bracketed(found)
+      (cleared_by, passed_over) = (gathered.pictures_at(clean), gathered.ids_at(unclear))
+      :bracketed(bracket(state, viewer, cleared_by, gathered.pictures[damaged], passed_over))
     }
   }
 }
+
+fn bracket(
+  state: State,
+  viewer: Viewer,
+  cleared_by: [Judged],
+  first_damaged: Judged,
+  passed_over: [Text],
+) -> Bracket {
+  require cleared_by.size > 0
+  claim result.cleared_by == cleared_by and result.last_undamaged == cleared_by[0]
+  claim result.first_damaged == first_damaged and result.passed_over == passed_over
+  claim result.names_custodians(state, viewer)
+
+  last_undamaged = cleared_by[0]
+  (start, end) = (last_undamaged.picture.taken_at, first_damaged.picture.taken_at)
+  legs = custody.legs_between(state, viewer, start, end)
+  custodians = Set.of(legs.flat_map(leg => leg.custodians)).keys()
+  Bracket { last_undamaged, first_damaged, cleared_by, custodians, legs, passed_over }
+}
+
+// ## What a finding says about the stored rows
 
 // When this picture was taken, if it shows any of the spot and someone who didn't upload it says
 // that it's damaged. Whether it's withdrawn doesn't come into it.
@@ -177,30 +175,14 @@ spec fn seen_by_another_at(state: State, viewer: Viewer, damage: Str, id: Str) -
   if picture.view.may_show(flaw) and is_seen { picture.taken_at } else { none }
 }
 
-// What each kind of finding says about the stored rows.
 spec fn FindingReply.is_right(self, state: State, viewer: Viewer, damage: Str) -> Bool {
-  has_no_question = every id: Text { not is_worth_asking(state, viewer, damage, id) }
   match self {
     :unconfirmed => every id: Text { seen_at(state, viewer, damage, id) is none }
     :contradictory(found) => found.is_right(state, viewer, damage)
     :needs_verdict(found) => found.is_right(state, viewer, damage)
-    :never_cleared(found) => {
-      has_no_question
-        and found.first_damaged.is_on_record(state, viewer, damage)
-        and is_first_damaged(state, viewer, damage, found.first_damaged.picture.id)
-        and just_holds_gaps(state, viewer, damage, found.uncleared)
-        and are_passed_over(state, viewer, damage, found.passed_over)
-    }
-    :rests_on_withdrawn(found) => has_no_question and found.is_right(state, viewer, damage)
-    :bracketed(found) => {
-      has_no_question
-        and (every id: Text { not is_withdrawn_end(state, viewer, damage, id) })
-        and found.first_damaged.is_on_record(state, viewer, damage)
-        and found.clears_every_point(state, viewer, damage)
-        and is_first_damaged(state, viewer, damage, found.first_damaged.picture.id)
-        and found.names_custodians(state, viewer)
-        and are_passed_over(state, viewer, damage, found.passed_over)
-    }
+    :never_cleared(found) => found.is_right(state, viewer, damage)
+    :rests_on_withdrawn(found) => found.is_right(state, viewer, damage)
+    :bracketed(found) => found.is_right(state, viewer, damage)
   }
 }
 
@@ -209,17 +191,6 @@ spec fn Contradiction.is_right(self, state: State, viewer: Viewer, damage: Str) 
   (every each in @conflicting { each.is_on_record(state, viewer, damage) }) and every id: Text {
     is_in_conflict(state, viewer, damage, id) == any each in @conflicting { each.picture.id == id }
   }
-}
-
-// The whole spot is cleared at some time, and it shows just the withdrawn pictures that would set
-// the bracket's ends, each with all of its verdicts.
-spec fn WithdrawnEnds.is_right(self, state: State, viewer: Viewer, damage: Str) -> Bool {
-  @pictures.size > 0
-    and (any time: Moment { is_all_cleared(state, viewer, damage, time) })
-    and (every each in @pictures { each.is_on_record(state, viewer, damage) })
-    and every id: Text {
-      is_withdrawn_end(state, viewer, damage, id) == any each in @pictures { each.picture.id == id }
-    }
 }
 
 // The picture is worth asking about, and is the most informative of all that are in the search.
@@ -234,6 +205,40 @@ spec fn Question.is_right(self, state: State, viewer: Viewer, damage: Str) -> Bo
           and search.is_most_informative(whole.exhibits, whole.flaw, whole.exhibits[at])
       }
     }
+}
+
+// Nothing is left to ask. It shows the first damaged picture, the smallest area that holds every
+// point that's never cleared, and just the pictures that were passed over.
+spec fn NeverCleared.is_right(self, state: State, viewer: Viewer, damage: Str) -> Bool {
+  has_no_question(state, viewer, damage)
+    and @first_damaged.is_on_record(state, viewer, damage)
+    and is_first_damaged(state, viewer, damage, @first_damaged.picture.id)
+    and just_holds_gaps(state, viewer, damage, @uncleared)
+    and are_passed_over(state, viewer, damage, @passed_over)
+}
+
+// Nothing is left to ask, and the whole spot is cleared at some time. It shows just the withdrawn
+// pictures that would set the bracket's ends, each with all of its verdicts.
+spec fn WithdrawnEnds.is_right(self, state: State, viewer: Viewer, damage: Str) -> Bool {
+  has_no_question(state, viewer, damage)
+    and @pictures.size > 0
+    and (any time: Moment { is_all_cleared(state, viewer, damage, time) })
+    and (every each in @pictures { each.is_on_record(state, viewer, damage) })
+    and every id: Text {
+      is_withdrawn_end(state, viewer, damage, id) == any each in @pictures { each.picture.id == id }
+    }
+}
+
+// Nothing is left to ask, and no withdrawn picture sets either end. It runs until the first damaged
+// picture, and lists just the pictures that were passed over.
+spec fn Bracket.is_right(self, state: State, viewer: Viewer, damage: Str) -> Bool {
+  has_no_question(state, viewer, damage)
+    and (every id: Text { not is_withdrawn_end(state, viewer, damage, id) })
+    and @clears_every_point(state, viewer, damage)
+    and @first_damaged.is_on_record(state, viewer, damage)
+    and is_first_damaged(state, viewer, damage, @first_damaged.picture.id)
+    and @names_custodians(state, viewer)
+    and are_passed_over(state, viewer, damage, @passed_over)
 }
 
 // `cleared_by` has just the pictures that are the last to clear some point. The bracket starts with
@@ -260,23 +265,4 @@ spec fn Bracket.names_custodians(self, state: State, viewer: Viewer) -> Bool {
       start <= time < end and had_custody(state, viewer, name, time)
     }
   }
-}
-
-fn bracket(
-  state: State,
-  viewer: Viewer,
-  cleared_by: [Judged],
-  first_damaged: Judged,
-  passed_over: [Text],
-) -> Bracket {
-  require cleared_by.size > 0
-  claim result.cleared_by == cleared_by and result.last_undamaged == cleared_by[0]
-  claim result.first_damaged == first_damaged and result.passed_over == passed_over
-  claim result.names_custodians(state, viewer)
-
-  last_undamaged = cleared_by[0]
-  (start, end) = (last_undamaged.picture.taken_at, first_damaged.picture.taken_at)
-  legs = custody.legs_between(state, viewer, start, end)
-  custodians = Set.of(legs.flat_map(leg => leg.custodians)).keys()
-  Bracket { last_undamaged, first_damaged, cleared_by, custodians, legs, passed_over }
 }

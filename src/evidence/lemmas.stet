@@ -1,6 +1,63 @@
 // Proofs that what the search says of its exhibits is true of the stored rows.
 part of evidence
 
+// What `search.assess` claims of its answer, put in terms of the stored rows. The other `same_…`
+// lemmas each do that for one or two of its terms.
+pub proof fn same_finding(
+  state: State,
+  viewer: Viewer,
+  damage: Str,
+  evidence: Evidence,
+  found: search.Finding,
+) {
+  require evidence.is_on_record(state, viewer, damage)
+  require search.assess(evidence.exhibits, evidence.flaw) == found
+  claim (found is :unconfirmed) == every id: Text { seen_at(state, viewer, damage, id) is none }
+  claim (found is :contradictory) == any id: Text { is_in_conflict(state, viewer, damage, id) }
+  claim every id: Text {
+    is_in_conflict(state, viewer, damage, id)
+      == any at, each in evidence.pictures { evidence.is_in_conflict(at) and each.picture.id == id }
+  }
+
+  claim if found is :ask(next) {
+    is_worth_asking(state, viewer, damage, evidence.pictures[next].picture.id)
+  }
+
+  claim if found is :never_cleared(_, _, _) | :rests_on_withdrawn(_) | :bracketed(_, _, _) {
+    has_no_question(state, viewer, damage)
+  }
+
+  claim if found is :never_cleared(damaged, _, unclear) | :bracketed(_, damaged, unclear) {
+    is_first_damaged(state, viewer, damage, evidence.pictures[damaged].picture.id)
+      and every id: Text {
+        evidence.has_at(unclear, id) == is_passed_over(state, viewer, damage, id)
+      }
+  }
+
+  claim if found is :never_cleared(_, area, _) { just_holds_gaps(state, viewer, damage, area) }
+  claim if found is :rests_on_withdrawn(ends) {
+    (any time: Moment { is_all_cleared(state, viewer, damage, time) }) and every id: Text {
+      evidence.has_at(ends, id) == is_withdrawn_end(state, viewer, damage, id)
+    }
+  }
+
+  claim if found is :bracketed(clean, _, _) {
+    is_all_cleared(state, viewer, damage, evidence.pictures[clean[0]].picture.taken_at)
+      and every id: Text {
+        evidence.has_at(clean, id) == is_last_undamaged(state, viewer, damage, id)
+          and not is_withdrawn_end(state, viewer, damage, id)
+      }
+  }
+
+  same_questions(state, viewer, damage, evidence)
+  same_conflicts(state, viewer, damage, evidence)
+  same_clearings(state, viewer, damage, evidence)
+  same_ends(state, viewer, damage, evidence)
+  same_first_damaged(state, viewer, damage, evidence)
+  same_passed_over(state, viewer, damage, evidence)
+}
+
+// An exhibit that's made from a picture and its verdicts clears and shows just what their rows do.
 proof fn exhibit_agrees(
   state: State,
   viewer: Viewer,
@@ -14,6 +71,7 @@ proof fn exhibit_agrees(
   claim agrees(state, viewer, damage, judged.picture.id, flaw, exhibit)
 }
 
+// Each point is cleared equally long by either account. Most of the lemmas below build on this.
 proof fn same_points(state: State, viewer: Viewer, damage: Str, evidence: Evidence) {
   require evidence.is_on_record(state, viewer, damage)
   claim every x: Millimetres {
@@ -26,7 +84,8 @@ proof fn same_points(state: State, viewer: Viewer, damage: Str, evidence: Eviden
   }
 }
 
-pub proof fn same_questions(state: State, viewer: Viewer, damage: Str, evidence: Evidence) {
+// The same pictures are worth asking about.
+proof fn same_questions(state: State, viewer: Viewer, damage: Str, evidence: Evidence) {
   require evidence.is_on_record(state, viewer, damage)
   claim every at, exhibit in evidence.exhibits {
     search.is_worth_asking(evidence.exhibits, evidence.flaw, exhibit)
@@ -34,10 +93,17 @@ pub proof fn same_questions(state: State, viewer: Viewer, damage: Str, evidence:
   }
 }
 
-pub proof fn same_conflicts(state: State, viewer: Viewer, damage: Str, evidence: Evidence) {
+// The same pictures are in conflict, so there's a contradiction by both accounts or by neither.
+proof fn same_conflicts(state: State, viewer: Viewer, damage: Str, evidence: Evidence) {
   require evidence.is_on_record(state, viewer, damage)
   claim every at, each in evidence.pictures {
     evidence.is_in_conflict(at) == is_in_conflict(state, viewer, damage, each.picture.id)
+  }
+
+  claim every id: Text {
+    if is_in_conflict(state, viewer, damage, id) {
+      any each in evidence.pictures { each.picture.id == id }
+    }
   }
 
   claim search.is_contradictory(evidence.exhibits, evidence.flaw)
@@ -66,7 +132,9 @@ pub proof fn same_conflicts(state: State, viewer: Viewer, damage: Str, evidence:
   }
 }
 
-pub proof fn same_clearings(state: State, viewer: Viewer, damage: Str, evidence: Evidence) {
+// The whole spot is cleared equally long, it has the same gaps, and the same pictures clear it
+// last.
+proof fn same_clearings(state: State, viewer: Viewer, damage: Str, evidence: Evidence) {
   require evidence.is_on_record(state, viewer, damage)
   claim every time: Moment {
     search.is_all_cleared(evidence.exhibits, evidence.flaw, time)
@@ -87,7 +155,8 @@ pub proof fn same_clearings(state: State, viewer: Viewer, damage: Str, evidence:
   same_points(state, viewer, damage, evidence)
 }
 
-pub proof fn same_ends(state: State, viewer: Viewer, damage: Str, evidence: Evidence) {
+// The same withdrawn pictures would set an end of a bracket.
+proof fn same_ends(state: State, viewer: Viewer, damage: Str, evidence: Evidence) {
   require evidence.is_on_record(state, viewer, damage)
   claim every at, each in evidence.pictures {
     search.is_withdrawn_end(evidence.exhibits, evidence.flaw, at)
@@ -103,99 +172,22 @@ pub proof fn same_ends(state: State, viewer: Viewer, damage: Str, evidence: Evid
   same_clearings(state, viewer, damage, evidence)
 }
 
-pub proof fn lists_the_last(
-  state: State,
-  viewer: Viewer,
-  damage: Str,
-  evidence: Evidence,
-  positions: [Int],
-  listed: [Judged],
-) {
+// The same pictures are the first to show damage.
+proof fn same_first_damaged(state: State, viewer: Viewer, damage: Str, evidence: Evidence) {
   require evidence.is_on_record(state, viewer, damage)
-  require search.are_last_undamaged(evidence.exhibits, evidence.flaw, positions)
-  require listed == positions.map(at => evidence.pictures[at])
-  claim every id: Text {
-    is_last_undamaged(state, viewer, damage, id) == any each in listed { each.picture.id == id }
-  }
-
-  same_clearings(state, viewer, damage, evidence)
-
-  prove every n, at in positions {
-    listed[n] == evidence.pictures[at]
-      and is_last_undamaged(state, viewer, damage, listed[n].picture.id)
-  }
-
-  prove every at, each in evidence.pictures {
-    if positions.has(at) { listed.has(each) }
-  }
-
-  prove every id: Text {
-    if is_last_undamaged(state, viewer, damage, id) {
-      any each in evidence.pictures { each.picture.id == id }
-    }
+  claim every at, each in evidence.pictures {
+    search.is_first_damaged(evidence.exhibits, evidence.flaw, at)
+      == is_first_damaged(state, viewer, damage, each.picture.id)
   }
 }
 
-pub proof fn lists_the_unclear(
-  state: State,
-  viewer: Viewer,
-  damage: Str,
-  evidence: Evidence,
-  positions: [Int],
-  ids: [Text],
-) {
+// The same pictures were passed over as unclear.
+proof fn same_passed_over(state: State, viewer: Viewer, damage: Str, evidence: Evidence) {
   require evidence.is_on_record(state, viewer, damage)
-  require search.are_passed_over(evidence.exhibits, evidence.flaw, positions)
-  require ids == positions.map(at => evidence.pictures[at].picture.id)
-  claim are_passed_over(state, viewer, damage, ids)
+  claim every at, exhibit in evidence.exhibits {
+    (exhibit.is_unclear() and search.could_narrow(evidence.exhibits, evidence.flaw, exhibit))
+      == is_passed_over(state, viewer, damage, evidence.pictures[at].picture.id)
+  }
 
   same_points(state, viewer, damage, evidence)
-
-  prove every at, each in evidence.pictures {
-    positions.has(at) == is_passed_over(state, viewer, damage, each.picture.id)
-  }
-
-  prove every n, at in positions {
-    ids[n] == evidence.pictures[at].picture.id and is_passed_over(state, viewer, damage, ids[n])
-  }
-
-  prove every at, each in evidence.pictures {
-    if positions.has(at) { ids.has(each.picture.id) }
-  }
-
-  prove every id: Text {
-    if is_passed_over(state, viewer, damage, id) {
-      any each in evidence.pictures { each.picture.id == id }
-    }
-  }
-}
-
-pub proof fn lists_the_ends(
-  state: State,
-  viewer: Viewer,
-  damage: Str,
-  evidence: Evidence,
-  positions: [Int],
-  listed: [Judged],
-) {
-  require evidence.is_on_record(state, viewer, damage)
-  require every at: Int {
-    positions.has(at) == search.is_withdrawn_end(evidence.exhibits, evidence.flaw, at)
-  }
-
-  require listed == positions.map(at => evidence.pictures[at])
-  claim every id: Text {
-    is_withdrawn_end(state, viewer, damage, id) == any each in listed { each.picture.id == id }
-  }
-
-  same_ends(state, viewer, damage, evidence)
-
-  prove every n, at in positions {
-    listed[n] == evidence.pictures[at]
-      and is_withdrawn_end(state, viewer, damage, listed[n].picture.id)
-  }
-
-  prove every at, each in evidence.pictures {
-    if positions.has(at) { listed.has(each) }
-  }
 }

@@ -204,6 +204,10 @@ pub spec fn is_worth_asking(state: State, viewer: Viewer, damage: Str, id: Str) 
     and is_in_doubt(state, viewer, damage, id, time)
 }
 
+pub spec fn has_no_question(state: State, viewer: Viewer, damage: Str) -> Bool {
+  every id: Text { not is_worth_asking(state, viewer, damage, id) }
+}
+
 // Whether it would be worth asking about, had it not been judged `unclear`.
 pub spec fn is_passed_over(state: State, viewer: Viewer, damage: Str, id: Str) -> Bool {
   unclear_at(state, viewer, damage, id) is some(time)
@@ -272,6 +276,11 @@ spec fn Judged.is_shown_by(self, exhibit: Exhibit) -> Bool {
     }
     and exhibit.opinions == @verdicts.map(each => each.verdict)
     and exhibit.is_withdrawn == (@picture.withdrawn is not none)
+}
+
+// Whether the picture with this id is at one of these positions.
+pub spec fn Evidence.has_at(self, positions: [Int], id: Str) -> Bool {
+  any at, each in @pictures { positions.has(at) and each.picture.id == id }
 }
 
 pub spec fn Evidence.is_in_conflict(self, at: Int) -> Bool {
