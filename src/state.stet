@@ -1,4 +1,6 @@
 // The stored data, and the rules that every change to it has to follow.
+part state/rules
+
 import json { Json }
 import unicode
 import server/attachments
@@ -146,114 +148,56 @@ pub State is saved_state.Stored {
   keeps_files = true
 
   fn rules(before: State, after: State, edit tx: Tx) {
-    // A new table won't compile until it's listed here.
+    // A new table won't compile until it's listed here. state/rules.stet defines each rule.
     State {
       loans,
-      registrars,
+      registrars: _,
       faces,
       pictures,
       handovers,
       strikes,
       damages,
       verdicts,
-      tallies,
+      tallies: _,
       withdrawals,
     } = after
 
-    is_final = loans.all_old_rows(before.loans, _ => false)
-      and faces.all_old_rows(before.faces, _ => false)
-      and pictures.all_old_rows(before.pictures, _ => false)
-      and handovers.all_old_rows(before.handovers, _ => false)
-      and strikes.all_old_rows(before.strikes, _ => false)
-      and damages.all_old_rows(before.damages, _ => false)
-      and verdicts.all_old_rows(before.verdicts, _ => false)
-      and withdrawals.all_old_rows(before.withdrawals, _ => false)
-    kept_is_final = tx.keeps_rule("evidence is never changed or removed", is_final)
-    proved require kept_is_final
+    never_change(loans, before.loans, edit tx)
+    loans_come_with_their_lead(before, after, edit tx)
 
-    is_signed = faces.all_changes(before.faces, (key, _, row) => before.may_add(tx, key.0, row))
-      and pictures.all_changes(before.pictures, (key, _, row) => before.may_add(tx, key.0, row))
-      and handovers.all_changes(before.handovers, (key, _, row) => before.may_add(tx, key.0, row))
-      and strikes.all_changes(before.strikes, (key, _, row) => before.may_add(tx, key.0, row))
-      and damages.all_changes(before.damages, (key, _, row) => before.may_add(tx, key.0, row))
-      and verdicts.all_changes(before.verdicts, (key, _, row) => before.may_add(tx, key.0, row))
-      and withdrawals.all_changes(
-        before.withdrawals,
-        (key, _, row) => before.may_add(tx, key.0, row),
-      )
-    kept_is_signed =
-      tx.keeps_rule("only a loan's registrars add to it, in their own name", is_signed)
-    proved require kept_is_signed
+    registrars_are_chosen_by_the_lead(before, after, edit tx)
+    registrars_keep_their_lead(before, after, edit tx)
 
-    is_by_lead = registrars.all_changes(before.registrars, ((loan, member), _, role) => {
-      is_opening = not before.loans.has(loan) and member == tx.user_id and role == :lead
-      is_opening or before.registrars.get((loan, tx.user_id)) == :lead
-    })
+    never_change(faces, before.faces, edit tx)
+    are_signed(faces, before.faces, key => key.0, before, edit tx)
+    leave_room(faces, before.faces, it => it.loan_and_author, room.for_faces, edit tx)
+    faces_have_one_spelling(before, after, edit tx)
 
-    kept_is_by_lead = tx.keeps_rule("only a loan's lead decides who is on it", is_by_lead)
-    proved require kept_is_by_lead
+    never_change(pictures, before.pictures, edit tx)
+    are_signed(pictures, before.pictures, key => key.0, before, edit tx)
+    leave_room(pictures, before.pictures, it => it.loan_and_author, room.for_pictures, edit tx)
 
-    lead_stays = registrars.all_changes(before.registrars, ((loan, _), old_role, role) => {
-      old_role != :lead and (role != :lead or not before.loans.has(loan))
-    })
+    never_change(withdrawals, before.withdrawals, edit tx)
+    are_signed(withdrawals, before.withdrawals, key => key.0, before, edit tx)
+    withdrawals_are_by_the_uploader(before, after, edit tx)
 
-    kept_lead_stays = tx.keeps_rule("a loan keeps the lead who opened it", lead_stays)
-    proved require kept_lead_stays
+    never_change(handovers, before.handovers, edit tx)
+    are_signed(handovers, before.handovers, key => key.0, before, edit tx)
+    leave_room(handovers, before.handovers, it => it.loan_and_author, room.for_handovers, edit tx)
 
-    has_lead = loans.all_changes(before.loans, (loan, _, row) => {
-      row?.owner == loan and registrars.get((loan, tx.user_id)) == :lead
-    })
+    never_change(strikes, before.strikes, edit tx)
+    are_signed(strikes, before.strikes, key => key.0, before, edit tx)
+    strikes_are_by_the_lead(before, after, edit tx)
 
-    has_loan = registrars.all_changes(before.registrars, ((loan, _), _, role) => {
-      role != :lead or loans.has(loan)
-    })
+    never_change(damages, before.damages, edit tx)
+    are_signed(damages, before.damages, key => key.0, before, edit tx)
+    leave_room(damages, before.damages, it => it.loan_and_author, room.for_damages, edit tx)
 
-    kept_is_whole = tx.keeps_rule("a loan and its lead are saved together", has_lead and has_loan)
-    proved require kept_is_whole
+    never_change(verdicts, before.verdicts, edit tx)
+    are_signed(verdicts, before.verdicts, key => key.0, before, edit tx)
+    verdicts_are_numbered_in_order(before, after, edit tx)
 
-    lead_strikes = strikes.all_changes(before.strikes, ((loan, _), _, _) => {
-      before.registrars.get((loan, tx.user_id)) == :lead
-    })
-
-    kept_lead_strikes = tx.keeps_rule("only a loan's lead strikes out a handover", lead_strikes)
-    proved require kept_lead_strikes
-
-    is_by_uploader = withdrawals.all_changes(before.withdrawals, (key, _, _) => {
-      before.pictures.get(key) is some(picture) and picture.stamp.registrar_id == tx.user_id
-    })
-
-    kept_is_by_uploader = tx.keeps_rule("only its uploader withdraws a picture", is_by_uploader)
-    proved require kept_is_by_uploader
-
-    leaves_room = leave_room(faces, before.faces, it => it.loan_and_author, tx, room.for_faces)
-      and leave_room(pictures, before.pictures, it => it.loan_and_author, tx, room.for_pictures)
-      and leave_room(handovers, before.handovers, it => it.loan_and_author, tx, room.for_handovers)
-      and leave_room(damages, before.damages, it => it.loan_and_author, tx, room.for_damages)
-    kept_leaves_room =
-      tx.keeps_rule("nobody takes more of a loan's room than they leave free", leaves_room)
-    proved require kept_leaves_room
-
-    is_new_face = faces.all_changes(before.faces, ((loan, name), _, _) => {
-      faces.count_by(it => it.loan_and_name_key, (loan, unicode.name_key(name))) <= 1
-    })
-
-    kept_is_new_face = tx.keeps_rule("a face has only one spelling", is_new_face)
-    proved require kept_is_new_face
-
-    // Which verdict is the latest goes by these numbers.
-    is_next = verdicts.all_changes(before.verdicts, ((loan, damage, number), _, _) => {
-      before.verdicts.count_under((loan, damage)) < number <= verdicts.count_under((loan, damage))
-    })
-
-    kept_is_next = tx.keeps_rule("a damage's verdicts are numbered in order", is_next)
-    proved require kept_is_next
-
-    is_own_tally = tallies.all_changes(before.tallies, ((loan, _, registrar), _, row) => {
-      registrar == tx.user_id and before.may_add(tx, loan, row)
-    })
-
-    kept_is_own_tally = tx.keeps_rule("nobody changes another registrar's tally", is_own_tally)
-    proved require kept_is_own_tally
+    tallies_are_changed_by_their_owner(before, after, edit tx)
 
     // These are true of a new server, and every change keeps them true.
     if not tx.skips_proof {
@@ -261,27 +205,6 @@ pub State is saved_state.Stored {
       proved require if times_differ(before) { times_differ(after) }
     }
   }
-}
-
-fn State.may_add<T>(self, tx: Tx, loan: Str, row: Entry<T>?) -> Bool {
-  row is some(entry)
-    and @registrars.has((loan, tx.user_id))
-    and entry.body.owner == loan
-    and entry.stamp.registrar_id == tx.user_id
-    and entry.stamp.at == tx.now
-}
-
-// Whether each loan that the user has added to still has room for as many as they have there.
-inline fn leave_room<T: Copy + Owned + Equal, By: store.Indexes<(Text, Text), Entry<T>>>(
-  after: Entries<T, By>,
-  before: Entries<T, By>,
-  by_author: pure fn(By) -> store.Index<(Text, Text)>,
-  tx: Tx,
-  capacity: Int,
-) -> Bool {
-  after.all_changes(before, ((loan, _), _, _) => {
-    after.count_by(by_author, (loan, tx.user_id)) <= capacity - after.count_under(loan)
-  })
 }
 
 // No verdict's number is above its damage's count of them, so the next one is the latest.
