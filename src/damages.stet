@@ -12,12 +12,21 @@ import ./paging { Page, Wanted }
 import ./pictures
 import ./room
 import ./state { Damage, database, Entry, Note, Stamp, State, Verdict }
-import ./verdicts { stored_flaw }
+import ./verdicts
 
 pub fn add_routes(edit router: http.Router<Text>) {
   router.write("POST /loans/:loan/damages", add)
   router.read("GET /loans/:loan/damages", list)
   router.read("GET /loans/:loan/damages/:id", show)
+}
+
+pub spec fn stored_flaw(state: State, viewer: Viewer, damage: Str) -> Flaw? {
+  viewer.sees((try state.damages.row((viewer.loan(), damage))).body)?.flaw
+}
+
+// Fails with 404 if the loan has no such damage.
+pub fn flaw_of(state: State, viewer: Viewer, damage: Str) -> Flaw {
+  viewer.read(error.found(state.damages.get((viewer.loan(), damage))).body).flaw
 }
 
 data DamageReply is Json {
@@ -116,7 +125,7 @@ fn record(
   // This comes after every other refusal, including the verdict's. Failing undoes the edits above.
   if earlier is some(oldest) {
     // The server made this id, and the size is only a number, so they're safe to log and to send.
-    size = verdicts.flaw_of(state, viewer, oldest).size_mm.text().without_trailing_zeros()
+    size = flaw_of(state, viewer, oldest).size_mm.text().without_trailing_zeros()
     message = error.any_text(
       "that overlaps the damage {oldest} with size_mm {size}, so judge that one, or mark a different or narrower flaw as separate"
     )

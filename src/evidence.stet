@@ -5,11 +5,11 @@ part evidence/specs, evidence/lemmas
 
 import ./access { Viewer }
 import ./coverage { Area, Flaw, Millimetres, View }
+import ./damages { stored_flaw }
 import ./pictures { PictureReply }
 import ./search { Exhibit, Opinion }
 import ./standing { counts, Standing }
 import ./state { State }
-import ./verdicts { stored_flaw }
 import ./withdrawals { is_withdrawn, searched_picture }
 
 pub data Judged { picture: PictureReply, verdicts: List<Standing> }
@@ -21,7 +21,7 @@ pub fn gather(state: State, viewer: Viewer, damage: Str) -> Evidence {
   claim succeeds == state.damages.has((viewer.loan(), damage))
   claim if succeeds { result.is_on_record(state, viewer, damage) }
 
-  flaw = verdicts.flaw_of(state, viewer, damage)
+  flaw = damages.flaw_of(state, viewer, damage)
   judged = judged_pictures(state, viewer, damage)
   exhibits = judged.map(each => each.exhibit())
   prove every at, exhibit in exhibits {

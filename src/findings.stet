@@ -7,6 +7,7 @@ import server/verbs { Verbs }
 import ./access { Viewer }
 import ./coverage { Area, Length }
 import ./custody { are_legs_between, had_custody, LegReply }
+import ./damages { stored_flaw }
 import ./evidence {
   are_passed_over, Evidence, has_no_question, is_all_cleared, is_first_damaged, is_in_conflict,
   is_last_undamaged, is_withdrawn_end, is_worth_asking, Judged, just_holds_gaps, seen_at,
@@ -16,7 +17,6 @@ import ./pictures { PictureReply, stored_picture }
 import ./search
 import ./standing { counts, Standing }
 import ./state { database, State }
-import ./verdicts
 import ./withdrawals { is_withdrawn, is_withdrawn_from }
 
 pub fn add_routes(edit router: http.Router<Text>) {
@@ -68,7 +68,7 @@ fn report(state: State, viewer: Viewer, damage: Str) -> Report {
   claim succeeds == state.damages.has((viewer.loan(), damage))
   claim if succeeds { result.finding.value == finding(state, viewer, damage) }
   claim if succeeds {
-    verdicts.stored_flaw(state, viewer, damage)?.size_mm == result.size_mm
+    stored_flaw(state, viewer, damage)?.size_mm == result.size_mm
   }
 
   claim if succeeds {
@@ -76,12 +76,12 @@ fn report(state: State, viewer: Viewer, damage: Str) -> Report {
   }
 
   claim if succeeds {
-    verdicts.stored_flaw(state, viewer, damage) is some(marked) and every id: Text {
+    stored_flaw(state, viewer, damage) is some(marked) and every id: Text {
       result.withdrawn_pictures.has(id) == is_withdrawn_from(state, viewer, marked, id)
     }
   }
 
-  flaw = verdicts.flaw_of(state, viewer, damage)
+  flaw = damages.flaw_of(state, viewer, damage)
   Report {
     finding: format.Flat(finding(state, viewer, damage)),
     size_mm: flaw.size_mm,
@@ -163,7 +163,7 @@ fn bracket(
 // When this picture was taken, if it shows any of the spot and someone who didn't upload it says
 // that it's damaged. Whether it's withdrawn doesn't come into it.
 spec fn seen_by_another_at(state: State, viewer: Viewer, damage: Str, id: Str) -> Moment? {
-  flaw = try verdicts.stored_flaw(state, viewer, damage)
+  flaw = try stored_flaw(state, viewer, damage)
   picture = try stored_picture(state, viewer, id)
   uploader = (try state.pictures.row((viewer.loan(), id))).stamp.registrar_id
   is_seen = any given: Standing {

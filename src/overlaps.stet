@@ -2,8 +2,8 @@
 // is oldest first.
 import ./access { Viewer }
 import ./coverage { Flaw }
+import ./damages { stored_flaw }
 import ./state { State }
-import ./verdicts { stored_flaw }
 
 // Whether there's a stored mark with this id, and it overlaps the flaw.
 pub spec fn is_over(state: State, viewer: Viewer, id: Str, flaw: Flaw) -> Bool {
@@ -23,7 +23,7 @@ pub fn others(state: State, viewer: Viewer, damage: Str) -> List<Text> {
   claim succeeds == state.damages.has((viewer.loan(), damage))
   claim if succeeds { are_others(state, viewer, damage, result) }
 
-  flaw = verdicts.flaw_of(state, viewer, damage)
+  flaw = damages.flaw_of(state, viewer, damage)
   var ids = List<Text>()
   for row in state.damages.all().under(viewer.loan()) {
     invariant ids.strictly_sorted((a, b) => a < b)

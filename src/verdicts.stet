@@ -5,7 +5,7 @@ import server/http { Created, Reply, Request, Response, SignedIn }
 import server/saved_state { Tx }
 import server/verbs { Verbs }
 import ./access { Viewer }
-import ./coverage { Flaw }
+import ./damages { stored_flaw }
 import ./paging { Page, Wanted }
 import ./pictures
 import ./search { Opinion }
@@ -39,14 +39,6 @@ data VerdictReply is Json {
 fn verdict_reply(viewer: Viewer, number: Int, entry: Entry<Verdict>) -> VerdictReply {
   Verdict { picture, opinion, note } = viewer.read(entry.body)
   VerdictReply { number, picture, verdict: opinion, note, recorded: entry.stamp }
-}
-
-pub spec fn stored_flaw(state: State, viewer: Viewer, damage: Str) -> Flaw? {
-  viewer.sees((try state.damages.row((viewer.loan(), damage))).body)?.flaw
-}
-
-pub fn flaw_of(state: State, viewer: Viewer, damage: Str) -> Flaw {
-  viewer.read(error.found(state.damages.get((viewer.loan(), damage))).body).flaw
 }
 
 spec fn given_by(state: State, damage: Str, registrar: Str) -> Int {
@@ -158,7 +150,7 @@ pub fn record(
   }
 
   viewer = access.writer_for(state, tx, loan)
-  flaw = flaw_of(state, viewer, damage)
+  flaw = damages.flaw_of(state, viewer, damage)
   view = pictures.view_of(state, viewer, verdict.picture)
   if state.withdrawals.has((loan, verdict.picture)) and not is_relied_on {
     fail error.new(422, "that picture has been withdrawn", code: "withdrawn")
