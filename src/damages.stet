@@ -13,6 +13,7 @@ import ./pictures
 import ./room
 import ./state { Damage, database, Entry, Note, Stamp, State, Verdict }
 import ./verdicts
+import ./withdrawals { is_withdrawn, withdrawn_error }
 
 pub fn add_routes(edit router: http.Router<Text>) {
   router.write("POST /loans/:loan/damages", add)
@@ -108,12 +109,18 @@ fn record(
     }
   }
 
+  // Unlike a verdict, a mark is refused on any withdrawn picture, whoever relies on it.
+  claim every viewer: Viewer {
+    if succeeds and viewer.loan() == loan { not is_withdrawn(old state, viewer, new.picture) }
+  }
+
   viewer = access.writer_for(state, tx, loan)
   flaw = stated_flaw(state, viewer, new)
   room.require_share(state.damages, it => it.loan_and_author, tx, loan, room.for_damages)
 
   // With no scan, they weren't yet on the loan when their request arrived.
   earlier = if new.separate { none } else { error.found(scan).finish(state, viewer, flaw) }
+  if state.withdrawals.has((loan, new.picture)) { fail withdrawn_error() }
   entry = viewer.sign(tx, Damage { flaw, picture: new.picture, note: new.note })
   state.damages.insert((loan, id), entry)
   _ = verdicts.record(edit state, tx, loan, id, Verdict {

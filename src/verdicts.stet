@@ -11,7 +11,7 @@ import ./pictures
 import ./search { Opinion }
 import ./standing { counts, Standing }
 import ./state { database, Entry, Note, Stamp, State, Tally, Verdict }
-import ./withdrawals { is_withdrawn }
+import ./withdrawals { is_withdrawn, withdrawn_error }
 
 // How many verdicts one registrar may give on one damage. Once it's crowded they may give fewer,
 // but still enough for several searches, so that nobody can take away their room to disagree.
@@ -79,21 +79,13 @@ spec fn is_valid(state: State, viewer: Viewer, by: Str, damage: Str, verdict: Ve
 }
 
 // The search would ignore a verdict that its picture can't support, so the registrar is told.
-// `is_relied_on` says that the damage's finding still has the picture, even if it's withdrawn.
-pub fn record(
-  edit state: State,
-  tx: Tx,
-  loan: Str,
-  damage: Str,
-  verdict: Verdict,
-  is_relied_on: Bool = false,
-) -> VerdictReply {
+// Each caller first decides whether the picture may be judged if it's withdrawn.
+pub fn record(edit state: State, tx: Tx, loan: Str, damage: Str, verdict: Verdict) -> VerdictReply {
   // A valid verdict is accepted whenever there's room.
   claim every viewer: Viewer {
     if viewer.loan() == loan {
       succeeds
         == (is_valid(old state, viewer, tx.user_id, damage, verdict)
-          and (is_relied_on or not is_withdrawn(old state, viewer, verdict.picture))
           and has_room(old state, viewer, tx.user_id, damage, verdict))
     }
   }
@@ -102,7 +94,6 @@ pub fn record(
   claim every viewer: Viewer {
     if viewer.loan() == loan and is_valid(old state, viewer, tx.user_id, damage, verdict) {
       succeeds
-        or (is_withdrawn(old state, viewer, verdict.picture) and not is_relied_on)
         or given_by(old state, damage, tx.user_id) >= 100
         or (is_partial(old state, viewer, damage, verdict)
           and tally_of(old state, viewer, damage, tx.user_id) >= 100)
@@ -152,10 +143,6 @@ pub fn record(
   viewer = access.writer_for(state, tx, loan)
   flaw = damages.flaw_of(state, viewer, damage)
   view = pictures.view_of(state, viewer, verdict.picture)
-  if state.withdrawals.has((loan, verdict.picture)) and not is_relied_on {
-    fail error.new(422, "that picture has been withdrawn", code: "withdrawn")
-  }
-
   if not view.may_show(flaw) {
     fail error.new(422, "that picture doesn't show the spot", code: "misses_spot")
   }
@@ -185,6 +172,30 @@ pub fn record(
   verdict_reply(viewer, number, entry)
 }
 
+// Returns none if the picture is withdrawn.
+fn record_unless_withdrawn(
+  edit state: State,
+  tx: Tx,
+  loan: Str,
+  damage: Str,
+  verdict: Verdict,
+) -> VerdictReply? {
+  claim every viewer: Viewer {
+    if viewer.loan() == loan {
+      (succeeds and result is not none)
+        == (is_valid(old state, viewer, tx.user_id, damage, verdict)
+          and not is_withdrawn(old state, viewer, verdict.picture)
+          and has_room(old state, viewer, tx.user_id, damage, verdict))
+    }
+  }
+
+  // An outsider and an unknown damage get 404, whatever the picture is.
+  viewer = access.writer_for(state, tx, loan)
+  if not state.damages.has((viewer.loan(), damage)) { fail error.not_found() }
+  if state.withdrawals.has((loan, verdict.picture)) { return none }
+  record(edit state, tx, loan, damage, verdict)
+}
+
 fn count_partial(edit state: State, tx: Tx, viewer: Viewer, damage: Str) {
   key = (viewer.loan(), damage, tx.user_id)
   count = state.tallies.get(key).map(entry => viewer.read(entry.body).count) else 0
@@ -198,15 +209,37 @@ fn count_partial(edit state: State, tx: Tx, viewer: Viewer, damage: Str) {
 data NewVerdict is Json { picture: Text, verdict: Opinion, note: Note = "" }
 
 // A withdrawn picture can be judged for as long as the finding has it, so that a verdict on it can
-// be disputed or taken back. Finding that out takes a walk, which is left until the picture has
-// been refused, and is done in a read so that other writers needn't wait.
+// be disputed or taken back. Only a walk through the verdicts can tell, so that's done in a read,
+// and just for a withdrawn picture. The first write has to be what finds that it's withdrawn: an
+// earlier read would miss a withdrawal that came in between, and the verdict would be misjudged.
 fn add(caller: SignedIn<Text>, request: Request, loan: Str, id: Str, new: NewVerdict) -> Response {
   verdict = Verdict { picture: new.picture, opinion: new.verdict, note: new.note }
-  save(caller, request, loan, id, verdict, is_relied_on: false) catch error.Error(refusal) {
-    if refusal.code != "withdrawn" { fail refusal }
-    if not read_reliance(caller, request, loan, id, verdict.picture) { fail refusal }
-    save(caller, request, loan, id, verdict, is_relied_on: true)
-  }
+  if save_unless_withdrawn(caller, request, loan, id, verdict) is some(saved) { return saved }
+  if not read_reliance(caller, request, loan, id, verdict.picture) { fail withdrawn_error() }
+  database.write(request, caller, (state, tx) => {
+    Created(record(edit state, tx, loan, id, verdict)).respond()
+  })
+}
+
+// Returns none if the picture is withdrawn. The request may then write again.
+fn save_unless_withdrawn(
+  caller: SignedIn<Text>,
+  request: Request,
+  loan: Str,
+  damage: Str,
+  verdict: Verdict,
+) -> Response? {
+  reply = database.write(request, caller, (state, tx) => {
+    saved = record_unless_withdrawn(edit state, tx, loan, damage, verdict) else {
+      tx.rollback()
+      return http.empty(422)  // A write has to return a reply, but this one is never sent.
+    }
+
+    Created(saved).respond()
+  })
+
+  // Every real refusal is a failure, and doesn't get here.
+  if reply.status == 422 { none } else { reply }
 }
 
 fn read_reliance(
@@ -218,24 +251,6 @@ fn read_reliance(
 ) -> Bool {
   database.read(request, state => {
     withdrawals.find_reliance(state, access.viewer_for(state, caller, loan), damage, picture)
-  })
-}
-
-fn save(
-  caller: SignedIn<Text>,
-  request: Request,
-  loan: Str,
-  damage: Str,
-  verdict: Verdict,
-  is_relied_on: Bool,
-) -> Response {
-  database.write(request, caller, (state, tx) => {
-    saved = record(edit state, tx, loan, damage, verdict, is_relied_on) catch refusal {
-      tx.rollback()  // so that the request may write again
-      fail refusal
-    }
-
-    Created(saved).respond()
   })
 }
 

@@ -1,6 +1,7 @@
 // Which pictures a finding goes on without. Withdrawing one takes back its uploader's own verdicts
 // on it, but mustn't hide anyone else's. So it stays in the finding of any damage for which someone
 // else relies on it.
+import error
 import ./access { Viewer }
 import ./coverage { Flaw }
 import ./pictures { stored_picture }
@@ -9,6 +10,11 @@ import ./state { Picture, State }
 
 pub spec fn is_withdrawn(state: State, viewer: Viewer, id: Str) -> Bool {
   state.withdrawals.row((viewer.loan(), id)) is not none
+}
+
+// What a mark or a verdict gets if it's refused because its picture is withdrawn.
+pub fn withdrawn_error() -> error.Error {
+  error.new(422, "that picture has been withdrawn", code: "withdrawn")
 }
 
 // Whether a `damaged` or `undamaged` verdict on it counts, from someone who didn't upload it.
