@@ -70,8 +70,10 @@ pub fn assess(exhibits: [Exhibit], flaw: Flaw) -> Finding {
   withdrawn = withdrawn_ends(exhibits, flaw, spot, damaged)
   if not withdrawn.is_empty() { return :rests_on_withdrawn(withdrawn) }
 
-  // The first damaged picture isn't contradicted, so the bracket starts before it.
+  // The first damaged picture isn't contradicted.
   prove not is_covered(exhibits, flaw, exhibits[damaged])
+
+  // So the bracket starts before it.
   prove every time: Moment {
     if is_all_cleared(exhibits, flaw, time) { time < exhibits[damaged].taken_at }
   }
